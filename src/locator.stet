@@ -1,0 +1,94 @@
+// A locator is one page reference, such as 12, 45–48, xiv or 77n3.
+
+// Larger numerals need a d or an m, and would be mistaken for words such as "di" and "mix".
+const max_roman = 399
+
+// The front matter is numbered in roman numerals, and comes first.
+pub type Numbering = roman | arabic
+
+// `mark` says where on the page to look, as "n3" does for a note. It's empty for the text itself.
+pub data Series { numbering: Numbering = :arabic, mark: Text = "" }
+
+// A range stands for one discussion that runs from its first page to its last.
+pub data Locator { series: Series = Series {}, first: Int, last: Int }
+  where 1 <= first <= last and (series.numbering is :arabic or last <= max_roman)
+
+// Reads a page or a range. The end of a range may be shortened, as in 123–25.
+pub fn Locator.parse(text: Str) -> Locator? {
+  plain = text.replace("–", "-").replace("—", "-").replace("--", "-")
+  (before, after) = plain.cut('-')
+  start = before.trim()
+  end = (after else before).trim()
+
+  if parse_roman(start) is some(first) {
+    last = try parse_roman(end)
+    if not 1 <= first <= last <= max_roman { return none }
+    return Locator { series: Series { numbering: :roman }, first, last }
+  }
+
+  mark = end[end.skip(0, digits)..]
+  if not is_mark(mark) { return none }
+
+  last_digits = end.trim_suffix(mark)
+  first_digits = if after is none { last_digits } else { start }
+  if last_digits.is_empty() { return none }
+
+  left_out = first_digits.first_bytes(max(first_digits.size - last_digits.size, 0))
+  first = try parse_number(first_digits)
+  last = try parse_number("{left_out}{last_digits}")
+  if not 1 <= first <= last { return none }
+  Locator { series: Series { mark }, first, last }
+}
+
+pub fn Locator.label(self) -> Text {
+  first = @series.numbering.label(@first)
+  if @first == @last { return "{first}{@series.mark}" }
+  "{first}–{@series.numbering.label(@last)}{@series.mark}"
+}
+
+fn Numbering.label(self, page: Int) -> Text {
+  match self {
+    :roman => roman(page)
+    :arabic => "{page}"
+  }
+}
+
+const digits = ascii_set("0123456789")
+
+fn parse_number(text: Str) -> Int? { Int.of(try text.parse_digits(10)) }
+
+// The marks are for notes (n, nn, n3 and n.3), figures (f and fig), tables (t) and what follows
+// (ff).
+fn is_mark(mark: Str) -> Bool {
+  if mark is "" | "n" | "nn" | "f" | "ff" | "fig" | "t" { return true }
+  note = mark.strip_prefix("n") else return false
+  parse_number(note.trim_prefix(".")) is not none
+}
+
+const numerals: List<(Text, Int)> = [
+  ("c", 100),
+  ("xc", 90),
+  ("l", 50),
+  ("xl", 40),
+  ("x", 10),
+  ("ix", 9),
+  ("v", 5),
+  ("iv", 4),
+  ("i", 1),
+]
+
+fn roman(page: Int) -> Text {
+  var text = "", rest = page
+  for (numeral, value) in numerals {
+    text.add(numeral.repeat(rest / value))
+    rest %= value
+  }
+
+  text
+}
+
+// Only a numeral's standard spelling counts, so "ill" and "civic" are words.
+const roman_pages: Map<Text, Int> =
+  Map.of_pairs(List.filled_by(max_roman, at => (roman(at + 1), at + 1)))
+
+fn parse_roman(text: Str) -> Int? { roman_pages.get(text) }

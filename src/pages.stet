@@ -1,0 +1,93 @@
+// The page references of one heading.
+import ./locator { Locator, Series }
+
+// What a locator tells a reader, in the smallest pieces: that a page is worth turning to, or, with
+// `runs_on`, that one discussion runs from that page to the next. So "12, 13" has two spots and
+// "12–13" has three, and code that keeps the same spots has neither made a range nor broken one.
+pub data Spot { series: Series, page: Int, runs_on: Bool }
+
+pub spec fn covers(locator: Locator, spot: Spot) -> Bool {
+  locator.series == spot.series
+    and locator.first <= spot.page
+    and if spot.runs_on { spot.page < locator.last } else { spot.page <= locator.last }
+}
+
+pub spec fn any_covers(locators: [Locator], spot: Spot) -> Bool {
+  any locator in locators { covers(locator, spot) }
+}
+
+// The locators are in the book's order, and no two share a page.
+pub type Pages { pub readonly locators: List<Locator> = [] }
+
+pub spec fn Pages.has(self, spot: Spot) -> Bool { any_covers(@locators, spot) }
+
+pub fn Pages.new() -> Pages { Pages {} }
+
+pub fn Pages.of(locators: [Locator]) -> Pages {
+  claim every spot: Spot { result.has(spot) == any_covers(locators, spot) }
+  claim result.is_empty() == locators.is_empty()
+
+  var pages = Pages {}
+  pages.add_all(locators)
+  pages
+}
+
+pub fn Pages.is_empty(self) -> Bool { @locators.is_empty() }
+
+// Combines a locator with those that share a page with it. Neighbors stay apart.
+pub fn Pages.add(edit self, added: Locator) {
+  claim every spot: Spot { @has(spot) == ((old self).has(spot) or covers(added, spot)) }
+  claim not @is_empty()
+
+  var combined = copy added, kept = List<Locator>()
+  for at, locator in @locators {
+    invariant every spot: Spot {
+      (any_covers(kept, spot) or covers(combined, spot))
+        == (any_covers(@locators[..at], spot) or covers(added, spot))
+    }
+
+    if share_a_page(locator, combined) {
+      combined = spanning(combined, locator)
+    } else {
+      kept.push(locator)
+    }
+  }
+
+  kept.insert(kept.count(locator => comes_before(locator, combined)), combined)
+  @locators = kept
+}
+
+pub fn Pages.add_all(edit self, added: [Locator]) {
+  claim every spot: Spot {
+    @has(spot) == ((old self).has(spot) or any_covers(added, spot))
+  }
+
+  claim @is_empty() == ((old self).is_empty() and added.is_empty())
+
+  for at, locator in added {
+    invariant every spot: Spot {
+      @has(spot) == ((old self).has(spot) or any_covers(added[..at], spot))
+    }
+
+    invariant @is_empty() == ((old self).is_empty() and at == 0)
+
+    @add(locator)
+  }
+}
+
+pub fn Pages.label(self) -> Text { @locators.map(locator => locator.label()).join(", ") }
+
+fn share_a_page(a: Locator, b: Locator) -> Bool {
+  a.series == b.series and a.first <= b.last and b.first <= a.last
+}
+
+fn spanning(a: Locator, b: Locator) -> Locator {
+  require a.series == b.series
+
+  Locator { series: a.series, first: min(a.first, b.first), last: max(a.last, b.last) }
+}
+
+fn comes_before(a: Locator, b: Locator) -> Bool {
+  (Int(a.series.numbering), a.first, a.series.mark[..])
+    < (Int(b.series.numbering), b.first, b.series.mark[..])
+}

@@ -1,6 +1,6 @@
-fn pages(text: Str) -> Pages {
-  Pages.of(text.split(',').map(field => Locator.parse(field) else panic("{field} isn't a locator")))
-}
+import ./helpers
+
+fn pages(text: Str) -> Pages { Pages.of(helpers.locators(text)) }
 
 test "pages are sorted, with the front matter first, and listed once" {
   expect pages("30, 4, xi, 30, ii, 4n").label() == "ii, xi, 4, 4n, 30"

@@ -1,0 +1,49 @@
+// A heading is known by its place in the outline, so two that land in one place are one heading.
+
+// `names` runs from the main heading down, as in ["dogs", "training"].
+pub data Heading { names: List<Text> } where names.size > 0
+
+pub fn Heading.main(name: Str) -> Heading { Heading { names: [name] } }
+
+pub fn Heading.name(self) -> Str { @names[@names.size - 1] }
+
+// A main heading is at depth 0.
+pub fn Heading.depth(self) -> Size { @names.size - 1 }
+
+pub fn Heading.label(self) -> Text { @names.join(": ") }
+
+pub fn Heading.child(self, name: Str) -> Heading { Heading { names: @names + [Text(name)] } }
+
+pub fn Heading.ancestor(self, depth: Size) -> Heading {
+  require depth < @names.size
+
+  Heading { names: @names[..depth + 1] }
+}
+
+pub fn Heading.parent(self) -> Heading? {
+  if @depth() == 0 { none } else { @ancestor(@depth() - 1) }
+}
+
+pub fn Heading.sibling(self, name: Str) -> Heading {
+  Heading { names: @names[..@depth()] + [Text(name)] }
+}
+
+// True of `outer` itself, and of its subheadings at any depth.
+pub fn Heading.is_within(self, outer: Heading) -> Bool {
+  outer.names.size <= @names.size and @names[..outer.names.size] == outer.names
+}
+
+// Says that this heading ends up at `place` when `from` is moved to `to` with its subheadings.
+pub spec fn Heading.lands_at(self, place: Heading, from: Heading, to: Heading) -> Bool {
+  if from.names.is_prefix_of(@names) {
+    place.names == to.names + @names[from.names.size..]
+  } else {
+    place == self
+  }
+}
+
+pub fn Heading.moved(self, from: Heading, to: Heading) -> Heading {
+  claim @lands_at(result, from, to)
+
+  if @is_within(from) { Heading { names: to.names + @names[from.names.size..] } } else { self }
+}

@@ -28,22 +28,47 @@ pub fn Heading.sibling(self, name: Str) -> Heading {
   Heading { names: @names[..@depth()] + [Text(name)] }
 }
 
+pub spec fn Heading.lies_in(self, outer: Heading) -> Bool {
+  opaque
+  outer.names.is_prefix_of(@names)
+}
+
 // True of `outer` itself, and of its subheadings at any depth.
 pub fn Heading.is_within(self, outer: Heading) -> Bool {
+  claim result == @lies_in(outer)
+
   outer.names.size <= @names.size and @names[..outer.names.size] == outer.names
+}
+
+// True if the two are the same, or one is under the other.
+pub fn Heading.is_in_line_with(self, other: Heading) -> Bool {
+  @is_within(other) or other.is_within(self)
 }
 
 // Says that this heading ends up at `place` when `from` is moved to `to` with its subheadings.
 pub spec fn Heading.lands_at(self, place: Heading, from: Heading, to: Heading) -> Bool {
-  if from.names.is_prefix_of(@names) {
-    place.names == to.names + @names[from.names.size..]
-  } else {
-    place == self
-  }
+  opaque
+  if @lies_in(from) { place.names == to.names + @names[from.names.size..] } else { place == self }
 }
 
 pub fn Heading.moved(self, from: Heading, to: Heading) -> Heading {
   claim @lands_at(result, from, to)
 
   if @is_within(from) { Heading { names: to.names + @names[from.names.size..] } } else { self }
+}
+
+// A subheading stays under its heading, unless it's part of what moved.
+pub proof fn stays_within_or_moves(
+  inner: Heading,
+  place: Heading,
+  outer: Heading,
+  followed: Heading,
+  from: Heading,
+  to: Heading,
+) {
+  claim if inner.lies_in(outer)
+      and inner.lands_at(place, from, to)
+      and outer.lands_at(followed, from, to) {
+    place.lies_in(followed) or place.lies_in(to)
+  }
 }

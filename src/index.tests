@@ -40,3 +40,46 @@ test "a heading can't move to where it is, or under itself" {
   expect index.move(at("a"), at("a")) fails :same_place
   expect index.move(at("a"), at("a: b: a")) fails :inside_itself
 }
+
+fn Index.arrows(self) -> List<Text> {
+  @pointers.map(pointer => "{pointer.from.label()} > {pointer.to.label()}").sorted()
+}
+
+test "a cross-reference needs pages to lead to, somewhere else" {
+  var index = index_of([("cars: tax", "2"), ("vans", "")])
+  index.refer(at("autos"), at("cars"))
+  expect index.has(at("autos")) and index.arrows() == ["autos > cars"]
+  expect index.refer(at("cars"), at(each("autos", "vans", "missing"))) fails :has_no_pages
+  expect index.refer(at("cars"), at(each("cars", "cars: tax"))) fails :in_line
+}
+
+test "both ends of a cross-reference follow their headings" {
+  var index = index_of([("cars: tax", "2"), ("duty", "5")])
+  index.refer(at("duty"), at("cars: tax"))
+  index.refer(at("cars"), at("duty"))
+  index.move(at("cars"), at("travel: cars"))
+  expect index.arrows() == ["duty > travel: cars: tax", "travel: cars > duty"]
+}
+
+test "a merge drops cross-references between the two, and repeated ones" {
+  var index = index_of([("autos", "1"), ("cars", "2"), ("roads", "3")])
+  index.refer(at("autos"), at("cars"))
+  index.refer(at("roads"), at("autos"))
+  index.refer(at("roads"), at("cars"))
+  index.move(at("cars"), at("autos"))
+  expect index.arrows() == ["roads > autos"]
+}
+
+test "when a heading's last pages move out, its readers are sent after them" {
+  var index = index_of([("fish: salmon", "2")])
+  index.refer(at("seafood"), at("fish"))
+  index.move(at("fish: salmon"), at("salmon"))
+  expect index.arrows() == ["fish > salmon", "seafood > salmon"]
+}
+
+test "moving a heading under one that redirects to it makes no loop" {
+  var index = index_of([("cars", "2")])
+  index.refer(at("autos"), at("cars"))
+  index.move(at("cars"), at("autos: cars"))
+  expect index.pointers.is_empty() and index.listing() == "autos [] autos: cars [2]"
+}

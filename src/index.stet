@@ -1,4 +1,6 @@
 // The index, and every change that can be made to it.
+part moving
+
 import ./heading { Heading, stays_within_or_moves }
 import ./locator { Locator }
 import ./pages { Pages, Spot, any_covers }
@@ -95,165 +97,6 @@ pub fn Index.refer(edit self, from: Heading, to: Heading) {
 
 spec fn has_same_pages(before: Headings, after: Headings) -> Bool {
   every heading: Heading, spot: Spot { lists(after, heading, spot) == lists(before, heading, spot) }
-}
-
-// Moves a heading and its subheadings. Each merges with any heading that's already in its new
-// place. Nesting, promoting, merging and renaming differ only in what `to` is.
-pub fn Index.move(edit self, from: Heading, to: Heading) {
-  require @has(from)
-
-  claim fails == to.is_within(from)
-  claim if fails { identical(self, old self) }
-  claim if succeeds { is_moved(old @headings, @headings, from, to) }
-  claim if succeeds {
-    every pointer in old @pointers { is_repaired(@headings, @pointers, pointer, from, to) }
-  }
-
-  if to == from { fail Refusal.same_place }
-  if to.is_within(from) { fail Refusal.inside_itself }
-
-  moved = with_moved(@headings, from, to)
-  var pointers = repaired_pointers(@headings, moved, @pointers, from, to)
-
-  // A heading that's left with no pages sends its readers after them.
-  if @has_pages(from) {
-    proof pages_are_found(@headings, moved, from, to, from, to)
-    for above, _ in moved {
-      invariant every pointer in pointers { is_useful(moved, pointer) }
-      invariant every pointer in @pointers { is_repaired(moved, pointers, pointer, from, to) }
-
-      if above != from and from.is_within(above) and not has_pages(moved, above) {
-        point(edit pointers, above, to)
-      }
-    }
-  }
-
-  @headings = moved
-  @pointers = pointers
-}
-
-// Both ends of a cross-reference follow their headings. If its target has just lost all its pages,
-// it follows those instead.
-fn repaired_pointers(
-  before: Headings,
-  after: Headings,
-  pointers: [Pointer],
-  from: Heading,
-  to: Heading,
-) -> List<Pointer> {
-  proved require is_moved(before, after, from, to) and after.has(to)
-  proved require every pointer in pointers { is_useful(before, pointer) }
-
-  claim every pointer in result { is_useful(after, pointer) }
-  claim every pointer in pointers { is_repaired(after, result, pointer, from, to) }
-
-  var repaired = List<Pointer>()
-  for at, pointer in pointers {
-    invariant every done in repaired { is_useful(after, done) }
-    invariant every done in pointers[..at] { is_repaired(after, repaired, done, from, to) }
-
-    followed = pointer.to.moved(from, to)
-    proof pages_are_found(before, after, pointer.to, followed, from, to)
-    target = if has_pages(after, followed) { followed } else { to }
-    point(edit repaired, pointer.from.moved(from, to), target)
-  }
-
-  repaired
-}
-
-proof fn pages_are_found(
-  before: Headings,
-  after: Headings,
-  target: Heading,
-  followed: Heading,
-  from: Heading,
-  to: Heading,
-) {
-  require is_moved(before, after, from, to)
-  require holds_pages(before, target) and target.lands_at(followed, from, to)
-
-  claim holds_pages(after, followed) or holds_pages(after, to)
-
-  prove every inner, pages in before {
-    if inner.lies_in(target) and not pages.is_empty() {
-      holds_pages(after, followed) or holds_pages(after, to)
-    }
-  } by {
-    prove has_arrived(after, inner, pages, from, to)
-    prove every place, _ in after {
-      if inner.lies_in(target) and inner.lands_at(place, from, to) {
-        place.lies_in(followed) or place.lies_in(to)
-      }
-    } by {
-      stays_within_or_moves(inner, place, target, followed, from, to)
-    }
-  }
-}
-
-// A cross-reference is dropped only if the reader would already be there.
-spec fn is_repaired(
-  after: Headings,
-  repaired: [Pointer],
-  pointer: Pointer,
-  from: Heading,
-  to: Heading,
-) -> Bool {
-  every source: Heading, followed: Heading {
-    if pointer.from.lands_at(source, from, to) and pointer.to.lands_at(followed, from, to) {
-      target = if holds_pages(after, followed) { followed } else { to }
-      source.is_in_line_with(target) or repaired.has(Pointer { from: source, to: target })
-    }
-  }
-}
-
-fn point(edit pointers: List<Pointer>, from: Heading, to: Heading) {
-  if not from.is_in_line_with(to) { pointers.push_unique(Pointer { from, to }) }
-}
-
-spec fn is_moved(before: Headings, after: Headings, from: Heading, to: Heading) -> Bool {
-  loses_nothing = every source, pages in before { has_arrived(after, source, pages, from, to) }
-  loses_nothing and invents_nothing(before, after, from, to)
-}
-
-spec fn has_arrived(
-  after: Headings,
-  source: Heading,
-  pages: Pages,
-  from: Heading,
-  to: Heading,
-) -> Bool {
-  has_a_place = any place, arrived in after {
-    source.lands_at(place, from, to) and (pages.locators.size == 0 or arrived.locators.size > 0)
-  }
-
-  has_a_place and every place: Heading, spot: Spot {
-    if source.lands_at(place, from, to) and pages.has(spot) { lists(after, place, spot) }
-  }
-}
-
-spec fn invents_nothing(before: Headings, after: Headings, from: Heading, to: Heading) -> Bool {
-  every place: Heading, spot: Spot {
-    if lists(after, place, spot) {
-      any source, pages in before { source.lands_at(place, from, to) and pages.has(spot) }
-    }
-  }
-}
-
-fn with_moved(headings: Headings, from: Heading, to: Heading) -> Headings {
-  claim is_moved(headings, result, from, to)
-  claim has_parents(result)
-
-  var moved: Headings = Map()
-  for source, pages in headings {
-    invariant has_parents(moved) and invents_nothing(headings, moved, from, to)
-    invariant every done, its_pages in headings {
-      _rest.has(done) or has_arrived(moved, done, its_pages, from, to)
-    }
-
-    post(edit moved, source.moved(from, to), pages.locators)
-  }
-
-  moved
 }
 
 // Adds pages to a heading, and creates it and those above it if they're missing.

@@ -3,7 +3,7 @@ part moving
 
 import ./heading { Heading, stays_within_or_moves }
 import ./locator { Locator }
-import ./pages { Pages, Spot, any_covers }
+import ./pages { Pages, Spot, any_covers, covers }
 
 type Headings = Map<Heading, Pages>
 
@@ -25,6 +25,7 @@ pub table Refusal | message: Str {
   inside_itself   | "A heading can't go under itself."
   has_no_pages    | "That heading has no pages to send a reader to."
   in_line         | "A heading can't refer to itself, or to one above or below it."
+  not_neighbors   | "Those aren't neighboring pages of this heading."
 }
 
 spec fn has_parents(headings: Headings) -> Bool {
@@ -97,6 +98,41 @@ pub fn Index.refer(edit self, from: Heading, to: Heading) {
 
 spec fn has_same_pages(before: Headings, after: Headings) -> Bool {
   every heading: Heading, spot: Spot { lists(after, heading, spot) == lists(before, heading, spot) }
+}
+
+// Makes one range of mentions on neighboring pages. Nothing else does.
+pub fn Index.join(edit self, heading: Heading, run: Locator) {
+  require @has(heading)
+
+  claim if fails { identical(self, old self) }
+  claim if succeeds {
+    every other: Heading, spot: Spot {
+      is_joined = other == heading and spot.runs_on and covers(run, spot)
+      lists(@headings, other, spot) == (lists(old @headings, other, spot) or is_joined)
+    }
+  }
+
+  if not @headings[heading].possible_joins().has(run) { fail Refusal.not_neighbors }
+  post(edit @headings, heading, [run])
+}
+
+// Moves some of a heading's locators down into a subheading, which may be new.
+pub fn Index.divide(edit self, heading: Heading, chosen: [Locator], subheading: Heading) {
+  require @has(heading) and subheading.is_within(heading)
+
+  claim every spot: Spot {
+    (lists(@headings, heading, spot) or lists(@headings, subheading, spot))
+      == (lists(old @headings, heading, spot) or lists(old @headings, subheading, spot))
+  }
+
+  claim every other: Heading, spot: Spot {
+    other == heading
+      or other == subheading
+      or lists(@headings, other, spot) == lists(old @headings, other, spot)
+  }
+
+  taken = @headings[heading].split_off(chosen)
+  post(edit @headings, subheading, taken)
 }
 
 // Adds pages to a heading, and creates it and those above it if they're missing.

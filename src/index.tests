@@ -83,3 +83,17 @@ test "moving a heading under one that redirects to it makes no loop" {
   index.move(at("cars"), at("autos: cars"))
   expect index.pointers.is_empty() and index.listing() == "autos [] autos: cars [2]"
 }
+
+test "a join makes one range, under one heading, of pages that are already there" {
+  var index = index_of([("cars", "1, 2, 5, 6"), ("vans", "1, 2")])
+  index.join(at("cars"), locators("1-2")[0])
+  expect index.listing() == "cars [1–2, 5, 6] vans [1, 2]"
+  expect index.join(at("cars"), locators("1-6")[0]) fails :not_neighbors
+}
+
+test "dividing moves the chosen pages into a subheading" {
+  var index = index_of([("cars", "1, 4-6, 9"), ("cars: tax", "6-7")])
+  index.divide(at("cars"), locators("4-6, 30"), at("cars: tax"))
+  index.divide(at("cars"), locators("9"), at("cars: fuel"))
+  expect index.listing() == "cars [1] cars: fuel [9] cars: tax [4–7]"
+}

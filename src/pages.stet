@@ -75,6 +75,52 @@ pub fn Pages.add_all(edit self, added: [Locator]) {
   }
 }
 
+// Takes out those of `chosen` that it has, and returns them.
+pub fn Pages.split_off(edit self, chosen: [Locator]) -> List<Locator> {
+  claim every spot: Spot {
+    (old self).has(spot) == (@has(spot) or any_covers(result, spot))
+  }
+
+  claim (old self).is_empty() == (@is_empty() and result.is_empty())
+
+  taken = @locators.filter(locator => chosen.has(locator))
+  @locators.retain(locator => not chosen.has(locator))
+  taken
+}
+
+// What the locators would be if all the neighbors were joined. Notes and figures never are.
+pub fn Pages.as_runs(self) -> List<Locator> {
+  claim every run in result { @has_each_page(run) }
+
+  var runs = List<Locator>()
+  for locator in @locators {
+    invariant every run in runs { @has_each_page(run) }
+
+    if runs.find_last_where(run => run.series == locator.series) is some(at)
+        and locator.series.mark.is_empty()
+        and runs[at].last == locator.first - 1 {
+      runs[at] = spanning(runs[at], locator)
+    } else {
+      runs.push(locator)
+    }
+  }
+
+  runs
+}
+
+// The ranges that the editor could make out of mentions on neighboring pages.
+pub fn Pages.possible_joins(self) -> List<Locator> {
+  claim every run in result { @has_each_page(run) }
+
+  @as_runs().filter(run => not @locators.has(run))
+}
+
+pub spec fn Pages.has_each_page(self, run: Locator) -> Bool {
+  every spot: Spot {
+    if covers(run, spot) and not spot.runs_on { @has(spot) }
+  }
+}
+
 pub fn Pages.label(self) -> Text { @locators.map(locator => locator.label()).join(", ") }
 
 fn share_a_page(a: Locator, b: Locator) -> Bool {

@@ -29,3 +29,11 @@ test "no page is listed twice or out of order" (ranges: List<(Start, Length)>) {
     Pages.of(ranges.map(((first, length)) => Locator { first, last: first + length })).locators
   for at in 1..locators.size { expect locators[at - 1].last < locators[at].first }
 }
+
+fn joins(text: Str) -> Text { Pages.of(pages(text).possible_joins()).label() }
+
+test "each run of neighbors could be joined" {
+  expect joins("iii, iv, 1, 2, 3, 7, 9-11, 12, 20-22") == "iii–iv, 1–3, 9–12"
+  expect joins("4, 4n, 5") == "4–5"
+  expect joins(each("", "4, 6", "4n, 5n", "iv, 5")) == ""
+}

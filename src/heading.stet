@@ -72,3 +72,9 @@ pub proof fn stays_within_or_moves(
     place.lies_in(followed) or place.lies_in(to)
   }
 }
+
+pub proof fn lying_in_is_transitive(outer: Heading) {
+  claim every inner: Heading, middle: Heading {
+    if inner.lies_in(middle) and middle.lies_in(outer) { inner.lies_in(outer) }
+  }
+}

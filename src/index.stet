@@ -1,7 +1,7 @@
 // The index, and every change that can be made to it.
 part moving
 
-import ./heading { Heading, stays_within_or_moves }
+import ./heading { Heading, lying_in_is_transitive, stays_within_or_moves }
 import ./locator { Locator }
 import ./pages { Pages, Spot, any_covers, covers }
 
@@ -11,9 +11,18 @@ type Headings = Map<Heading, Pages>
 // and reads "See".
 pub data Pointer { from: Heading, to: Heading }
 
+// Two headings for one subject, which ought to list the same pages. This is never printed.
+pub data Synonyms { first: Heading, second: Heading }
+
+// A cross-reference from the rough index that leads nowhere useful. It's kept for the editor, and
+// never printed.
+pub data Query { from: Heading, wording: Text }
+
 pub type Index {
   pub readonly headings: Headings = Map(),
   pub readonly pointers: List<Pointer> = [],
+  pub readonly synonyms: List<Synonyms> = [],
+  pub readonly queries: List<Query> = [],
 }
   // No subheading is left without the heading above it.
   claim has_parents(@headings)
@@ -24,7 +33,8 @@ pub table Refusal | message: Str {
   same_place      | "It's already there."
   inside_itself   | "A heading can't go under itself."
   has_no_pages    | "That heading has no pages to send a reader to."
-  in_line         | "A heading can't refer to itself, or to one above or below it."
+  in_line         | "A heading can't be linked to itself, or to one above or below it."
+  has_pages       | "Its pages would be lost. Merge it into another heading instead."
   not_neighbors   | "Those aren't neighboring pages of this heading."
 }
 
@@ -94,6 +104,65 @@ pub fn Index.refer(edit self, from: Heading, to: Heading) {
 
   post(edit @headings, from, [])
   @pointers.push_unique(Pointer { from, to })
+}
+
+pub fn Index.remove_pointer(edit self, removed: Pointer) {
+  @pointers.retain(pointer => pointer != removed)
+}
+
+pub fn Index.mark_synonyms(edit self, first: Heading, second: Heading) {
+  require @has(first) and @has(second)
+
+  if first.is_in_line_with(second) { fail Refusal.in_line }
+  add_pair(edit @synonyms, first, second)
+}
+
+pub fn Index.unmark_synonyms(edit self, removed: Synonyms) {
+  @synonyms.retain(synonyms => synonyms != removed)
+}
+
+fn add_pair(edit synonyms: List<Synonyms>, first: Heading, second: Heading) {
+  if first.is_in_line_with(second) or synonyms.has(Synonyms { first: second, second: first }) {
+    return
+  }
+
+  synonyms.push_unique(Synonyms { first, second })
+}
+
+pub fn Index.add_query(edit self, query: Query) {
+  require @has(query.from)
+
+  @queries.push_unique(query)
+}
+
+pub fn Index.remove_query(edit self, removed: Query) { @queries.retain(query => query != removed) }
+
+// Removes a heading and its subheadings, if none of them has pages.
+pub fn Index.remove(edit self, removed: Heading) {
+  claim fails == old @has_pages(removed)
+  claim has_same_pages(old @headings, @headings)
+
+  if @has_pages(removed) { fail Refusal.has_pages }
+
+  remove_branch(edit @headings, removed)
+  @pointers.retain(pointer => not pointer.from.is_within(removed))
+  @synonyms.retain(pair => not (pair.first.is_within(removed) or pair.second.is_within(removed)))
+  @queries.retain(query => not query.from.is_within(removed))
+}
+
+fn remove_branch(edit headings: Headings, removed: Heading) {
+  proved require has_parents(headings) and not holds_pages(headings, removed)
+
+  claim has_parents(headings) and has_same_pages(old headings, headings)
+  claim every heading, _ in old headings { heading.lies_in(removed) or headings.has(heading) }
+  claim every heading: Heading {
+    if holds_pages(old headings, heading) {
+      holds_pages(headings, heading) and not heading.lies_in(removed)
+    }
+  }
+
+  proof lying_in_is_transitive(removed)
+  headings.retain((heading, _) => not heading.is_within(removed))
 }
 
 spec fn has_same_pages(before: Headings, after: Headings) -> Bool {

@@ -97,3 +97,27 @@ test "dividing moves the chosen pages into a subheading" {
   index.divide(at("cars"), locators("9"), at("cars: fuel"))
   expect index.listing() == "cars [1] cars: fuel [9] cars: tax [4–7]"
 }
+
+test "synonyms and queries follow their headings, and a merge settles a pair" {
+  var index = index_of([("autos", "1"), ("cars", "2")])
+  index.mark_synonyms(at("autos"), at("cars"))
+  index.mark_synonyms(at("cars"), at("autos"))
+  index.add_query(Query { from: at("cars"), wording: "lorries" })
+  index.move(at("cars"), at("motors"))
+  expect index.synonyms == [Synonyms { first: at("autos"), second: at("motors") }]
+
+  index.move(at("motors"), at("autos"))
+  expect index.synonyms.is_empty()
+  expect index.queries == [Query { from: at("autos"), wording: "lorries" }]
+}
+
+test "a heading can be removed only if it has no pages, and its links go with it" {
+  var index = index_of([("cars: tax", "2")])
+  index.refer(at("autos: old"), at("cars"))
+  index.mark_synonyms(at("cars"), at("autos"))
+  index.add_query(Query { from: at("autos"), wording: "lorries" })
+  expect index.remove(at("cars")) fails :has_pages
+
+  index.remove(at("autos"))
+  expect index == index_of([("cars: tax", "2")])
+}

@@ -34,6 +34,18 @@ pub fn Index.move(edit self, from: Heading, to: Heading) {
 
   @headings = moved
   @pointers = pointers
+  @synonyms = moved_synonyms(@synonyms, from, to)
+  @queries =
+    Set.of(@queries.map(query => Query { ..query, from: query.from.moved(from, to) })).keys()
+}
+
+fn moved_synonyms(synonyms: [Synonyms], from: Heading, to: Heading) -> List<Synonyms> {
+  var moved = List<Synonyms>()
+  for pair in synonyms {
+    add_pair(edit moved, pair.first.moved(from, to), pair.second.moved(from, to))
+  }
+
+  moved
 }
 
 // Both ends of a cross-reference follow their headings. If its target has just lost all its pages,

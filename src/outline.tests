@@ -1,0 +1,42 @@
+import ./helpers { at, locators }
+
+fn expect_order(labels: [Str]) {
+  var index = Index.new()
+  for _, label in reverse labels { index.add(at(label), []) }
+  expect entries_of(index).map(entry => entry.heading.label()) == labels.map(label => Text(label))
+}
+
+test "headings sort word by word, whatever their case, accents or quotation marks" {
+  expect_order(["eagles", "Émile", "“Endymion”", "New, Arthur", "New Deal", "New York", "newts"])
+}
+
+test "numbers come first, in order of size" {
+  expect_order(["3M", "20 questions", "1984", "Apollo 8", "Apollo 13"])
+}
+
+test "a subheading's opening prepositions don't count" {
+  expect_order([
+    "dogs", "dogs: in the army", "dogs: breeds", "dogs: of", "dogs: and wolves", "dogs at sea",
+  ])
+}
+
+test "headings that differ only in case keep their own subheadings" {
+  expect_order(["Turkey", "Turkey: wars", "turkey", "turkey: roast"])
+}
+
+test "an entry says see, or see also if it or a subheading has pages" {
+  var index = Index.new()
+  index.add(at("cars: tax"), locators("4"))
+  index.add(at("buses"), locators("5"))
+  index.refer(at("autos"), at("cars"))
+  index.refer(at("autos"), at("buses"))
+  index.refer(at("cars"), at("buses"))
+  entries = entries_of(index)
+  expect entries[0].pointer_words() == "see" and entries[0].targets == [at("buses"), at("cars")]
+  expect entries[2].pointer_words() == "see also"
+}
+
+test "a heading is filed under its first letter" {
+  expect initial(at("“Émile”: plot")) == 'e'
+  expect initial(at(each("1984", "?"))) is none
+}

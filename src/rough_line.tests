@@ -1,0 +1,91 @@
+// Shows what a subheading's line is taken to mean, as "name | pages | references".
+fn meaning(text: Str) -> Text {
+  line = parse(text, is_main: false)
+  pages = line.locators.map(locator => locator.label()).join(" ")
+  references = line.references.map(each => "{each.relation.name} {each.wording}").join(" + ")
+  "{line.name else "-"} | {pages} | {references}"
+}
+
+test "a name is followed by its pages" {
+  text = each("dogs, xi, 4-6", "dogs,xi,4-6.", "dogs\txi, 4-6", "dogs  xi,  4-6,", "dogs:, xi, 4-6")
+  expect meaning(text) == "dogs | xi 4–6 | "
+}
+
+test "a name may have commas and numbers" {
+  expect meaning("Churchill, John, 1st Duke, 4") == "Churchill, John, 1st Duke | 4 | "
+  expect meaning("1984, 4") == "1984 | 4 | " and meaning("Apollo 13, 4") == "Apollo 13 | 4 | "
+  expect meaning(`elections\, 1984, 4`) == "elections, 1984 | 4 | "
+}
+
+test "a mistyped page is refused, and not taken for part of the name" {
+  expect parse("dogs, 4, 9-7, 12", true) fails BadPage { text: "9-7" }
+  expect parse("dogs, 4 7", true) fails BadPage { text: "4 7" }
+  expect parse("dogs, 4; cats, 7", true) fails BadPage { text: "4; cats" }
+  expect parse("dogs, 4, passim", true) fails BadPage { text: "passim" }
+}
+
+test "cross-references come in the usual styles" {
+  expect meaning(each("autos. See cars", "autos, see cars", "autos (see cars)"))
+    == "autos |  | see cars"
+  expect meaning(
+    each("dogs, 4. See also cats", "dogs, 4 see also cats", "dogs, 4 (see also cats).")
+  ) == "dogs | 4 | see_also cats"
+  expect meaning("See a; b: c; see also d") == "- |  | see a + see b: c + see_also d"
+  expect meaning("same as cars") == "- |  | same_as cars"
+}
+
+test "pages may come after a cross-reference in parentheses" {
+  expect meaning("dogs (see also Pluto (dog)), 4") == "dogs | 4 | see_also Pluto (dog)"
+}
+
+test "a name may have the word see" {
+  name = each("Holy See of Rome", "Rome, See of Peter", "what to see in Rome", "foresee also x")
+  expect meaning("{name}, 4") == "{name} | 4 | "
+  expect parse("See No Evil, 4", is_main: true).name == "See No Evil"
+}
+
+test "an initial keeps its period" {
+  expect meaning("U.S. See America") == "U.S. |  | see America"
+  expect meaning("Lewis, C. See Narnia") == "Lewis, C. |  | see Narnia"
+  expect meaning("vitamin C. See diet") == "vitamin C |  | see diet"
+}
+
+test "a name gets backslashes only if it needs them" {
+  expect spell_name("Lewis, C. S.: a life") == "Lewis, C. S.: a life"
+  expect spell_name("elections, 1984") == `elections\, 1984`
+  expect spell_name("see of Rome") == `\see of Rome`
+}
+
+const awkward_pieces: List<Text> = [
+  "see ",
+  "See also ",
+  "same as ",
+  ", ",
+  ". ",
+  "(",
+  ")",
+  ";",
+  ":",
+  `\`,
+  "12",
+  "iv",
+  "é",
+  " ",
+  "U.S.",
+  "-",
+]
+
+fn awkward_text(picks: [u8]) -> Text {
+  picks.first_items(8).map(pick => awkward_pieces[pick % awkward_pieces.size]).join("")
+}
+
+test "any name reads back, with or without pages" (picks: List<u8>, other: Text, is_main: Bool) {
+  name = tidy_name(each(awkward_text(picks), other)) else return
+  expect parse(spell_name(name), is_main) == Line { name }
+  expect parse("{spell_name(name)}, 7", is_main)
+    == Line { name, locators: [Locator { first: 7, last: 7 }] }
+}
+
+test "any line is read or refused" (picks: List<u8>, other: Text, is_main: Bool) {
+  _ = parse(each(awkward_text(picks), other), is_main) catch BadPage(_) { return }
+}

@@ -1,0 +1,183 @@
+// Reads a rough index, and writes work in progress in the same form.
+import unicode
+import ./heading { Heading }
+import ./index { Index, Query }
+import ./outline { Entry }
+import ./rough_line { Reference, Relation, spell_name, spell_target }
+
+pub data Mistake { line_number: Int, message: Text }
+pub data Unreadable { mistakes: List<Mistake> }
+
+// A reference can't be followed until every heading has been read.
+data Pending { from: Heading, reference: Reference, line_number: Int }
+
+pub fn read(text: Str) -> Index {
+  var index = Index.new(), pending = List<Pending>(), mistakes = List<Mistake>()
+
+  // The headings that the next line could go under, each with its indentation.
+  var open = List<(Size, Heading)>()
+  for Source { line_number, indent, content } in logical_lines(text) {
+    open.retain(((open_indent, _)) => open_indent < indent)
+    parent = open.last().map(((_, heading)) => heading)
+    line = rough_line.parse(content, is_main: parent is none) catch bad {
+      mistakes.push(Mistake { line_number, message: `can't read "` + bad.text + `" as a page` })
+      continue
+    }
+
+    heading = heading_of(line, parent) else {
+      mistakes.push(Mistake { line_number, message: "there's no heading" })
+      continue
+    }
+
+    if line.name is not none { open.push((indent, heading)) }
+    index.add(heading, line.locators)
+    for reference in line.references {
+      pending.push(Pending { from: heading, reference, line_number })
+    }
+  }
+
+  mistakes.extend(link(edit index, pending))
+  if not mistakes.is_empty() { fail Unreadable { mistakes } }
+  index
+}
+
+// Unlike the finished index, this keeps synonyms and queries, and wraps no lines.
+pub fn write(entries: [Entry]) -> Text {
+  var text = ""
+  for entry in entries {
+    indent = "  ".repeat(entry.heading.depth())
+    text.add("{indent}{spell_name(entry.heading.name())}")
+    if not entry.pages.is_empty() { text.add(", {entry.pages.label()}") }
+    text.add("\n")
+
+    for wording in entry.targets.map(target => spell_target(target)) + entry.queries {
+      // "see" and "also rans" would be read back as "see also" and "rans".
+      words = if wording.lower_ascii().starts_with("also ") {
+        "see also"
+      } else {
+        entry.pointer_words()
+      }
+
+      text.add("{indent}  {words} {wording}\n")
+    }
+
+    for synonym in entry.synonyms { text.add("{indent}  same as {spell_target(synonym)}\n") }
+  }
+
+  text
+}
+
+data Source { line_number: Int, indent: Size, content: Text }
+
+// Drops blank lines, and mends a list of pages that was broken over several.
+fn logical_lines(text: Str) -> List<Source> {
+  var sources = List<Source>()
+  for at, line in text.trim_prefix("\u{feff}").replace("\r\n", "\n").split_in(line_ends).list() {
+    (margin, rest) = unicode.split_prefix_where(line, char => char.is_space())
+    content = unicode.trim(rest).replace("\u{a0}", " ")
+    if content.is_empty() { continue }
+
+    indent = margin.char_count() + 7 * margin.count("\t")
+    if edit sources.last() is some(previous)
+        and indent > previous.indent
+        and rough_line.is_continued(previous.content, content) {
+      previous.content.add(" {content}")
+    } else {
+      sources.push(Source { line_number: at + 1, indent, content })
+    }
+  }
+
+  sources
+}
+
+const line_ends = ascii_set("\r\n")
+
+fn heading_of(line: rough_line.Line, parent: Heading?) -> Heading? {
+  name = line.name else return if line.locators.is_empty() { parent } else { none }
+  if parent is some(above) { above.child(name) } else { Heading.main(name) }
+}
+
+// Turns each reference into cross-references, a pair of synonyms or a query.
+fn link(edit index: Index, pending: [Pending]) -> List<Mistake> {
+  directory = Directory.of(index.headings.keys())
+  var onward = Map<Heading, List<Heading>>(), mistakes = List<Mistake>()
+  for Pending { from, reference, .. } in pending {
+    if reference.relation is not :same_as and directory.find(reference.wording) is some(to) {
+      onward.get_or_insert(from, []).push(to)
+    }
+  }
+
+  for Pending { from, reference, line_number } in pending {
+    named = directory.find(reference.wording)
+    if reference.relation is :same_as {
+      if named is some(other) and not from.is_in_line_with(other) {
+        index.mark_synonyms(from, other) catch _ { panic("they aren't in line") }
+      } else {
+        mistakes.push(Mistake {
+          line_number,
+          message: `no other heading is "` + reference.wording + `"`,
+        })
+      }
+
+      continue
+    }
+
+    ends = if named is some(to) { chain_ends(index, onward, to) } else { [] }
+    targets = ends.filter(end => not from.is_in_line_with(end))
+    if targets.is_empty() { index.add_query(Query { from, wording: reference.wording }) }
+
+    // A plain "see" says that the two mean the same, so pages under both ought to agree.
+    is_synonym = reference.relation is :see and index.has_pages(from)
+    for target in targets {
+      index.refer(from, target) catch _ { panic("a chain ends at a heading with pages") }
+      if is_synonym {
+        index.mark_synonyms(from, target) catch _ { panic("they aren't in line") }
+      }
+    }
+  }
+
+  mistakes
+}
+
+// The headings with pages that a reader reaches from `start`, through any that merely redirect.
+fn chain_ends(index: Index, onward: Map<Heading, List<Heading>>, start: Heading) -> List<Heading> {
+  var reached = Set.of([start]), ends = List<Heading>(), next = 0
+  while next < reached.size {
+    heading = reached.key_at(next)
+    if index.has_pages(heading) {
+      ends.push(heading)
+    } else if onward.get(heading) is some(targets) {
+      reached.extend(targets)
+    }
+
+    next += 1
+  }
+
+  ends
+}
+
+// Finds the heading that a reference means.
+type Directory { exact: Map<Text, Heading>, loose: Map<Text, List<Heading>> }
+
+fn Directory.of(headings: [Heading]) -> Directory {
+  Directory {
+    exact: Map.of(headings, heading => (spell_target(heading), heading)),
+    loose: headings.group_by(heading => loose_key(spell_target(heading))),
+  }
+}
+
+fn Directory.find(self, wording: Str) -> Heading? {
+  for spelling in [wording, wording.trim_suffix("."), wording.trim_prefix("under ")] {
+    if @exact.get(spelling) is some(heading) { return heading }
+    if @loose.get(loose_key(spelling)) is some([only]) { return only }
+  }
+
+  none
+}
+
+// Case doesn't count, and nor does the punctuation between a heading and its subheading.
+fn loose_key(wording: Str) -> Text {
+  unicode.name_key(wording.split_in(separators).filter(word => not word.is_empty()).join(" "))
+}
+
+const separators = ascii_set(` ,.:;\`)

@@ -1,0 +1,54 @@
+import ./helpers { at }
+import ./outline { entries_of }
+
+fn tidied(text: Str) -> Text { write(entries_of(read(text))) }
+
+test "indentation makes subheadings, and repeated headings are combined" {
+  rough =
+    "\u{feff}dogs, 9\r\n\tfood, 4\r\n\t\tdry, 5\r\n\r\n\tbreeds, 2\rcats, 1\ndogs, 3-9\n food, 6"
+  expect tidied(rough) == "cats, 1\ndogs, 3–9\n  breeds, 2\n  food, 4, 6\n    dry, 5\n"
+  expect tidied("") == ""
+}
+
+test "a list of pages may run over several lines" {
+  expect tidied("wars, 1,\n    2, 3,\n    4\n  1812, 7") == "wars, 1, 2, 3, 4\n  1812, 7\n"
+}
+
+test "a target is found whatever its case or punctuation" {
+  wording = each("dogs: food", "Dogs, food.", "under dogs: food")
+  expect tidied("bones. See {wording}\ndogs\n food, 4")
+    == "bones\n  see dogs: food\ndogs\n  food, 4\n"
+}
+
+test "a target that could be either of two headings is a query" {
+  index = read("Turkey, 1\nturkey, 2\nAnkara. See Turkey.\nfowl. See TURKEY")
+  expect index.pointers.map(pointer => pointer.to) == [at("Turkey")]
+  expect index.queries == [Query { from: at("fowl"), wording: "TURKEY" }]
+}
+
+test "a chain of redirects is shortened" {
+  expect tidied("a. See b\nb. See c; d\nc, 1\nd, 2")
+    == "a\n  see c\n  see d\nb\n  see c\n  see d\nc, 1\nd, 2\n"
+}
+
+test "loops and dead ends become queries, which are written back" {
+  rough = "a\n  see b\nb\n  see a\nc\n  see nothing\nd, 1\n  see also e\ne\n  see d\n"
+  index = read(rough)
+  expect index.pointers.map(pointer => pointer.from) == [at("e")] and index.queries.size == 4
+  expect tidied(rough) == rough
+}
+
+test "a heading that has pages and says see is a synonym" {
+  expect tidied("autos, 3. See cars\ncars, 4")
+    == "autos, 3\n  see also cars\n  same as cars\ncars, 4\n  same as autos\n"
+}
+
+test "every line that can't be read is reported" {
+  _ = read("dogs, 9-7\n\n, 4\ncats, 1\n  same as lions") catch e {
+    expect e.mistakes.map(mistake => "{mistake.line_number} {mistake.message}")
+      == [`1 can't read "9-7" as a page`, "3 there's no heading", `5 no other heading is "lions"`]
+    return
+  }
+
+  expect false
+}

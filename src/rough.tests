@@ -1,4 +1,4 @@
-import ./helpers { at }
+import ./helpers { Step, at, index_after }
 import ./outline { entries_of }
 
 fn tidied(text: Str) -> Text { write(entries_of(read(text))) }
@@ -51,4 +51,33 @@ test "every line that can't be read is reported" {
   }
 
   expect false
+}
+
+test "whatever the editor has done, it reads back the same" (steps: List<Step>) {
+  index = index_after(steps)
+  reopened = read(write(entries_of(index)))
+  expect reopened.headings == index.headings and reopened.queries.is_empty()
+  expect Set.of(reopened.pointers) == Set.of(index.pointers)
+  expect entries_of(reopened) == entries_of(index)
+}
+
+const rough_pieces: List<Text> = [
+  "\n",
+  "\n  ",
+  "a",
+  "b",
+  "a: b",
+  ", 1",
+  ", 2-3",
+  ". See ",
+  "see also ",
+  "; ",
+  ",",
+  `\`,
+]
+
+test "any text is refused, or is read and can be saved and reopened" (picks: List<u8>) {
+  text = picks.map(pick => rough_pieces[pick % rough_pieces.size]).join("")
+  index = read(text) catch Unreadable(_) { return }
+  expect entries_of(read(write(entries_of(index)))) == entries_of(index)
 }

@@ -1,0 +1,96 @@
+import ./helpers { Step, index_after }
+import ./outline { entries_of }
+import ./rough
+
+const sample = """
+  dogs, 1, 7-9. See also wolves
+    breeds, 2
+      hounds, 3
+      pugs, 4
+    food, 5. See also wolves
+    teeth. See wolves: jaws
+  dingoes. See dogs; wolves
+  wolves
+    jaws
+      bite, 11
+  """
+
+fn set(text: Str, style: Style, width: Width) -> List<Text> {
+  lines_of(entries_of(rough.read(text)), Layout { style, width })
+}
+
+test "indented style gives each heading a line, and indents what runs over" {
+  expect set(sample, :indented, 24).join("\n") == """
+    dingoes. See dogs;
+        wolves
+    dogs, 1, 7–9. See also
+          wolves
+      breeds, 2
+        hounds, 3
+        pugs, 4
+      food, 5 (see also
+          wolves)
+      teeth (see wolves:
+          jaws)
+
+    wolves
+      jaws
+        bite, 11
+    """
+}
+
+test "paragraph style runs the subheadings in" {
+  expect set(sample, :paragraph, 40).join("\n") == """
+    dingoes. See dogs; wolves
+    dogs, 1, 7–9: breeds, 2 (hounds, 3;
+      pugs, 4); food, 5 (see also wolves);
+      teeth (see wolves: jaws). See also
+      wolves
+
+    wolves: jaws (bite, 11)
+    """
+}
+
+test "a line may fill the column exactly, and a wide character counts as two" {
+  expect set("café, 1-2", :paragraph, 9) == ["café, 1–2"]
+  expect set("東京都, 1-2", :paragraph, 10) == ["東京都,", "  1–2"]
+}
+
+test "queries and synonyms aren't printed, and a period isn't doubled" {
+  expect set("U.S. See USA; nowhere\n same as USA\nUSA, 1", :indented, 40)
+    == ["U.S. See USA", "USA, 1"]
+}
+
+test "an empty index takes no lines" {
+  layout = Layout { style: :indented, width: 40 }
+  expect finished_text(lines_of([], layout), layout)
+    == "\n[0 lines of 40 characters, indented style]\n"
+}
+
+const punctuation = ascii_set(" ,.:;()")
+
+fn bare_words(text: Str) -> List<Text> {
+  text.split_in(punctuation)
+    .filter(word => not word.is_empty())
+    .map(word => Text(word).lower_ascii())
+}
+
+test "every name, page and cross-reference is printed once, within the column" (
+  steps: List<Step>,
+  style: Style,
+  extra: u8,
+) {
+  index = index_after(steps)
+  layout = Layout { style, width: 1 + extra % 60 }
+  lines = lines_of(entries_of(index), layout)
+  expect lines.all(line => unicode.display_width(line) <= layout.width or line.words().count() == 1)
+
+  listed = index.headings.map((heading, pages) => "{heading.name()} {pages.label()}")
+  targets = index.pointers.map(pointer => pointer.to.label())
+  expected = bare_words((listed + targets).join(" ")).filter(word => word is not "see" | "also")
+  printed = bare_words(lines.join(" ")).filter(word => word is not "see" | "also")
+  expect printed.sorted() == expected.sorted()
+
+  saved = finished_text(lines, layout).lines().map(line => Text(line))
+  expect saved[saved.size - 1].starts_with("[{saved.size - 2} line")
+}

@@ -4,9 +4,11 @@
 import cli
 import io
 import screen_io { ScreenIo }
+import system
 import terminal
 import extra/term_ui as ui
 import ./app { App }
+import ./rough
 import ./view
 
 // Rearranges the book index in INDEX.
@@ -30,10 +32,19 @@ fn run_on_screen(edit app: App) -> ui.Ending {
   ending
 }
 
+fn report_mistakes(mistakes: [rough.Mistake]) -> u8 {
+  for mistake in mistakes {
+    Log.line("bookindex: line {mistake.line_number}: {system.unquoted_line(mistake.message)}")
+  }
+
+  io.report(1, `bookindex: if a comma is part of a heading, write it as \,`)
+}
+
 fn main() -> u8 {
   options = cli.read<Options>("bookindex") catch e { return cli.report(e) }
   text = io.read_text(options.index.path()) catch e { return io.report(1, "bookindex: {e}") }
-  var app = App { lines: text.lines().map(line => Text(line)) }
+  index = rough.read(text) catch e { return report_mistakes(e.mistakes) }
+  var app = App.new(index)
   ending = run_on_screen(edit app) catch e {
     return io.report(1, "bookindex: can't use the terminal: {e}")
   }

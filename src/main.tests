@@ -42,3 +42,9 @@ test "it says so if there's no terminal" {
   Terminal.attached = false
   expect main() == 1 and Log.lines.any(line => line.contains("can't use the terminal"))
 }
+
+test "an index that can't be read is refused, with the lines at fault" {
+  Fs.files["index.txt"] = copy "cats, 3\ndogs, 9-7\n".bytes
+  Stdin.after(1s, "q")
+  expect main() == 1 and Log.lines[0] == `bookindex: line 2: can't read "9-7" as a page`
+}

@@ -1,9 +1,95 @@
-// What the screen shows, and what each key does.
+// The outline's screen, and what each key does there.
 import extra/term_ui as ui
+import extra/tui { Run, Style }
 import ./app { App }
+import ./flags { Flag }
+import ./heading { Heading }
+import ./outline { Entry }
+
+const muted = Style { dim: true }
+const page_style = Style { color: :cyan }
+const flag_style = Style { color: :yellow }
 
 pub fn show(edit app: App) {
-  app.selected = ui.list("outline", app.lines.size, app.selected, row => ui.label(app.lines[row]))
+  // A notice lasts until the next key.
+  ui.intercept_keys(_ => {
+    app.notice = none
+    false
+  })
+
+  title_bar(app)
+  app.selected = ui.list("outline", app.draft.entries.size, app.selected, row => {
+    outline_row(app.draft.entries[row], app.draft.flags[row])
+  })
+
+  details(app)
+  status_line(app)
+  outline_keys(edit app)
+}
+
+fn outline_keys(edit app: App) {
+  if ui.is_pressed(:char('f'), help: "next flag") { app.go_to_next_flag() }
   if ui.is_pressed(:char('q'), help: "quit") { ui.quit() }
-  ui.key_help()
+}
+
+fn title_bar(app: App) {
+  headings = app.draft.entries.size.with_noun("heading", "headings")
+  flags = app.draft.flags.sum(each => each.size).with_noun("flag", "flags")
+  ui.label("{headings} · {flags}", style: Style { bold: true })
+}
+
+fn outline_row(entry: Entry, flags: [Flag]) {
+  depth = entry.heading.depth()
+  var runs: List<Run> = [
+    Run { text: "{"  ".repeat(depth)}{entry.heading.name()}", style: Style { bold: depth == 0 } },
+  ]
+  if not entry.pages.is_empty() {
+    runs.push(Run { text: "  {entry.pages.label()}", style: page_style })
+  }
+
+  if not entry.targets.is_empty() {
+    runs.push(Run {
+      text: "  {entry.pointer_words()} {labels(entry.targets)}",
+      style: Style { italic: true, color: :green },
+    })
+  }
+
+  ui.row(() => {
+    ui.styled_text(runs, wraps: false, width: :fill)
+    if not flags.is_empty() {
+      ui.label(
+        " ! {Set.of(flags.map(flag => Text(flag.tag()))).keys().join(" ")} ",
+        style: flag_style,
+      )
+    }
+  })
+}
+
+// The flags come first, since what doesn't fit is cut off.
+fn details(app: App) {
+  entry = app.entry() else return ui.label("This index has no headings.", style: muted)
+  ui.panel(entry.heading.label(), height: :fixed(7), padding: (1, 0), border_style: muted, () => {
+    for flag in app.draft.flags[app.selected] { ui.text(flag.advice(), style: flag_style) }
+
+    incoming = app.draft.index.pointers.filter(pointer => pointer.to == entry.heading)
+    detail("Pages", entry.pages.label())
+    detail(if entry.is_bare { "See" } else { "See also" }, labels(entry.targets))
+    detail("Reached from", labels(incoming.map(pointer => pointer.from)))
+    detail("Same as", labels(entry.synonyms))
+  })
+}
+
+fn detail(title: Str, content: Str) {
+  if content.is_empty() { return }
+  ui.styled_text([Run { text: "{title}  ", style: muted }, Run { text: content }])
+}
+
+fn labels(headings: [Heading]) -> Text { headings.map(heading => heading.label()).join("; ") }
+
+fn status_line(app: App) {
+  notice = app.notice else return ui.key_help()
+  ui.text(notice.text, style: Style {
+    color: if notice.is_warning { :red } else { :green },
+    bold: true,
+  })
 }

@@ -1,8 +1,39 @@
 // A Session runs the view with no terminal.
+import ./rough
 
-test "the arrows move through the index" {
-  var app = App { lines: ["cats, 3", "dogs, 5"] }, session = ui.Session.new((80, 24))
-  session.send_keys("\x1b[B")
-  frame = session.render((edit provider) => with ui.View = edit provider { show(edit app) })
-  expect frame.text().contains("cats, 3") and ui.highlighted_text(frame).contains("dogs, 5")
+const down = "\x1b[B"
+
+type Desk { app: App, session: ui.Session }
+
+fn open(text: Str) -> Desk {
+  Desk { app: App.new(rough.read(text)), session: ui.Session.new((80, 24)) }
+}
+
+// Returns the text on the screen afterward.
+fn Desk.press(edit self, keys: Str) -> ignorable Text {
+  @session.send_keys(keys, uses_alt: false)
+  @session.render((edit provider) => with ui.View = edit provider { show(edit @app) }).text()
+}
+
+fn Desk.selection(self) -> Text? { @app.entry().map(entry => entry.heading.label()) }
+
+test "the outline shows pages, cross-references and flags" {
+  screen = open("dogs, 5\n food, 7-9\ncats, 3. See also dogs").press(down)
+  expect screen.contains("3 headings · 1 flag") and screen.contains("cats  3  see also dogs")
+  expect screen.contains("  food  7–9") and screen.contains("! lone")
+  expect screen.contains("Reached from  cats")
+}
+
+test "f goes round the flags, and the advice is shown" {
+  var desk = open("a, 1\nb\nc, 2\nd. See nothing")
+  expect desk.press("f").contains("Nothing is listed here") and desk.selection() == "b"
+  expect desk.press("f").contains("“See nothing” leads nowhere") and desk.selection() == "d"
+  desk.press("f")
+  expect desk.selection() == "b"
+}
+
+test "a notice lasts until the next key" {
+  var desk = open(each("", "a, 1"))
+  expect desk.press("f").contains("Nothing is flagged.")
+  expect not desk.press(down).contains("Nothing is flagged.")
 }

@@ -28,7 +28,7 @@ fn main() {
   :started(child) = exec.start("{program} index.txt", options) else panic("it didn't start")
   terminal = Exec.stream(child, :input) else panic("it has no terminal")
   var screen = tui.Pane.new(80, 24, 0)
-  wait_for(terminal, edit screen, "cats, 3")
+  wait_for(terminal, edit screen, "cats  3")
   terminal.add("q".bytes)
 
   // Read to the end, since it can't end while the terminal's buffer is full.

@@ -1,6 +1,7 @@
 // The state of the interface, and what the editor can do to it. There are no ports here.
 import ./flags { Flag, flags_of }
-import ./index { Index }
+import ./heading { Heading }
+import ./index { Index, Refusal }
 import ./outline { Entry, entries_of }
 
 // An index with what's worked out from it. `flags` has a list for each entry.
@@ -13,12 +14,17 @@ fn Draft.of(take index: Frozen<Index>) -> Frozen<Draft> {
 
 pub data Notice { text: Text, is_warning: Bool = false }
 
+// A state to undo or redo to.
+data Version { index: Frozen<Index>, selected: Size }
+
 // This is copied for every key, so the large parts are Frozen.
 pub type App {
   pub readonly draft: Frozen<Draft>,
   // A row of the outline, or 0 if that's empty.
   pub selected: Size = 0,
   pub notice: Notice? = none,
+  past: List<Version> = [],
+  undone: List<Version> = [],
 }
 
 pub fn App.new(take index: Index) -> App { App { draft: Draft.of(Frozen.of(index)) } }
@@ -28,6 +34,45 @@ pub fn App.entry(self) -> read Entry? { @draft.entries.get(@selected) }
 pub fn App.tell(edit self, text: Str) { @notice = Notice { text } }
 
 pub fn App.warn(edit self, text: Str) { @notice = Notice { text, is_warning: true } }
+
+pub fn App.select(edit self, heading: Heading) {
+  if @draft.entries.find_where(entry => entry.heading == heading) is some(row) { @selected = row }
+}
+
+// Every edit goes through here, so that each is one step to undo, and one that's refused partway
+// changes nothing. `apply` returns what to tell the editor. `focus` is selected if it's there.
+pub fn App.change(edit self, focus: Heading, apply: fn(edit Index) -> Text fails Refusal) {
+  var index = copy @draft.index.value
+  report = apply(edit index) catch refusal { return @warn(refusal.message) }
+  if index == @draft.index.value { return @tell("That changes nothing.") }
+
+  @past.push(@version())
+  @undone.clear()
+  @restore(Version { index: Frozen.of(index), selected: @selected })
+  @select(focus)
+  @tell(report)
+}
+
+pub fn App.undo(edit self) {
+  version = @past.pop() else return @warn("There's nothing to undo.")
+  @undone.push(@version())
+  @restore(version)
+  @tell("Undone. U does it again.")
+}
+
+pub fn App.redo(edit self) {
+  version = @undone.pop() else return @warn("There's nothing to redo.")
+  @past.push(@version())
+  @restore(version)
+  @tell("Redone.")
+}
+
+fn App.version(self) -> Version { Version { index: @draft.index, selected: @selected } }
+
+fn App.restore(edit self, version: Version) {
+  @draft = Draft.of(version.index)
+  @selected = min(version.selected, max(@draft.entries.size - 1, 0))
+}
 
 // Goes on from the top after the last one.
 pub fn App.go_to_next_flag(edit self) {

@@ -2,6 +2,7 @@
 import extra/term_ui as ui
 import extra/tui { Run, Style }
 import ./app { App }
+import ./edits
 import ./flags { Flag }
 import ./heading { Heading }
 import ./outline { Entry }
@@ -24,11 +25,18 @@ pub fn show(edit app: App) {
 
   details(app)
   status_line(app)
+  if app.entry() is some(entry) { heading_keys(edit app, entry.heading) }
   outline_keys(edit app)
+}
+
+fn heading_keys(edit app: App, heading: Heading) {
+  if ui.is_pressed(:char('p'), help: "promote") { edits.promote(edit app, heading) }
 }
 
 fn outline_keys(edit app: App) {
   if ui.is_pressed(:char('f'), help: "next flag") { app.go_to_next_flag() }
+  if ui.is_pressed(:char('u'), help: "undo") { app.undo() }
+  if ui.is_pressed(:char('U')) { app.redo() }
   if ui.is_pressed(:char('q'), help: "quit") { ui.quit() }
 }
 

@@ -17,6 +17,8 @@ fn Desk.press(edit self, keys: Str) -> ignorable Text {
 
 fn Desk.selection(self) -> Text? { @app.entry().map(entry => entry.heading.label()) }
 
+fn Desk.text(self) -> Text { rough.write(@app.draft.entries) }
+
 test "the outline shows pages, cross-references and flags" {
   screen = open("dogs, 5\n food, 7-9\ncats, 3. See also dogs").press(down)
   expect screen.contains("3 headings · 1 flag") and screen.contains("cats  3  see also dogs")
@@ -36,4 +38,29 @@ test "a notice lasts until the next key" {
   var desk = open(each("", "a, 1"))
   expect desk.press("f").contains("Nothing is flagged.")
   expect not desk.press(down).contains("Nothing is flagged.")
+}
+
+test "p promotes a subheading one level, and says what was repaired" {
+  var desk = open("fish\n river\n  pike, 4\nnets. See fish: river")
+  expect desk.press("{down}{down}p").contains("Moved to “fish: pike”. 2 cross-references repaired.")
+  expect desk.text() == "fish\n  pike, 4\n  river\n    see fish: pike\nnets\n  see fish: pike\n"
+  expect desk.selection() == "fish: pike"
+}
+
+test "a promoted heading merges with one of its name" {
+  var desk = open("fish, 1\n pike, 4-6\npike, 5-8, 9")
+  expect desk.press("{down}p").contains("Merged into “pike”.")
+  expect desk.text() == "fish, 1\npike, 4–8, 9\n"
+  expect desk.press("p").contains("already a main heading")
+}
+
+test "changes are undone and redone, until there's a new one" {
+  var desk = open("a, 1\n b, 2\n  c, 3")
+  before = desk.text()
+  desk.press("{down}{down}pp")
+  after = desk.text()
+  expect desk.press("uuu").contains("nothing to undo") and desk.text() == before
+  expect desk.selection() == "a: b: c"
+  expect desk.press("UUU").contains("nothing to redo") and desk.text() == after
+  expect desk.press("upU").contains("nothing to redo")
 }

@@ -1,0 +1,23 @@
+// The editor's commands. Each is one change to the index, and says what it did.
+import ./app { App }
+import ./heading { Heading }
+import ./index { Index }
+
+pub fn promote(edit app: App, heading: Heading) {
+  parent = heading.parent() else return app.warn("It's already a main heading.")
+  move(edit app, heading, parent.sibling(heading.name()))
+}
+
+pub fn move(edit app: App, from: Heading, to: Heading) {
+  app.change(to, (edit index) => moved_and_reported(edit index, from, to))
+}
+
+fn moved_and_reported(edit index: Index, from: Heading, to: Heading) -> Text {
+  verb = if index.has(to) { "Merged into" } else { "Moved to" }
+  before = Set.of(index.pointers)
+  index.move(from, to)
+
+  repairs = index.pointers.count(pointer => not before.has(pointer))
+  if repairs == 0 { return "{verb} “{to.label()}”." }
+  "{verb} “{to.label()}”. {repairs.with_noun("cross-reference", "cross-references")} repaired."
+}

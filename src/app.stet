@@ -3,16 +3,32 @@ import ./flags { Flag, flags_of }
 import ./heading { Heading }
 import ./index { Index, Refusal }
 import ./outline { Entry, entries_of }
+import ./words { words_of }
 
-// An index with what's worked out from it. `flags` has a list for each entry.
-pub data Draft { index: Frozen<Index>, entries: List<Entry>, flags: List<List<Flag>> }
+// An index with what's worked out from it. `flags` and `search_texts` have an item for each entry.
+pub data Draft {
+  index: Frozen<Index>,
+  entries: List<Entry>,
+  flags: List<List<Flag>>,
+  search_texts: List<Text>,
+}
 
 fn Draft.of(take index: Frozen<Index>) -> Frozen<Draft> {
   entries = entries_of(index.value)
-  Frozen.of(Draft { index, flags: flags_of(entries), entries })
+  search_texts = entries.map(entry => words_of(entry.heading.label()).join(" "))
+  Frozen.of(Draft { index, flags: flags_of(entries), search_texts, entries })
 }
 
 pub data Notice { text: Text, is_warning: Bool = false }
+
+// Why the editor is picking a heading. With `leaves_pointer`, the old place redirects to the new.
+pub type PickPurpose = find | nest(leaves_pointer: Bool) | merge(leaves_pointer: Bool)
+
+// Why the editor is typing a name.
+pub type NamePurpose = rename
+
+// A dialog is about the selected heading, which can't change while it's open.
+pub type Dialog = pick(PickPurpose) | name(NamePurpose)
 
 // A state to undo or redo to.
 data Version { index: Frozen<Index>, selected: Size }
@@ -23,6 +39,10 @@ pub type App {
   // A row of the outline, or 0 if that's empty.
   pub selected: Size = 0,
   pub notice: Notice? = none,
+  pub readonly dialog: Dialog? = none,
+  // What's typed in the dialog, and the row that's selected there.
+  pub typed: Text = "",
+  pub choice: Size = 0,
   past: List<Version> = [],
   undone: List<Version> = [],
 }
@@ -34,6 +54,14 @@ pub fn App.entry(self) -> read Entry? { @draft.entries.get(@selected) }
 pub fn App.tell(edit self, text: Str) { @notice = Notice { text } }
 
 pub fn App.warn(edit self, text: Str) { @notice = Notice { text, is_warning: true } }
+
+pub fn App.open(edit self, take dialog: Dialog, typed: Str = "") {
+  @dialog = dialog
+  @typed = typed
+  @choice = 0
+}
+
+pub fn App.close(edit self) { @dialog = none }
 
 pub fn App.select(edit self, heading: Heading) {
   if @draft.entries.find_where(entry => entry.heading == heading) is some(row) { @selected = row }

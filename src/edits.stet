@@ -8,8 +8,12 @@ pub fn promote(edit app: App, heading: Heading) {
   move(edit app, heading, parent.sibling(heading.name()))
 }
 
-pub fn move(edit app: App, from: Heading, to: Heading) {
-  app.change(to, (edit index) => moved_and_reported(edit index, from, to))
+pub fn move(edit app: App, from: Heading, to: Heading, leaves_pointer: Bool = false) {
+  app.change(to, (edit index) => {
+    report = moved_and_reported(edit index, from, to)
+    if leaves_pointer { index.refer(from, to) }
+    report
+  })
 }
 
 fn moved_and_reported(edit index: Index, from: Heading, to: Heading) -> Text {

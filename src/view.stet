@@ -2,6 +2,7 @@
 import extra/term_ui as ui
 import extra/tui { Run, Style }
 import ./app { App }
+import ./dialogs
 import ./edits
 import ./flags { Flag }
 import ./heading { Heading }
@@ -27,10 +28,17 @@ pub fn show(edit app: App) {
   status_line(app)
   if app.entry() is some(entry) { heading_keys(edit app, entry.heading) }
   outline_keys(edit app)
+  dialogs.show(edit app)
 }
 
 fn heading_keys(edit app: App, heading: Heading) {
+  if ui.is_pressed(:char('n'), help: "nest") { app.open(:pick(:nest(false))) }
+  if ui.is_pressed(:char('N')) { app.open(:pick(:nest(true))) }
   if ui.is_pressed(:char('p'), help: "promote") { edits.promote(edit app, heading) }
+  if ui.is_pressed(:char('m'), help: "merge") { app.open(:pick(:merge(false))) }
+  if ui.is_pressed(:char('M')) { app.open(:pick(:merge(true))) }
+  if ui.is_pressed(:char('r')) { app.open(:name(:rename), heading.name()) }
+  if ui.is_pressed(:char('/')) { app.open(:pick(:find)) }
 }
 
 fn outline_keys(edit app: App) {

@@ -1,7 +1,10 @@
 // A Session runs the view with no terminal.
+import ./picking
 import ./rough
 
 const down = "\x1b[B"
+const escape = "\x1b"
+const clear_line = "\x15"
 
 type Desk { app: App, session: ui.Session }
 
@@ -63,4 +66,47 @@ test "changes are undone and redone, until there's a new one" {
   expect desk.selection() == "a: b: c"
   expect desk.press("UUU").contains("nothing to redo") and desk.text() == after
   expect desk.press("upU").contains("nothing to redo")
+}
+
+test "n nests a heading under the one that's picked, and N leaves a See behind" {
+  var desk = open("cats, 1\ndogs, 2\npets, 3")
+  desk.press("npet\r/dog\rNpet\r")
+  expect desk.text() == "dogs\n  see pets: dogs\npets, 3\n  cats, 1\n  dogs, 2\n"
+}
+
+test "a heading can be nested under a new one" {
+  var desk = open("cats, 1\npetshops, 2")
+  expect desk.press("npets").contains("pets (a new heading)")
+  desk.press("{down}\r")
+  expect desk.text() == "pets\n  cats, 1\npetshops, 2\n"
+}
+
+test "m merges without joining neighbors, and M leaves a See behind" {
+  var desk = open("autos, 1-3, 7\ncars, 2-5, 6\nmotors, 9\nroads, 20. See also autos")
+  desk.press("mcars\r/motors\rMcars\r")
+  expect desk.text() == "cars, 1–5, 6, 7, 9\nmotors\n  see cars\nroads, 20\n  see also cars\n"
+}
+
+test "a merge whose See is refused isn't made at all" {
+  var desk = open("cars, 1\n tax, 2")
+  expect desk.press("{down}M\r").contains("can't be linked")
+  expect desk.text() == "cars, 1\n  tax, 2\n"
+}
+
+test "the closest match is offered first, and never the heading itself" {
+  var desk = open("art, 1\n Cart, 2\nboxcarts, 3\nCart, 4\ncart, 5")
+  desk.press("/cart\r")
+  expect desk.selection() == "cart"
+  offered = picking.candidates(desk.app.draft.value, Heading.main("art"), :merge(false), "art")
+  expect offered.map(heading => heading.label()) == ["boxcarts", "Cart", "cart"]
+  desk.press("mzebras\r")
+  expect desk.selection() == "cart" and desk.app.dialog is not none
+}
+
+test "r renames, and a blank name or Escape changes nothing" {
+  var desk = open("cats, 1\n food, 2")
+  desk.press("r{clear_line} \r{escape}")
+  expect desk.selection() == "cats" and desk.app.dialog is none
+  desk.press("r{clear_line} big  cats \r")
+  expect desk.text() == "big cats, 1\n  food, 2\n"
 }

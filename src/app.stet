@@ -2,6 +2,7 @@
 import ./flags { Flag, flags_of }
 import ./heading { Heading }
 import ./index { Index, Refusal }
+import ./locator { Locator }
 import ./outline { Entry, entries_of }
 import ./words { words_of }
 
@@ -25,10 +26,10 @@ pub data Notice { text: Text, is_warning: Bool = false }
 pub type PickPurpose = find | nest(leaves_pointer: Bool) | merge(leaves_pointer: Bool)
 
 // Why the editor is typing a name.
-pub type NamePurpose = rename
+pub type NamePurpose = rename | subheading(List<Locator>)
 
 // A dialog is about the selected heading, which can't change while it's open.
-pub type Dialog = pick(PickPurpose) | name(NamePurpose)
+pub type Dialog = pick(PickPurpose) | name(NamePurpose) | divide | join
 
 // A state to undo or redo to.
 data Version { index: Frozen<Index>, selected: Size }
@@ -40,9 +41,10 @@ pub type App {
   pub selected: Size = 0,
   pub notice: Notice? = none,
   pub readonly dialog: Dialog? = none,
-  // What's typed in the dialog, and the row that's selected there.
+  // What's typed, selected and ticked in the dialog.
   pub typed: Text = "",
   pub choice: Size = 0,
+  pub ticked: List<Locator> = [],
   past: List<Version> = [],
   undone: List<Version> = [],
 }
@@ -59,6 +61,7 @@ pub fn App.open(edit self, take dialog: Dialog, typed: Str = "") {
   @dialog = dialog
   @typed = typed
   @choice = 0
+  @ticked.clear()
 }
 
 pub fn App.close(edit self) { @dialog = none }

@@ -3,6 +3,7 @@ import extra/term_ui as ui
 import ./app { App, NamePurpose, PickPurpose }
 import ./edits
 import ./heading { Heading }
+import ./outline { Entry }
 import ./picking
 import ./words { tidy_name }
 
@@ -11,14 +12,14 @@ const list_height: ui.Length = :fixed(10)
 pub fn show(edit app: App) {
   dialog = app.dialog else return
   match dialog {
-    :pick(purpose) => pick_heading(edit app, subject(app), purpose)
-    :name(purpose) => ask_name(edit app, subject(app), purpose)
+    :pick(purpose) => pick_heading(edit app, subject(app).heading, purpose)
+    :name(purpose) => ask_name(edit app, subject(app).heading, purpose)
+    :divide => tick_pages(edit app, subject(app))
+    :join => pick_join(edit app, subject(app))
   }
 }
 
-fn subject(app: App) -> Heading {
-  app.entry()?.heading else panic("a heading's key opened this")
-}
+fn subject(app: App) -> Entry { app.entry() else panic("a heading's key opened this") }
 
 // A box that Escape closes.
 fn ask(edit app: App, name: Str, title: Str, content: fn(edit App)) {
@@ -75,6 +76,7 @@ fn pick_heading(edit app: App, heading: Heading, purpose: PickPurpose) {
 fn ask_name(edit app: App, heading: Heading, purpose: NamePurpose) {
   title = match purpose {
     :rename => "Rename “{heading.name()}”"
+    :subheading(_) => "Subheading of “{heading.name()}” for those pages"
   }
 
   ask(edit app, "name", title, (edit state) => {
@@ -82,7 +84,55 @@ fn ask_name(edit app: App, heading: Heading, purpose: NamePurpose) {
       state.close()
       match purpose {
         :rename => edits.move(edit state, heading, heading.sibling(name))
+        :subheading(chosen) => edits.divide(edit state, heading, chosen, name)
       }
+    }
+  })
+}
+
+fn tick_pages(edit app: App, entry: Entry) {
+  locators = entry.pages.locators
+  ask(
+    edit app,
+    "divide",
+    "Which pages of “{entry.heading.name()}” go in a subheading?",
+    (edit state) => {
+      state.choice = ui.list("pages", locators.size, state.choice, height: list_height, row => {
+        ui.label(
+          "[{if state.ticked.has(locators[row]) { "x" } else { " " }}] {locators[row].label()}"
+        )
+      })
+
+      current = locators[state.choice]
+      if ui.is_pressed(:char(' '), help: "tick") {
+        if state.ticked.find(current) is some(at) {
+          state.ticked.remove(at)
+        } else {
+          state.ticked.push(current)
+        }
+      }
+
+      if not state.ticked.is_empty() and ui.is_pressed(:enter, help: "name the subheading") {
+        state.open(:name(:subheading(state.ticked)))
+      }
+    },
+  )
+}
+
+fn pick_join(edit app: App, entry: Entry) {
+  runs = entry.pages.possible_joins()
+  ask(edit app, "join", "Which is one continuous discussion?", (edit state) => {
+    state.choice = ui.list("runs", runs.size, state.choice, height: list_height, row => {
+      run = runs[row]
+      parts = entry.pages.locators.filter(
+        part => part.series == run.series and run.first <= part.first <= run.last
+      )
+      ui.label("{run.label()}  in place of  {parts.map(part => part.label()).join(", ")}")
+    })
+
+    if ui.is_pressed(:enter, help: "join") {
+      state.close()
+      edits.join(edit state, entry.heading, runs[state.choice])
     }
   })
 }

@@ -2,6 +2,7 @@
 import ./app { App }
 import ./heading { Heading }
 import ./index { Index }
+import ./locator { Locator }
 
 pub fn promote(edit app: App, heading: Heading) {
   parent = heading.parent() else return app.warn("It's already a main heading.")
@@ -13,6 +14,21 @@ pub fn move(edit app: App, from: Heading, to: Heading, leaves_pointer: Bool = fa
     report = moved_and_reported(edit index, from, to)
     if leaves_pointer { index.refer(from, to) }
     report
+  })
+}
+
+// The heading stays selected, since a long string usually takes several subheadings.
+pub fn divide(edit app: App, heading: Heading, chosen: [Locator], name: Str) {
+  app.change(heading, (edit index) => {
+    index.divide(heading, chosen, heading.child(name))
+    "Moved {chosen.size.with_noun("page reference", "page references")} to “{name}”."
+  })
+}
+
+pub fn join(edit app: App, heading: Heading, run: Locator) {
+  app.change(heading, (edit index) => {
+    index.join(heading, run)
+    "Joined as {run.label()}."
   })
 }
 

@@ -26,17 +26,30 @@ pub fn show(edit app: App) {
 
   details(app)
   status_line(app)
-  if app.entry() is some(entry) { heading_keys(edit app, entry.heading) }
+  if app.entry() is some(entry) { heading_keys(edit app, entry) }
   outline_keys(edit app)
   dialogs.show(edit app)
 }
 
-fn heading_keys(edit app: App, heading: Heading) {
+fn heading_keys(edit app: App, entry: Entry) {
+  heading = entry.heading
   if ui.is_pressed(:char('n'), help: "nest") { app.open(:pick(:nest(false))) }
   if ui.is_pressed(:char('N')) { app.open(:pick(:nest(true))) }
   if ui.is_pressed(:char('p'), help: "promote") { edits.promote(edit app, heading) }
   if ui.is_pressed(:char('m'), help: "merge") { app.open(:pick(:merge(false))) }
   if ui.is_pressed(:char('M')) { app.open(:pick(:merge(true))) }
+  if ui.is_pressed(:char('d'), help: "divide") {
+    if entry.pages.is_empty() { app.warn("It has no pages of its own.") } else { app.open(:divide) }
+  }
+
+  if ui.is_pressed(:char('j')) {
+    if entry.pages.possible_joins().is_empty() {
+      app.warn("None of its pages are neighbors.")
+    } else {
+      app.open(:join)
+    }
+  }
+
   if ui.is_pressed(:char('r')) { app.open(:name(:rename), heading.name()) }
   if ui.is_pressed(:char('/')) { app.open(:pick(:find)) }
 }
@@ -89,6 +102,7 @@ fn details(app: App) {
 
     incoming = app.draft.index.pointers.filter(pointer => pointer.to == entry.heading)
     detail("Pages", entry.pages.label())
+    detail("Could be joined (j)", entry.pages.possible_joins().map(run => run.label()).join(", "))
     detail(if entry.is_bare { "See" } else { "See also" }, labels(entry.targets))
     detail("Reached from", labels(incoming.map(pointer => pointer.from)))
     detail("Same as", labels(entry.synonyms))

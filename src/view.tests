@@ -110,3 +110,21 @@ test "r renames, and a blank name or Escape changes nothing" {
   desk.press("r{clear_line} big  cats \r")
   expect desk.text() == "big cats, 1\n  food, 2\n"
 }
+
+test "d moves the ticked pages into a subheading" {
+  var desk = open("wars, 1, 3, 5-6, 8, 10, 12, 14")
+  expect desk.press("d\r {down}  {down} ").contains("[x] 5–6")
+  expect not desk.press("\rcauses\r").contains("! long")
+  expect desk.text() == "wars, 3, 8, 10, 12, 14\n  causes, 1, 5–6\n"
+  expect open("wars").press("d").contains("no pages of its own")
+}
+
+test "j joins only the run that the editor allows" {
+  var desk = open("wars, 1, 2, 5, 6-7")
+  expect desk.press("j").contains("5–7  in place of  5, 6–7")
+  desk.press(escape)
+  expect desk.text() == "wars, 1, 2, 5, 6–7\n"
+  desk.press("j{down}\r")
+  expect desk.text() == "wars, 1, 2, 5–7\n"
+  expect desk.press("j\rj").contains("None of its pages are neighbors")
+}

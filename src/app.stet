@@ -23,13 +23,18 @@ fn Draft.of(take index: Frozen<Index>) -> Frozen<Draft> {
 pub data Notice { text: Text, is_warning: Bool = false }
 
 // Why the editor is picking a heading. With `leaves_pointer`, the old place redirects to the new.
-pub type PickPurpose = find | nest(leaves_pointer: Bool) | merge(leaves_pointer: Bool)
+pub type PickPurpose =
+  | find
+  | nest(leaves_pointer: Bool)
+  | merge(leaves_pointer: Bool)
+  | refer
+  | synonym
 
 // Why the editor is typing a name.
-pub type NamePurpose = rename | subheading(List<Locator>)
+pub type NamePurpose = rename | subheading(List<Locator>) | redirect
 
 // A dialog is about the selected heading, which can't change while it's open.
-pub type Dialog = pick(PickPurpose) | name(NamePurpose) | divide | join
+pub type Dialog = pick(PickPurpose) | name(NamePurpose) | divide | join | remove
 
 // A state to undo or redo to.
 data Version { index: Frozen<Index>, selected: Size }

@@ -16,6 +16,7 @@ pub fn show(edit app: App) {
     :name(purpose) => ask_name(edit app, subject(app).heading, purpose)
     :divide => tick_pages(edit app, subject(app))
     :join => pick_join(edit app, subject(app))
+    :remove => pick_removal(edit app, subject(app))
   }
 }
 
@@ -35,6 +36,8 @@ fn pick_heading(edit app: App, heading: Heading, purpose: PickPurpose) {
     :find => "Find a heading"
     :nest(_) => "Nest “{heading.name()}” under…"
     :merge(_) => "Merge “{heading.name()}” into…"
+    :refer => "Send readers of “{heading.name()}” to…"
+    :synonym => "“{heading.name()}” means the same as…"
   }
 
   ask(edit app, "pick", title, (edit state) => {
@@ -68,6 +71,8 @@ fn pick_heading(edit app: App, heading: Heading, purpose: PickPurpose) {
         :nest(leaves_pointer) =>
           edits.move(edit state, heading, picked.child(heading.name()), leaves_pointer)
         :merge(leaves_pointer) => edits.move(edit state, heading, picked, leaves_pointer)
+        :refer => edits.refer(edit state, heading, picked)
+        :synonym => edits.mark_synonyms(edit state, heading, picked)
       }
     }
   })
@@ -77,6 +82,7 @@ fn ask_name(edit app: App, heading: Heading, purpose: NamePurpose) {
   title = match purpose {
     :rename => "Rename “{heading.name()}”"
     :subheading(_) => "Subheading of “{heading.name()}” for those pages"
+    :redirect => "Main heading that sends readers to “{heading.name()}”"
   }
 
   ask(edit app, "name", title, (edit state) => {
@@ -85,6 +91,7 @@ fn ask_name(edit app: App, heading: Heading, purpose: NamePurpose) {
       match purpose {
         :rename => edits.move(edit state, heading, heading.sibling(name))
         :subheading(chosen) => edits.divide(edit state, heading, chosen, name)
+        :redirect => edits.refer(edit state, Heading.main(name), heading)
       }
     }
   })
@@ -133,6 +140,24 @@ fn pick_join(edit app: App, entry: Entry) {
     if ui.is_pressed(:enter, help: "join") {
       state.close()
       edits.join(edit state, entry.heading, runs[state.choice])
+    }
+  })
+}
+
+fn pick_removal(edit app: App, entry: Entry) {
+  removals = edits.removals(entry)
+  ask(edit app, "remove", "Remove what from “{entry.heading.name()}”?", (edit state) => {
+    state.choice = ui.list(
+      "removals",
+      removals.size,
+      state.choice,
+      height: list_height,
+      row => ui.label(removals[row].label()),
+    )
+
+    if ui.is_pressed(:enter, help: "remove") {
+      state.close()
+      edits.remove(edit state, entry.heading, removals[state.choice])
     }
   })
 }

@@ -1,8 +1,9 @@
 // The editor's commands. Each is one change to the index, and says what it did.
 import ./app { App }
 import ./heading { Heading }
-import ./index { Index }
+import ./index { Index, Pointer, Query }
 import ./locator { Locator }
+import ./outline { Entry }
 
 pub fn promote(edit app: App, heading: Heading) {
   parent = heading.parent() else return app.warn("It's already a main heading.")
@@ -29,6 +30,53 @@ pub fn join(edit app: App, heading: Heading, run: Locator) {
   app.change(heading, (edit index) => {
     index.join(heading, run)
     "Joined as {run.label()}."
+  })
+}
+
+pub fn refer(edit app: App, from: Heading, to: Heading) {
+  app.change(from, (edit index) => {
+    index.refer(from, to)
+    "“{from.label()}” now refers to “{to.label()}”."
+  })
+}
+
+pub fn mark_synonyms(edit app: App, first: Heading, second: Heading) {
+  app.change(first, (edit index) => {
+    index.mark_synonyms(first, second)
+    "Marked as the same as “{second.label()}”."
+  })
+}
+
+pub type Removal = query(Text) | pointer(Heading) | synonym(Heading) | heading
+
+// What can be removed from an entry without losing a page.
+pub fn removals(entry: Entry) -> List<Removal> {
+  var found = entry.queries.map(wording => Removal.query(wording))
+  found.extend(entry.targets.map(target => Removal.pointer(target)))
+  found.extend(entry.synonyms.map(synonym => Removal.synonym(synonym)))
+  if entry.is_bare { found.push(:heading) }
+  found
+}
+
+pub fn Removal.label(self) -> Text {
+  match self {
+    :query(wording) => "the query about “{wording}”"
+    :pointer(target) => "the cross-reference to “{target.label()}”"
+    :synonym(synonym) => "the link to the synonym “{synonym.label()}”"
+    :heading => "the heading, with all that's under it"
+  }
+}
+
+pub fn remove(edit app: App, heading: Heading, removal: Removal) {
+  app.change(heading, (edit index) => {
+    match removal {
+      :query(wording) => index.remove_query(Query { from: heading, wording })
+      :pointer(to) => index.remove_pointer(Pointer { from: heading, to })
+      :synonym(other) => index.unmark_synonyms(heading, other)
+      :heading => index.remove(heading)
+    }
+
+    "Removed {removal.label()}."
   })
 }
 

@@ -30,7 +30,7 @@ pub fn Flag.advice(self) -> Text {
     :lone_subheading => "The only subheading. Merge it into its heading (m), or promote it (p)."
     :synonym_differs(synonym, pages) =>
       "Its synonym “{synonym.label()}” lists {pages.label()}. Merge them (m)."
-    :query(wording) => "“See {wording}” leads nowhere useful, and won't be printed. Replace it (c), or remove it (x)."
+    :query(wording) => "“See {wording}” leads nowhere useful, so it won't be printed. Add one that does (c), and remove this (x)."
     :empty => "Nothing is listed here. Add a cross-reference (c), or remove it (x)."
   }
 }

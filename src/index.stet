@@ -117,8 +117,9 @@ pub fn Index.mark_synonyms(edit self, first: Heading, second: Heading) {
   add_pair(edit @synonyms, first, second)
 }
 
-pub fn Index.unmark_synonyms(edit self, removed: Synonyms) {
-  @synonyms.retain(synonyms => synonyms != removed)
+pub fn Index.unmark_synonyms(edit self, a: Heading, b: Heading) {
+  either_way = [Synonyms { first: a, second: b }, Synonyms { first: b, second: a }]
+  @synonyms.retain(pair => not either_way.has(pair))
 }
 
 fn add_pair(edit synonyms: List<Synonyms>, first: Heading, second: Heading) {

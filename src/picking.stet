@@ -49,5 +49,7 @@ fn suits(entry: Entry, subject: Heading, purpose: PickPurpose) -> Bool {
     :find => true
     :nest(_) => not entry.heading.is_within(subject) and subject.parent() != entry.heading
     :merge(_) => not entry.heading.is_within(subject)
+    :refer => not entry.is_bare and not entry.heading.is_in_line_with(subject)
+    :synonym => not entry.heading.is_in_line_with(subject)
   }
 }

@@ -6,6 +6,7 @@ import ./dialogs
 import ./edits
 import ./flags { Flag }
 import ./heading { Heading }
+import ./index { Refusal }
 import ./outline { Entry }
 
 const muted = Style { dim: true }
@@ -47,6 +48,17 @@ fn heading_keys(edit app: App, entry: Entry) {
       app.warn("None of its pages are neighbors.")
     } else {
       app.open(:join)
+    }
+  }
+
+  if ui.is_pressed(:char('c')) { app.open(:pick(:refer)) }
+  if ui.is_pressed(:char('a')) { app.open(:name(:redirect)) }
+  if ui.is_pressed(:char('=')) { app.open(:pick(:synonym)) }
+  if ui.is_pressed(:char('x')) {
+    if edits.removals(entry).is_empty() {
+      app.warn(Refusal.has_pages.message)
+    } else {
+      app.open(:remove)
     }
   }
 

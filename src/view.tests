@@ -128,3 +128,32 @@ test "j joins only the run that the editor allows" {
   expect desk.text() == "wars, 1, 2, 5–7\n"
   expect desk.press("j\rj").contains("None of its pages are neighbors")
 }
+
+test "c offers only headings that have pages, and x clears the query" {
+  var desk = open("autos. See motor cars\nbuses. See cars\ncars, 1")
+  desk.press("c\rx\r")
+  expect desk.text() == "autos\n  see cars\nbuses\n  see cars\ncars, 1\n"
+}
+
+test "a adds a heading that redirects to the selected one, unless that has no pages" {
+  var desk = open("cars, 1")
+  desk.press("aautos\r")
+  expect desk.press("amotors\r").contains("has no pages")
+  expect desk.text() == "autos\n  see cars\ncars, 1\n"
+}
+
+test "= marks synonyms, and x unmarks them from either side" {
+  var desk = open("autos, 1\ncars, 2")
+  expect desk.press("=\r").contains("Its synonym “cars” lists 2.")
+  expect desk.press("{down}x\r").contains("0 flags")
+}
+
+test "x removes a cross-reference or a bare heading, but never pages" {
+  var desk = open("cars, 1\nmotors. See cars")
+  expect desk.press("x").contains("Its pages would be lost")
+  desk.press("{down}x\r")
+  expect desk.text() == "cars, 1\nmotors\n"
+  desk.press("x\r")
+  expect desk.text() == "cars, 1\n" and desk.selection() == "cars"
+  expect open("motors").press("x\r").contains("no headings")
+}

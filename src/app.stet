@@ -34,7 +34,10 @@ pub type PickPurpose =
 pub type NamePurpose = rename | subheading(List<Locator>) | redirect
 
 // A dialog is about the selected heading, which can't change while it's open.
-pub type Dialog = pick(PickPurpose) | name(NamePurpose) | divide | join | remove
+pub type Dialog = pick(PickPurpose) | name(NamePurpose) | divide | join | remove | quit
+
+// Work on a file, which the view leaves for main to do.
+pub type Request = save | overwrite | save_and_quit
 
 // A state to undo or redo to.
 data Version { index: Frozen<Index>, selected: Size }
@@ -50,11 +53,22 @@ pub type App {
   pub typed: Text = "",
   pub choice: Size = 0,
   pub ticked: List<Locator> = [],
+  pub request: Request? = none,
+  pub readonly has_unsaved_changes: Bool = false,
+  saved: Frozen<Index>,
   past: List<Version> = [],
   undone: List<Version> = [],
 }
 
-pub fn App.new(take index: Index) -> App { App { draft: Draft.of(Frozen.of(index)) } }
+pub fn App.new(take index: Index) -> App {
+  saved = Frozen.of(index)
+  App { draft: Draft.of(saved), saved }
+}
+
+pub fn App.mark_saved(edit self) {
+  @saved = @draft.index
+  @has_unsaved_changes = false
+}
 
 pub fn App.entry(self) -> read Entry? { @draft.entries.get(@selected) }
 
@@ -107,6 +121,7 @@ fn App.version(self) -> Version { Version { index: @draft.index, selected: @sele
 
 fn App.restore(edit self, version: Version) {
   @draft = Draft.of(version.index)
+  @has_unsaved_changes = version.index.value != @saved.value
   @selected = min(version.selected, max(@draft.entries.size - 1, 0))
 }
 

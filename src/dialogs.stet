@@ -17,6 +17,7 @@ pub fn show(edit app: App) {
     :divide => tick_pages(edit app, subject(app))
     :join => pick_join(edit app, subject(app))
     :remove => pick_removal(edit app, subject(app))
+    :quit => confirm_quit(edit app)
   }
 }
 
@@ -159,5 +160,16 @@ fn pick_removal(edit app: App, entry: Entry) {
       state.close()
       edits.remove(edit state, entry.heading, removals[state.choice])
     }
+  })
+}
+
+fn confirm_quit(edit app: App) {
+  ask(edit app, "quit", "Save your changes before you quit?", (edit state) => {
+    if ui.is_pressed(:char('y'), help: "save and quit") {
+      state.close()
+      state.request = :save_and_quit
+    }
+
+    if ui.is_pressed(:char('n'), help: "quit without saving") { ui.quit() }
   })
 }

@@ -7,8 +7,9 @@ import screen_io { ScreenIo }
 import system
 import terminal
 import extra/term_ui as ui
-import ./app { App }
+import ./app { App, Request }
 import ./rough
+import ./storage { ChangedElsewhere, IndexFile }
 import ./view
 
 // Rearranges the book index in INDEX.
@@ -19,11 +20,25 @@ Options is cli.Cli { index as "INDEX" }
 // How long the program has to finish after a signal such as SIGTERM.
 const time_to_stop = 5s
 
+type State { app: App, file: IndexFile }
+
+fn carry_out(edit state: State, request: Request) {
+  state.file.save(edit state.app, overwrites: request is :overwrite) catch e {
+    return state.app.warn(match e {
+      ChangedElsewhere(_) => "Not saved: something else has changed the file. S saves over it."
+      io.Error(reason) => "Not saved: {reason}"
+    })
+  }
+
+  if request is :save_and_quit { ui.quit() } else { state.app.tell("Saved.") }
+}
+
 // Takes over the terminal, runs the view until it ends, and then puts the terminal back.
-fn run_on_screen(edit app: App) -> ui.Ending {
+fn run_on_screen(edit state: State) -> ui.Ending {
   (ending, received) = terminal.full_screen(time_to_stop, screen => with ScreenIo = screen.io() {
-    ui.run(edit app, (edit draft, edit provider) => with ui.View = edit provider {
-      view.show(edit draft)
+    ui.run(edit state, (edit draft, edit provider) => with ui.View = edit provider {
+      view.show(edit draft.app)
+      if draft.app.request.take() is some(request) { carry_out(edit draft, request) }
     })
   })
 
@@ -32,25 +47,35 @@ fn run_on_screen(edit app: App) -> ui.Ending {
   ending
 }
 
+// The editor can't be asked any more, so her work is kept.
+fn rescue(edit state: State) {
+  if not state.app.has_unsaved_changes { return }
+  state.file.save(edit state.app) catch _ {
+    Console.print(rough.write(state.app.draft.entries))
+    Log.line("bookindex: the index couldn't be saved, so it's printed above")
+  }
+}
+
 fn report_mistakes(mistakes: [rough.Mistake]) -> u8 {
   for mistake in mistakes {
     Log.line("bookindex: line {mistake.line_number}: {system.unquoted_line(mistake.message)}")
   }
 
-  io.report(1, `bookindex: if a comma is part of a heading, write it as \,`)
+  io.report(1, "bookindex: if a comma is part of a heading, put a backslash before it")
 }
 
 fn main() -> u8 {
   options = cli.read<Options>("bookindex") catch e { return cli.report(e) }
-  text = io.read_text(options.index.path()) catch e { return io.report(1, "bookindex: {e}") }
-  index = rough.read(text) catch e { return report_mistakes(e.mistakes) }
-  var app = App.new(index)
-  ending = run_on_screen(edit app) catch e {
+  file = IndexFile.open(options.index.path()) catch e { return io.report(1, "bookindex: {e}") }
+  index = rough.read(file.known.value) catch e { return report_mistakes(e.mistakes) }
+
+  var state = State { app: App.new(index), file }
+  ending = run_on_screen(edit state) catch e {
+    rescue(edit state)
     return io.report(1, "bookindex: can't use the terminal: {e}")
   }
 
-  match ending {
-    :quit => 0
-    :interrupted => 130  // as a shell reports Ctrl-C
-  }
+  if ending is :quit { return 0 }
+  rescue(edit state)
+  130  // as a shell reports Ctrl-C
 }

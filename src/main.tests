@@ -1,6 +1,7 @@
 // These tests run the real main on a fake terminal. Time is simulated, so waiting takes no time.
 import sockets { FakeSignals }
 import system { FakeDisk, FakeEnv, FakeLog, FakeStdin, FakeStdout }
+import tasks
 import unix { FakeTerminal }
 
 fn disk_with_index() -> FakeDisk {
@@ -47,4 +48,62 @@ test "an index that can't be read is refused, with the lines at fault" {
   Fs.files["index.txt"] = copy "cats, 3\ndogs, 9-7\n".bytes
   Stdin.after(1s, "q")
   expect main() == 1 and Log.lines[0] == `bookindex: line 2: can't read "9-7" as a page`
+}
+
+const original = "dogs, 5\ncats, 3\n"
+const merge = "m\r"
+const merged = "dogs, 3, 5\n"
+
+fn file_text(name: Str) -> Text { Fs.files[name].utf8_lossy() }
+
+test "s saves, and then q doesn't ask" {
+  run_as_written()
+  Stdin.after(1s, "{merge}sq")
+  expect main() == 0 and file_text("index.txt") == merged
+}
+
+test "q and Ctrl-C ask about unsaved changes" {
+  run_as_written()
+  (answer, expected) = each(("y", merged), ("n", original))
+  Stdin.after(1s, "{merge}{each("q", "\x03")}{answer}")
+  expect main() == 0 and file_text("index.txt") == expected
+}
+
+test "undoing past a save is a change too" {
+  run_as_written()
+  Stdin.after(1s, "{merge}suqy")
+  expect main() == 0 and file_text("index.txt") == "cats, 3\ndogs, 5\n"
+}
+
+test "a signal saves unsaved work, and otherwise leaves the file alone" {
+  run_as_written()
+  (keys, expected) = each((merge, merged), ("m\ru", original))
+  Stdin.after(1s, keys)
+  Signals.after(2s, :term)
+  _ = main()
+  expect file_text("index.txt") == expected
+}
+
+test "a failed save doesn't quit, and work that can't be rescued is printed" {
+  run_as_written()
+  Fs.free_bytes = 0
+  Stdin.after(1s, "{merge}qy")
+  Signals.after(2s, :term)
+  expect main() == 130 and file_text("index.txt") == original
+  expect Stdout.out.contains("saved:") and Stdout.out.contains(merged)
+}
+
+test "what someone else has saved meanwhile is replaced only by S" {
+  run_as_written()
+  (keys, expected) = each(("sqn", "emus, 9\n"), ("sSq", merged))
+  Stdin.after(2s, "{merge}{keys}")
+  _ = tasks.all(
+    () => main(),
+    () => {
+      _ = tasks.sleep(1s)
+      io.save("index.txt", "emus, 9\n")
+    },
+  )
+
+  expect file_text("index.txt") == expected
 }

@@ -14,10 +14,11 @@ const page_style = Style { color: :cyan }
 const flag_style = Style { color: :yellow }
 
 pub fn show(edit app: App) {
-  // A notice lasts until the next key.
-  ui.intercept_keys(_ => {
-    app.notice = none
-    false
+  ui.intercept_keys(event => {
+    app.notice = none  // It lasts until the next key.
+    asks_first = event is :key(:char('c'), :ctrl) and app.has_unsaved_changes
+    if asks_first { app.open(:quit) }
+    asks_first
   })
 
   title_bar(app)
@@ -70,13 +71,18 @@ fn outline_keys(edit app: App) {
   if ui.is_pressed(:char('f'), help: "next flag") { app.go_to_next_flag() }
   if ui.is_pressed(:char('u'), help: "undo") { app.undo() }
   if ui.is_pressed(:char('U')) { app.redo() }
-  if ui.is_pressed(:char('q'), help: "quit") { ui.quit() }
+  if ui.is_pressed(:char('s'), help: "save") { app.request = :save }
+  if ui.is_pressed(:char('S')) { app.request = :overwrite }
+  if ui.is_pressed(:char('q'), help: "quit") {
+    if app.has_unsaved_changes { app.open(:quit) } else { ui.quit() }
+  }
 }
 
 fn title_bar(app: App) {
   headings = app.draft.entries.size.with_noun("heading", "headings")
   flags = app.draft.flags.sum(each => each.size).with_noun("flag", "flags")
-  ui.label("{headings} · {flags}", style: Style { bold: true })
+  unsaved = if app.has_unsaved_changes { " · unsaved" } else { "" }
+  ui.label("{headings} · {flags}{unsaved}", style: Style { bold: true })
 }
 
 fn outline_row(entry: Entry, flags: [Flag]) {

@@ -4,6 +4,7 @@ import ./heading { Heading }
 import ./index { Index, Refusal }
 import ./locator { Locator }
 import ./outline { Entry, entries_of }
+import ./typeset { Layout, lines_of }
 import ./words { words_of }
 
 // An index with what's worked out from it. `flags` and `search_texts` have an item for each entry.
@@ -37,7 +38,7 @@ pub type NamePurpose = rename | subheading(List<Locator>) | redirect
 pub type Dialog = pick(PickPurpose) | name(NamePurpose) | divide | join | remove | quit
 
 // Work on a file, which the view leaves for main to do.
-pub type Request = save | overwrite | save_and_quit
+pub type Request = save | overwrite | save_and_quit | finish
 
 // A state to undo or redo to.
 data Version { index: Frozen<Index>, selected: Size }
@@ -45,6 +46,10 @@ data Version { index: Frozen<Index>, selected: Size }
 // This is copied for every key, so the large parts are Frozen.
 pub type App {
   pub readonly draft: Frozen<Draft>,
+  pub readonly layout: Layout,
+  // The draft as it would be printed in that layout.
+  pub readonly lines: Frozen<List<Text>>,
+  pub is_previewing: Bool = false,
   // A row of the outline, or 0 if that's empty.
   pub selected: Size = 0,
   pub notice: Notice? = none,
@@ -60,9 +65,15 @@ pub type App {
   undone: List<Version> = [],
 }
 
-pub fn App.new(take index: Index) -> App {
+pub fn App.new(take index: Index, layout: Layout) -> App {
   saved = Frozen.of(index)
-  App { draft: Draft.of(saved), saved }
+  draft = Draft.of(saved)
+  App { lines: Frozen.of(lines_of(draft.entries, layout)), draft, layout, saved }
+}
+
+pub fn App.set_layout(edit self, layout: Layout) {
+  @layout = layout
+  @lines = Frozen.of(lines_of(@draft.entries, layout))
 }
 
 pub fn App.mark_saved(edit self) {
@@ -121,6 +132,7 @@ fn App.version(self) -> Version { Version { index: @draft.index, selected: @sele
 
 fn App.restore(edit self, version: Version) {
   @draft = Draft.of(version.index)
+  @set_layout(@layout)
   @has_unsaved_changes = version.index.value != @saved.value
   @selected = min(version.selected, max(@draft.entries.size - 1, 0))
 }

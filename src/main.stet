@@ -1,4 +1,4 @@
-// bookindex INDEX
+// bookindex INDEX FINISHED
 //
 // Opens a book's index in an outliner.
 import cli
@@ -10,35 +10,66 @@ import extra/term_ui as ui
 import ./app { App, Request }
 import ./rough
 import ./storage { ChangedElsewhere, IndexFile }
+import ./typeset { Layout, Style, Width }
 import ./view
 
-// Rearranges the book index in INDEX.
-data Options { index: cli.File }
+// Rearranges the book index in INDEX, and writes it to FINISHED when it's ready to print.
+data Options {
+  index: cli.File,
+  finished: cli.File,
+  style: Style = :indented,  // how subheadings are printed
+  width: Width = 40,         // the characters that fit on a printed line
+}
 
-Options is cli.Cli { index as "INDEX" }
+Options is cli.Cli { index as "INDEX", finished as "FINISHED", style as "--style" }
 
 // How long the program has to finish after a signal such as SIGTERM.
 const time_to_stop = 5s
 
 type State { app: App, file: IndexFile }
 
-fn carry_out(edit state: State, request: Request) {
-  state.file.save(edit state.app, overwrites: request is :overwrite) catch e {
+fn carry_out(edit state: State, request: Request, finished: Path) {
+  match request {
+    :save => save(edit state)
+    :overwrite => save(edit state, overwrites: true)
+    :save_and_quit => {
+      save(edit state)
+      if not state.app.has_unsaved_changes { ui.quit() }
+    }
+    :finish => write_finished(edit state.app, finished)
+  }
+}
+
+fn save(edit state: State, overwrites: Bool = false) {
+  state.file.save(edit state.app, overwrites) catch e {
     return state.app.warn(match e {
       ChangedElsewhere(_) => "Not saved: something else has changed the file. S saves over it."
       io.Error(reason) => "Not saved: {reason}"
     })
   }
 
-  if request is :save_and_quit { ui.quit() } else { state.app.tell("Saved.") }
+  state.app.tell("Saved.")
+}
+
+fn write_finished(edit app: App, path: Path) {
+  io.save(path, typeset.finished_text(app.lines.value, app.layout)) catch e {
+    return app.warn("Not written: {e}")
+  }
+
+  written = "Wrote {typeset.summary(app.lines.value.size, app.layout)}."
+  queries = app.draft.index.queries.size
+  if queries == 0 { return app.tell(written) }
+  app.warn(
+    "{written} Left out {queries.with_noun("broken cross-reference", "broken cross-references")}."
+  )
 }
 
 // Takes over the terminal, runs the view until it ends, and then puts the terminal back.
-fn run_on_screen(edit state: State) -> ui.Ending {
+fn run_on_screen(edit state: State, finished: Path) -> ui.Ending {
   (ending, received) = terminal.full_screen(time_to_stop, screen => with ScreenIo = screen.io() {
     ui.run(edit state, (edit draft, edit provider) => with ui.View = edit provider {
       view.show(edit draft.app)
-      if draft.app.request.take() is some(request) { carry_out(edit draft, request) }
+      if draft.app.request.take() is some(request) { carry_out(edit draft, request, finished) }
     })
   })
 
@@ -66,11 +97,23 @@ fn report_mistakes(mistakes: [rough.Mistake]) -> u8 {
 
 fn main() -> u8 {
   options = cli.read<Options>("bookindex") catch e { return cli.report(e) }
+  is_one_file = io.is_same_file(options.index.path(), options.finished.path()) catch e {
+    return io.report(1, "bookindex: {e}")
+  }
+
+  if is_one_file {
+    return cli.report(cli.invalid("bookindex", "INDEX and FINISHED are the same file"))
+  }
+
   file = IndexFile.open(options.index.path()) catch e { return io.report(1, "bookindex: {e}") }
   index = rough.read(file.known.value) catch e { return report_mistakes(e.mistakes) }
 
-  var state = State { app: App.new(index), file }
-  ending = run_on_screen(edit state) catch e {
+  var state = State {
+    app: App.new(index, Layout { style: options.style, width: options.width }),
+    file,
+  }
+
+  ending = run_on_screen(edit state, options.finished.path()) catch e {
     rescue(edit state)
     return io.report(1, "bookindex: can't use the terminal: {e}")
   }

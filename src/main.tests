@@ -10,7 +10,7 @@ fn disk_with_index() -> FakeDisk {
   disk
 }
 
-with Env = FakeEnv { vars: Map(), arguments: ["index.txt"] },
+with Env = FakeEnv { vars: Map(), arguments: ["index.txt", "finished.txt"] },
   Fs, Disk, FileInfo, FileControl = disk_with_index(),
   Log = FakeLog.new(),
   Signals = FakeSignals.new(),
@@ -106,4 +106,30 @@ test "what someone else has saved meanwhile is replaced only by S" {
   )
 
   expect file_text("index.txt") == expected
+}
+
+test "w writes the finished index with its count of lines, and leaves the working file alone" {
+  run_as_written()
+  Env.arguments = ["index.txt", "finished.txt", "--style", "paragraph", "--width", "31"]
+  Stdin.after(1s, "ndogs\rv-wqn")
+  expect main() == 0 and file_text("index.txt") == original
+  expect file_text("finished.txt")
+    == "dogs, 5: cats, 3\n\n[1 line of 30 characters, paragraph style]\n"
+}
+
+test "the editor is told what was left out, or that nothing was written" {
+  run_as_written()
+  Fs.files["index.txt"] = copy "cats, 3. See also lions\n".bytes
+  is_full = each(false, true)
+  if is_full { Fs.free_bytes = 0 }
+  Stdin.after(1s, "vw")
+  Stdin.after(2s, "q")
+  expect main() == 0 and Fs.files.has("finished.txt") != is_full
+  expect Stdout.out.contains(if is_full { "written:" } else { "broken" })
+}
+
+test "the finished index can't replace the working file" {
+  Env.arguments = ["index.txt", "./index.txt"]
+  Stdin.after(1s, "q")
+  expect main() == 2
 }

@@ -1,4 +1,4 @@
-// The outline's screen, and what each key does there.
+// The outline and the preview, and what each key does there.
 import extra/term_ui as ui
 import extra/tui { Run, Style }
 import ./app { App }
@@ -8,6 +8,7 @@ import ./flags { Flag }
 import ./heading { Heading }
 import ./index { Refusal }
 import ./outline { Entry }
+import ./typeset { Layout, Width }
 
 const muted = Style { dim: true }
 const page_style = Style { color: :cyan }
@@ -22,15 +23,48 @@ pub fn show(edit app: App) {
   })
 
   title_bar(app)
+  if app.is_previewing { preview_screen(edit app) } else { outline_screen(edit app) }
+  status_line(app)
+  file_keys(edit app)
+  dialogs.show(edit app)
+}
+
+fn outline_screen(edit app: App) {
   app.selected = ui.list("outline", app.draft.entries.size, app.selected, row => {
     outline_row(app.draft.entries[row], app.draft.flags[row])
   })
 
   details(app)
-  status_line(app)
   if app.entry() is some(entry) { heading_keys(edit app, entry) }
-  outline_keys(edit app)
-  dialogs.show(edit app)
+  if ui.is_pressed(:char('f'), help: "flag") { app.go_to_next_flag() }
+  if ui.is_pressed(:char('u')) { app.undo() }
+  if ui.is_pressed(:char('U')) { app.redo() }
+  if ui.is_pressed(:char('v'), help: "view") { app.is_previewing = true }
+}
+
+fn preview_screen(edit app: App) {
+  ui.separator()
+  ui.scroll_list("preview", app.lines.value.size, row => ui.label(" {app.lines.value[row]}"))
+
+  layout = app.layout
+  if ui.is_pressed(:char('t'), help: "style") {
+    app.set_layout(Layout {
+      ..layout,
+      style: if layout.style is :indented { :paragraph } else { :indented },
+    })
+  }
+
+  if ui.is_pressed(:char('+'), help: "wider") { widen(edit app, 1) }
+  if ui.is_pressed(:char('-'), help: "narrower") { widen(edit app, -1) }
+  if ui.is_pressed(:char('w'), help: "write") { app.request = :finish }
+  if ui.is_pressed(:char('v'), help: "outline") or ui.is_pressed(:escape) {
+    app.is_previewing = false
+  }
+}
+
+fn widen(edit app: App, change: Int) {
+  wanted = app.layout.width.checked_add(change) else return
+  if Width.of(wanted) is some(width) { app.set_layout(Layout { ..app.layout, width }) }
 }
 
 fn heading_keys(edit app: App, entry: Entry) {
@@ -67,10 +101,7 @@ fn heading_keys(edit app: App, entry: Entry) {
   if ui.is_pressed(:char('/')) { app.open(:pick(:find)) }
 }
 
-fn outline_keys(edit app: App) {
-  if ui.is_pressed(:char('f'), help: "next flag") { app.go_to_next_flag() }
-  if ui.is_pressed(:char('u'), help: "undo") { app.undo() }
-  if ui.is_pressed(:char('U')) { app.redo() }
+fn file_keys(edit app: App) {
   if ui.is_pressed(:char('s'), help: "save") { app.request = :save }
   if ui.is_pressed(:char('S')) { app.request = :overwrite }
   if ui.is_pressed(:char('q'), help: "quit") {
@@ -82,7 +113,8 @@ fn title_bar(app: App) {
   headings = app.draft.entries.size.with_noun("heading", "headings")
   flags = app.draft.flags.sum(each => each.size).with_noun("flag", "flags")
   unsaved = if app.has_unsaved_changes { " · unsaved" } else { "" }
-  ui.label("{headings} · {flags}{unsaved}", style: Style { bold: true })
+  lines = typeset.summary(app.lines.value.size, app.layout)
+  ui.label("{headings} · {flags}{unsaved} · {lines}", style: Style { bold: true })
 }
 
 fn outline_row(entry: Entry, flags: [Flag]) {

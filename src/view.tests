@@ -9,7 +9,10 @@ const clear_line = "\x15"
 type Desk { app: App, session: ui.Session }
 
 fn open(text: Str) -> Desk {
-  Desk { app: App.new(rough.read(text)), session: ui.Session.new((80, 24)) }
+  Desk {
+    app: App.new(rough.read(text), Layout { style: :indented, width: 40 }),
+    session: ui.Session.new((80, 24)),
+  }
 }
 
 // Returns the text on the screen afterward.
@@ -156,4 +159,15 @@ test "x removes a cross-reference or a bare heading, but never pages" {
   desk.press("x\r")
   expect desk.text() == "cars, 1\n" and desk.selection() == "cars"
   expect open("motors").press("x\r").contains("no headings")
+}
+
+test "the count of lines follows each edit, the style and the width" {
+  var desk = open("cats, 1\ndogs, 2")
+  expect desk.press("").contains("3 lines of 40 characters, indented style")
+  expect desk.press("n\r").contains("2 lines of 40")
+  screen = desk.press("vt+")
+  expect screen.contains("1 line of 41 characters, paragraph style")
+    and screen.contains("dogs, 2: cats, 1")
+  expect desk.press("-".repeat(50)).contains("4 lines of 1 char")
+  expect desk.press("{escape}u").contains("cats  1")
 }

@@ -25,7 +25,8 @@ fn main() {
   }
 
   io.save("index.txt", "dogs, 5\ncats, 3\n")
-  :started(child) = exec.start("{program} index.txt", options) else panic("it didn't start")
+  :started(child) =
+    exec.start("{program} index.txt finished.txt", options) else panic("it didn't start")
   terminal = Exec.stream(child, :input) else panic("it has no terminal")
   var screen = tui.Pane.new(80, 24, 0)
   wait_for(terminal, edit screen, "cats  3")

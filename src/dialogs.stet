@@ -3,6 +3,7 @@ import extra/term_ui as ui
 import ./app { App, NamePurpose, PickPurpose }
 import ./edits
 import ./heading { Heading }
+import ./help
 import ./outline { Entry }
 import ./picking
 import ./words { tidy_name }
@@ -18,6 +19,7 @@ pub fn show(edit app: App) {
     :join => pick_join(edit app, subject(app))
     :remove => pick_removal(edit app, subject(app))
     :quit => confirm_quit(edit app)
+    :help => ask(edit app, "help", "Keys for the selected heading", _ => help.show())
   }
 }
 
@@ -27,7 +29,7 @@ fn subject(app: App) -> Entry { app.entry() else panic("a heading's key opened t
 fn ask(edit app: App, name: Str, title: Str, content: fn(edit App)) {
   ui.dialog(name, title, width: :percent(80), () => {
     content(edit app)
-    if ui.is_pressed(:escape, help: "cancel") { app.close() }
+    if ui.is_pressed(:escape, help: "close") { app.close() }
     ui.key_help()
   })
 }

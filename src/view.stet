@@ -40,6 +40,7 @@ fn outline_screen(edit app: App) {
   if ui.is_pressed(:char('u')) { app.undo() }
   if ui.is_pressed(:char('U')) { app.redo() }
   if ui.is_pressed(:char('v'), help: "view") { app.is_previewing = true }
+  if ui.is_pressed(:char('?'), help: "keys") { app.open(:help) }
 }
 
 fn preview_screen(edit app: App) {

@@ -171,3 +171,39 @@ test "the count of lines follows each edit, the style and the width" {
   expect desk.press("-".repeat(50)).contains("4 lines of 1 char")
   expect desk.press("{escape}u").contains("cats  1")
 }
+
+test "? lists the keys, and they all fit on a small screen" {
+  var desk = open(each("", "cats, 1"))
+  expect desk.press("").contains("q quit")
+  screen = desk.press("?")
+  expect screen.contains("Nest it under") and screen.contains("Quit")
+}
+
+const busy_index =
+  "a, 1, 2, 3\n b, 3-5\n  c, 9\nb, 4, 6. See also a: b\nc. See b\nd\n e. See nothing"
+
+fn Desk.listed_pages(self) -> Set<Int> {
+  var listed = Set<Int>()
+  for entry in @app.draft.entries {
+    for locator in entry.pages.locators {
+      for page in locator.first..=locator.last { listed.add(page) }
+    }
+  }
+
+  listed
+}
+
+test "no keys lose or invent a page, and undo takes them all back" (choices: List<u8>) {
+  var desk = open(busy_index)
+  before = desk.text()
+  desk.press("")
+  for choice in choices.first_items(60) {
+    events = desk.session.active_events()
+    desk.session.send_event(events[choice % events.size])
+    desk.press("")
+    expect desk.listed_pages() == Set.of([1, 2, 3, 4, 5, 6, 9])
+  }
+
+  for _ in choices.first_items(60) { desk.app.undo() }
+  expect desk.text() == before
+}

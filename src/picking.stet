@@ -15,6 +15,7 @@ pub fn candidates(
   wanted = words_of(typed)
   phrase = wanted.join(" ")
   name = tidy_name(typed)
+  suggested = if purpose is :merge(_) and name is none { likely_merges(draft, subject) } else { [] }
   var ranked = List<(Int, Heading)>()
   for row, entry in draft.entries {
     text = draft.search_texts[row]
@@ -22,7 +23,7 @@ pub fn candidates(
       continue
     }
 
-    rank = if text == phrase and entry.heading.label() == name {
+    rank = if entry.heading.label() == name or suggested.has(entry.heading) {
       0
     } else if text.starts_with(phrase) {
       1
@@ -42,6 +43,17 @@ pub fn candidates(
   }
 
   headings
+}
+
+// The merges that would clear the subject's flags.
+fn likely_merges(draft: Draft, subject: Heading) -> List<Heading> {
+  row = draft.entries.find_where(entry => entry.heading == subject)
+    else panic("it's in the outline")
+  draft.flags[row].filter_map(flag => match flag {
+    :lone_subheading => subject.parent()
+    :synonym_differs(synonym, _) => synonym
+    :long_string(_) | :query(_) | :empty => none
+  })
 }
 
 fn suits(entry: Entry, subject: Heading, purpose: PickPurpose) -> Bool {

@@ -207,3 +207,9 @@ test "no keys lose or invent a page, and undo takes them all back" (choices: Lis
   for _ in choices.first_items(60) { desk.app.undo() }
   expect desk.text() == before
 }
+
+test "m first offers the merge that would clear a flag" {
+  var desk = open("ants, 1\nhive, 2\nhives, 3\n skeps, 4")
+  desk.press("fm\rfm\r")
+  expect desk.text() == "ants, 1\nhives, 2, 3, 4\n"
+}

@@ -1,4 +1,5 @@
-// Types into the built program, PROGRAM, on a terminal of its own, and checks what it draws.
+// Types into the built program, PROGRAM, on a terminal of its own, and checks what it draws
+// and saves. The index has 9,000 headings, which is ten times what a long book has.
 import exec
 import io
 import net
@@ -14,6 +15,18 @@ fn wait_for(terminal: net.Conn, edit screen: tui.Pane, text: Str) {
   }
 }
 
+const topic_count = 3000
+
+fn large_index() -> Text {
+  var text = ""
+  for topic in 1..=topic_count {
+    text.add("topic {topic}, {topic}-{topic + 1}. See also topic {topic % topic_count + 1}\n")
+    text.add("  causes, {topic + 10}\n  effects, {topic + 20}\n")
+  }
+
+  text
+}
+
 fn main() {
   program = settings.program("PROGRAM") else panic("PROGRAM isn't set")
   options = exec.Start {
@@ -24,15 +37,32 @@ fn main() {
     input_permit: exec.any_input(),
   }
 
-  io.save("index.txt", "dogs, 5\ncats, 3\n")
+  io.save("index.txt", large_index())
   :started(child) =
     exec.start("{program} index.txt finished.txt", options) else panic("it didn't start")
   terminal = Exec.stream(child, :input) else panic("it has no terminal")
   var screen = tui.Pane.new(80, 24, 0)
-  wait_for(terminal, edit screen, "cats  3")
+  wait_for(terminal, edit screen, "9,000 headings")
+  terminal.add("mtopic 2\r".bytes)
+  wait_for(terminal, edit screen, "Merged into “topic 2”. 1 cross-reference repaired.")
+  terminal.add("svtw".bytes)
+  wait_for(terminal, edit screen, "Wrote")
   terminal.add("q".bytes)
 
   // Read to the end, since it can't end while the terminal's buffer is full.
   while tasks.limit_waits(10s, () => terminal.next()) is not none {}
   if not exec.wait_for_end(child) is :exited(0) { panic("it didn't end cleanly") }
+
+  saved = io.read_text("index.txt")
+  if not saved.starts_with("topic 2, 1–3\n  see also topic 3\n  causes, 11, 12\n") {
+    panic("the merge wasn't saved")
+  }
+
+  finished = io.read_text("finished.txt")
+  count = (finished.lines().size - 2).with_commas()
+  if not finished.ends_with(
+    "See also topic 2\n\n[{count} lines of 40 characters, paragraph style]\n"
+  ) {
+    panic("the finished index ends with {finished.last_bytes(200)}")
+  }
 }

@@ -28,6 +28,8 @@ pub type Index {
   claim has_parents(@headings)
   // Every cross-reference leads to a heading that exists and has pages.
   claim every pointer in @pointers { is_useful(@headings, pointer) }
+  // Only these four touch a page reference, and each says how.
+  claim every method except [add, move, join, divide] { has_same_pages(old @headings, @headings) }
 
 pub table Refusal | message: Str {
   same_place      | "It's already there."
@@ -97,7 +99,6 @@ pub fn Index.add(edit self, heading: Heading, locators: [Locator]) {
 pub fn Index.refer(edit self, from: Heading, to: Heading) {
   claim succeeds == (old @has(to) and old @has_pages(to) and not from.is_in_line_with(to))
   claim if succeeds { @pointers.has(Pointer { from, to }) } else { identical(self, old self) }
-  claim has_same_pages(old @headings, @headings)
 
   if from.is_in_line_with(to) { fail Refusal.in_line }
   if not (@has(to) and @has_pages(to)) { fail Refusal.has_no_pages }
@@ -141,7 +142,6 @@ pub fn Index.remove_query(edit self, removed: Query) { @queries.retain(query => 
 // Removes a heading and its subheadings, if none of them has pages.
 pub fn Index.remove(edit self, removed: Heading) {
   claim fails == old @has_pages(removed)
-  claim has_same_pages(old @headings, @headings)
 
   if @has_pages(removed) { fail Refusal.has_pages }
 

@@ -1,4 +1,4 @@
-import ./helpers { at, locators }
+import ./helpers { Step, at, index_after, locators }
 
 fn expect_order(labels: [Str]) {
   var index = Index.new()
@@ -39,4 +39,15 @@ test "an entry says see, or see also if it or a subheading has pages" {
 test "a heading is filed under its first letter" {
   expect initial(at("“Émile”: plot")) == 'e'
   expect initial(at(each("1984", "?"))) is none
+}
+
+test "the outline has each heading once, under its parent" (steps: List<Step>) {
+  index = index_after(steps)
+  entries = entries_of(index)
+  expect entries.size == index.headings.size
+  expect Map.of(entries, entry => (entry.heading, entry.pages)) == index.headings
+  for row, entry in entries {
+    expect entry.is_bare != index.has_pages(entry.heading)
+    if entry.heading.parent() is some(parent) { expect entries[row - 1].heading.is_within(parent) }
+  }
 }

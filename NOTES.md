@@ -17,3 +17,38 @@
 5. Following "See" never takes a reader round in a loop.
 6. What I save is what I get back, and the finished index lists every heading with all its pages.
 7. The count of lines is the number of lines that the finished index takes.
+
+## Other rules
+Pages
+- Ranges that share a page are combined without asking: 12–14 and 14–16 make 12–16, and swallow 13.
+- A page may be marked n, nn, n3, n.3, f, ff, fig or t. It stays apart from the plain page, and is
+  never joined to a neighbor.
+- Lower-case roman numerals up to cccxcix are pages. Larger ones are taken for words, such as "mix".
+- Ranges are printed in full, with an en dash.
+- A number after a single space is part of the name, as in "Apollo 13".
+
+Headings
+- Two headings are one only if their names match exactly, so "Turkey" and "turkey" are two. A move
+  or a rename onto an existing heading merges with it.
+- The order is word by word, with numbers first. Case, accents and a subheading's opening
+  prepositions don't count.
+- A heading with nothing under it is flagged, but still printed.
+
+Cross-references
+- One reads "See" if its heading has no pages, even in a subheading, and otherwise "See also".
+- A chain of redirects in the rough index is shortened to where it ends.
+- A target is matched exactly, or else without case and punctuation if only one heading fits.
+- One between a heading and its own subheading is refused, and in a rough index is a query.
+- A heading whose last pages move out stays, and redirects to where they went.
+
+Flags
+- A long string is more than six locators on one heading. A range counts as one.
+- Synonyms are compared with their subheadings' pages, and "4, 5" agrees with "4–5".
+
+Files
+- The count of lines includes the blank line between letters, and not the note that gives the count.
+- Lines break only at spaces, so a word that's wider than the column sticks out.
+- Paragraph style puts the third level and below in parentheses.
+- `s` won't replace a file that something else has changed since it was opened or saved. `S` will.
+- Ctrl-C asks about unsaved work, as `q` does. A signal or a closed terminal saves it, or prints it
+  if that fails.

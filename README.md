@@ -1,3 +1,63 @@
 # Back of the Book Index
 
-A full-screen outliner for a book's index.
+A full-screen outliner for a book's index. Nest, promote and merge headings, and it combines their
+pages and repairs the cross-references. It flags long strings of page numbers, lone subheadings and
+synonyms that list different pages, and writes the finished index in indented or paragraph style,
+with a count of its lines.
+
+## Running it
+
+    stet build
+    cp samples/bees.txt tmp/bees.txt
+    tmp/main tmp/bees.txt tmp/finished.txt --style paragraph --width 36
+
+The first file is the rough index. Saving **rewrites it** in tidy form, so keep a copy if you want
+the original. The second gets the finished index. Without options, that's indented and 40 wide.
+
+| Key | What it does |
+|-|-|
+| arrows, `/`, `f` | Move, find a heading, go to the next flag |
+| `n`, `m` | Nest under, or merge into, another heading. `N` and `M` leave a "See" behind |
+| `p`, `r` | Promote one level, rename |
+| `d` | Divide: move some pages into a subheading |
+| `j` | Join neighboring pages, such as 14, 15, 16, into a range |
+| `c`, `a` | Add a cross-reference from this heading, or a heading that redirects to it |
+| `=` | Mark a synonym |
+| `x` | Remove a cross-reference, a synonym, a query or a heading with no pages |
+| `u`, `U` | Undo, redo |
+| `v` | View the finished index. There `t` changes the style, `+` and `-` the width, and `w` writes it |
+| `s`, `q`, `?` | Save, quit, list the keys |
+
+## The rough index
+It's UTF-8 text with a heading on each line, and subheadings indented.
+
+    autos. See cars
+    cars, xi, 12, 40-44, 123-25, 77n3. See also roads: tolls
+      taxes on, 41
+    elections\, 1984, 90
+    motorcars, 12
+      same as cars
+    roads
+      tolls, 50
+
+A comma, a tab or two spaces come before the pages. A backslash makes the next character part of a
+name, so above, 1984 isn't a page. If a page can't be read, the program lists the lines at fault and
+doesn't start.
+
+## What's proved
+These hold for every change to the index in memory:
+
+- Nesting, promoting, merging or renaming takes each page to its heading's new place, and adds none.
+  Dividing keeps the same pages between a heading and its subheading. No other edit changes which
+  pages a heading lists.
+- Combining pages never makes a range of neighbors, and never breaks one up. Only a join makes one,
+  from pages that the heading already lists.
+- Every cross-reference leads to a heading that exists and has pages, its own or a subheading's. So
+  those that merely redirect can't form a loop.
+- In a move, each cross-reference follows its headings, or the pages if its target is left with none.
+  It's dropped only if its two ends become one heading, or one ends up under the other.
+
+## What's only tested
+Reading and saving files, the order of headings and pages, the flags, the two styles and their count
+of lines, undo, and that each key makes the right edit. Generated tests check that any edited index
+reads back the same, and that the finished one prints every name, page and cross-reference.

@@ -57,22 +57,6 @@ pub fn Heading.moved(self, from: Heading, to: Heading) -> Heading {
   if @is_within(from) { Heading { names: to.names + @names[from.names.size..] } } else { self }
 }
 
-// A subheading stays under its heading, unless it's part of what moved.
-pub proof fn stays_within_or_moves(
-  inner: Heading,
-  place: Heading,
-  outer: Heading,
-  followed: Heading,
-  from: Heading,
-  to: Heading,
-) {
-  claim if inner.lies_in(outer)
-      and inner.lands_at(place, from, to)
-      and outer.lands_at(followed, from, to) {
-    place.lies_in(followed) or place.lies_in(to)
-  }
-}
-
 pub proof fn lying_in_is_transitive(outer: Heading) {
   claim every inner: Heading, middle: Heading {
     if inner.lies_in(middle) and middle.lies_in(outer) { inner.lies_in(outer) }

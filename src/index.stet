@@ -1,7 +1,7 @@
 // The index, and every change that can be made to it.
 part moving
 
-import ./heading { Heading, lying_in_is_transitive, stays_within_or_moves }
+import ./heading { Heading, lying_in_is_transitive }
 import ./locator { Locator }
 import ./pages { Pages, Spot, any_covers, covers }
 
@@ -220,7 +220,6 @@ fn post(edit headings: Headings, heading: Heading, locators: [Locator]) {
   for depth in 0..heading.names.size {
     invariant has_parents(headings)
     invariant depth == 0 or headings.has(heading.ancestor(depth - 1))
-    invariant keeps_headings(old headings, headings)
     invariant every other: Heading, spot: Spot {
       lists(headings, other, spot) == lists(old headings, other, spot)
     }

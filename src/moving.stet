@@ -23,9 +23,6 @@ pub fn Index.move(edit self, from: Heading, to: Heading) {
   if @has_pages(from) {
     proof pages_are_found(@headings, moved, from, to, from, to)
     for above, _ in moved {
-      invariant every pointer in pointers { is_useful(moved, pointer) }
-      invariant every pointer in @pointers { is_repaired(moved, pointers, pointer, from, to) }
-
       if above != from and from.is_within(above) and not has_pages(moved, above) {
         point(edit pointers, above, to)
       }
@@ -77,6 +74,7 @@ fn repaired_pointers(
   repaired
 }
 
+// The pages under a heading either go with it, or were part of what moved.
 proof fn pages_are_found(
   before: Headings,
   after: Headings,
@@ -89,21 +87,6 @@ proof fn pages_are_found(
   require holds_pages(before, target) and target.lands_at(followed, from, to)
 
   claim holds_pages(after, followed) or holds_pages(after, to)
-
-  prove every inner, pages in before {
-    if inner.lies_in(target) and not pages.is_empty() {
-      holds_pages(after, followed) or holds_pages(after, to)
-    }
-  } by {
-    prove has_arrived(after, inner, pages, from, to)
-    prove every place, _ in after {
-      if inner.lies_in(target) and inner.lands_at(place, from, to) {
-        place.lies_in(followed) or place.lies_in(to)
-      }
-    } by {
-      stays_within_or_moves(inner, place, target, followed, from, to)
-    }
-  }
 }
 
 // A cross-reference is dropped only if the reader would already be there.

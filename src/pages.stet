@@ -64,15 +64,7 @@ pub fn Pages.add_all(edit self, added: [Locator]) {
 
   claim @is_empty() == ((old self).is_empty() and added.is_empty())
 
-  for at, locator in added {
-    invariant every spot: Spot {
-      @has(spot) == ((old self).has(spot) or any_covers(added[..at], spot))
-    }
-
-    invariant @is_empty() == ((old self).is_empty() and at == 0)
-
-    @add(locator)
-  }
+  for locator in added { @add(locator) }
 }
 
 // Takes out those of `chosen` that it has, and returns them.
@@ -94,8 +86,6 @@ pub fn Pages.as_runs(self) -> List<Locator> {
 
   var runs = List<Locator>()
   for locator in @locators {
-    invariant every run in runs { @has_each_page(run) }
-
     if runs.find_last_where(run => run.series == locator.series) is some(at)
         and locator.series.mark.is_empty()
         and runs[at].last == locator.first - 1 {

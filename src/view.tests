@@ -213,3 +213,55 @@ test "m first offers the merge that would clear a flag" {
   desk.press("fm\rfm\r")
   expect desk.text() == "ants, 1\nhives, 2, 3, 4\n"
 }
+
+// Indented and 70 wide, without the blank lines.
+fn Desk.finished(self) -> List<Text> {
+  typeset.lines_of(@app.draft.entries, Layout { style: :indented, width: 70 })
+    .filter(line => not line.is_empty())
+}
+
+// Each flag, as its heading and its tag.
+fn Desk.flagged(self) -> List<Text> {
+  var found = List<Text>()
+  for row, flags in @app.draft.flags {
+    for flag in flags {
+      found.push("{@app.draft.entries[row].heading.label()} {flag.tag()}")
+    }
+  }
+
+  found
+}
+
+test "merging a quoted title keeps its first page" {
+  var desk = open("“Ode to Joy,” 14, 16\nNinth Symphony, 20")
+  desk.press("/ode\rmninth\r")
+  expect desk.finished() == ["Ninth Symphony, 14, 16, 20"]
+}
+
+test "merging a quoted subheading keeps its first range" {
+  var desk = open("Poe, 5\n  on \"unity of effect,\" 7-9, 12")
+  desk.press("{down}m\r")
+  expect desk.finished() == ["Poe, 5, 7–9, 12"]
+}
+
+test "a quoted title is one heading wherever its comma is, and cross-references find it" {
+  desk = open("""
+    “An die Freude.” See “Ode to Joy.”
+    “Ode to Joy,” 14, 16
+    “Ode to Joy”, 3
+    Schiller, 2. See also “Ode to Joy”
+    """)
+  expect desk.app.draft.entries.size == 3 and desk.flagged().is_empty()
+  expect desk.finished() == [
+    "“An die Freude”. See “Ode to Joy”",
+    "“Ode to Joy”, 3, 14, 16",
+    "Schiller, 2. See also “Ode to Joy”",
+  ]
+  expect desk.text().contains("\n“Ode to Joy”, 3, 14, 16\n")
+}
+
+test "a quoted title's broken See is a query, and a comma within a name stays" {
+  desk = open("“Help,” use of, 5\n“Lost Song.” See nothing\n‘Raven, The,’ xi, 3")
+  expect desk.flagged() == ["“Lost Song” query"]
+  expect desk.finished() == ["“Help,” use of, 5", "“Lost Song”", "‘Raven, The’, xi, 3"]
+}

@@ -1,4 +1,5 @@
-import ./helpers { Step, at, index_after }
+import ./helpers { Step, at, index_after, locators }
+import ./index { Pointer }
 import ./outline { entries_of }
 
 fn tidied(text: Str) -> Text { write(entries_of(read(text))) }
@@ -80,4 +81,86 @@ test "any text is refused, or is read and can be saved and reopened" (picks: Lis
   text = picks.map(pick => rough_pieces[pick % rough_pieces.size]).join("")
   index = read(text) catch Unreadable(_) { return }
   expect entries_of(read(write(entries_of(index)))) == entries_of(index)
+}
+
+const quotation_marks: List<(Text, Text)> = [
+  ("“", "”"),
+  ("‘", "’"),
+  (`"`, `"`),
+  ("'", "'"),
+  ("“On ‘", "’”"),
+  ("on “", "”"),
+]
+
+// Each title as it's typed, and as it's meant.
+const titles: List<(Text, Text)> = [
+  ("Ode", "Ode"),
+  ("Raven, The", "Raven, The"),
+  ("Apollo 13", "Apollo 13"),
+  ("Don’t", "Don’t"),
+  ("Born in the U.S.A.", "Born in the U.S.A."),
+  ("Help,” or “Aid", "Help,” or “Aid"),
+  (`Summer\, 1914`, "Summer, 1914"),
+  (`Wait\,`, "Wait,"),
+  (`Stop\.`, "Stop."),
+]
+
+data Quoted { marks: u8, title: u8, is_stop_inside: Bool }
+
+fn Quoted.name(self) -> Text {
+  (opening, closing) = quotation_marks[@marks % quotation_marks.size]
+  "{opening}{titles[@title % titles.size].1}{closing}"
+}
+
+// The title with a comma or a period after it. An initial's period isn't doubled.
+fn Quoted.typed(self, stop: Str) -> Text {
+  (opening, closing) = quotation_marks[@marks % quotation_marks.size]
+  title = titles[@title % titles.size].0
+  if not @is_stop_inside { return "{opening}{title}{closing}{stop}" }
+  "{opening}{title}{if stop == "." and title.ends_with("A.") { "" } else { stop }}{closing}"
+}
+
+test "a quoted heading has just the pages that follow it, however it's punctuated" (
+  quoted: Quoted,
+  is_main: Bool,
+) {
+  (stop, gap) = each((",", " "), (",", ""), (",", "\t"), (",", "\n      "), (".", " "), (".", "  "))
+  pages = each("14", "xi, 3", "7-9, 12n")
+  reference = each("", ". See also z", " (see also z)")
+  (above, heading) = if is_main {
+    ("", Heading.main(quoted.name()))
+  } else {
+    ("Poe\n  ", at("Poe").child(quoted.name()))
+  }
+
+  index = read("z, 1\n{above}{quoted.typed(stop)}{gap}{pages}{reference}")
+  expect index.headings.get(heading).map(found => found.locators) == locators(pages)
+  expect index.headings.size == heading.depth() + 2 and index.queries.is_empty()
+  expect index.pointers.map(pointer => pointer.from)
+    == if reference.is_empty() { [] } else { [heading] }
+}
+
+test "a cross-reference joins two quoted headings, however they're punctuated" (
+  from: Quoted,
+  to: Quoted,
+  is_main: Bool,
+) {
+  (stop, opening, closing) = each(
+    (".", " See ", ""),
+    (".", " See also ", "; z"),
+    (",", " see ", ""),
+    (",", " See also ", ""),
+    (".", " (See ", ")"),
+    (",", " (see also ", ")"),
+  )
+  (above, heading) = if is_main {
+    ("", Heading.main(from.name()))
+  } else {
+    ("Poe\n  ", at("Poe").child(from.name()))
+  }
+
+  entry = "{from.typed(stop)}{opening}z: {to.typed(".")}{closing}"
+  index = read("z\n  {to.typed(",")} 1\n{above}{entry}")
+  expect index.pointers.first() == Pointer { from: heading, to: at("z").child(to.name()) }
+  expect index.headings.size == heading.depth() + 3 and index.queries.is_empty()
 }

@@ -1,6 +1,8 @@
 # Notes
 
 ## Open questions
+- **Is the 14 of `“Ode.” 14` a page?** It's read like `“Ode”. 14`, and here both give page 14, so
+  that no merge loses it. But with no comma or period, as in `“Help!” 14`, it's part of the name.
 - **What is a synonym?** The spec doesn't say. Here it's a pair that the editor marks, a heading
   that has pages and still says "See" another, or two headings with the same words in another case,
   order or number ("dog training" and "Training: of dogs").
@@ -17,6 +19,7 @@
 5. Following "See" never takes a reader round in a loop.
 6. What I save is what I get back, and the finished index lists every heading with all its pages.
 7. The count of lines is the number of lines that the finished index takes.
+8. No merge loses a page that the rough index gave after a quoted heading.
 
 ## Other rules
 Pages
@@ -26,6 +29,10 @@ Pages
 - Lower-case roman numerals up to cccxcix are pages. Larger ones are taken for words, such as "mix".
 - Ranges are printed in full, with an en dash.
 - A number after a single space is part of the name, as in "Apollo 13".
+- A number after `“Help,”` is meant as a page, as after any comma, even on an indented next line. So
+  `“Help,” 1965 film` is refused until its comma has a backslash.
+- A comma after a closing quotation mark leaves what's inside alone, as in `“Dombey and Co.”, 4`.
+  So does the end of the line, unless a list of pages carries on below.
 
 Headings
 - Two headings are one only if their names match exactly, so "Turkey" and "turkey" are two. A move
@@ -38,6 +45,7 @@ Cross-references
 - One reads "See" if its heading has no pages, even in a subheading, and otherwise "See also".
 - A chain of redirects in the rough index is shortened to where it ends.
 - A target is matched exactly, or else without case and punctuation if only one heading fits.
+- `See “Go.”` means `“Go”` if there's such a heading, and otherwise `“Go.”`.
 - One between a heading and its own subheading is refused, and in a rough index is a query.
 - A heading whose last pages move out stays, and redirects to where they went.
 

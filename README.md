@@ -44,6 +44,13 @@ A comma, a tab or two spaces come before the pages. A backslash makes the next c
 name, so above, 1984 isn't a page. If a page can't be read, the program lists the lines at fault and
 doesn't start.
 
+A comma or period just inside a closing quotation mark (straight or curly, single or double) is read
+as if it stood just after the mark, when pages or a cross-reference come next, or when it's the
+period that ends a cross-reference. So `“Ode to Joy,” 14` and `“Ode to Joy”, 14` are one heading,
+which is saved and printed in the second way. That goes for subheadings too. A comma with more of
+the name after it stays in the name, as in `“Help,” use of, 5`. An initial keeps its period, and a
+backslash works here as well.
+
 ## What's proved
 These hold for every change to the index in memory:
 

@@ -15,7 +15,21 @@ pub fn locators(text: Str) -> List<Locator> {
 }
 
 // There are few names, so that headings often collide, and most are awkward to write down.
-const names: List<Text> = ["a", "A", "b", "a: b", "also, 12", `see x; y\`, "U.S.", "東京 é"]
+const names: List<Text> = [
+  "a",
+  "A",
+  "b",
+  "a: b",
+  "also, 12",
+  `see x; y\`,
+  "U.S.",
+  "東京 é",
+  "“a”",
+  "“a.”",
+  "“a,”",
+  "“a,” 1",
+  "1",
+]
 
 pub data Place { main: u8, below: List<u8> }
 

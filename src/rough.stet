@@ -3,7 +3,9 @@ import unicode
 import ./heading { Heading }
 import ./index { Index, Query }
 import ./outline { Entry }
-import ./rough_line { Reference, Relation, spell_name, spell_target }
+import ./rough_line {
+  Reference, Relation, closing_quotes, keep_inner_period, spell_name, spell_target,
+}
 
 pub data Mistake { line_number: Int, message: Text }
 pub data Unreadable { mistakes: List<Mistake> }
@@ -167,7 +169,8 @@ fn Directory.of(headings: [Heading]) -> Directory {
 }
 
 fn Directory.find(self, wording: Str) -> Heading? {
-  for spelling in [wording, wording.trim_suffix("."), wording.trim_prefix("under ")] {
+  unstopped = keep_inner_period(wording.trim_suffix("."))
+  for spelling in [wording, unstopped[..], wording.trim_prefix("under ")] {
     if @exact.get(spelling) is some(heading) { return heading }
     if @loose.get(loose_key(spelling)) is some([only]) { return only }
   }
@@ -175,9 +178,15 @@ fn Directory.find(self, wording: Str) -> Heading? {
   none
 }
 
-// Case doesn't count, and nor does the punctuation between a heading and its subheading.
+// Case doesn't count, and nor does the punctuation between a heading and its subheading, or on
+// either side of a closing quotation mark.
 fn loose_key(wording: Str) -> Text {
-  unicode.name_key(wording.split_in(separators).filter(word => not word.is_empty()).join(" "))
+  var words = wording.split_in(separators).filter(word => not word.is_empty()).join(" ")
+  for quote in closing_quotes {
+    if words.contains(quote) { words = words.replace(" {quote}", quote) }
+  }
+
+  unicode.name_key(words)
 }
 
 const separators = ascii_set(` ,.:;\`)

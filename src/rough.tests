@@ -27,6 +27,20 @@ test "a target that could be either of two headings is a query" {
   expect index.queries == [Query { from: at("fowl"), wording: "TURKEY" }]
 }
 
+test "a title may end in a period of its own" {
+  expect tidied("“Dombey and Co.,” 1\nfirms. See “dombey and co.”")
+    == "“Dombey and Co.”, 1\nfirms\n  see “Dombey and Co\\.”\n"
+
+  (wording, meant) = each(("“Go.”", "“Go”"), (`“Go\.”`, "“Go.”"), ("“Go.”.", "“Go.”"))
+  index = read("“Go”, 1\n“Go.”, 2\nwent. See {wording}")
+  expect index.pointers.map(pointer => pointer.to) == [at(meant)]
+}
+
+test "a name that ends in a quoted comma doesn't take its subheading for a page when it's saved" {
+  rough = "“Wars\\,”\n  1812, 7\n"
+  expect tidied(rough) == rough
+}
+
 test "a chain of redirects is shortened" {
   expect tidied("a. See b\nb. See c; d\nc, 1\nd, 2")
     == "a\n  see c\n  see d\nb\n  see c\n  see d\nc, 1\nd, 2\n"
@@ -75,6 +89,10 @@ const rough_pieces: List<Text> = [
   "; ",
   ",",
   `\`,
+  "“a,”",
+  "“a.”",
+  "“a”",
+  " 4",
 ]
 
 test "any text is refused, or is read and can be saved and reopened" (picks: List<u8>) {

@@ -2,6 +2,8 @@
 //
 // A backslash makes the next character part of a name. Punctuation is looked for in a mask of the
 // line, in which those pairs are blanked out, and the text is then cut from the line itself.
+//
+// A stop is the comma or period that ends a quoted title, as in “Ode,” 14 or “Ode.” See Joy.
 import ./heading { Heading }
 import ./locator { Locator }
 import ./words { tidy_name }
@@ -30,17 +32,21 @@ pub fn parse(line: Str, is_main: Bool) -> Line {
   if is_bracketed {
     end = if mask.find_last(')') is some(at) and at > start { at } else { line.size }
     after = trim_unescaped(line[end..].trim_prefix(")"), ".")
-    heading = parse_heading("{before.trim_suffix("(")}{after}")
+    lead = before.trim_suffix("(")
+    heading = parse_heading("{stop_as_comma(lead.trim_end()) else lead}{after}")
     return Line { ..heading, references: parse_references(line[start..end]) }
   }
 
   head = if ends_in_initial(before) { before } else { trim_unescaped(before, ".") }
-  Line { ..parse_heading(head), references: parse_references(line[start..]) }
+  Line {
+    ..parse_heading(stop_as_comma(before) else head),
+    references: parse_references(line[start..]),
+  }
 }
 
 // True if the line breaks off in a list of pages, and `next` carries on with it.
 pub fn is_continued(line: Str, next: Str) -> Bool {
-  mask_of(line).ends_with(",") and is_meant_as_page(next.cut(',').0.trim())
+  last_mark(mask_of(line)) == ',' and is_meant_as_page(next.cut(',').0.trim())
 }
 
 // Spells a name with as few backslashes as it takes to be read back.
@@ -48,7 +54,7 @@ pub fn spell_name(name: Str) -> Text {
   for specials in ["", ","] {
     spelling = escape(name, specials)
     line = parse(spelling, is_main: false) catch _ { continue }
-    if line == (Line { name }) { return spelling }
+    if line == (Line { name }) and not is_continued(spelling, "1") { return spelling }
   }
 
   escape(name, ",.:;(sS")
@@ -56,14 +62,19 @@ pub fn spell_name(name: Str) -> Text {
 
 // Spells a heading as the wording of a reference.
 pub fn spell_target(heading: Heading) -> Text {
-  heading.names.map(name => escape(name, ":;")).join(": ")
+  keep_inner_period(heading.names.map(name => escape(name, ":;")).join(": "))
 }
 
-fn parse_heading(text: Str) -> Line {
-  // A tab or two spaces can take the place of a comma.
-  mask = mask_of(text).replace("\t", ",").replace("  ", ", ")
+// Escapes the period of “Dombey and Co.”, which would be taken to end a cross-reference.
+pub fn keep_inner_period(wording: Str) -> Text {
+  at = find_inner_period(wording) else return wording
+  "{wording[..at]}\\{wording[at..]}"
+}
+
+fn parse_heading(typed: Str) -> Line {
+  text = with_comma_before_pages(typed)
   var name_size = 0, at = 0, locators = List<Locator>()
-  for masked in mask.split(',') {
+  for masked in with_commas(mask_of(text)).split(',') {
     field = text[at..at + masked.size].trim()
     if at == 0 or (locators.is_empty() and not is_meant_as_page(field)) {
       name_size = at + masked.size
@@ -78,12 +89,17 @@ fn parse_heading(text: Str) -> Line {
   Line { name: tidy_name(unescape(trim_unescaped(text[..name_size], ",:; \t"))), locators }
 }
 
+// A tab or two spaces can take the place of a comma.
+fn with_commas(mask: Str) -> Text { mask.replace("\t", ",").replace("  ", ", ") }
+
 const closing_marks = ascii_set(".:;")
 const digits = ascii_set("0123456789")
 
+fn is_page(field: Str) -> Bool { Locator.parse(field.trim_chars(closing_marks)) is not none }
+
 // A mistyped page has to be refused, or it would be lost in the name. "3rd Earl" isn't one.
 fn is_meant_as_page(field: Str) -> Bool {
-  if Locator.parse(field.trim_chars(closing_marks)) is not none { return true }
+  if is_page(field) { return true }
   digit_count = field.skip(0, digits)
   digit_count > 0
     and not ["st", "nd", "rd", "th"].any(ending => field[digit_count..].starts_with(ending))
@@ -94,7 +110,7 @@ fn find_references(mask: Str, is_main: Bool) -> Size? {
   for at, byte in mask.bytes {
     if byte is not 's' | 'S' { continue }
     relation = relation_at(mask[at..]) else continue
-    previous = mask[..at].trim_end().bytes.last()
+    previous = last_mark(mask[..at].trim_end())
     is_start = match (relation, previous) {
       (_, none) => not is_main
       (:same_as, _) => false
@@ -130,13 +146,76 @@ fn parse_references(text: Str) -> List<Reference> {
     }
 
     if tidy_name(wording) is some(tidied) {
-      references.push(Reference { relation, wording: tidied })
+      meant = if relation is :same_as { tidied } else { with_period_outside(tidied) }
+      references.push(Reference { relation, wording: meant })
     }
 
     at += masked.size + 1
   }
 
   references
+}
+
+pub const closing_quotes: List<Text> = ["”", "’", `"`, "'"]
+
+// Finds the stop that `mask` ends with. It's inside the closing marks, or is a period after them.
+fn find_stop(mask: Str) -> Size? {
+  if mask.strip_suffix(".") is some(quoted) {
+    return if find_closing_quotes(quoted) is none { none } else { quoted.size }
+  }
+
+  end = try find_closing_quotes(mask)
+  if mask[..end].bytes.last() is some(',' | '.') { end - 1 } else { none }
+}
+
+// Finds the quotation marks that `mask` ends with. Unless there's a title for them to close, they
+// may open one or be an apostrophe, as in `novels,"1984"` and "Warner Bros.'".
+fn find_closing_quotes(mask: Str) -> Size? {
+  var end = mask.size
+  while closing_quotes.first_where(quote => mask[..end].ends_with(quote)) is some(quote) {
+    end -= quote.size
+  }
+
+  if end == mask.size { return none }
+  is_opened = ["“", "‘", "’", `"`, "'"].any(quote => mask[..end].contains(quote))
+  if is_opened or mask[end..].contains("”") { end } else { none }
+}
+
+// The last byte, as it would be if a stop stood after its quotation marks.
+fn last_mark(mask: Str) -> u8? { mask.get(find_stop(mask) else mask.size - 1) }
+
+// If `text` ends with a stop, ends it with a comma after the quotation marks instead.
+fn stop_as_comma(text: Str) -> Text? {
+  at = try find_stop(mask_of(text))
+  if ends_in_initial(text[..at + 1]) { "{text}," } else { "{text[..at]}{text[at + 1..]}," }
+}
+
+// Turns “Ode,” 14 into “Ode”, 14. Only after a comma could a number be a mistyped page.
+fn with_comma_before_pages(text: Str) -> Text {
+  mask = mask_of(text)
+  for end in 1..mask.size {
+    if not mask.is_boundary(end) { continue }
+    at = find_stop(mask[..end]) else continue
+    after = with_commas(mask[end..].trim_start())
+    field = after.cut(',').0.trim()
+    if is_page(field) or (mask[at] == ',' and is_meant_as_page(field)) {
+      return "{stop_as_comma(text[..end]) else panic("it ends with a stop")}{text[end..]}"
+    }
+  }
+
+  text
+}
+
+// Finds a period that's just inside the marks at the end of `wording`, and isn't an initial's.
+fn find_inner_period(wording: Str) -> Size? {
+  at = try find_stop(mask_of(wording))
+  is_inner = wording[at] == '.' and at + 1 < wording.size
+  if is_inner and not ends_in_initial(wording[..at + 1]) { at } else { none }
+}
+
+fn with_period_outside(wording: Str) -> Text {
+  at = find_inner_period(wording) else return wording
+  "{wording[..at]}{wording[at + 1..]}."
 }
 
 // The last period of "Smith, J." or "U.S." is part of the name, but not that of "vitamin C.".

@@ -50,10 +50,39 @@ test "an initial keeps its period" {
   expect meaning("vitamin C. See diet") == "vitamin C |  | see diet"
 }
 
+test "a comma or period in quotation marks stays in the name if more of that follows" {
+  name = each(
+    "“Help,” use of",
+    "“Help,” 2nd verse",
+    "“Rome,” See of Peter",
+    "“Help.” 1965 film",
+    "“Dombey and Co.”",
+    `novels,"1984"`,
+    "Warner Bros.' 1927",
+  )
+  expect meaning("{name}, 5") == "{name} | 5 | " and meaning(name) == "{name} |  | "
+}
+
+test "a mistyped page is refused after a quoted title too" {
+  expect parse("“Ode,” 9-7, 12", true) fails BadPage { text: "9-7" }
+}
+
+test "in quotation marks, an initial keeps its period and a backslash still works" {
+  expect meaning("“Lewis, C.” See “U.S.”") == "“Lewis, C.” |  | see “U.S.”"
+  expect meaning(each(`“Ode\,” 14, 16`, `“Ode,\” 14, 16`)) == "“Ode,” 14 | 16 | "
+  expect meaning(`“Stop\.” See “Go\.”, 4`) == `“Stop.” See “Go.” | 4 | `
+}
+
+test "the period that ends each cross-reference goes outside its quotation marks" {
+  expect meaning("See “A.”; ‘B.’; “C.” use of") == "- |  | see “A”. + see ‘B’. + see “C.” use of"
+}
+
 test "a name gets backslashes only if it needs them" {
   expect spell_name("Lewis, C. S.: a life") == "Lewis, C. S.: a life"
   expect spell_name("elections, 1984") == `elections\, 1984`
   expect spell_name("see of Rome") == `\see of Rome`
+  expect spell_name("“Help,” use of") == "“Help,” use of"
+  expect spell_name("“Ode,” 14") == `“Ode\,” 14`
 }
 
 const awkward_pieces: List<Text> = [
@@ -73,6 +102,11 @@ const awkward_pieces: List<Text> = [
   " ",
   "U.S.",
   "-",
+  ",”",
+  ".”",
+  "“",
+  `"`,
+  "’",
 ]
 
 fn awkward_text(picks: [u8]) -> Text {

@@ -46,6 +46,7 @@ Cross-references
 - A chain of redirects in the rough index is shortened to where it ends.
 - A target is matched exactly, or else without case and punctuation if only one heading fits.
 - `See “Go.”` means `“Go”` if there's such a heading, and otherwise `“Go.”`.
+- A saved link to `“Ode,” 14` finds the heading whose line starts that way.
 - One between a heading and its own subheading is refused, and in a rough index is a query.
 - A heading whose last pages move out stays, and redirects to where they went.
 

@@ -13,14 +13,20 @@ pub data Unreadable { mistakes: List<Mistake> }
 // A reference can't be followed until every heading has been read.
 data Pending { from: Heading, reference: Reference, line_number: Int }
 
+// Work in progress may have been saved with `“Ode,” 14` as a name, and with references to that. So
+// a heading also answers to its literal names.
+type Aliases = Map<Heading, Heading>
+
+data Open { indent: Size, heading: Heading, literal: Heading }
+
 pub fn read(text: Str) -> Index {
   var index = Index.new(), pending = List<Pending>(), mistakes = List<Mistake>()
 
-  // The headings that the next line could go under, each with its indentation.
-  var open = List<(Size, Heading)>()
+  // The headings that the next line could go under.
+  var open = List<Open>(), aliases: Aliases = Map()
   for Source { line_number, indent, content } in logical_lines(text) {
-    open.retain(((open_indent, _)) => open_indent < indent)
-    parent = open.last().map(((_, heading)) => heading)
+    open.retain(above => above.indent < indent)
+    parent = open.last().map(above => above.heading)
     line = rough_line.parse(content, is_main: parent is none) catch bad {
       mistakes.push(Mistake { line_number, message: `can't read "` + bad.text + `" as a page` })
       continue
@@ -31,14 +37,20 @@ pub fn read(text: Str) -> Index {
       continue
     }
 
-    if line.name is not none { open.push((indent, heading)) }
+    if line.name is some(name) {
+      literal_name = rough_line.literal_name(content, is_main: parent is none) else name
+      literal = under(open.last().map(above => above.literal), literal_name)
+      if literal != heading { aliases[literal] = heading }
+      open.push(Open { indent, heading, literal })
+    }
+
     index.add(heading, line.locators)
     for reference in line.references {
       pending.push(Pending { from: heading, reference, line_number })
     }
   }
 
-  mistakes.extend(link(edit index, pending))
+  mistakes.extend(link(edit index, pending, aliases))
   if not mistakes.is_empty() { fail Unreadable { mistakes } }
   index
 }
@@ -96,12 +108,18 @@ const line_ends = ascii_set("\r\n")
 
 fn heading_of(line: rough_line.Line, parent: Heading?) -> Heading? {
   name = line.name else return if line.locators.is_empty() { parent } else { none }
+  under(parent, name)
+}
+
+fn under(parent: Heading?, name: Str) -> Heading {
   if parent is some(above) { above.child(name) } else { Heading.main(name) }
 }
 
 // Turns each reference into cross-references, a pair of synonyms or a query.
-fn link(edit index: Index, pending: [Pending]) -> List<Mistake> {
-  directory = Directory.of(index.headings.keys())
+fn link(edit index: Index, pending: [Pending], aliases: Aliases) -> List<Mistake> {
+  var directory = Directory.of(index.headings.keys())
+  for alias, heading in aliases { directory.add_alias(alias, heading) }
+
   var onward = Map<Heading, List<Heading>>(), mistakes = List<Mistake>()
   for Pending { from, reference, .. } in pending {
     if reference.relation is not :same_as and directory.find(reference.wording) is some(to) {
@@ -114,7 +132,8 @@ fn link(edit index: Index, pending: [Pending]) -> List<Mistake> {
     if reference.relation is :same_as {
       if named is some(other) and not from.is_in_line_with(other) {
         index.mark_synonyms(from, other) catch _ { panic("they aren't in line") }
-      } else {
+      } else if named is none or not aliases.any((_, meant) => meant == from or meant == named) {
+        // With an alias, two synonyms have merged, and that settles them.
         mistakes.push(Mistake {
           line_number,
           message: `no other heading is "` + reference.wording + `"`,
@@ -166,6 +185,10 @@ fn Directory.of(headings: [Heading]) -> Directory {
     exact: Map.of(headings, heading => (spell_target(heading), heading)),
     loose: headings.group_by(heading => loose_key(spell_target(heading))),
   }
+}
+
+fn Directory.add_alias(edit self, alias: Heading, heading: Heading) {
+  _ = @exact.get_or_insert(spell_target(alias), heading)
 }
 
 fn Directory.find(self, wording: Str) -> Heading? {

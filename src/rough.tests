@@ -182,3 +182,43 @@ test "a cross-reference joins two quoted headings, however they're punctuated" (
   expect index.pointers.first() == Pointer { from: heading, to: at("z").child(to.name()) }
   expect index.headings.size == heading.depth() + 3 and index.queries.is_empty()
 }
+
+test "a file that was saved with pages in its quoted names opens, and keeps its links" {
+  saved = """
+    Ninth, 20
+      same as “Ode,” 14
+    “Ode”, 3
+      same as “Ode,” 14
+    “Ode,” 14, 16
+      same as Ninth
+      same as “Ode”
+      on "joy," 7–9, 12
+    Schiller, 2
+      see also “Ode,” 14: on "joy," 7–9
+      same as “Song.” See “Ode.”
+    “Song.” See “Ode.”
+      same as Schiller
+    """
+  expect tidied(saved).trim_end() == """
+    Ninth, 20
+      same as “Ode”
+    “Ode”, 3, 14, 16
+      same as Ninth
+      on "joy", 7–9, 12
+    Schiller, 2
+      see also “Ode”: on "joy"
+      same as “Song”
+    “Song”
+      see “Ode”
+      same as Schiller
+    """
+}
+
+test "synonyms may differ only by a period in their quotation marks" {
+  saved = "“Go”, 1\n  same as “Go.”\n“Go.”, 2\n  same as “Go”\n"
+  expect read(saved).synonyms.size == 1
+}
+
+test "a heading can't be the same as itself" {
+  expect read("“Go,” 1\nstop\n  same as stop") fails Unreadable { .. }
+}

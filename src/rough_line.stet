@@ -4,6 +4,7 @@
 // line, in which those pairs are blanked out, and the text is then cut from the line itself.
 //
 // A stop is the comma or period that ends a quoted title, as in “Ode,” 14 or “Ode.” See Joy.
+import unicode
 import ./heading { Heading }
 import ./locator { Locator }
 import ./words { tidy_name }
@@ -42,6 +43,19 @@ pub fn parse(line: Str, is_main: Bool) -> Line {
     ..parse_heading(stop_as_comma(before) else head),
     references: parse_references(line[start..]),
   }
+}
+
+// The name that the line would have if quotation marks meant nothing, such as `“Ode,” 14`.
+pub fn literal_name(line: Str, is_main: Bool) -> Text? {
+  mask = mask_of(line)
+  var escaped = ""
+  for (at, char) in unicode.char_indices(line) {
+    if closing_quotes.any(quote => mask[at..].starts_with(quote)) { escaped.push('\\') }
+    escaped.push_char(char)
+  }
+
+  literal = parse(escaped, is_main) catch _ { return none }
+  literal.name
 }
 
 // True if the line breaks off in a list of pages, and `next` carries on with it.

@@ -265,3 +265,36 @@ test "a quoted title's broken See is a query, and a comma within a name stays" {
   expect desk.flagged() == ["“Lost Song” query"]
   expect desk.finished() == ["“Help,” use of, 5", "“Lost Song”", "‘Raven, The’, xi, 3"]
 }
+
+fn Desk.reopened(self) -> Desk { open(@text()) }
+
+test "promoting the heading that a query asks for mends it, and one undo brings the query back" {
+  var desk = open("bees, 1\n  larvae, 45\nbrood, 44. See also larvae")
+  before = desk.text()
+  expect desk.press("{down}p").contains("0 flags · unsaved · 4 lines")
+  expect desk.finished() == ["bees, 1", "brood, 44. See also larvae", "larvae, 45"]
+
+  desk.press("u")
+  expect desk.text() == before and desk.flagged().has("brood query")
+  expect desk.finished() == ["bees, 1", "  larvae, 45", "brood, 44"]
+}
+
+test "a mended query follows its target in later moves" {
+  var desk = open("beagles. See hounds\ndogs, 3")
+  desk.press("{down}r{clear_line}hounds\rr{clear_line}canines\r")
+  expect desk.finished() == ["beagles. See canines", "canines, 3"]
+}
+
+test "a way out of a loop mends all its queries" {
+  var desk = open("a. See b\nb. See a\nc, 1")
+  desk.press("{down}c\r")
+  shown = each(desk.finished(), desk.reopened().finished())
+  expect shown == ["a. See c", "b. See c", "c, 1"]
+  expect desk.flagged().is_empty() and desk.reopened().flagged().is_empty()
+}
+
+test "a query that still leads nowhere stays" {
+  var desk = open("brood, 44. See also grubs\nlarvae, 45")
+  desk.press("{down}r{clear_line}young\r")
+  expect desk.flagged() == ["brood query"] and desk.finished() == ["brood, 44", "young, 45"]
+}

@@ -33,7 +33,7 @@ const names: List<Text> = [
 
 pub data Place { main: u8, below: List<u8> }
 
-fn Place.heading(self) -> Heading {
+pub fn Place.heading(self) -> Heading {
   Heading { names: ([@main] + @below.first_items(2)).map(pick => names[pick % names.size]) }
 }
 
@@ -48,6 +48,8 @@ pub type Step =
   | join(u8)
   | divide(u8, u8)
   | remove(u8)
+  | remove_pointer(u8)
+  | remove_query(u8)
 
 // Makes any index that an editor could. A step that's refused changes nothing.
 pub fn index_after(steps: [Step]) -> Index {
@@ -60,7 +62,7 @@ pub fn index_after(steps: [Step]) -> Index {
   index
 }
 
-fn take_step(edit index: Index, step: Step) {
+pub fn take_step(edit index: Index, step: Step) {
   match step {
     :add(place, start, length) => {
       first = Int(start % 20) + 1
@@ -82,7 +84,15 @@ fn take_step(edit index: Index, step: Step) {
       index.divide(heading, chosen, heading.child("b"))
     }
     :remove(choice) => index.remove(pick(index, choice))
+    :remove_pointer(choice) => if not index.pointers.is_empty() {
+      index.remove_pointer(index.pointers[choice % index.pointers.size])
+    }
+    :remove_query(choice) => if not index.queries.is_empty() {
+      index.remove_query(index.queries[choice % index.queries.size])
+    }
   }
 }
 
-fn pick(index: Index, choice: u8) -> Heading { index.headings.keys()[choice % index.headings.size] }
+pub fn pick(index: Index, choice: u8) -> Heading {
+  index.headings.keys()[choice % index.headings.size]
+}

@@ -179,8 +179,7 @@ test "? lists the keys, and they all fit on a small screen" {
   expect screen.contains("Nest it under") and screen.contains("Quit")
 }
 
-const busy_index =
-  "a, 1, 2, 3\n b, 3-5\n  c, 9\nb, 4, 6. See also a: b\nc. See b\nd\n e. See nothing"
+const busy_index = "a, 1, 2, 3\n b, 3-5\n  c, 9\nb, 4, 6. See also a: b\nc. See b\nd\n e. See nothing\nf. See e; d; g\ng. See f"
 
 fn Desk.listed_pages(self) -> Set<Int> {
   var listed = Set<Int>()
@@ -193,7 +192,9 @@ fn Desk.listed_pages(self) -> Set<Int> {
   listed
 }
 
-test "no keys lose or invent a page, and undo takes them all back" (choices: List<u8>) {
+test "no keys lose or invent a page or change what reopens, and undo takes them back" (
+  choices: List<u8>,
+) {
   var desk = open(busy_index)
   before = desk.text()
   desk.press("")
@@ -202,6 +203,7 @@ test "no keys lose or invent a page, and undo takes them all back" (choices: Lis
     desk.session.send_event(events[choice % events.size])
     desk.press("")
     expect desk.listed_pages() == Set.of([1, 2, 3, 4, 5, 6, 9])
+    expect desk.reopened().app.draft.entries == desk.app.draft.entries
   }
 
   for _ in choices.first_items(60) { desk.app.undo() }

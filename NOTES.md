@@ -7,7 +7,7 @@
   that has pages and still says "See" another, or two headings with the same words in another case,
   order or number ("dog training" and "Training: of dogs").
 - **What if the rough index has a broken cross-reference?** It's set aside as a query, which is
-  flagged and kept in the working file, but never printed. That includes general ones such as
+  flagged and kept in the working file, but not printed. That includes general ones such as
   "See also specific breeds", since the spec wants each to lead to an existing heading.
 - **Where does the count of lines go?** It's on the screen, and in a last line of the finished file.
 
@@ -20,6 +20,8 @@
 6. What I save is what I get back, and the finished index lists every heading with all its pages.
 7. The count of lines is the number of lines that the finished index takes.
 8. No merge loses a page that the rough index gave after a quoted heading.
+9. Saving and reopening never changes the finished index or the flags, whatever queries there were
+   and whatever I've edited.
 
 ## Other rules
 Pages
@@ -48,6 +50,7 @@ Cross-references
 - `See “Go.”` means `“Go”` if there's such a heading, and otherwise `“Go.”`.
 - A saved link to `“Ode,” 14` finds the heading whose line starts that way.
 - One between a heading and its own subheading is refused, and in a rough index is a query.
+- A query that an edit mends doesn't mark a synonym, even if the rough index had a plain "See".
 - A heading whose last pages move out stays, and redirects to where they went.
 
 Flags

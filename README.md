@@ -51,6 +51,10 @@ which is saved and printed in the second way. That goes for subheadings too. A c
 the name after it stays in the name, as in `“Help,” use of, 5`. An initial keeps its period, and a
 backslash works here as well.
 
+A cross-reference that leads nowhere useful opens as a query, which is flagged and isn't printed. As
+soon as an edit gives it somewhere to lead, it becomes the cross-reference that saving and reopening
+would make. That's part of the edit, so one undo brings the query back.
+
 ## What's proved
 These hold for every change to the index in memory:
 
@@ -65,6 +69,8 @@ These hold for every change to the index in memory:
   It's dropped only if its two ends become one heading, or one ends up under the other.
 
 ## What's only tested
-Reading and saving files, the order of headings and pages, the flags, the two styles and their count
-of lines, undo, and that each key makes the right edit. Generated tests check that any edited index
-reads back the same, and that the finished one prints every name, page and cross-reference.
+Reading and saving files, which queries an edit mends, the order of headings and pages, the flags,
+the two styles and their count of lines, undo, and that each key makes the right edit. Generated
+tests check that a quoted heading keeps its pages and cross-references, that saving and reopening
+after any edit changes neither the flags nor the finished index, and that the finished one prints
+every name, page and cross-reference.

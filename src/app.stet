@@ -4,6 +4,7 @@ import ./heading { Heading }
 import ./index { Index, Refusal }
 import ./locator { Locator }
 import ./outline { Entry, entries_of }
+import ./rough
 import ./typeset { Layout, lines_of }
 import ./words { words_of }
 
@@ -100,13 +101,15 @@ pub fn App.select(edit self, heading: Heading) {
   if @draft.entries.find_where(entry => entry.heading == heading) is some(row) { @selected = row }
 }
 
-// Every edit goes through here, so that each is one step to undo, and one that's refused partway
-// changes nothing. `apply` returns what to tell the editor. `focus` is selected if it's there.
+// Every edit goes through here, so that each is one step to undo with the queries that it mends,
+// and one that's refused partway changes nothing. `apply` returns what to tell the editor. `focus`
+// is selected if it's there.
 pub fn App.change(edit self, focus: Heading, apply: fn(edit Index) -> Text fails Refusal) {
   var index = copy @draft.index.value
   report = apply(edit index) catch refusal { return @warn(refusal.message) }
   if index == @draft.index.value { return @tell("That changes nothing.") }
 
+  rough.mend_queries(edit index)
   @past.push(@version())
   @undone.clear()
   @restore(Version { index: Frozen.of(index), selected: @selected })

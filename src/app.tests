@@ -49,10 +49,14 @@ fn App.shown(self) -> (List<Entry>, List<List<Flag>>, List<Text>) {
   (@draft.entries, @draft.flags, @lines.value)
 }
 
+// Short lists keep the test quick, since it reopens the index twice for each edit.
+type Steps = List<Step> where it.size <= 12
+type References = List<(Place, Wording)> where it.size <= 8
+
 test "each edit shows what saving and reopening would, and is one step to undo" (
-  steps: List<Step>,
-  references: List<(Place, Wording)>,
-  edits: List<Step>,
+  steps: Steps,
+  references: References,
+  edits: Steps,
 ) {
   var app = opened(steps, references) else return
   expect app.shown() == reopened(app.draft.index.value).shown()

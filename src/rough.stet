@@ -1,4 +1,4 @@
-// Reads a rough index, and writes work in progress in the same form.
+// Reads a rough index, follows its references, and writes work in progress in the same form.
 import unicode
 import ./heading { Heading }
 import ./index { Index, Query }
@@ -120,7 +120,7 @@ fn link(edit index: Index, pending: [Pending], aliases: Aliases) -> List<Mistake
   var directory = Directory.of(index.headings.keys())
   for alias, heading in aliases { directory.add_alias(alias, heading) }
 
-  var onward = Map<Heading, List<Heading>>(), mistakes = List<Mistake>()
+  var onward: Onward = Map(), mistakes = List<Mistake>()
   for Pending { from, reference, .. } in pending {
     if reference.relation is not :same_as and directory.find(reference.wording) is some(to) {
       onward.get_or_insert(from, []).push(to)
@@ -143,8 +143,7 @@ fn link(edit index: Index, pending: [Pending], aliases: Aliases) -> List<Mistake
       continue
     }
 
-    ends = if named is some(to) { chain_ends(index, onward, to) } else { [] }
-    targets = ends.filter(end => not from.is_in_line_with(end))
+    targets = useful_targets(index, onward, from, named)
     if targets.is_empty() { index.add_query(Query { from, wording: reference.wording }) }
 
     // A plain "see" says that the two mean the same, so pages under both ought to agree.
@@ -160,8 +159,39 @@ fn link(edit index: Index, pending: [Pending], aliases: Aliases) -> List<Mistake
   mistakes
 }
 
+// Turns each query that now leads somewhere useful into what reading it afresh would make. Once is
+// enough, since a mended query leads nowhere that its wording didn't.
+pub fn mend_queries(edit index: Index) {
+  if index.queries.is_empty() { return }
+
+  directory = Directory.of(index.headings.keys())
+  asked = index.queries.map(query => (query, directory.find(query.wording)))
+  var onward: Onward = Map()
+  for pointer in index.pointers { onward.get_or_insert(pointer.from, []).push(pointer.to) }
+  for (query, named) in asked {
+    if named is some(to) { onward.get_or_insert(query.from, []).push(to) }
+  }
+
+  for (query, named) in asked {
+    targets = useful_targets(index, onward, query.from, named)
+    if not targets.is_empty() { index.remove_query(query) }
+    for target in targets {
+      index.refer(query.from, target) catch _ { panic("a chain ends at a heading with pages") }
+    }
+  }
+}
+
+// The headings that each heading's references name, whether or not those have pages.
+type Onward = Map<Heading, List<Heading>>
+
+// Where a reference to `named` should send the readers of `from`. If that's nowhere, it's a query.
+fn useful_targets(index: Index, onward: Onward, from: Heading, named: Heading?) -> List<Heading> {
+  start = named else return []
+  chain_ends(index, onward, start).filter(end => not from.is_in_line_with(end))
+}
+
 // The headings with pages that a reader reaches from `start`, through any that merely redirect.
-fn chain_ends(index: Index, onward: Map<Heading, List<Heading>>, start: Heading) -> List<Heading> {
+fn chain_ends(index: Index, onward: Onward, start: Heading) -> List<Heading> {
   var reached = Set.of([start]), ends = List<Heading>(), next = 0
   while next < reached.size {
     heading = reached.key_at(next)

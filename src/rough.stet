@@ -120,10 +120,10 @@ fn link(edit index: Index, pending: [Pending], aliases: Aliases) -> List<Mistake
   var directory = Directory.of(index.headings.keys())
   for alias, heading in aliases { directory.add_alias(alias, heading) }
 
-  var onward: Onward = Map(), mistakes = List<Mistake>()
+  var routes = Routes.of(index), mistakes = List<Mistake>()
   for Pending { from, reference, .. } in pending {
     if reference.relation is not :same_as and directory.find(reference.wording) is some(to) {
-      onward.get_or_insert(from, []).push(to)
+      routes.add(from, to)
     }
   }
 
@@ -143,7 +143,7 @@ fn link(edit index: Index, pending: [Pending], aliases: Aliases) -> List<Mistake
       continue
     }
 
-    targets = useful_targets(index, onward, from, named)
+    targets = routes.useful_targets(from, named)
     if targets.is_empty() { index.add_query(Query { from, wording: reference.wording }) }
 
     // A plain "see" says that the two mean the same, so pages under both ought to agree.
@@ -166,14 +166,13 @@ pub fn mend_queries(edit index: Index) {
 
   directory = Directory.of(index.headings.keys())
   asked = index.queries.map(query => (query, directory.find(query.wording)))
-  var onward: Onward = Map()
-  for pointer in index.pointers { onward.get_or_insert(pointer.from, []).push(pointer.to) }
+  var routes = Routes.of(index)
   for (query, named) in asked {
-    if named is some(to) { onward.get_or_insert(query.from, []).push(to) }
+    if named is some(to) { routes.add(query.from, to) }
   }
 
   for (query, named) in asked {
-    targets = useful_targets(index, onward, query.from, named)
+    targets = routes.useful_targets(query.from, named)
     if not targets.is_empty() { index.remove_query(query) }
     for target in targets {
       index.refer(query.from, target) catch _ { panic("a chain ends at a heading with pages") }
@@ -181,23 +180,36 @@ pub fn mend_queries(edit index: Index) {
   }
 }
 
-// The headings that each heading's references name, whether or not those have pages.
-type Onward = Map<Heading, List<Heading>>
+// Where a reader can go. `onward` has the headings that each one's references name.
+type Routes { with_pages: Set<Heading> = Set(), onward: Map<Heading, List<Heading>> = Map() }
+
+fn Routes.of(index: Index) -> Routes {
+  var routes = Routes {}
+  for heading, pages in index.headings {
+    if pages.is_empty() { continue }
+    for depth in 0..=heading.depth() { routes.with_pages.add(heading.ancestor(depth)) }
+  }
+
+  for pointer in index.pointers { routes.add(pointer.from, pointer.to) }
+  routes
+}
+
+fn Routes.add(edit self, from: Heading, to: Heading) { @onward.get_or_insert(from, []).push(to) }
 
 // Where a reference to `named` should send the readers of `from`. If that's nowhere, it's a query.
-fn useful_targets(index: Index, onward: Onward, from: Heading, named: Heading?) -> List<Heading> {
+fn Routes.useful_targets(self, from: Heading, named: Heading?) -> List<Heading> {
   start = named else return []
-  chain_ends(index, onward, start).filter(end => not from.is_in_line_with(end))
+  @chain_ends(start).filter(end => not from.is_in_line_with(end))
 }
 
 // The headings with pages that a reader reaches from `start`, through any that merely redirect.
-fn chain_ends(index: Index, onward: Onward, start: Heading) -> List<Heading> {
+fn Routes.chain_ends(self, start: Heading) -> List<Heading> {
   var reached = Set.of([start]), ends = List<Heading>(), next = 0
   while next < reached.size {
     heading = reached.key_at(next)
-    if index.has_pages(heading) {
+    if @with_pages.has(heading) {
       ends.push(heading)
-    } else if onward.get(heading) is some(targets) {
+    } else if @onward.get(heading) is some(targets) {
       reached.extend(targets)
     }
 

@@ -45,8 +45,11 @@ pub fn parse(line: Str, is_main: Bool) -> Line {
   }
 }
 
-// The name that the line would have if quotation marks meant nothing, such as `“Ode,” 14`.
+// The name that the line would have if quotation marks meant nothing, such as `“Ode,” 14`. It's
+// none if the line has no such marks, or couldn't be read that way.
 pub fn literal_name(line: Str, is_main: Bool) -> Text? {
+  if not closing_quotes.any(quote => line.contains(quote)) { return none }
+
   mask = mask_of(line)
   var escaped = ""
   for (at, char) in unicode.char_indices(line) {

@@ -1,5 +1,6 @@
 // Types into the built program, PROGRAM, on a terminal of its own, and checks what it draws
-// and saves. The index has 9,000 headings, which is ten times what a long book has.
+// and saves. The index has 9,000 headings, which is ten times what a long book has, and
+// 3,000 queries.
 import exec
 import io
 import net
@@ -21,7 +22,7 @@ fn large_index() -> Text {
   var text = ""
   for topic in 1..=topic_count {
     text.add("topic {topic}, {topic}-{topic + 1}. See also topic {topic % topic_count + 1}\n")
-    text.add("  causes, {topic + 10}\n  effects, {topic + 20}\n")
+    text.add("  causes, {topic + 10}\n  “effects,” {topic + 20}\n  see also causes\n")
   }
 
   text
@@ -45,6 +46,8 @@ fn main() {
   wait_for(terminal, edit screen, "9,000 headings")
   terminal.add("mtopic 2\r".bytes)
   wait_for(terminal, edit screen, "Merged into “topic 2”. 1 cross-reference repaired.")
+  terminal.add("\x1b[Bp".bytes)
+  wait_for(terminal, edit screen, "Moved to “causes”.")
   terminal.add("svtw".bytes)
   wait_for(terminal, edit screen, "Wrote")
   terminal.add("q".bytes)
@@ -54,15 +57,21 @@ fn main() {
   if not exec.wait_for_end(child) is :exited(0) { panic("it didn't end cleanly") }
 
   saved = io.read_text("index.txt")
-  if not saved.starts_with("topic 2, 1–3\n  see also topic 3\n  causes, 11, 12\n") {
-    panic("the merge wasn't saved")
+  if not saved.starts_with(
+    "causes, 11, 12\ntopic 2, 1–3\n  see also causes\n  see also topic 3\n  “effects”, 21, 22\n"
+  ) {
+    panic("the edits weren't saved")
   }
 
   finished = io.read_text("finished.txt")
   count = (finished.lines().size - 2).with_commas()
   if not finished.ends_with(
-    "See also topic 2\n\n[{count} lines of 40 characters, paragraph style]\n"
+    "See also causes;\n  topic 2\n\n[{count} lines of 40 characters, paragraph style]\n"
   ) {
     panic("the finished index ends with {finished.last_bytes(200)}")
+  }
+
+  if finished.words().list().join(" ").count("See also causes; topic") != topic_count - 1 {
+    panic("the mended queries weren't all printed")
   }
 }

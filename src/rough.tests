@@ -222,3 +222,9 @@ test "synonyms may differ only by a period in their quotation marks" {
 test "a heading can't be the same as itself" {
   expect read("“Go,” 1\nstop\n  same as stop") fails Unreadable { .. }
 }
+
+test "a query with a Greek question mark, which is stored as a semicolon, reads back as one" {
+  index = read("a, 1\nx. See a\u{37e}b")
+  expect index.queries.size == 1
+  expect entries_of(read(write(entries_of(index)))) == entries_of(index)
+}

@@ -93,6 +93,7 @@ const rough_pieces: List<Text> = [
   "“a.”",
   "“a”",
   " 4",
+  "\u{37e}",
 ]
 
 test "any text is refused, or is read and can be saved and reopened" (picks: List<u8>) {

@@ -50,14 +50,7 @@ pub fn parse(line: Str, is_main: Bool) -> Line {
 pub fn literal_name(line: Str, is_main: Bool) -> Text? {
   if not closing_quotes.any(quote => line.contains(quote)) { return none }
 
-  mask = mask_of(line)
-  var escaped = ""
-  for (at, char) in unicode.char_indices(line) {
-    if closing_quotes.any(quote => mask[at..].starts_with(quote)) { escaped.push('\\') }
-    escaped.push_char(char)
-  }
-
-  literal = parse(escaped, is_main) catch _ { return none }
+  literal = parse(escape_bare(line, closing_quotes), is_main) catch _ { return none }
   literal.name
 }
 
@@ -164,7 +157,9 @@ fn parse_references(text: Str) -> List<Reference> {
 
     if tidy_name(wording) is some(tidied) {
       meant = if relation is :same_as { tidied } else { with_period_outside(tidied) }
-      references.push(Reference { relation, wording: meant })
+
+      // Tidying turns a Greek question mark into a semicolon.
+      references.push(Reference { relation, wording: escape_bare(meant, [";"]) })
     }
 
     at += masked.size + 1
@@ -265,6 +260,18 @@ fn escape(text: Str, specials: Str) -> Text {
   var escaped = ""
   for char in text.chars {
     if char == '\\' or specials.char_list().has(char) { escaped.push('\\') }
+    escaped.push_char(char)
+  }
+
+  escaped
+}
+
+// Escapes those of `marks` that aren't yet, in text that may have backslashes already.
+fn escape_bare(text: Str, marks: [Text]) -> Text {
+  mask = mask_of(text)
+  var escaped = ""
+  for (at, char) in unicode.char_indices(text) {
+    if marks.any(mark => mask[at..].starts_with(mark)) { escaped.push('\\') }
     escaped.push_char(char)
   }
 

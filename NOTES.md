@@ -3,6 +3,9 @@
 ## Open questions
 - **Is the 14 of `“Ode.” 14` a page?** It's read like `“Ode”. 14`, and here both give page 14, so
   that no merge loses it. But with no comma or period, as in `“Help!” 14`, it's part of the name.
+- **What if a number after `“Help,”` isn't a page?** A year with words, as in `“Help,” 1965 film`, is
+  more of the name. Anything else, such as `9-7`, `14 passim` or `45 rpm single`, may hide a page, so
+  it's refused, as after any comma, until it's corrected or the comma has a backslash.
 - **What is a synonym?** The spec doesn't say. Here it's a pair that the editor marks, a heading
   that has pages and still says "See" another, or two headings with the same words in another case,
   order or number ("dog training" and "Training: of dogs").
@@ -31,8 +34,6 @@ Pages
 - Lower-case roman numerals up to cccxcix are pages. Larger ones are taken for words, such as "mix".
 - Ranges are printed in full, with an en dash.
 - A number after a single space is part of the name, as in "Apollo 13".
-- A number after `“Help,”` is meant as a page, as after any comma, even on an indented next line. So
-  `“Help,” 1965 film` is refused until its comma has a backslash.
 - A comma after a closing quotation mark leaves what's inside alone, as in `“Dombey and Co.”, 4`.
   So does the end of the line, unless a list of pages carries on below.
 

@@ -202,7 +202,8 @@ fn stop_as_comma(text: Str) -> Text? {
   if ends_in_initial(text[..at + 1]) { "{text}," } else { "{text[..at]}{text[at + 1..]}," }
 }
 
-// Turns “Ode,” 14 into “Ode”, 14. Only after a comma could a number be a mistyped page.
+// Turns “Ode,” 14 into “Ode”, 14. It does so for a mistyped page too, to have that refused, but
+// only after a comma, and not for a year with more of the name, as in “Help,” 1965 film.
 fn with_comma_before_pages(text: Str) -> Text {
   mask = mask_of(text)
   for end in 1..mask.size {
@@ -210,7 +211,8 @@ fn with_comma_before_pages(text: Str) -> Text {
     at = find_stop(mask[..end]) else continue
     after = with_commas(mask[end..].trim_start())
     field = after.cut(',').0.trim()
-    if is_page(field) or (mask[at] == ',' and is_meant_as_page(field)) {
+    is_dated = field.skip(0, digits) == 4 and field.bytes.any(byte => byte.is_letter())
+    if is_page(field) or (mask[at] == ',' and is_meant_as_page(field) and not is_dated) {
       return "{stop_as_comma(text[..end]) else panic("it ends with a stop")}{text[end..]}"
     }
   }

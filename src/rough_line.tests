@@ -55,7 +55,9 @@ test "a comma or period in quotation marks stays in the name if more of that fol
     "“Help,” use of",
     "“Help,” 2nd verse",
     "“Rome,” See of Peter",
-    "“Help.” 1965 film",
+    "“Help,” 1965 film",
+    "“Help,” 1960s revival",
+    "“Help.” 45 rpm single",
     "“Dombey and Co.”",
     `novels,"1984"`,
     "Warner Bros.' 1927",
@@ -64,7 +66,9 @@ test "a comma or period in quotation marks stays in the name if more of that fol
 }
 
 test "a mistyped page is refused after a quoted title too" {
-  expect parse("“Ode,” 9-7, 12", true) fails BadPage { text: "9-7" }
+  page = each("9-7", "14 passim", "1009-1007")
+  expect parse("“Ode,” {page}, 12", true) fails BadPage { text: page }
+  expect meaning("“Ode,” 1014n, 12") == "“Ode” | 1014n 12 | "
 }
 
 test "in quotation marks, an initial keeps its period and a backslash still works" {

@@ -16,8 +16,27 @@ pub spec fn any_covers(locators: [Locator], spot: Spot) -> Bool {
   any locator in locators { covers(locator, spot) }
 }
 
-// The locators are in the book's order, and no two share a page.
 pub type Pages { pub readonly locators: List<Locator> = [] }
+  // The locators are in the book's order, and no two share a page.
+  claim is_tidy(@locators)
+
+spec fn is_tidy(locators: [Locator]) -> Bool {
+  every later in 0..locators.size {
+    every earlier in 0..later {
+      precedes(locators[earlier], locators[later]) and are_apart(locators[earlier], locators[later])
+    }
+  }
+}
+
+// The front matter comes first, and on one page the text comes before its notes and figures.
+spec fn precedes(a: Locator, b: Locator) -> Bool {
+  if a.series.numbering != b.series.numbering { return a.series.numbering is :roman }
+  if a.first != b.first { a.first < b.first } else { a.series.mark < b.series.mark }
+}
+
+spec fn are_apart(a: Locator, b: Locator) -> Bool {
+  a.series != b.series or a.last < b.first or b.last < a.first
+}
 
 pub spec fn Pages.has(self, spot: Spot) -> Bool { any_covers(@locators, spot) }
 
@@ -46,6 +65,14 @@ pub fn Pages.add(edit self, added: Locator) {
         == (any_covers(@locators[..at], spot) or covers(added, spot))
     }
 
+    invariant is_tidy(kept)
+    invariant every done in kept { are_apart(done, combined) }
+    invariant every done in kept {
+      every next in at..@locators.size {
+        precedes(done, @locators[next]) and are_apart(done, @locators[next])
+      }
+    }
+
     if share_a_page(locator, combined) {
       combined = spanning(combined, locator)
     } else {
@@ -53,7 +80,7 @@ pub fn Pages.add(edit self, added: Locator) {
     }
   }
 
-  kept.insert(kept.count(locator => comes_before(locator, combined)), combined)
+  kept.insert(kept.find_where(locator => comes_before(combined, locator)) else kept.size, combined)
   @locators = kept
 }
 

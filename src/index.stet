@@ -174,6 +174,8 @@ spec fn has_same_pages(before: Headings, after: Headings) -> Bool {
 pub fn Index.join(edit self, heading: Heading, run: Locator) {
   require @has(heading)
 
+  claim succeeds == (old @headings)[heading].possible_joins().has(run)
+  claim if succeeds { run.series.mark.is_empty() }  // Notes and figures are never joined.
   claim if fails { identical(self, old self) }
   claim if succeeds {
     every other: Heading, spot: Spot {
@@ -189,6 +191,14 @@ pub fn Index.join(edit self, heading: Heading, run: Locator) {
 // Moves some of a heading's locators down into a subheading, which may be new.
 pub fn Index.divide(edit self, heading: Heading, chosen: [Locator], subheading: Heading) {
   require @has(heading) and subheading.is_within(heading)
+
+  // Just the chosen pages leave the heading, and just those arrive.
+  claim subheading == heading or every spot: Spot {
+    is_chosen = (old @headings)[heading].has_among(chosen, spot)
+    lists(@headings, heading, spot) == (lists(old @headings, heading, spot) and not is_chosen)
+      and lists(@headings, subheading, spot)
+        == (lists(old @headings, subheading, spot) or is_chosen)
+  }
 
   claim every spot: Spot {
     (lists(@headings, heading, spot) or lists(@headings, subheading, spot))

@@ -94,12 +94,22 @@ pub fn Pages.add_all(edit self, added: [Locator]) {
   for locator in added { @add(locator) }
 }
 
+// The spot belongs to one of its locators that's among `chosen`.
+pub spec fn Pages.has_among(self, chosen: [Locator], spot: Spot) -> Bool {
+  any locator in @locators { chosen.has(locator) and covers(locator, spot) }
+}
+
 // Takes out those of `chosen` that it has, and returns them.
 pub fn Pages.split_off(edit self, chosen: [Locator]) -> List<Locator> {
   claim every spot: Spot {
     (old self).has(spot) == (@has(spot) or any_covers(result, spot))
   }
 
+  claim every spot: Spot {
+    any_covers(result, spot) == (old self).has_among(chosen, spot)
+  }
+
+  claim every spot: Spot { not (@has(spot) and any_covers(result, spot)) }
   claim (old self).is_empty() == (@is_empty() and result.is_empty())
 
   taken = @locators.filter(locator => chosen.has(locator))
@@ -110,6 +120,7 @@ pub fn Pages.split_off(edit self, chosen: [Locator]) -> List<Locator> {
 // What the locators would be if all the neighbors were joined. Notes and figures never are.
 pub fn Pages.as_runs(self) -> List<Locator> {
   claim every run in result { @has_each_page(run) }
+  claim every run in result { run.series.mark.is_empty() or @locators.has(run) }
 
   var runs = List<Locator>()
   for locator in @locators {
@@ -127,7 +138,7 @@ pub fn Pages.as_runs(self) -> List<Locator> {
 
 // The ranges that the editor could make out of mentions on neighboring pages.
 pub fn Pages.possible_joins(self) -> List<Locator> {
-  claim every run in result { @has_each_page(run) }
+  claim every run in result { @has_each_page(run) and run.series.mark.is_empty() }
 
   @as_runs().filter(run => not @locators.has(run))
 }

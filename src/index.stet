@@ -30,6 +30,8 @@ pub type Index {
   claim every pointer in @pointers { is_useful(@headings, pointer) }
   // Only these four touch a page reference, and each says how.
   claim every method except [add, move, join, divide] { has_same_pages(old @headings, @headings) }
+  // Only these four touch a cross-reference, and each says how.
+  claim every method except [refer, remove_pointer, remove, move] { @pointers == old @pointers }
 
 pub table Refusal | message: Str {
   same_place      | "It's already there."
@@ -99,6 +101,9 @@ pub fn Index.add(edit self, heading: Heading, locators: [Locator]) {
 pub fn Index.refer(edit self, from: Heading, to: Heading) {
   claim succeeds == (old @has(to) and old @has_pages(to) and not from.is_in_line_with(to))
   claim if succeeds { @pointers.has(Pointer { from, to }) } else { identical(self, old self) }
+  claim every other: Pointer {
+    other == (Pointer { from, to }) or @pointers.has(other) == (old @pointers).has(other)
+  }
 
   if from.is_in_line_with(to) { fail Refusal.in_line }
   if not (@has(to) and @has_pages(to)) { fail Refusal.has_no_pages }
@@ -108,6 +113,10 @@ pub fn Index.refer(edit self, from: Heading, to: Heading) {
 }
 
 pub fn Index.remove_pointer(edit self, removed: Pointer) {
+  claim every pointer: Pointer {
+    @pointers.has(pointer) == ((old @pointers).has(pointer) and pointer != removed)
+  }
+
   @pointers.retain(pointer => pointer != removed)
 }
 
@@ -142,6 +151,12 @@ pub fn Index.remove_query(edit self, removed: Query) { @queries.retain(query => 
 // Removes a heading and its subheadings, if none of them has pages.
 pub fn Index.remove(edit self, removed: Heading) {
   claim fails == old @has_pages(removed)
+  claim if fails { identical(self, old self) }
+  claim if succeeds {
+    every pointer: Pointer {
+      @pointers.has(pointer) == ((old @pointers).has(pointer) and not pointer.from.lies_in(removed))
+    }
+  }
 
   if @has_pages(removed) { fail Refusal.has_pages }
 

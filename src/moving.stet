@@ -13,21 +13,29 @@ pub fn Index.move(edit self, from: Heading, to: Heading) {
     every pointer in old @pointers { is_repaired(@headings, @pointers, pointer, from, to) }
   }
 
+  // A heading that's left with no pages says where they went, unless that's just above it.
+  claim if succeeds {
+    every left, _ in old @headings {
+      if is_emptied(old @headings, @headings, left, from) {
+        left.lies_in(to) or @pointers.has(Pointer { from: left, to })
+      }
+    }
+  }
+
+  // There are no other cross-references.
+  claim if succeeds {
+    every pointer in @pointers {
+      comes_from(@headings, old @pointers, pointer, from, to)
+        or (pointer.to == to and is_emptied(old @headings, @headings, pointer.from, from))
+    }
+  }
+
   if to == from { fail Refusal.same_place }
   if to.is_within(from) { fail Refusal.inside_itself }
 
   moved = with_moved(@headings, from, to)
   var pointers = repaired_pointers(@headings, moved, @pointers, from, to)
-
-  // A heading that's left with no pages sends its readers after them.
-  if @has_pages(from) {
-    proof pages_are_found(@headings, moved, from, to, from, to)
-    for above, _ in moved {
-      if above != from and from.is_within(above) and not has_pages(moved, above) {
-        point(edit pointers, above, to)
-      }
-    }
-  }
+  redirect_emptied(edit pointers, @headings, moved, from, to)
 
   @headings = moved
   @pointers = pointers
@@ -59,11 +67,13 @@ fn repaired_pointers(
 
   claim every pointer in result { is_useful(after, pointer) }
   claim every pointer in pointers { is_repaired(after, result, pointer, from, to) }
+  claim every pointer in result { comes_from(after, pointers, pointer, from, to) }
 
   var repaired = List<Pointer>()
   for at, pointer in pointers {
     invariant every done in repaired { is_useful(after, done) }
     invariant every done in pointers[..at] { is_repaired(after, repaired, done, from, to) }
+    invariant every done in repaired { comes_from(after, pointers, done, from, to) }
 
     followed = pointer.to.moved(from, to)
     proof pages_are_found(before, after, pointer.to, followed, from, to)
@@ -72,6 +82,85 @@ fn repaired_pointers(
   }
 
   repaired
+}
+
+// A heading that's left with no pages sends its readers after them.
+fn redirect_emptied(
+  edit pointers: List<Pointer>,
+  before: Headings,
+  after: Headings,
+  from: Heading,
+  to: Heading,
+) {
+  proved require is_moved(before, after, from, to) and after.has(to)
+
+  claim every pointer in old pointers { pointers.has(pointer) }
+  claim every left, _ in after {
+    if is_emptied(before, after, left, from) {
+      left.lies_in(to) or pointers.has(Pointer { from: left, to })
+    }
+  }
+
+  claim every pointer in pointers {
+    (old pointers).has(pointer)
+      or (pointer.to == to
+        and is_emptied(before, after, pointer.from, from)
+        and is_useful(after, pointer))
+  }
+
+  proof only_those_above_are_emptied(before, after, from, to)
+  if not has_pages(before, from) { return }
+
+  proof pages_are_found(before, after, from, to, from, to)
+  for above, _ in after {
+    invariant every pointer in old pointers { pointers.has(pointer) }
+    invariant every left, _ in after {
+      if not _rest.has(left) and is_emptied(before, after, left, from) {
+        left.lies_in(to) or pointers.has(Pointer { from: left, to })
+      }
+    }
+
+    invariant every pointer in pointers {
+      (old pointers).has(pointer)
+        or (pointer.to == to
+          and is_emptied(before, after, pointer.from, from)
+          and is_useful(after, pointer))
+    }
+
+    if above != from and from.is_within(above) and not has_pages(after, above) {
+      proof lying_in_is_transitive(above)
+      prove is_emptied(before, after, above, from)
+      point(edit pointers, above, to)
+    }
+  }
+}
+
+proof fn only_those_above_are_emptied(
+  before: Headings,
+  after: Headings,
+  from: Heading,
+  to: Heading,
+) {
+  require is_moved(before, after, from, to)
+
+  claim every left: Heading {
+    if is_emptied(before, after, left, from) {
+      holds_pages(before, from) and left != from and from.lies_in(left) and not to.lies_in(left)
+    }
+  }
+
+  prove every left: Heading {
+    if is_emptied(before, after, left, from) {
+      holds_pages(before, from) and left != from and from.lies_in(left) and not to.lies_in(left)
+    }
+  } by {
+    lying_in_is_transitive(left)
+    prove any source, pages in before {
+      source.lies_in(left) and source.lies_in(from) and pages.locators.size > 0
+    }
+
+    pages_are_found(before, after, from, to, from, to)
+  }
 }
 
 // The pages under a heading either go with it, or were part of what moved.
@@ -103,6 +192,27 @@ spec fn is_repaired(
       source.is_in_line_with(target) or repaired.has(Pointer { from: source, to: target })
     }
   }
+}
+
+// `pointer` is what one of `earlier` has become.
+spec fn comes_from(
+  after: Headings,
+  earlier: [Pointer],
+  pointer: Pointer,
+  from: Heading,
+  to: Heading,
+) -> Bool {
+  any original in earlier {
+    original.from.lands_at(pointer.from, from, to) and any followed: Heading {
+      original.to.lands_at(followed, from, to)
+        and pointer.to == if holds_pages(after, followed) { followed } else { to }
+    }
+  }
+}
+
+// The heading stayed where it was when `from` moved, and had pages but now has none.
+spec fn is_emptied(before: Headings, after: Headings, heading: Heading, from: Heading) -> Bool {
+  not heading.lies_in(from) and holds_pages(before, heading) and not holds_pages(after, heading)
 }
 
 fn point(edit pointers: List<Pointer>, from: Heading, to: Heading) {

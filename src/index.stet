@@ -28,10 +28,15 @@ pub type Index {
   claim has_parents(@headings)
   // Every cross-reference leads to a heading that exists and has pages.
   claim every pointer in @pointers { is_useful(@headings, pointer) }
+  // Every query and synonym has its heading, so each is shown and saved.
+  claim every query in @queries { @headings.has(query.from) }
+  claim every pair in @synonyms { is_sound(@headings, pair) }
   // Only these four touch a page reference, and each says how.
   claim every method except [add, move, join, divide] { has_same_pages(old @headings, @headings) }
   // Only these four touch a cross-reference, and each says how.
   claim every method except [refer, remove_pointer, remove, move] { @pointers == old @pointers }
+  // The same goes for queries.
+  claim every method except [add_query, remove_query, remove, move] { @queries == old @queries }
 
 pub table Refusal | message: Str {
   same_place      | "It's already there."
@@ -61,6 +66,13 @@ spec fn is_useful(headings: Headings, pointer: Pointer) -> Bool {
     and headings.has(pointer.to)
     and holds_pages(headings, pointer.to)
     and not pointer.from.is_in_line_with(pointer.to)
+}
+
+// A file that paired any others wouldn't open.
+spec fn is_sound(headings: Headings, pair: Synonyms) -> Bool {
+  headings.has(pair.first)
+    and headings.has(pair.second)
+    and not pair.first.is_in_line_with(pair.second)
 }
 
 // A reader who follows cross-references back to the start has met pages at every stop, so none of
@@ -143,10 +155,20 @@ fn add_pair(edit synonyms: List<Synonyms>, first: Heading, second: Heading) {
 pub fn Index.add_query(edit self, query: Query) {
   require @has(query.from)
 
+  claim every other: Query {
+    @queries.has(other) == ((old @queries).has(other) or other == query)
+  }
+
   @queries.push_unique(query)
 }
 
-pub fn Index.remove_query(edit self, removed: Query) { @queries.retain(query => query != removed) }
+pub fn Index.remove_query(edit self, removed: Query) {
+  claim every query: Query {
+    @queries.has(query) == ((old @queries).has(query) and query != removed)
+  }
+
+  @queries.retain(query => query != removed)
+}
 
 // Removes a heading and its subheadings, if none of them has pages.
 pub fn Index.remove(edit self, removed: Heading) {
@@ -157,6 +179,8 @@ pub fn Index.remove(edit self, removed: Heading) {
       @pointers.has(pointer) == ((old @pointers).has(pointer) and not pointer.from.lies_in(removed))
     }
   }
+
+  claim every query in old @queries { query.from.lies_in(removed) or @queries.has(query) }
 
   if @has_pages(removed) { fail Refusal.has_pages }
 

@@ -30,6 +30,15 @@ pub fn Index.move(edit self, from: Heading, to: Heading) {
     }
   }
 
+  // A query goes where its heading goes.
+  claim if succeeds {
+    every query in old @queries {
+      any carried in @queries {
+        query.from.lands_at(carried.from, from, to) and carried.wording == query.wording
+      }
+    }
+  }
+
   if to == from { fail Refusal.same_place }
   if to.is_within(from) { fail Refusal.inside_itself }
 
@@ -45,6 +54,13 @@ pub fn Index.move(edit self, from: Heading, to: Heading) {
 }
 
 fn moved_synonyms(synonyms: [Synonyms], from: Heading, to: Heading) -> List<Synonyms> {
+  claim every pair in result {
+    not pair.first.is_in_line_with(pair.second) and any original in synonyms {
+      original.first.lands_at(pair.first, from, to)
+        and original.second.lands_at(pair.second, from, to)
+    }
+  }
+
   var moved = List<Synonyms>()
   for pair in synonyms {
     add_pair(edit moved, pair.first.moved(from, to), pair.second.moved(from, to))

@@ -20,6 +20,18 @@ pub fn Heading.ancestor(self, depth: Size) -> Heading {
   Heading { names: @names[..depth + 1] }
 }
 
+// This heading and all those above it, from the main one down.
+pub fn Heading.lineage(self) -> List<Heading> {
+  claim every outer: Heading { result.has(outer) == @lies_in(outer) }
+
+  lineage = List.filled_by(@names.size, depth => @ancestor(depth))
+  prove every outer: Heading {
+    if @lies_in(outer) { lineage[outer.depth()] == outer }
+  }
+
+  lineage
+}
+
 pub fn Heading.parent(self) -> Heading? {
   if @depth() == 0 { none } else { @ancestor(@depth() - 1) }
 }

@@ -5,7 +5,7 @@ import ./heading { Heading, lying_in_is_transitive }
 import ./locator { Locator }
 import ./pages { Pages, Spot, any_covers, covers }
 
-type Headings = Map<Heading, Pages>
+pub type Headings = Map<Heading, Pages>
 
 // A cross-reference. It reads "See also" if `from` has pages, and otherwise it merely redirects,
 // and reads "See".
@@ -33,8 +33,10 @@ pub type Index {
   claim every pair in @synonyms { is_sound(@headings, pair) }
   // Only these four touch a page reference, and each says how.
   claim every method except [add, move, join, divide] { has_same_pages(old @headings, @headings) }
-  // Only these four touch a cross-reference, and each says how.
-  claim every method except [refer, remove_pointer, remove, move] { @pointers == old @pointers }
+  // Only these touch a cross-reference, and each says how.
+  claim every method except [refer, add_pointer, remove_pointer, remove, move] {
+    @pointers == old @pointers
+  }
   // The same goes for queries.
   claim every method except [add_query, remove_query, remove, move] { @queries == old @queries }
 
@@ -92,6 +94,30 @@ pub fn Index.has(self, heading: Heading) -> Bool { @headings.has(heading) }
 // The pages of subheadings count.
 pub fn Index.has_pages(self, heading: Heading) -> Bool { has_pages(@headings, heading) }
 
+// There's no page under a heading that doesn't exist.
+proof fn holders_exist(headings: Headings, outer: Heading) {
+  require has_parents(headings) and holds_pages(headings, outer)
+
+  claim headings.has(outer)
+
+  prove every inner, _ in headings {
+    if inner.lies_in(outer) { headings.has(outer) }
+  } by {
+    if inner.lies_in(outer) { ancestors_exist(headings, inner, outer) }
+  }
+}
+
+proof fn ancestors_exist(headings: Headings, inner: Heading, outer: Heading) {
+  require has_parents(headings) and headings.has(inner) and inner.lies_in(outer)
+  decreases inner.names.size
+
+  claim headings.has(outer)
+
+  if inner.names.size > outer.names.size and inner.parent() is some(parent) {
+    ancestors_exist(headings, parent, outer)
+  }
+}
+
 fn has_pages(headings: Headings, outer: Heading) -> Bool {
   claim result == holds_pages(headings, outer)
 
@@ -120,6 +146,19 @@ pub fn Index.refer(edit self, from: Heading, to: Heading) {
   if from.is_in_line_with(to) { fail Refusal.in_line }
   if not (@has(to) and @has_pages(to)) { fail Refusal.has_no_pages }
 
+  @add_pointer(from, to)
+}
+
+// The same, for a caller that can prove that it wouldn't be refused.
+pub fn Index.add_pointer(edit self, from: Heading, to: Heading) {
+  proved require @has_pages(to) and not from.is_in_line_with(to)
+
+  claim every heading: Heading { @has_pages(heading) == (old self).has_pages(heading) }
+  claim every other: Pointer {
+    @pointers.has(other) == ((old @pointers).has(other) or other == (Pointer { from, to }))
+  }
+
+  proof holders_exist(@headings, to)
   post(edit @headings, from, [])
   @pointers.push_unique(Pointer { from, to })
 }
@@ -205,7 +244,7 @@ fn remove_branch(edit headings: Headings, removed: Heading) {
   headings.retain((heading, _) => not heading.is_within(removed))
 }
 
-spec fn has_same_pages(before: Headings, after: Headings) -> Bool {
+pub spec fn has_same_pages(before: Headings, after: Headings) -> Bool {
   every heading: Heading, spot: Spot { lists(after, heading, spot) == lists(before, heading, spot) }
 }
 
@@ -261,6 +300,12 @@ fn post(edit headings: Headings, heading: Heading, locators: [Locator]) {
   claim has_parents(headings) and headings.has(heading)
   claim locators.is_empty() or not headings[heading].is_empty()
   claim keeps_headings(old headings, headings)
+  claim if locators.is_empty() {
+    every other, pages in headings {
+      pages.is_empty() or ((old headings).has(other) and not (old headings)[other].is_empty())
+    }
+  }
+
   claim every other: Heading, spot: Spot {
     lists(headings, other, spot)
       == (lists(old headings, other, spot) or (other == heading and any_covers(locators, spot)))

@@ -1,7 +1,7 @@
 // Reads a rough index, follows its references, and writes work in progress in the same form.
 import unicode
 import ./heading { Heading }
-import ./index { Index, Query }
+import ./index { Index, Pointer, Query, has_same_pages }
 import ./outline { Entry }
 import ./rough_line {
   Reference, Relation, closing_quotes, keep_inner_period, spell_name, spell_target,
@@ -149,7 +149,7 @@ fn link(edit index: Index, pending: [Pending], aliases: Aliases) -> List<Mistake
     // A plain "see" says that the two mean the same, so pages under both ought to agree.
     is_synonym = reference.relation is :see and index.has_pages(from)
     for target in targets {
-      index.refer(from, target) catch _ { panic("a chain ends at a heading with pages") }
+      index.add_pointer(from, target)
       if is_synonym {
         index.mark_synonyms(from, target) catch _ { panic("they aren't in line") }
       }
@@ -162,32 +162,135 @@ fn link(edit index: Index, pending: [Pending], aliases: Aliases) -> List<Mistake
 // Turns each query that now leads somewhere useful into what reading it afresh would make. Once is
 // enough, since a mended query leads nowhere that its wording didn't.
 pub fn mend_queries(edit index: Index) {
+  claim has_same_pages(old index.headings, index.headings)
+  claim is_mended(old index, index, asked_in(old index))
+
   if index.queries.is_empty() { return }
+  mend(edit index, asked_in(index))
+}
+
+// A query, and the heading that its wording names.
+data Asked { query: Query, named: Heading? }
+
+fn asked_in(index: Index) -> List<Asked> {
+  claim result.size == index.queries.size
+  claim every at, asked in result { asked.query == index.queries[at] }
+  claim is_consistent(result)
 
   directory = Directory.of(index.headings.keys())
-  asked = index.queries.map(query => (query, directory.find(query.wording)))
+  index.queries.map(query => Asked { query, named: directory.find(query.wording) })
+}
+
+spec fn is_consistent(asked: [Asked]) -> Bool {
+  every a in asked {
+    every b in asked { a.query != b.query or a.named == b.named }
+  }
+}
+
+spec fn is_mended(before: Index, after: Index, asked: [Asked]) -> Bool {
+  loses_nothing = (every pointer in before.pointers { after.pointers.has(pointer) })
+    and every each in asked { is_settled(before, after, each) }
+  invents_nothing = (every query in after.queries { before.queries.has(query) })
+    and every pointer in after.pointers {
+      before.pointers.has(pointer) or is_asked_for(before, after, asked, pointer)
+    }
+
+  loses_nothing and invents_nothing
+}
+
+// A query is gone only if a cross-reference has taken its place, and one that names a heading that
+// it could lead to is gone.
+spec fn is_settled(before: Index, after: Index, asked: Asked) -> Bool {
+  if after.queries.has(asked.query) {
+    not (asked.named is some(to)
+      and before.has_pages(to)
+      and not asked.query.from.is_in_line_with(to))
+  } else {
+    any pointer in after.pointers { answers(before, pointer, asked) }
+  }
+}
+
+spec fn is_asked_for(before: Index, after: Index, asked: [Asked], pointer: Pointer) -> Bool {
+  any each in asked {
+    answers(before, pointer, each) and not after.queries.has(each.query)
+  }
+}
+
+// It leads to the heading that was named, unless that has no pages.
+spec fn answers(index: Index, pointer: Pointer, asked: Asked) -> Bool {
+  pointer.from == asked.query.from
+    and asked.named is some(to)
+    and (pointer.to == to or not index.has_pages(to))
+}
+
+fn mend(edit index: Index, asked: [Asked]) {
+  proved require is_consistent(asked) and every each in asked { index.queries.has(each.query) }
+
+  claim has_same_pages(old index.headings, index.headings)
+  claim is_mended(old index, index, asked)
+
   var routes = Routes.of(index)
-  for (query, named) in asked {
+  for Asked { query, named } in asked {
     if named is some(to) { routes.add(query.from, to) }
   }
 
-  for (query, named) in asked {
+  for at, Asked { query, named } in asked {
+    invariant every heading: Heading { index.has_pages(heading) == (old index).has_pages(heading) }
+    invariant has_same_pages(old index.headings, index.headings)
+    invariant every pointer in old index.pointers { index.pointers.has(pointer) }
+    invariant every left in index.queries { (old index.queries).has(left) }
+    invariant every each in asked {
+      index.queries.has(each.query) or is_settled(old index, index, each)
+    }
+
+    invariant every each in asked[..at] { is_settled(old index, index, each) }
+    invariant every pointer in index.pointers {
+      (old index.pointers).has(pointer) or is_asked_for(old index, index, asked, pointer)
+    }
+
     targets = routes.useful_targets(query.from, named)
-    if not targets.is_empty() { index.remove_query(query) }
-    for target in targets {
-      index.refer(query.from, target) catch _ { panic("a chain ends at a heading with pages") }
+    if not targets.is_empty() {
+      replace_query(edit index, query, targets)
+      prove answers(old index, Pointer { from: query.from, to: targets[0] }, asked[at])
     }
   }
+}
+
+fn replace_query(edit index: Index, query: Query, targets: [Heading]) {
+  proved require every to in targets { index.has_pages(to) and not query.from.is_in_line_with(to) }
+
+  claim has_same_pages(old index.headings, index.headings)
+  claim every heading: Heading { index.has_pages(heading) == (old index).has_pages(heading) }
+  claim every other: Query {
+    index.queries.has(other) == ((old index.queries).has(other) and other != query)
+  }
+
+  claim every pointer: Pointer {
+    index.pointers.has(pointer)
+      == ((old index.pointers).has(pointer)
+        or (pointer.from == query.from and targets.has(pointer.to)))
+  }
+
+  index.remove_query(query)
+  for target in targets { index.add_pointer(query.from, target) }
 }
 
 // Where a reader can go. `onward` has the headings that each one's references name.
 type Routes { with_pages: Set<Heading> = Set(), onward: Map<Heading, List<Heading>> = Map() }
 
 fn Routes.of(index: Index) -> Routes {
+  claim every heading: Heading { result.with_pages.has(heading) == index.has_pages(heading) }
+
   var routes = Routes {}
   for heading, pages in index.headings {
-    if pages.is_empty() { continue }
-    for depth in 0..=heading.depth() { routes.with_pages.add(heading.ancestor(depth)) }
+    invariant every outer in routes.with_pages { index.has_pages(outer) }
+    invariant every done, its_pages in index.headings {
+      _rest.has(done) or its_pages.is_empty() or every outer: Heading {
+        if done.lies_in(outer) { routes.with_pages.has(outer) }
+      }
+    }
+
+    if not pages.is_empty() { routes.with_pages.extend(heading.lineage()) }
   }
 
   for pointer in index.pointers { routes.add(pointer.from, pointer.to) }
@@ -198,12 +301,21 @@ fn Routes.add(edit self, from: Heading, to: Heading) { @onward.get_or_insert(fro
 
 // Where a reference to `named` should send the readers of `from`. If that's nowhere, it's a query.
 fn Routes.useful_targets(self, from: Heading, named: Heading?) -> List<Heading> {
+  claim every end in result { @with_pages.has(end) and not from.is_in_line_with(end) }
+  claim if named is none { result.is_empty() }
+  claim if named is some(to) and @with_pages.has(to) {
+    result == if from.is_in_line_with(to) { [] } else { [to] }
+  }
+
   start = named else return []
   @chain_ends(start).filter(end => not from.is_in_line_with(end))
 }
 
 // The headings with pages that a reader reaches from `start`, through any that merely redirect.
 fn Routes.chain_ends(self, start: Heading) -> List<Heading> {
+  claim every end in result { @with_pages.has(end) }
+  claim if @with_pages.has(start) { result == [start] }
+
   var reached = Set.of([start]), ends = List<Heading>(), next = 0
   while next < reached.size {
     heading = reached.key_at(next)

@@ -41,6 +41,11 @@ test "a name that ends in a quoted comma doesn't take its subheading for a page 
   expect tidied(rough) == rough
 }
 
+test "a target that starts with also is saved so that it reads back" {
+  expect tidied("also rans, 1\nlosers. See also also rans")
+    == "also rans, 1\nlosers\n  see also also rans\n"
+}
+
 test "a chain of redirects is shortened" {
   expect tidied("a. See b\nb. See c; d\nc, 1\nd, 2")
     == "a\n  see c\n  see d\nb\n  see c\n  see d\nc, 1\nd, 2\n"
@@ -51,6 +56,54 @@ test "loops and dead ends become queries, which are written back" {
   index = read(rough)
   expect index.pointers.map(pointer => pointer.from) == [at("e")] and index.queries.size == 4
   expect tidied(rough) == rough
+}
+
+// The last is never a heading, so a reference to it is a dead end.
+const stops: List<Text> = ["a", "a: b", "c", "d", "e", "f", "missing"]
+
+type Stop = Int where 0 <= it <= 5
+type Target = Int where 0 <= it <= 6
+data Web { with_pages: List<Stop>, links: List<(Stop, Target)> } where with_pages.size <= 3
+
+fn Web.has_pages(self, stop: Int) -> Bool {
+  @with_pages.any(listed => listed == stop or (stop == 0 and listed == 1))
+}
+
+// A plain model: true if a reader who is sent to `start` finds pages at `end` within so many turns.
+fn Web.leads(self, start: Int, end: Int, turns: Int) -> Bool {
+  if @has_pages(start) { return start == end }
+  turns > 0 and Set.of(@links).any(((from, to)) => from == start and @leads(to, end, turns - 1))
+}
+
+test "reading and mending both send readers just where following the references would" (web: Web) {
+  var pointers = Set<Pointer>(), queries = Set<Query>()
+  for (from, to) in web.links {
+    ends = [0, 1, 2, 3, 4, 5].filter(
+      end => end != from and max(end, from) > 1 and web.leads(to, end, turns: 5)
+    )
+    for end in ends {
+      pointers.add(Pointer { from: at(stops[from]), to: at(stops[end]) })
+    }
+
+    if ends.is_empty() {
+      queries.add(Query { from: at(stops[from]), wording: stops[to] })
+    }
+  }
+
+  var index = Index.new()
+  for stop in 0..6 {
+    index.add(at(stops[stop]), locators(if web.with_pages.has(stop) { "1" } else { "" }))
+  }
+
+  for (from, to) in web.links {
+    index.add_query(Query { from: at(stops[from]), wording: stops[to] })
+  }
+
+  reread = read(write(entries_of(index)))
+  mend_queries(edit index)
+  for found in [reread, index] {
+    expect Set.of(found.pointers) == pointers and Set.of(found.queries) == queries
+  }
 }
 
 test "a heading that has pages and says see is a synonym" {

@@ -1,7 +1,7 @@
 // Short ways to write headings and pages in tests, and a way to generate whole indexes.
 import ./heading { Heading }
 import ./index { Index, Refusal }
-import ./locator { Locator }
+import ./locator { Locator, Series }
 
 // Reads a label such as "dogs: training".
 pub fn at(label: Str) -> Heading {
@@ -37,16 +37,42 @@ pub fn Place.heading(self) -> Heading {
   Heading { names: ([@main] + @below.first_items(2)).map(pick => names[pick % names.size]) }
 }
 
+// Each kind of page. Plain and roman ones come up most, so that they often meet.
+const series: List<Series> = [
+  Series {},
+  Series { numbering: :roman },
+  Series { mark: "n" },
+  Series {},
+  Series { numbering: :roman },
+  Series { mark: "n3" },
+  Series {},
+  Series { mark: "n.3" },
+  Series { mark: "nn" },
+  Series {},
+  Series { mark: "f" },
+  Series { mark: "ff" },
+  Series { mark: "fig" },
+  Series { mark: "t" },
+]
+
+// A page or a short range. Some are near 100, where a number grows longer.
+pub data Mention { kind: u8, start: u8, length: u8 }
+
+pub fn Mention.locator(self) -> Locator {
+  first = Int(@start % 20) + if @start < 160 { 1 } else { 90 }
+  Locator { series: series[@kind % series.size], first, last: first + @length % 3 }
+}
+
 // A number picks one of the headings or locators that are there.
 pub type Step =
-  | add(Place, first: u8, length: u8)
+  | add(Place, List<Mention>)
   | move(u8, Place)
   | nest(u8, u8)
   | merge(u8, u8)
   | refer(Place, u8)
   | pair(u8, u8)
-  | join(u8)
-  | divide(u8, u8)
+  | join(u8, run: u8)
+  | divide(u8, ticks: u8)
   | remove(u8)
   | remove_pointer(u8)
   | remove_query(u8)
@@ -54,7 +80,7 @@ pub type Step =
 // Makes any index that an editor could. A step that's refused changes nothing.
 pub fn index_after(steps: [Step]) -> Index {
   var index = Index.new()
-  index.add(at("b: a"), locators("1, 2"))
+  index.add(at("b: a"), locators("ix, x, 1, 2, 2n"))
   for step in steps {
     take_step(edit index, step) catch Refusal(_) {}
   }
@@ -64,23 +90,25 @@ pub fn index_after(steps: [Step]) -> Index {
 
 pub fn take_step(edit index: Index, step: Step) {
   match step {
-    :add(place, start, length) => {
-      first = Int(start % 20) + 1
-      index.add(place.heading(), [Locator { first, last: first + length % 3 }])
-    }
+    :add(place, mentions) => index.add(place.heading(), mentions.map(mention => mention.locator()))
     :move(from, to) => index.move(pick(index, from), to.heading())
     :nest(from, to) =>
       index.move(pick(index, from), pick(index, to).child(pick(index, from).name()))
     :merge(from, to) => index.move(pick(index, from), pick(index, to))
     :refer(from, to) => index.refer(from.heading(), pick(index, to))
     :pair(first, second) => index.mark_synonyms(pick(index, first), pick(index, second))
-    :join(choice) => {
+    :join(choice, run) => {
       heading = pick(index, choice)
-      if index.headings[heading].possible_joins().first() is some(run) { index.join(heading, run) }
+      runs = index.headings[heading].possible_joins()
+      if not runs.is_empty() { index.join(heading, runs[run % runs.size]) }
     }
-    :divide(choice, count) => {
+    :divide(choice, ticks) => {
       heading = pick(index, choice)
-      chosen = copy index.headings[heading].locators.first_items(count % 3)
+      var chosen = List<Locator>()
+      for row, locator in index.headings[heading].locators {
+        if ((ticks >> (row % 8)) & 1) == 1 { chosen.push(locator) }
+      }
+
       index.divide(heading, chosen, heading.child("b"))
     }
     :remove(choice) => index.remove(pick(index, choice))

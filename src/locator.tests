@@ -1,3 +1,5 @@
+import ./helpers { Mention }
+
 fn tidied(text: Str) -> Text? { Locator.parse(text).map(locator => locator.label()) }
 
 test "pages, ranges, front matter and marks are read" {
@@ -33,4 +35,8 @@ test "every range reads back the same" (numbering: Numbering, start: u8, length:
   first = Int(start) + 1
   locator = Locator { series: Series { numbering }, first, last: first + length / 2 }
   expect Locator.parse(locator.label()) == locator
+}
+
+test "so does every kind of page" (mention: Mention) {
+  expect Locator.parse(mention.locator().label()) == mention.locator()
 }

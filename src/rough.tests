@@ -1,4 +1,4 @@
-import ./helpers { Step, at, index_after, locators }
+import ./helpers { Mention, Place, Step, at, index_after, locators }
 import ./index { Pointer }
 import ./outline { entries_of }
 
@@ -129,6 +129,15 @@ test "whatever the editor has done, it reads back the same" (steps: List<Step>) 
   expect entries_of(reopened) == entries_of(index)
 }
 
+test "a heading keeps any pages when it's saved and reopened" (
+  place: Place,
+  mentions: List<Mention>,
+) {
+  var index = Index.new()
+  index.add(place.heading(), mentions.map(mention => mention.locator()))
+  expect read(write(entries_of(index))).headings == index.headings
+}
+
 const rough_pieces: List<Text> = [
   "\n",
   "\n  ",
@@ -137,6 +146,8 @@ const rough_pieces: List<Text> = [
   "a: b",
   ", 1",
   ", 2-3",
+  ", ix-x",
+  ", 2n.3",
   ". See ",
   "see also ",
   "; ",

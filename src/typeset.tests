@@ -1,4 +1,6 @@
 import ./helpers { Step, index_after }
+import ./heading { Heading }
+import ./index { Index, Pointer }
 import ./outline { entries_of }
 import ./rough
 
@@ -93,4 +95,52 @@ test "every name, page and cross-reference is printed once, within the column" (
 
   saved = finished_text(lines, layout).lines().map(line => Text(line))
   expect saved[saved.size - 1].starts_with("[{saved.size - 2} line")
+}
+
+// A plain model of the two styles, with no wrapping. It takes only the order from the outline.
+data Model { index: Index, order: List<Heading>, style: Style }
+
+fn Model.under(self, parent: Heading?) -> List<Heading> {
+  @order.filter(heading => heading.parent() == parent)
+}
+
+fn Model.entry(self, heading: Heading) -> Text {
+  pages = @index.headings[heading].locators.map(locator => ", {locator.label()}").join("")
+  targets = @order.filter(to => @index.pointers.has(Pointer { from: heading, to }))
+  labels = targets.map(target => target.names.join(": ")).join("; ")
+  also = if @index.has_pages(heading) { " also" } else { "" }
+  below = @under(heading).map(subheading => @entry(subheading))
+  run_in = if @style is :paragraph { below.join("; ") } else { "" }
+
+  var text = "{heading.name()}{pages}"
+  if heading.depth() == 0 {
+    if not run_in.is_empty() { text.add(": {run_in}") }
+    if not targets.is_empty() { text = "{text.trim_suffix(".")}. See{also} {labels}" }
+  } else {
+    if not targets.is_empty() { text.add(" (see{also} {labels})") }
+    if not run_in.is_empty() { text.add(" ({run_in})") }
+  }
+
+  if @style is :indented {
+    for subentry in below { text.add("\n{"  ".repeat(heading.depth() + 1)}{subentry}") }
+  }
+
+  text
+}
+
+test "each heading is printed with its own pages and cross-references, at any width" (
+  steps: List<Step>,
+  style: Style,
+  extra: u8,
+) {
+  index = index_after(steps)
+  entries = entries_of(index)
+  model = Model { index, order: entries.map(entry => entry.heading), style }
+  expected = model.under(none).map(heading => model.entry(heading)).join("\n")
+
+  unwrapped = lines_of(entries, Layout { style, width: Int.max_value() })
+  expect unwrapped.filter(line => not line.is_empty()).join("\n") == expected
+
+  narrow = lines_of(entries, Layout { style, width: 1 + extra % 60 }).join("\n")
+  expect narrow.words().list() == expected.words().list()
 }

@@ -15,6 +15,12 @@ test "a list of pages may run over several lines" {
   expect tidied("wars, 1,\n    2, 3,\n    4\n  1812, 7") == "wars, 1, 2, 3, 4\n  1812, 7\n"
 }
 
+test "a roman page carries a list on, whatever follows it" {
+  expect tidied("wars, ii,\n    xi\t6") == "wars, ii, xi, 6\n"
+  reference = each(". See also z", " (see also z)", " see also z", "; see also z")
+  expect tidied("wars, ii,\n    xi{reference}\nz, 1") == "wars, ii, xi\n  see also z\nz, 1\n"
+}
+
 test "a target is found whatever its case or punctuation" {
   wording = each("dogs: food", "Dogs, food.", "under dogs: food")
   expect tidied("bones. See {wording}\ndogs\n food, 4")

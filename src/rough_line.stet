@@ -56,7 +56,12 @@ pub fn literal_name(line: Str, is_main: Bool) -> Text? {
 
 // True if the line breaks off in a list of pages, and `next` carries on with it.
 pub fn is_continued(line: Str, next: Str) -> Bool {
-  last_mark(mask_of(line)) == ',' and is_meant_as_page(next.cut(',').0.trim())
+  if last_mark(mask_of(line)) != ',' { return false }
+
+  mask = mask_of(next)
+  end = find_references(mask, is_main: false) else mask.size
+  lead = mask[..end].trim_end().trim_suffix("(")
+  is_meant_as_page(with_commas(lead).cut(',').0.trim())
 }
 
 // Spells a name with as few backslashes as it takes to be read back.

@@ -88,7 +88,7 @@ fn logical_lines(text: Str) -> List<Source> {
   var sources = List<Source>()
   for at, line in text.trim_prefix("\u{feff}").replace("\r\n", "\n").split_in(line_ends).list() {
     (margin, rest) = unicode.split_prefix_where(line, char => char.is_space())
-    content = unicode.trim(rest).replace("\u{a0}", " ")
+    content = with_plain_spaces(unicode.trim(rest))
     if content.is_empty() { continue }
 
     indent = margin.char_count() + 7 * margin.count("\t")
@@ -105,6 +105,16 @@ fn logical_lines(text: Str) -> List<Source> {
 }
 
 const line_ends = ascii_set("\r\n")
+
+// A thin or no-break space mustn't hide a page in a name. A tab stays, since it's like a comma.
+fn with_plain_spaces(text: Str) -> Text {
+  var plain = ""
+  for char in text.chars {
+    plain.push_char(if char.is_space() and char != '\t' { ' ' } else { char })
+  }
+
+  plain
+}
 
 fn heading_of(line: rough_line.Line, parent: Heading?) -> Heading? {
   name = line.name else return if line.locators.is_empty() { parent } else { none }

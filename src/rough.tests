@@ -21,6 +21,11 @@ test "a roman page carries a list on, whatever follows it" {
   expect tidied("wars, ii,\n    xi{reference}\nz, 1") == "wars, ii, xi\n  see also z\nz, 1\n"
 }
 
+test "a typesetter's space before a page is a space" {
+  space = each("\u{a0}", "\u{2003}", "\u{2009}", "\u{202f}", "\u{3000}")
+  expect tidied("dogs,{space}4,{space}6\ncats{space}{space}xi") == "cats, xi\ndogs, 4, 6\n"
+}
+
 test "a target is found whatever its case or punctuation" {
   wording = each("dogs: food", "Dogs, food.", "under dogs: food")
   expect tidied("bones. See {wording}\ndogs\n food, 4")

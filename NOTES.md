@@ -6,6 +6,9 @@
 - **What if a number after `“Help,”` isn't a page?** A year with words, as in `“Help,” 1965 film`, is
   more of the name. Anything else, such as `9-7`, `14 passim` or `45 rpm single`, may hide a page, so
   it's refused, as after any comma, until it's corrected or the comma has a backslash.
+- **Can a roman page have a mark?** Not here, since `cliff` and `in` would be pages. After a name,
+  `xiin` is taken for a word. But `xiin3`, and a range that can't be read, such as `xii-ix` or `x-15`,
+  are refused until they're corrected or the comma has a backslash, even in a file saved earlier.
 - **What is a synonym?** The spec doesn't say. Here it's a pair that the editor marks, a heading
   that has pages and still says "See" another, or two headings with the same words in another case,
   order or number ("dog training" and "Training: of dogs").
@@ -29,11 +32,12 @@
 ## Other rules
 Pages
 - Ranges that share a page are combined without asking: 12–14 and 14–16 make 12–16, and swallow 13.
-- A page may be marked n, nn, n3, n.3, f, ff, fig or t. It stays apart from the plain page, and is
-  never joined to a neighbor.
+- An arabic page may be marked n, nn, n3, n.3, f, ff, fig or t. It stays apart from the plain page,
+  and is never joined to a neighbor.
 - Lower-case roman numerals up to cccxcix are pages. Larger ones are taken for words, such as "mix".
 - Ranges are printed in full, with an en dash.
-- A number after a single space is part of the name, as in "Apollo 13".
+- A number after a single space is part of the name, as in "Apollo 13". A thin, em or no-break
+  space counts as a plain one.
 - A comma after a closing quotation mark leaves what's inside alone, as in `“Dombey and Co.”, 4`.
   So does the end of the line, unless a list of pages carries on below.
 

@@ -15,7 +15,7 @@ pub data Locator { series: Series = Series {}, first: Int, last: Int }
 
 // Reads a page or a range. The end of a range may be shortened, as in 123–25.
 pub fn Locator.parse(text: Str) -> Locator? {
-  plain = text.replace("–", "-").replace("—", "-").replace("--", "-")
+  plain = with_plain_dashes(text)
   (before, after) = plain.cut('-')
   start = before.trim()
   end = (after else before).trim()
@@ -38,6 +38,26 @@ pub fn Locator.parse(text: Str) -> Locator? {
   last = try parse_number("{left_out}{last_digits}")
   if not 1 <= first <= last { return none }
   Locator { series: Series { mark }, first, last }
+}
+
+// True of a roman page that goes on as a range or a numbered note, whether or not it can be read,
+// as in xii-ix, ix-3 and xiin3. "x-rays" and "cliff" are words.
+pub fn is_roman_range_or_note(text: Str) -> Bool {
+  plain = with_plain_dashes(text)
+  (before, after) = plain.cut('-')
+  start = before.trim()
+  end = (after else return is_roman_note(start)).trim()
+  (parse_roman(start) is not none or is_roman_note(start))
+    and (end.is_empty() or Locator.parse(end) is not none or is_roman_note(end))
+}
+
+fn is_roman_note(text: Str) -> Bool {
+  (page, some(note)) = text.cut('n') else return false
+  parse_roman(page) is not none and parse_number(note.trim_prefix(".")) is not none
+}
+
+fn with_plain_dashes(text: Str) -> Text {
+  text.replace("–", "-").replace("—", "-").replace("--", "-")
 }
 
 pub fn Locator.label(self) -> Text {

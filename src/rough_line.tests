@@ -24,6 +24,15 @@ test "a mistyped page is refused, and not taken for part of the name" {
   expect parse("dogs, 4, passim", true) fails BadPage { text: "passim" }
 }
 
+test "so is a roman range or note that can't be read, though a word that starts like one isn't" {
+  page = each("xii-ix", "ix–3", "ix-", "xiin3", "xiin.3", "ix - xiin3")
+  expect parse(each("dogs, {page}, 4", "“Ode,” {page}"), true) fails BadPage { text: page }
+  expect meaning("dogs\\, {page}") == "dogs, {page} |  | "
+
+  word = each("x-rays", "c-clamps", "cliff", "in", "c. 1400", "v-2 rockets")
+  expect meaning("dogs, {word}, 4") == "dogs, {word} | 4 | "
+}
+
 test "cross-references come in the usual styles" {
   expect meaning(each("autos. See cars", "autos, see cars", "autos (see cars)"))
     == "autos |  | see cars"
@@ -102,6 +111,7 @@ const awkward_pieces: List<Text> = [
   `\`,
   "12",
   "iv",
+  "n3",
   "é",
   " ",
   "U.S.",

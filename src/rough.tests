@@ -1,6 +1,8 @@
 import ./helpers { Mention, Place, Step, at, index_after, locators }
 import ./index { Pointer }
+import ./locator { Locator }
 import ./outline { entries_of }
+import ./pages { Pages }
 
 fn tidied(text: Str) -> Text { write(entries_of(read(text))) }
 
@@ -175,6 +177,110 @@ test "any text is refused, or is read and can be saved and reopened" (picks: Lis
   text = picks.map(pick => rough_pieces[pick % rough_pieces.size]).join("")
   index = read(text) catch Unreadable(_) { return }
   expect entries_of(read(write(entries_of(index)))) == entries_of(index)
+}
+
+// Each name as it's typed, and as it's meant. Most have something that looks like a page or a See.
+const plain_names: List<(Text, Text)> = [
+  ("dogs", "dogs"),
+  ("Apollo 13", "Apollo 13"),
+  ("1984", "1984"),
+  ("xi", "xi"),
+  ("Louis XIV", "Louis XIV"),
+  ("Henry, VIII", "Henry, VIII"),
+  ("Churchill, John, 1st Duke", "Churchill, John, 1st Duke"),
+  ("Smith,  John", "Smith, John"),
+  ("Lewis, C. S.", "Lewis, C. S."),
+  ("Chaucer, c. 1400", "Chaucer, c. 1400"),
+  ("war (1914–18)", "war (1914–18)"),
+  ("rights, civil", "rights, civil"),
+  ("tests, x-ray", "tests, x-ray"),
+  ("Holy See", "Holy See"),
+  ("Rome, See of Peter", "Rome, See of Peter"),
+  ("O'Neill's boys'", "O'Neill's boys'"),
+  ("cafe\u{301} 東京", "café 東京"),
+  (`elections\, 1984`, "elections, 1984"),
+]
+
+// What comes before a page. The last two run over to a line that is indented past any heading.
+const gaps: List<Text> = [
+  ", ",
+  ",",
+  "\t",
+  "  ",
+  ",  ",
+  " , ",
+  ",\t",
+  ",\u{2009}",
+  ",\n                    ",
+  ",\r\n\t\t\t\t",
+]
+
+const dashes: List<Text> = ["-", "–", "—", "--", " - "]
+const closings: List<Text> = ["", ".", ";", " \t"]
+
+const see_alsos: List<Text> = [
+  ". See also z", " (see also z)", " (See also z).", " see also z", "; see also z", ", see also z.",
+]
+
+fn one_of(choices: [Text], choice: u8) -> Str { choices[choice % choices.size] }
+
+data TypedPage { mention: Mention, gap: u8, dash: u8, is_shortened: Bool }
+
+// This spells the numbers by itself, so that it shares no slip with the program.
+fn TypedPage.text(self) -> Text {
+  Locator { series, first, last } = @mention.locator()
+  start = if series.numbering is :roman { in_roman(first) } else { "{first}" }
+  end = if series.numbering is :roman {
+    in_roman(last)
+  } else if @is_shortened and first / 10 == last / 10 {
+    "{last % 10}"
+  } else {
+    "{last}"
+  }
+
+  range = if first == last { start } else { "{start}{one_of(dashes, @dash)}{end}" }
+  "{one_of(gaps, @gap)}{range}{series.mark}"
+}
+
+fn in_roman(page: Int) -> Text {
+  units: List<Text> = ["", "i", "ii", "iii", "iv", "v", "vi", "vii", "viii", "ix"]
+  tens = units[page / 10 % 10].replace("x", "c").replace("v", "l").replace("i", "x")
+  "{"c".repeat(page / 100)}{tens}{units[page % 10]}"
+}
+
+data TypedLine { depth: u8, name: u8, pages: List<TypedPage>, closing: u8, see_also: u8? }
+
+test "plain headings have just the pages that were typed after them, however that's done" (
+  lines: List<TypedLine>,
+  uses_tabs: Bool,
+  uses_crlf: Bool,
+) {
+  var text = "z, 500", path = List<Text>(), pointers = Set<Pointer>()
+  var expected = Map.of_pairs([(at("z"), locators("500"))])
+  for line in lines {
+    (typed, name) = plain_names[line.name % plain_names.size]
+    path.truncate(line.depth % 3)
+    margin = (if uses_tabs { "\t" } else { "  " }).repeat(path.size)
+    path.push(name)
+    heading = Heading { names: path }
+    expected.get_or_insert(heading, []).extend(line.pages.map(page => page.mention.locator()))
+
+    text.add("{if uses_crlf { "\r\n" } else { "\n" }}{margin}{typed}")
+    for page in line.pages { text.add(page.text()) }
+    if line.see_also is some(style) {
+      // A period isn't doubled.
+      ending = one_of(see_alsos, style)
+      text.add(if text.ends_with(".") { ending.trim_prefix(".") } else { ending })
+      pointers.add(Pointer { from: heading, to: at("z") })
+    } else if not line.pages.is_empty() {
+      text.add(one_of(closings, line.closing))
+    }
+  }
+
+  index = read(text)
+  expect index.headings
+    == Map.of_pairs(expected.map((heading, pages) => (heading, Pages.of(pages))))
+  expect Set.of(index.pointers) == pointers and index.queries.is_empty()
 }
 
 const quotation_marks: List<(Text, Text)> = [

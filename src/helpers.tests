@@ -124,3 +124,35 @@ pub fn take_step(edit index: Index, step: Step) {
 pub fn pick(index: Index, choice: u8) -> Heading {
   index.headings.keys()[choice % index.headings.size]
 }
+
+const awkward_pieces: List<Text> = [
+  "see ",
+  "See also ",
+  "same as ",
+  "also ",
+  "under ",
+  ", ",
+  ". ",
+  "(",
+  ")",
+  ";",
+  ":",
+  `\`,
+  "12",
+  "iv",
+  "n3",
+  "é",
+  " ",
+  "U.S.",
+  "-",
+  ",”",
+  ".”",
+  "“",
+  `"`,
+  "’",
+]
+
+// Text that's likely to be taken for a page, a reference or punctuation.
+pub fn awkward_text(picks: [u8]) -> Text {
+  picks.first_items(8).map(pick => awkward_pieces[pick % awkward_pieces.size]).join("")
+}

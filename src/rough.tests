@@ -1,8 +1,9 @@
-import ./helpers { Mention, Place, Step, at, index_after, locators }
+import ./helpers { Mention, Place, Step, at, awkward_text, index_after, locators }
 import ./index { Pointer }
 import ./locator { Locator }
 import ./outline { entries_of }
 import ./pages { Pages }
+import ./words { tidy_name }
 
 fn tidied(text: Str) -> Text { write(entries_of(read(text))) }
 
@@ -149,6 +150,34 @@ test "a heading keeps any pages when it's saved and reopened" (
   var index = Index.new()
   index.add(place.heading(), mentions.map(mention => mention.locator()))
   expect read(write(entries_of(index))).headings == index.headings
+}
+
+type Name = awkward(List<u8>) | other(Text)
+
+fn Name.text(self) -> Text {
+  typed = match self {
+    :awkward(picks) => awkward_text(picks)
+    :other(text) => text
+  }
+
+  tidy_name(typed) else "blank"
+}
+
+test "links read back the same, whatever names the editor has typed" (
+  first: Name,
+  second: Name,
+  third: Name,
+) {
+  main = Heading.main(first.text())
+  sub = Heading.main(second.text()).child(third.text())
+  var index = Index.new()
+  index.add(main, locators(each("", "1")))
+  index.add(sub, locators("2"))
+  index.refer(main, sub) catch _ {}
+  index.refer(sub, main) catch _ {}
+  index.refer(Heading.main(third.text()), sub.ancestor(0)) catch _ {}
+  index.mark_synonyms(main, sub) catch _ {}
+  expect entries_of(read(write(entries_of(index)))) == entries_of(index)
 }
 
 const rough_pieces: List<Text> = [

@@ -1,3 +1,5 @@
+import ./helpers { awkward_text }
+
 // Shows what a subheading's line is taken to mean, as "name | pages | references".
 fn meaning(text: Str) -> Text {
   line = parse(text, is_main: false)
@@ -96,35 +98,6 @@ test "a name gets backslashes only if it needs them" {
   expect spell_name("see of Rome") == `\see of Rome`
   expect spell_name("“Help,” use of") == "“Help,” use of"
   expect spell_name("“Ode,” 14") == `“Ode\,” 14`
-}
-
-const awkward_pieces: List<Text> = [
-  "see ",
-  "See also ",
-  "same as ",
-  ", ",
-  ". ",
-  "(",
-  ")",
-  ";",
-  ":",
-  `\`,
-  "12",
-  "iv",
-  "n3",
-  "é",
-  " ",
-  "U.S.",
-  "-",
-  ",”",
-  ".”",
-  "“",
-  `"`,
-  "’",
-]
-
-fn awkward_text(picks: [u8]) -> Text {
-  picks.first_items(8).map(pick => awkward_pieces[pick % awkward_pieces.size]).join("")
 }
 
 test "any name reads back, with or without pages" (picks: List<u8>, other: Text, is_main: Bool) {

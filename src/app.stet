@@ -9,14 +9,18 @@ import ./typeset { Layout, lines_of }
 import ./words { words_of }
 
 // An index with what's worked out from it. `flags` and `search_texts` have an item for each entry.
-pub data Draft {
-  index: Frozen<Index>,
-  entries: List<Entry>,
-  flags: List<List<Flag>>,
-  search_texts: List<Text>,
+pub type Draft {
+  pub readonly index: Frozen<Index>,
+  pub readonly entries: List<Entry>,
+  pub readonly flags: List<List<Flag>>,
+  pub readonly search_texts: List<Text>,
 }
+  // The outline and the flags are never out of date.
+  claim identical(@entries, entries_of(@index.value)) and identical(@flags, flags_of(@entries))
 
 fn Draft.of(take index: Frozen<Index>) -> Frozen<Draft> {
+  claim identical(result.value.index.value, index.value)
+
   entries = entries_of(index.value)
   search_texts = entries.map(entry => words_of(entry.heading.label()).join(" "))
   Frozen.of(Draft { index, flags: flags_of(entries), search_texts, entries })
@@ -65,6 +69,14 @@ pub type App {
   past: List<Version> = [],
   undone: List<Version> = [],
 }
+  // The lines that are shown, counted and written are never out of date.
+  claim @lines.value == lines_of(@draft.entries, @layout)
+  // Only these three change the index, so every change can be undone.
+  claim every pub method except [change, undo, redo] {
+    identical(@draft, old @draft)
+      and identical(@past, old @past)
+      and identical(@undone, old @undone)
+  }
 
 pub fn App.new(take index: Index, layout: Layout) -> App {
   saved = Frozen.of(index)
@@ -105,6 +117,9 @@ pub fn App.select(edit self, heading: Heading) {
 // and one that's refused partway changes nothing. `apply` returns what to tell the editor. `focus`
 // is selected if it's there.
 pub fn App.change(edit self, focus: Heading, apply: fn(edit Index) -> Text fails Refusal) {
+  claim (identical(@draft, old @draft) and identical(@past, old @past))
+    or identical(@past, old @past + [(old self).version()])
+
   var index = copy @draft.index.value
   report = apply(edit index) catch refusal { return @warn(refusal.message) }
   if index == @draft.index.value { return @tell("That changes nothing.") }
@@ -118,6 +133,14 @@ pub fn App.change(edit self, focus: Heading, apply: fn(edit Index) -> Text fails
 }
 
 pub fn App.undo(edit self) {
+  claim if (old @past).last() is some(version) {
+    identical(@draft.index.value, version.index.value)
+      and identical(@past + [version], old @past)
+      and identical(@undone, old @undone + [(old self).version()])
+  } else {
+    identical(@draft, old @draft)
+  }
+
   version = @past.pop() else return @warn("There's nothing to undo.")
   @undone.push(@version())
   @restore(version)
@@ -125,6 +148,14 @@ pub fn App.undo(edit self) {
 }
 
 pub fn App.redo(edit self) {
+  claim if (old @undone).last() is some(version) {
+    identical(@draft.index.value, version.index.value)
+      and identical(@undone + [version], old @undone)
+      and identical(@past, old @past + [(old self).version()])
+  } else {
+    identical(@draft, old @draft)
+  }
+
   version = @undone.pop() else return @warn("There's nothing to redo.")
   @past.push(@version())
   @restore(version)
@@ -135,7 +166,7 @@ fn App.version(self) -> Version { Version { index: @draft.index, selected: @sele
 
 fn App.restore(edit self, version: Version) {
   @draft = Draft.of(version.index)
-  @set_layout(@layout)
+  @lines = Frozen.of(lines_of(@draft.entries, @layout))
   @has_unsaved_changes = version.index.value != @saved.value
   @selected = min(version.selected, max(@draft.entries.size - 1, 0))
 }

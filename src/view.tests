@@ -1,4 +1,5 @@
 // A Session runs the view with no terminal.
+import ./pages { Pages }
 import ./picking
 import ./rough
 
@@ -208,6 +209,49 @@ test "no keys lose or invent a page or change what reopens, and undo takes them 
 
   for _ in choices.first_items(60) { desk.app.undo() }
   expect desk.text() == before
+}
+
+fn Desk.all_pages(self) -> Pages {
+  Pages.of(@app.draft.entries.flat_map(entry => entry.pages.locators))
+}
+
+fn together(a: Pages, b: Pages) -> Pages { Pages.of(a.locators + b.locators) }
+
+test "no keys break a range, or make one unless it's entered in the join dialog" (
+  choices: List<u8>,
+) {
+  var desk = open("a, i, ii, 1, 2, 2n\n b, iii-iv, 3n\nb, 3-4, 6f. See also a\nc, v, 5, 7f")
+  first = desk.all_pages()
+  var allowed = copy first
+  desk.press("")
+  for choice in choices.first_items(60) {
+    events = desk.session.active_events()
+    event = events[choice % events.size]
+    is_joining = desk.app.dialog is some(:join) and event is :key(:enter, _)
+    desk.session.send_event(event)
+    desk.press("")
+
+    now = desk.all_pages()
+    if is_joining { allowed = together(allowed, now) }
+    expect together(allowed, now) == allowed and together(first, now) == now
+    expect now.as_runs() == first.as_runs()
+  }
+}
+
+test "t goes back to indented style" {
+  expect open("cats, 1").press("vtt").contains("indented style")
+}
+
+test "an edit that changes nothing isn't a step to undo" {
+  var desk = open("autos. See cars\ncars, 1")
+  expect desk.press("c\r").contains("That changes nothing.")
+  expect desk.press("u").contains("nothing to undo") and not desk.app.has_unsaved_changes
+}
+
+test "a heading that's emptied into one above it is flagged, and doesn't redirect" {
+  var desk = open("a\n b\n  c, 1\n d, 2\nz. See a: b")
+  desk.press("{down}{down}ma\r")
+  expect desk.text() == "a, 1\n  b\n  d, 2\nz\n  see a\n" and desk.flagged() == ["a: b empty"]
 }
 
 test "m first offers the merge that would clear a flag" {

@@ -38,6 +38,8 @@ Pages
 - Ranges are printed in full, with an en dash.
 - A number after a single space is part of the name, as in "Apollo 13". A thin, em or no-break
   space counts as a plain one.
+- A list of pages carries on in the next line if it breaks off at a comma, and that line is indented
+  further and starts with a page.
 - A comma after a closing quotation mark leaves what's inside alone, as in `“Dombey and Co.”, 4`.
   So does the end of the line, unless a list of pages carries on below.
 
@@ -56,7 +58,8 @@ Cross-references
 - A saved link to `“Ode,” 14` finds the heading whose line starts that way.
 - One between a heading and its own subheading is refused, and in a rough index is a query.
 - A query that an edit mends doesn't mark a synonym, even if the rough index had a plain "See".
-- A heading whose last pages move out stays, and redirects to where they went.
+- A heading whose last pages move out stays, and redirects to where they went. If that's a heading
+  above it, it gets no "See".
 
 Flags
 - A long string is more than six locators on one heading. A range counts as one.
@@ -67,5 +70,6 @@ Files
 - Lines break only at spaces, so a word that's wider than the column sticks out.
 - Paragraph style puts the third level and below in parentheses.
 - `s` won't replace a file that something else has changed since it was opened or saved. `S` will.
+- After a save fails, the work counts as unsaved until one succeeds, even if it's all undone.
 - Ctrl-C asks about unsaved work, as `q` does. A signal or a closed terminal saves it, or prints it
   if that fails.

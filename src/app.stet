@@ -65,7 +65,8 @@ pub type App {
   pub ticked: List<Locator> = [],
   pub request: Request? = none,
   pub readonly has_unsaved_changes: Bool = false,
-  saved: Frozen<Index>,
+  // What the file holds, or none if that isn't known.
+  saved: Frozen<Index>?,
   past: List<Version> = [],
   undone: List<Version> = [],
 }
@@ -92,6 +93,12 @@ pub fn App.set_layout(edit self, layout: Layout) {
 pub fn App.mark_saved(edit self) {
   @saved = @draft.index
   @has_unsaved_changes = false
+}
+
+// A save that failed may still have replaced the file, so no undo gets back to what's saved.
+pub fn App.mark_save_failed(edit self) {
+  @saved = none
+  @has_unsaved_changes = true
 }
 
 pub fn App.entry(self) -> read Entry? { @draft.entries.get(@selected) }
@@ -167,7 +174,7 @@ fn App.version(self) -> Version { Version { index: @draft.index, selected: @sele
 fn App.restore(edit self, version: Version) {
   @draft = Draft.of(version.index)
   @lines = Frozen.of(lines_of(@draft.entries, @layout))
-  @has_unsaved_changes = version.index.value != @saved.value
+  @has_unsaved_changes = not (@saved is some(saved) and saved.value == version.index.value)
   @selected = min(version.selected, max(@draft.entries.size - 1, 0))
 }
 

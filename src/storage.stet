@@ -3,8 +3,9 @@ import io
 import ./app { App }
 import ./rough
 
-// `known` is what the file held when it was last read or saved here.
-pub type IndexFile { path: Path, pub readonly known: Frozen<Text> }
+// `known` is what the file held when it was last read or saved here. `tried` has the saves that
+// have failed since, any of which may have replaced it all the same.
+pub type IndexFile { path: Path, pub readonly known: Frozen<Text>, tried: List<Frozen<Text>> = [] }
 
 pub type ChangedElsewhere {}
 
@@ -16,12 +17,20 @@ pub fn IndexFile.open(path: Path) -> IndexFile {
 pub fn IndexFile.save(edit self, edit app: App, overwrites: Bool = false) {
   text = rough.write(app.draft.entries)
   io.update(@path, wait: 5s, found => {
-    // An earlier try may have written the text and still failed.
-    is_foreign = found is some(bytes) and bytes != @known.value.bytes and bytes != text.bytes
+    is_foreign = found is some(bytes) and bytes != text.bytes and not @is_ours(bytes)
     if is_foreign and not overwrites { fail ChangedElsewhere {} }
     copy text.bytes
-  })
+  }) catch io.Error(error) {
+    @tried.push(Frozen.of(text))
+    app.mark_save_failed()
+    fail error
+  }
 
   @known = Frozen.of(text)
+  @tried.clear()
   app.mark_saved()
+}
+
+fn IndexFile.is_ours(self, bytes: [u8]) -> Bool {
+  bytes == @known.value.bytes or @tried.any(text => bytes == text.value.bytes)
 }

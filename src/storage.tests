@@ -1,0 +1,74 @@
+import sim
+import system { FakeDisk, FakeLog }
+import tasks
+import ./helpers { at }
+import ./typeset { Layout }
+
+const original = "cats, 3\ndogs, 5\n"
+
+fn disk_with_index() -> FakeDisk {
+  var disk = FakeDisk.new()
+  disk.files["index.txt"] = copy original.bytes
+  disk
+}
+
+with Fs, Disk, FileInfo, FileControl = disk_with_index(), Log = FakeLog.new()
+
+fn file_text() -> Text { Fs.files["index.txt"].utf8_lossy() }
+
+type Desk { app: App, file: IndexFile }
+
+// Opens the file, and renames "cats".
+fn desk_renaming(name: Str) -> Desk {
+  file = IndexFile.open("index.txt")
+  var app = App.new(rough.read(file.known.value), Layout { style: :indented, width: 40 })
+  app.change(at(name), (edit index) => {
+    index.move(at("cats"), at(name))
+    "Renamed."
+  })
+
+  Desk { app, file }
+}
+
+test "whatever fails, the file is whole, and holds the work unless that's shown as unsaved" {
+  var desk = desk_renaming("bats")
+  simulate(() => desk.file.save(edit desk.app) catch _ {})
+  if each(false, true) { desk.app.undo() }
+
+  expect file_text() == original or file_text() == "bats, 3\ndogs, 5\n"
+  expect desk.app.has_unsaved_changes or file_text() == rough.write(desk.app.draft.entries)
+}
+
+test "a save that wrote the file and still failed isn't taken for finished, or for someone else's" {
+  var desk = desk_renaming("bats")
+  simulate(
+    replay: "lost_request(Disk.sync_yielding, 2), error(Disk.sync, 1, failed(other))",
+    () => desk.file.save(edit desk.app) catch _ {},
+  )
+  desk.app.undo()
+  expect file_text() != original and desk.app.has_unsaved_changes
+
+  desk.file.save(edit desk.app)
+  expect file_text() == original and not desk.app.has_unsaved_changes
+}
+
+test "a save outlasts a power cut" {
+  var desk = desk_renaming("bats")
+  simulate(() => desk.file.save(edit desk.app) catch _ {})
+  Disk.restart(Sim.below(9))
+  expect file_text() == "bats, 3\ndogs, 5\n"
+    or (file_text() == original and desk.app.has_unsaved_changes)
+}
+
+test "of three editors who save at once, one succeeds and the others are told" {
+  names: List<Text> = ["ants", "bats", "cows"]
+  desks = names.map(name => desk_renaming(name))
+  saved = simulate(only: [], () => tasks.map_index(3, at_desk => {
+    var desk = copy desks[at_desk]
+    desk.file.save(edit desk.app) catch ChangedElsewhere(_) {}
+    not desk.app.has_unsaved_changes
+  }))
+
+  expect saved.count(is_saved => is_saved) == 1
+  expect file_text() == "{names[saved.find(true) else panic("one saved")]}, 3\ndogs, 5\n"
+}

@@ -24,12 +24,7 @@ pub fn Heading.ancestor(self, depth: Size) -> Heading {
 pub fn Heading.lineage(self) -> List<Heading> {
   claim every outer: Heading { result.has(outer) == @lies_in(outer) }
 
-  lineage = List.filled_by(@names.size, depth => @ancestor(depth))
-  prove every outer: Heading {
-    if @lies_in(outer) { lineage[outer.depth()] == outer }
-  }
-
-  lineage
+  List.filled_by(@names.size, depth => @ancestor(depth))
 }
 
 pub fn Heading.parent(self) -> Heading? {

@@ -312,7 +312,6 @@ fn post(edit headings: Headings, heading: Heading, locators: [Locator]) {
   }
 
   for depth in 0..heading.names.size {
-    invariant has_parents(headings)
     invariant depth == 0 or headings.has(heading.ancestor(depth - 1))
     invariant every other: Heading, spot: Spot {
       lists(headings, other, spot) == lists(old headings, other, spot)

@@ -13,7 +13,7 @@ pub fn Index.move(edit self, from: Heading, to: Heading) {
     every pointer in old @pointers { is_repaired(@headings, @pointers, pointer, from, to) }
   }
 
-  // A heading that's left with no pages says where they went, unless that's just above it.
+  // A heading that's left with no pages says where they went, unless that's a heading above it.
   claim if succeeds {
     every left, _ in old @headings {
       if is_emptied(old @headings, @headings, left, from) {
@@ -89,7 +89,6 @@ fn repaired_pointers(
   for at, pointer in pointers {
     invariant every done in repaired { is_useful(after, done) }
     invariant every done in pointers[..at] { is_repaired(after, repaired, done, from, to) }
-    invariant every done in repaired { comes_from(after, pointers, done, from, to) }
 
     followed = pointer.to.moved(from, to)
     proof pages_are_found(before, after, pointer.to, followed, from, to)
@@ -129,7 +128,6 @@ fn redirect_emptied(
 
   proof pages_are_found(before, after, from, to, from, to)
   for above, _ in after {
-    invariant every pointer in old pointers { pointers.has(pointer) }
     invariant every left, _ in after {
       if not _rest.has(left) and is_emptied(before, after, left, from) {
         left.lies_in(to) or pointers.has(Pointer { from: left, to })
@@ -144,13 +142,12 @@ fn redirect_emptied(
     }
 
     if above != from and from.is_within(above) and not has_pages(after, above) {
-      proof lying_in_is_transitive(above)
-      prove is_emptied(before, after, above, from)
       point(edit pointers, above, to)
     }
   }
 }
 
+// Only a heading above the one that moved can lose its pages, and not if they're still under it.
 proof fn only_those_above_are_emptied(
   before: Headings,
   after: Headings,
@@ -163,19 +160,6 @@ proof fn only_those_above_are_emptied(
     if is_emptied(before, after, left, from) {
       holds_pages(before, from) and left != from and from.lies_in(left) and not to.lies_in(left)
     }
-  }
-
-  prove every left: Heading {
-    if is_emptied(before, after, left, from) {
-      holds_pages(before, from) and left != from and from.lies_in(left) and not to.lies_in(left)
-    }
-  } by {
-    lying_in_is_transitive(left)
-    prove any source, pages in before {
-      source.lies_in(left) and source.lies_in(from) and pages.locators.size > 0
-    }
-
-    pages_are_found(before, after, from, to, from, to)
   }
 }
 

@@ -246,8 +246,6 @@ fn mend(edit index: Index, asked: [Asked]) {
 
   for at, Asked { query, named } in asked {
     invariant every heading: Heading { index.has_pages(heading) == (old index).has_pages(heading) }
-    invariant has_same_pages(old index.headings, index.headings)
-    invariant every pointer in old index.pointers { index.pointers.has(pointer) }
     invariant every left in index.queries { (old index.queries).has(left) }
     invariant every each in asked {
       index.queries.has(each.query) or is_settled(old index, index, each)

@@ -169,7 +169,11 @@ pub fn App.redo(edit self) {
   @tell("Redone.")
 }
 
-fn App.version(self) -> Version { Version { index: @draft.index, selected: @selected } }
+fn App.version(self) -> Version {
+  claim identical(result.index.value, @draft.index.value)
+
+  Version { index: @draft.index, selected: @selected }
+}
 
 fn App.restore(edit self, version: Version) {
   @draft = Draft.of(version.index)

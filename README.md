@@ -56,21 +56,57 @@ soon as an edit gives it somewhere to lead, it becomes the cross-reference that 
 would make. That's part of the edit, so one undo brings the query back.
 
 ## What's proved
-These hold for every change to the index in memory:
+These hold for every change to the index in memory. They start from what was read, and stop short of
+the text that's saved or printed.
 
+Pages
 - Nesting, promoting, merging or renaming takes each page to its heading's new place, and adds none.
-  Dividing keeps the same pages between a heading and its subheading. No other edit changes which
-  pages a heading lists.
+  Dividing moves just the chosen pages into the subheading. No other edit changes which pages a
+  heading lists, and the build lets only the file's reader add one.
+- A heading's pages are in the book's order, with the front matter first, and none is listed twice.
+  A note or a figure is listed apart from its page.
 - Combining pages never makes a range of neighbors, and never breaks one up. Only a join makes one,
-  from pages that the heading already lists.
+  from unmarked pages that the heading already lists. Which joins are offered is only tested.
+
+Cross-references
 - Every cross-reference leads to a heading that exists and has pages, its own or a subheading's. So
   those that merely redirect can't form a loop.
 - In a move, each cross-reference follows its headings, or the pages if its target is left with none.
   It's dropped only if its two ends become one heading, or one ends up under the other.
+- A heading that a move leaves with no pages gets a "See" to where they went, unless that's above it.
+  The move itself makes no other cross-reference. The "See" that `N` and `M` add is only tested.
+- Adding or removing a cross-reference leaves the others alone, and removing a heading takes only
+  those from it and its subheadings. Apart from mending queries, no other edit touches one.
+
+Queries and synonyms
+- Mending keeps every page and cross-reference, and what it adds is never refused. A query goes only
+  if a cross-reference from its heading takes its place, and none is added otherwise.
+- A query that names a heading with pages becomes a cross-reference to just that heading, unless it's
+  the query's own, or one above or below it. Which heading a wording names, and where a chain of
+  redirects ends, are only tested.
+- A query follows its heading in a move. Every query and synonym belongs to a heading that exists.
+
+The screen
+- The outline, the flags and the finished lines are always those worked out from the current index
+  and layout. That they're worked out rightly is only tested.
+- Each change puts the index as it was on the undo list. Undo and redo bring back exactly the last
+  index on their lists.
 
 ## What's only tested
-Reading and saving files, which queries an edit mends, the order of headings and pages, the flags,
-the two styles and their count of lines, undo, and that each key makes the right edit. Generated
-tests check that a quoted heading keeps its pages and cross-references, that saving and reopening
-after any edit changes neither the flags nor the finished index, and that the finished one prints
-every name, page and cross-reference.
+Reading and saving files, the order of headings, the flags, the two styles and their count of lines,
+and that each key makes the right edit. Generated tests, with plain, roman and marked pages, check
+that:
+
+- a heading gets just the pages and cross-references typed after it, with or without quotation marks
+- the reader and the mender follow chains of redirects as a plain model does
+- saving and reopening after any edit changes neither the flags nor the finished index
+- both styles print what a plain model does, at any width
+- no keys lose or invent a page, or make a range outside the join dialog
+
+Simulations check that a failing disk or a power cut leaves the old working file or the new one,
+that work isn't shown as saved unless it is, and that of several editors who save at once only one
+succeeds.
+
+## What's checked as it runs
+Positions in lists, arithmetic, and that an edit names a heading that exists. The program isn't proved
+never to panic.

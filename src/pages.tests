@@ -6,6 +6,10 @@ test "pages are sorted, with the front matter first, and listed once" {
   expect pages("30, 4, xi, 30, ii, 4n").label() == "ii, xi, 4, 4n, 30"
 }
 
+test "the notes on a page are in order of their numbers" {
+  expect pages("12n10, 12n.4, 12n2, 12, 13n1").label() == "12, 12n2, 12n.4, 12n10, 13n1"
+}
+
 test "ranges that share a page are combined" {
   expect pages("12-15, 14-18, 13").label() == "12–18"
   expect pages("12-14, 14-16").label() == "12–16"

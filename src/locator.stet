@@ -9,6 +9,9 @@ pub type Numbering = roman | arabic
 // `mark` says where on the page to look, as "n3" does for a note. It's empty for the text itself.
 pub data Series { numbering: Numbering = :arabic, mark: Text = "" }
 
+// The 3 of "n3" or "n.3". It's 0 for any other mark.
+pub fn Series.note(self) -> Int { parse_note(@mark) else 0 }
+
 // A range stands for one discussion that runs from its first page to its last.
 pub data Locator { series: Series = Series {}, first: Int, last: Int }
   where 1 <= first <= last and (series.numbering is :arabic or last <= max_roman)
@@ -80,10 +83,10 @@ fn parse_number(text: Str) -> Int? { Int.of(try text.parse_digits(10)) }
 // The marks are for notes (n, nn, n3 and n.3), figures (f and fig), tables (t) and what follows
 // (ff).
 fn is_mark(mark: Str) -> Bool {
-  if mark is "" | "n" | "nn" | "f" | "ff" | "fig" | "t" { return true }
-  note = mark.strip_prefix("n") else return false
-  parse_number(note.trim_prefix(".")) is not none
+  mark is "" | "n" | "nn" | "f" | "ff" | "fig" | "t" or parse_note(mark) is not none
 }
+
+fn parse_note(mark: Str) -> Int? { parse_number((try mark.strip_prefix("n")).trim_prefix(".")) }
 
 const numerals: List<(Text, Int)> = [
   ("c", 100),

@@ -28,10 +28,13 @@ spec fn is_tidy(locators: [Locator]) -> Bool {
   }
 }
 
-// The front matter comes first, and on one page the text comes before its notes and figures.
+// The front matter comes first. On one page the text comes first, and numbered notes last, in
+// order.
 spec fn precedes(a: Locator, b: Locator) -> Bool {
   if a.series.numbering != b.series.numbering { return a.series.numbering is :roman }
-  if a.first != b.first { a.first < b.first } else { a.series.mark < b.series.mark }
+  if a.first != b.first { return a.first < b.first }
+  if a.series.note() != b.series.note() { return a.series.note() < b.series.note() }
+  a.series.mark < b.series.mark
 }
 
 spec fn are_apart(a: Locator, b: Locator) -> Bool {

@@ -34,6 +34,14 @@ test "no page is listed twice or out of order" (ranges: List<(Start, Length)>) {
   for at in 1..locators.size { expect locators[at - 1].last < locators[at].first }
 }
 
+test "a reader meets any notes in the order that the book has them" (notes: List<(Start, u8)>) {
+  listed = Set.of(notes).keys()
+  period = each("", ".")
+  spelled = listed.map(((page, note)) => "{page}n{period}{note}")
+  in_order = listed.sorted().map(((page, note)) => "{page}n{period}{note}")
+  expect pages(spelled.join(",")).label() == in_order.join(", ")
+}
+
 fn joins(text: Str) -> Text { Pages.of(pages(text).possible_joins()).label() }
 
 test "each run of neighbors could be joined" {

@@ -33,7 +33,7 @@
 Pages
 - Ranges that share a page are combined without asking: 12–14 and 14–16 make 12–16, and swallow 13.
 - An arabic page may be marked n, nn, n3, n.3, f, ff, fig or t. It stays apart from the plain page,
-  and is never joined to a neighbor.
+  and is never joined to a neighbor. Numbered notes come last on their page, in order.
 - Lower-case roman numerals up to cccxcix are pages. Larger ones are taken for words, such as "mix".
 - Ranges are printed in full, with an en dash.
 - A number after a single space is part of the name, as in "Apollo 13". A thin, em or no-break

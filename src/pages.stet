@@ -165,6 +165,6 @@ fn spanning(a: Locator, b: Locator) -> Locator {
 }
 
 fn comes_before(a: Locator, b: Locator) -> Bool {
-  (Int(a.series.numbering), a.first, a.series.mark[..])
-    < (Int(b.series.numbering), b.first, b.series.mark[..])
+  (Int(a.series.numbering), a.first, a.series.note(), a.series.mark[..])
+    < (Int(b.series.numbering), b.first, b.series.note(), b.series.mark[..])
 }

@@ -14,6 +14,10 @@ test "indentation makes subheadings, and repeated headings are combined" {
   expect tidied("") == ""
 }
 
+test "a page break before a heading doesn't indent it" {
+  expect tidied("cats, 1\n\x0cdogs, 4\n\x0c  food, 5") == "cats, 1\ndogs, 4\n  food, 5\n"
+}
+
 test "a list of pages may run over several lines" {
   expect tidied("wars, 1,\n    2, 3,\n    4\n  1812, 7") == "wars, 1, 2, 3, 4\n  1812, 7\n"
 }

@@ -18,6 +18,15 @@ test "a page break before a heading doesn't indent it" {
   expect tidied("cats, 1\n\x0cdogs, 4\n\x0c  food, 5") == "cats, 1\ndogs, 4\n  food, 5\n"
 }
 
+test "a heading is indented only by what takes up room" {
+  char = Char.of(u32(each(0..0x3001))) else panic("it's below the surrogates")
+  is_wide = char == '\t' or unicode.category(char) is :space_separator
+  if not (is_wide or char.is_space() or unicode.category(char) is :control) { return }
+
+  expect tidied("cats, 1\n{char}dogs, 4") == "cats, 1\n{if is_wide { "  " } else { "" }}dogs, 4\n"
+  expect tidied("cats, 1\n{char}  dogs, 4") == "cats, 1\n  dogs, 4\n"
+}
+
 test "a list of pages may run over several lines" {
   expect tidied("wars, 1,\n    2, 3,\n    4\n  1812, 7") == "wars, 1, 2, 3, 4\n  1812, 7\n"
 }

@@ -44,6 +44,7 @@ Pages
   So does the end of the line, unless a list of pages carries on below.
 
 Headings
+- Only spaces and tabs indent a heading. A page break doesn't.
 - Two headings are one only if their names match exactly, so "Turkey" and "turkey" are two. A move
   or a rename onto an existing heading merges with it.
 - The order is word by word, with numbers first. Case, accents and a subheading's opening

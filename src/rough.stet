@@ -6,6 +6,7 @@ import ./outline { Entry }
 import ./rough_line {
   Reference, Relation, closing_quotes, keep_inner_period, spell_name, spell_target,
 }
+import ./words { is_blank }
 
 pub data Mistake { line_number: Int, message: Text }
 pub data Unreadable { mistakes: List<Mistake> }
@@ -87,11 +88,11 @@ data Source { line_number: Int, indent: Size, content: Text }
 fn logical_lines(text: Str) -> List<Source> {
   var sources = List<Source>()
   for at, line in text.trim_prefix("\u{feff}").replace("\r\n", "\n").split_in(line_ends).list() {
-    (margin, rest) = unicode.split_prefix_where(line, char => char.is_space())
+    (margin, rest) = unicode.split_prefix_where(line, char => is_blank(char))
     content = with_plain_spaces(unicode.trim(rest))
     if content.is_empty() { continue }
 
-    indent = margin.char_count() + 7 * margin.count("\t")
+    indent = margin.char_list().sum(char => width_in_margin(char))
     if edit sources.last() is some(previous)
         and indent > previous.indent
         and rough_line.is_continued(previous.content, content) {
@@ -105,6 +106,11 @@ fn logical_lines(text: Str) -> List<Source> {
 }
 
 const line_ends = ascii_set("\r\n")
+
+// A page break or another control character takes up no room.
+fn width_in_margin(char: Char) -> Size {
+  if char == '\t' { 8 } else if unicode.category(char) is :space_separator { 1 } else { 0 }
+}
 
 // A thin or no-break space mustn't hide a page in a name. A tab stays, since it's like a comma.
 fn with_plain_spaces(text: Str) -> Text {

@@ -22,12 +22,13 @@ pub fn is_linking_word(word: Str) -> Bool {
 // A name as it's stored: on one line, with single spaces and one spelling of each accent. It's
 // none if nothing is left.
 pub fn tidy_name(typed: Str) -> Text? {
-  words = unicode.split_where(
-    typed,
-    char => char.is_space() or char < ' ' or char is '\u{7f}'..='\u{9f}' | '\u{feff}',
-  )
+  words = unicode.split_where(typed, char => is_blank(char))
   name = unicode.nfc(words.filter(word => not word.is_empty()).join(" "))
   if name.is_empty() { none } else { name }
+}
+
+pub fn is_blank(char: Char) -> Bool {
+  char.is_space() or char < ' ' or char is '\u{7f}'..='\u{9f}' | '\u{feff}'
 }
 
 expect words_of("Émile O'Neill's post-war (U.S.)") == ["emile", "oneills", "post", "war", "us"]

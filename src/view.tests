@@ -284,6 +284,12 @@ test "merging a quoted title keeps its first page" {
   expect desk.finished() == ["Ninth Symphony, 14, 16, 20"]
 }
 
+test "a merge keeps a page that has something invisible before it" {
+  var desk = open("cats, 1\ndogs, {each("\u{200b}", "\u{200e}", "\u{feff}", "\x01")}4, 7")
+  desk.press("{down}m\r")
+  expect desk.finished() == ["cats, 1, 4, 7"]
+}
+
 test "merging a quoted subheading keeps its first range" {
   var desk = open("Poe, 5\n  on \"unity of effect,\" 7-9, 12")
   desk.press("{down}m\r")

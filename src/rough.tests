@@ -221,6 +221,30 @@ test "any text is refused, or is read and can be saved and reopened" (picks: Lis
   expect entries_of(read(write(entries_of(index)))) == entries_of(index)
 }
 
+fn outcome(pieces: [Text], at: u8, inserted: Str) -> List<Entry>? {
+  chars = pieces.join("").char_list().map(char => "{char}")
+  cut = at % (chars.size + 1)
+  text = "z, 1\n{chars[..cut].join("")}{inserted}{chars[cut..].join("")}"
+  index = read(text) catch Unreadable(_) { return none }
+  entries_of(index)
+}
+
+const invisibles: List<Text> = [
+  "\u{200b}",
+  "\u{200c}",
+  "\u{200d}",
+  "\u{200e}",
+  "\u{202c}",
+  "\u{2060}",
+  "\u{fe0f}",
+  "\u{feff}",
+]
+
+test "text that looks the same is read the same" (picks: List<u8>, at: u8, invisible: u8) {
+  pieces = picks.first_items(8).map(pick => rough_pieces[pick % rough_pieces.size])
+  expect outcome(pieces, at, one_of(invisibles, invisible)) == outcome(pieces, at, "")
+}
+
 // Each name as it's typed, and as it's meant. Most have something that looks like a page or a See.
 const plain_names: List<(Text, Text)> = [
   ("dogs", "dogs"),

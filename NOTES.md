@@ -37,7 +37,9 @@ Pages
 - Lower-case roman numerals up to cccxcix are pages. Larger ones are taken for words, such as "mix".
 - Ranges are printed in full, with an en dash.
 - A number after a single space is part of the name, as in "Apollo 13". A thin, em or no-break
-  space counts as a plain one.
+  space counts as a plain one, and so does a control character.
+- Invisible characters, such as zero-width spaces, are dropped, unless they follow a letter or a
+  symbol outside ASCII. A soft hyphen is kept.
 - A list of pages carries on in the next line if it breaks off at a comma, and that line is indented
   further and starts with a page.
 - A comma after a closing quotation mark leaves what's inside alone, as in `“Dombey and Co.”, 4`.

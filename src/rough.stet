@@ -6,7 +6,7 @@ import ./outline { Entry }
 import ./rough_line {
   Reference, Relation, closing_quotes, keep_inner_period, spell_name, spell_target,
 }
-import ./words { is_blank }
+import ./words { is_blank, without_invisibles }
 
 pub data Mistake { line_number: Int, message: Text }
 pub data Unreadable { mistakes: List<Mistake> }
@@ -87,9 +87,9 @@ data Source { line_number: Int, indent: Size, content: Text }
 // Drops blank lines, and mends a list of pages that was broken over several.
 fn logical_lines(text: Str) -> List<Source> {
   var sources = List<Source>()
-  for at, line in text.trim_prefix("\u{feff}").replace("\r\n", "\n").split_in(line_ends).list() {
+  for at, line in without_invisibles(text).replace("\r\n", "\n").split_in(line_ends).list() {
     (margin, rest) = unicode.split_prefix_where(line, char => is_blank(char))
-    content = with_plain_spaces(unicode.trim(rest))
+    content = Text(with_plain_spaces(rest).trim())
     if content.is_empty() { continue }
 
     indent = margin.char_list().sum(char => width_in_margin(char))
@@ -116,7 +116,7 @@ fn width_in_margin(char: Char) -> Size {
 fn with_plain_spaces(text: Str) -> Text {
   var plain = ""
   for char in text.chars {
-    plain.push_char(if char.is_space() and char != '\t' { ' ' } else { char })
+    plain.push_char(if is_blank(char) and char != '\t' { ' ' } else { char })
   }
 
   plain

@@ -22,15 +22,37 @@ pub fn is_linking_word(word: Str) -> Bool {
 // A name as it's stored: on one line, with single spaces and one spelling of each accent. It's
 // none if nothing is left.
 pub fn tidy_name(typed: Str) -> Text? {
-  words = unicode.split_where(typed, char => is_blank(char))
+  // Composing comes first too, since it turns a Kelvin sign into a plain K.
+  words = unicode.split_where(without_invisibles(unicode.nfc(typed)), char => is_blank(char))
   name = unicode.nfc(words.filter(word => not word.is_empty()).join(" "))
   if name.is_empty() { none } else { name }
 }
 
-pub fn is_blank(char: Char) -> Bool {
-  char.is_space() or char < ' ' or char is '\u{7f}'..='\u{9f}' | '\u{feff}'
+pub fn is_blank(char: Char) -> Bool { char.is_space() or unicode.category(char) is :control }
+
+// Drops zero-width spaces, direction marks and the like. They stay after a letter or a symbol
+// outside ASCII, where they may be part of the spelling, as in Persian.
+pub fn without_invisibles(text: Str) -> Text {
+  var kept = "", may_be_spelling = false
+  for char in text.chars {
+    if is_invisible(char) {
+      if may_be_spelling { kept.push_char(char) }
+    } else {
+      kept.push_char(char)
+      may_be_spelling = char > '\x7f' and not is_blank(char) and not is_punctuation(char)
+    }
+  }
+
+  kept
 }
+
+// A soft hyphen often shows, and dropping it could run two page numbers together.
+fn is_invisible(char: Char) -> Bool { char != '\u{ad}' and unicode.is_default_ignorable(char) }
+
+fn is_punctuation(char: Char) -> Bool { unicode.category(char).label.starts_with("P") }
 
 expect words_of("Émile O'Neill's post-war (U.S.)") == ["emile", "oneills", "post", "war", "us"]
 expect tidy_name(" cafe\u{301}\t\x1b au  lait\n") == "café au lait"
 expect tidy_name(" \t") is none
+expect tidy_name("\u{200e}do\u{200b}gs \u{212a}\u{200b}") == "dogs K"
+expect tidy_name("می\u{200c}رود co\u{ad}op") == "می\u{200c}رود co\u{ad}op"

@@ -35,6 +35,11 @@ test "so is a roman range or note that can't be read, though a word that starts 
   expect meaning("dogs, {word}, 4") == "dogs, {word} | 4 | "
 }
 
+test "pages that start with a roman one are refused if they're run together" {
+  pages = each("xii; 4", "ix xi", "ix\u{2011}xii")
+  expect parse("dogs, {pages}, 7", true) fails BadPage { text: pages }
+}
+
 test "cross-references come in the usual styles" {
   expect meaning(each("autos. See cars", "autos, see cars", "autos (see cars)"))
     == "autos |  | see cars"

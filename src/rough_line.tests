@@ -1,4 +1,4 @@
-import ./helpers { awkward_text }
+import ./helpers { Mention, awkward_text }
 
 // Shows what a subheading's line is taken to mean, as "name | pages | references".
 fn meaning(text: Str) -> Text {
@@ -38,6 +38,38 @@ test "so is a roman range or note that can't be read, though a word that starts 
 test "pages that start with a roman one are refused if they're run together" {
   pages = each("xii; 4", "ix xi", "ix\u{2011}xii")
   expect parse("dogs, {pages}, 7", true) fails BadPage { text: pages }
+}
+
+const slips: List<Text> = [
+  " ",
+  ";",
+  ":",
+  "/",
+  "&",
+  "~",
+  "(",
+  "*",
+  "-",
+  "–",
+  "\u{ad}",
+  "\u{2010}",
+  "\u{2011}",
+  "\u{2212}",
+]
+
+test "pages never end up in the name, whatever marks are between them" (
+  first: Mention,
+  rest: List<(u8, u8?, Mention)>,
+) {
+  var pages = first.locator().label()
+  for (slip, another, mention) in rest.first_items(2) {
+    pages.add(slips[slip % slips.size])
+    if another is some(pick) { pages.add(slips[pick % slips.size]) }
+    pages.add(mention.locator().label())
+  }
+
+  line = parse("dogs, {pages}, 7", is_main: true) catch BadPage(_) { return }
+  expect line.name == "dogs"
 }
 
 test "cross-references come in the usual styles" {

@@ -7,8 +7,9 @@
   more of the name. Anything else, such as `9-7`, `14 passim` or `45 rpm single`, may hide a page, so
   it's refused, as after any comma, until it's corrected or the comma has a backslash.
 - **Can a roman page have a mark?** Not here, since `cliff` and `in` would be pages. After a name,
-  `xiin` is taken for a word. But `xiin3`, and a range that can't be read, such as `xii-ix` or `x-15`,
-  are refused until they're corrected or the comma has a backslash, even in a file saved earlier.
+  `xiin`, `xiiff` and `xii passim` are taken for words, so a merge loses that page. But `xiin3`, and
+  pages that are run together, such as `xii-ix`, `x-15` or `xii; 4`, are refused until they're
+  corrected or the comma has a backslash, even in a file saved earlier.
 - **What is a synonym?** The spec doesn't say. Here it's a pair that the editor marks, a heading
   that has pages and still says "See" another, or two headings with the same words in another case,
   order or number ("dog training" and "Training: of dogs").

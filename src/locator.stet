@@ -1,4 +1,5 @@
 // A locator is one page reference, such as 12, 45–48, xiv or 77n3.
+import unicode
 
 // Larger numerals need a d or an m, and would be mistaken for words such as "di" and "mix".
 const max_roman = 399
@@ -43,15 +44,20 @@ pub fn Locator.parse(text: Str) -> Locator? {
   Locator { series: Series { mark }, first, last }
 }
 
-// True of a roman page that goes on as a range or a numbered note, whether or not it can be read,
-// as in xii-ix, ix-3 and xiin3. "x-rays" and "cliff" are words.
-pub fn is_roman_range_or_note(text: Str) -> Bool {
-  plain = with_plain_dashes(text)
-  (before, after) = plain.cut('-')
-  start = before.trim()
-  end = (after else return is_roman_note(start)).trim()
-  (parse_roman(start) is not none or is_roman_note(start))
-    and (end.is_empty() or Locator.parse(end) is not none or is_roman_note(end))
+// True of a roman page that goes on as a range, a numbered note or more pages, whether or not it
+// can be read, as in xii-ix, ix-, xiin3 and "xii; 4". "x-rays", "cliff" and "c++" are words.
+pub fn is_run_on_roman(text: Str) -> Bool {
+  parts = unicode.split_where(text, char => may_separate_pages(char))
+  first = parts.first() else return false
+  later = parts[1..].filter(part => not part.is_empty())
+  goes_on = not later.is_empty() or with_plain_dashes(text).ends_with("-")
+  (is_roman_note(first) or (parse_roman(first) is not none and goes_on))
+    and later.all(part => Locator.parse(part) is not none or is_roman_note(part))
+}
+
+// A period doesn't, for the sake of "c. 1400" and n.3, and a backslash makes it all a name.
+fn may_separate_pages(char: Char) -> Bool {
+  char is ' ' | '\u{ad}' or (unicode.is_punctuation_or_symbol(char) and char is not '.' | '\\')
 }
 
 fn is_roman_note(text: Str) -> Bool {

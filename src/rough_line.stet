@@ -6,7 +6,7 @@
 // A stop is the comma or period that ends a quoted title, as in “Ode,” 14 or “Ode.” See Joy.
 import unicode
 import ./heading { Heading }
-import ./locator { Locator, is_roman_range_or_note }
+import ./locator { Locator, is_run_on_roman }
 import ./words { tidy_name }
 
 pub table Relation | opening: Str {
@@ -114,7 +114,7 @@ fn is_page(field: Str) -> Bool { Locator.parse(field.trim_chars(closing_marks)) 
 
 // A mistyped page has to be refused, or it would be lost in the name. "3rd Earl" isn't one.
 fn is_meant_as_page(field: Str) -> Bool {
-  if is_page(field) or is_roman_range_or_note(field.trim_chars(closing_marks)) { return true }
+  if is_page(field) or is_run_on_roman(field.trim_chars(closing_marks)) { return true }
   digit_count = field.skip(0, digits)
   digit_count > 0
     and not ["st", "nd", "rd", "th"].any(ending => field[digit_count..].starts_with(ending))

@@ -31,7 +31,7 @@ test "so is a roman range or note that can't be read, though a word that starts 
   expect parse(each("dogs, {page}, 4", "“Ode,” {page}"), true) fails BadPage { text: page }
   expect meaning("dogs\\, {page}") == "dogs, {page} |  | "
 
-  word = each("x-rays", "c-clamps", "cliff", "in", "c. 1400", "v-2 rockets")
+  word = each("x-rays", "c-clamps", "cliff", "in", "c. 1400", "v-2 rockets", "c++")
   expect meaning("dogs, {word}, 4") == "dogs, {word} | 4 | "
 }
 

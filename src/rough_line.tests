@@ -86,6 +86,15 @@ test "pages may come after a cross-reference in parentheses" {
   expect meaning("dogs (see also Pluto (dog)), 4") == "dogs | 4 | see_also Pluto (dog)"
 }
 
+test "a cross-reference in parentheses ends where they close" {
+  expect meaning(
+    each("dogs (see cats), 4 (see also wolves)", "dogs (see cats), 4. See also wolves")
+  ) == "dogs | 4 | see cats + see_also wolves"
+  expect meaning("dogs (see cats). See also U.S.") == "dogs |  | see cats + see_also U.S."
+  expect meaning("dogs (see cats) (animals), 4") == "dogs (animals) | 4 | see cats"
+  expect parse("dogs (see cats), 4, 5 (passim)", true) fails BadPage { text: "5 (passim)" }
+}
+
 test "a name may have the word see" {
   name = each("Holy See of Rome", "Rome, See of Peter", "what to see in Rome", "foresee also x")
   expect meaning("{name}, 4") == "{name} | 4 | "

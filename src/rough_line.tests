@@ -95,6 +95,33 @@ test "a cross-reference in parentheses ends where they close" {
   expect parse("dogs (see cats), 4, 5 (passim)", true) fails BadPage { text: "5 (passim)" }
 }
 
+const targets: List<Text> = ["cats", "Pluto (dog)", "a (b (c)): d (e)", `smile \)`]
+
+test "cross-references in parentheses can stand anywhere among the pages" (
+  parts: List<(Mention?, u8)>,
+  last: u8?,
+) {
+  var text = "dogs (animals)", locators = List<Locator>(), wordings = List<Text>()
+  for (mention, pick) in parts {
+    if mention is some(page) {
+      locators.push(page.locator())
+      text.add(", {page.locator().label()}")
+    } else {
+      wordings.push(targets[pick % targets.size])
+      text.add(" (see also {targets[pick % targets.size]})")
+    }
+  }
+
+  if last is some(pick) {
+    wordings.push(targets[pick % targets.size])
+    text.add(". See also {targets[pick % targets.size]}")
+  }
+
+  references = wordings.map(wording => Reference { relation: :see_also, wording })
+  expect parse(text, is_main: each(false, true))
+    == Line { name: "dogs (animals)", locators, references }
+}
+
 test "a name may have the word see" {
   name = each("Holy See of Rome", "Rome, See of Peter", "what to see in Rome", "foresee also x")
   expect meaning("{name}, 4") == "{name} | 4 | "

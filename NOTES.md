@@ -56,6 +56,7 @@ Headings
 
 Cross-references
 - One reads "See" if its heading has no pages, even in a subheading, and otherwise "See also".
+- One in parentheses ends where they close, and pages or more cross-references may follow.
 - A chain of redirects in the rough index is shortened to where it ends.
 - A target is matched exactly, or else without case and punctuation if only one heading fits.
 - `See “Go.”` means `“Go”` if there's such a heading, and otherwise `“Go.”`.

@@ -25,24 +25,36 @@ pub data BadPage { text: Text }
 
 // `line` has no indentation. A main heading always has a name, even if that's "See No Evil".
 pub fn parse(line: Str, is_main: Bool) -> Line {
-  mask = mask_of(line)
-  start = find_references(mask, is_main) else return parse_heading(line)
+  var rest = Text(line), references = List<Reference>()
+  while find_references(mask_of(rest), is_main) is some(start) {
+    mask = mask_of(rest)
+    before = rest[..start].trim_end()
+    if not mask[..start].trim_end().ends_with("(") {
+      references.append(parse_references(rest[start..]))
+      head = if ends_in_initial(before) { before } else { trim_unescaped(before, ".") }
+      return Line { ..parse_heading(stop_as_comma(before) else head), references }
+    }
 
-  before = line[..start].trim_end()
-  is_bracketed = mask[..start].trim_end().ends_with("(")
-  if is_bracketed {
-    end = if mask.find_last(')') is some(at) and at > start { at } else { line.size }
-    after = trim_unescaped(line[end..].trim_prefix(")"), ".")
+    // The line goes on as if the parentheses weren't there.
+    end = start + size_to_closing(mask[start..])
+    references.append(parse_references(rest[start..end]))
     lead = before.trim_suffix("(")
-    heading = parse_heading("{stop_as_comma(lead.trim_end()) else lead}{after}")
-    return Line { ..heading, references: parse_references(line[start..end]) }
+    after = rest[end..].trim_prefix(")")
+    rest = "{stop_as_comma(lead.trim_end()) else lead}{if after == "." { "" } else { after }}"
   }
 
-  head = if ends_in_initial(before) { before } else { trim_unescaped(before, ".") }
-  Line {
-    ..parse_heading(stop_as_comma(before) else head),
-    references: parse_references(line[start..]),
+  Line { ..parse_heading(rest), references }
+}
+
+// `mask` follows an opening parenthesis. If that's never closed, the last closing one has to do.
+fn size_to_closing(mask: Str) -> Size {
+  var depth = 0
+  for at, byte in mask.bytes {
+    if byte == ')' and depth == 0 { return at }
+    if byte == ')' { depth -= 1 } else if byte == '(' { depth += 1 }
   }
+
+  mask.find_last(')') else mask.size
 }
 
 // The name that the line would have if quotation marks meant nothing, such as `“Ode,” 14`. It's

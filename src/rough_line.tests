@@ -84,6 +84,7 @@ test "cross-references come in the usual styles" {
 
 test "pages may come after a cross-reference in parentheses" {
   expect meaning("dogs (see also Pluto (dog)), 4") == "dogs | 4 | see_also Pluto (dog)"
+  expect meaning("dogs (see also Pluto (dog), 4") == "dogs | 4 | see_also Pluto (dog"
 }
 
 test "a cross-reference in parentheses ends where they close" {

@@ -10,6 +10,10 @@ test "headings sort word by word, whatever their case, accents or quotation mark
   expect_order(["eagles", "Émile", "“Endymion”", "New, Arthur", "New Deal", "New York", "newts"])
 }
 
+test "a stroke or a ligature doesn't send a name to the end, and nor does an ayn" {
+  expect_order(["ʿAbbasids", "Æsop", "Łódź", "Lyon", "Øresund", "Oslo", "Zurich"])
+}
+
 test "numbers come first, in order of size" {
   expect_order(["3M", "20 questions", "1984", "Apollo 8", "Apollo 13"])
 }

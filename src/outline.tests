@@ -1,3 +1,4 @@
+import unicode
 import ./helpers { Step, at, index_after, locators }
 
 fn expect_order(labels: [Str]) {
@@ -43,6 +44,11 @@ test "an entry says see, or see also if it or a subheading has pages" {
 test "a heading is filed under its first letter" {
   expect initial(at("“Émile”: plot")) == 'e'
   expect initial(at(each("1984", "?"))) is none
+}
+
+test "every Latin letter of Europe is filed from A to Z" {
+  letter = Char.of(u32(each(0xc0..0x180))) else panic("it's below the surrogates")
+  if unicode.is_letter(letter) { expect initial(at("{letter}")) is some('a'..='z') }
 }
 
 test "the outline has each heading once, under its parent" (steps: List<Step>) {

@@ -51,7 +51,7 @@ Headings
 - Two headings are one only if their names match exactly, so "Turkey" and "turkey" are two. A move
   or a rename onto an existing heading merges with it.
 - The order is word by word, with numbers first. Case, accents and a subheading's opening
-  prepositions don't count.
+  prepositions don't count. Ł is filed as L, Ø as O and Æ as AE.
 - A heading with nothing under it is flagged, but still printed.
 
 Cross-references

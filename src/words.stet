@@ -6,12 +6,39 @@ import unicode
 pub fn words_of(name: Str) -> List<Text> {
   var plain = ""
   for char in unicode.fold_full(unicode.nfkd(name)).chars {
-    if char is '\'' | '’' | '.' | '\u{300}'..='\u{36f}' { continue }
-    plain.push_char(if unicode.is_punctuation_or_symbol(char) { ' ' } else { char })
+    if is_silent(char) { continue }
+    if plain_spellings.get(char) is some(spelling) {
+      plain.add(spelling)
+    } else {
+      plain.push_char(if unicode.is_punctuation_or_symbol(char) { ' ' } else { char })
+    }
   }
 
   unicode.words(plain).map(word => Text(word))
 }
+
+// The first range has marks such as the ayn of ʿAli and the okina of Hawaiʻi, and the second has
+// the accents.
+fn is_silent(char: Char) -> Bool {
+  char is '\'' | '’' | '.' | '\u{2b9}'..='\u{2bf}' | '\u{300}'..='\u{36f}'
+    or unicode.is_default_ignorable(char)
+}
+
+// Unicode doesn't split these into plain letters and accents.
+const plain_spellings: Map<Char, Text> = Map.of_pairs([
+  ('æ', "ae"),
+  ('ð', "d"),
+  ('đ', "d"),
+  ('ħ', "h"),
+  ('ı', "i"),
+  ('ĸ', "q"),
+  ('ł', "l"),
+  ('ŋ', "n"),
+  ('ø', "o"),
+  ('œ', "oe"),
+  ('ŧ', "t"),
+  ('þ', "th"),
+])
 
 // These tie a subheading to its heading, as in "dogs: in the army".
 pub fn is_linking_word(word: Str) -> Bool {
@@ -52,6 +79,7 @@ fn is_invisible(char: Char) -> Bool { char != '\u{ad}' and unicode.is_default_ig
 fn is_punctuation(char: Char) -> Bool { unicode.category(char).label.starts_with("P") }
 
 expect words_of("Émile O'Neill's post-war (U.S.)") == ["emile", "oneills", "post", "war", "us"]
+expect words_of("Łódź Hawaiʻi co\u{ad}op") == ["lodz", "hawaii", "coop"]
 expect tidy_name(" cafe\u{301}\t\x1b au  lait\n") == "café au lait"
 expect tidy_name(" \t") is none
 expect tidy_name("\u{200e}do\u{200b}gs \u{212a}\u{200b}") == "dogs K"

@@ -37,8 +37,11 @@ pub type Index {
   claim every method except [refer, add_pointer, remove_pointer, remove, move] {
     @pointers == old @pointers
   }
-  // The same goes for queries.
+  // The same goes for queries and synonyms.
   claim every method except [add_query, remove_query, remove, move] { @queries == old @queries }
+  claim every method except [mark_synonyms, unmark_synonyms, remove, move] {
+    @synonyms == old @synonyms
+  }
 
 pub table Refusal | message: Str {
   same_place      | "It's already there."
@@ -68,6 +71,10 @@ spec fn is_useful(headings: Headings, pointer: Pointer) -> Bool {
     and headings.has(pointer.to)
     and holds_pages(headings, pointer.to)
     and not pointer.from.is_in_line_with(pointer.to)
+}
+
+spec fn are_paired(synonyms: [Synonyms], a: Heading, b: Heading) -> Bool {
+  synonyms.has(Synonyms { first: a, second: b }) or synonyms.has(Synonyms { first: b, second: a })
 }
 
 // A file that paired any others wouldn't open.
@@ -174,11 +181,19 @@ pub fn Index.remove_pointer(edit self, removed: Pointer) {
 pub fn Index.mark_synonyms(edit self, first: Heading, second: Heading) {
   require @has(first) and @has(second)
 
+  claim succeeds == not first.is_in_line_with(second)
+  claim if succeeds { are_paired(@synonyms, first, second) }
+  claim every pair in old @synonyms { @synonyms.has(pair) }
+
   if first.is_in_line_with(second) { fail Refusal.in_line }
   add_pair(edit @synonyms, first, second)
 }
 
 pub fn Index.unmark_synonyms(edit self, a: Heading, b: Heading) {
+  claim every pair: Synonyms {
+    @synonyms.has(pair) == ((old @synonyms).has(pair) and not are_paired([pair], a, b))
+  }
+
   either_way = [Synonyms { first: a, second: b }, Synonyms { first: b, second: a }]
   @synonyms.retain(pair => not either_way.has(pair))
 }
@@ -220,6 +235,9 @@ pub fn Index.remove(edit self, removed: Heading) {
   }
 
   claim every query in old @queries { query.from.lies_in(removed) or @queries.has(query) }
+  claim every pair in old @synonyms {
+    pair.first.lies_in(removed) or pair.second.lies_in(removed) or @synonyms.has(pair)
+  }
 
   if @has_pages(removed) { fail Refusal.has_pages }
 

@@ -30,13 +30,26 @@ pub fn Index.move(edit self, from: Heading, to: Heading) {
     }
   }
 
-  // A query goes where its heading goes.
+  // A query goes where its heading goes, and there are no others.
   claim if succeeds {
     every query in old @queries {
       any carried in @queries {
         query.from.lands_at(carried.from, from, to) and carried.wording == query.wording
       }
     }
+  }
+
+  claim if succeeds {
+    every carried in @queries {
+      any query in old @queries {
+        query.from.lands_at(carried.from, from, to) and carried.wording == query.wording
+      }
+    }
+  }
+
+  // Synonyms stay paired, unless they become one heading or one ends up under the other.
+  claim if succeeds {
+    every pair in old @synonyms { is_carried(@synonyms, pair, from, to) }
   }
 
   if to == from { fail Refusal.same_place }
@@ -61,12 +74,22 @@ fn moved_synonyms(synonyms: [Synonyms], from: Heading, to: Heading) -> List<Syno
     }
   }
 
+  claim every pair in synonyms { is_carried(result, pair, from, to) }
+
   var moved = List<Synonyms>()
   for pair in synonyms {
     add_pair(edit moved, pair.first.moved(from, to), pair.second.moved(from, to))
   }
 
   moved
+}
+
+spec fn is_carried(moved: [Synonyms], pair: Synonyms, from: Heading, to: Heading) -> Bool {
+  every first: Heading, second: Heading {
+    if pair.first.lands_at(first, from, to) and pair.second.lands_at(second, from, to) {
+      first.is_in_line_with(second) or are_paired(moved, first, second)
+    }
+  }
 }
 
 // Both ends of a cross-reference follow their headings. If its target has just lost all its pages,

@@ -1,6 +1,23 @@
 # Notes
 
 ## Open questions
+- **Should a name that seems to end in a page be flagged?** In `dogs 4, 7`, `dogs: 4, 7`,
+  `dogs, p. 4, 7`, `dogs, *4*, 7` and `dogs, XII, 7`, only 7 is a page. The rest is the name, so a
+  merge loses the first page without a word. A flag would catch these, but also "Apollo 13".
+- **Are there pages after a "See"?** Not unless it's in parentheses. `Canterbury, see of, 14, 20` and
+  `dogs. See also cats, 7` open as queries, which are flagged, but those pages aren't printed and go
+  if the query is removed. Refusing such a line would also refuse a broken `See elections, 1984`.
+- **Should a number that could be a page be refused?** It's read as one. `1,234` is pages 1 and 234,
+  and a subheading `1812, 7` just under `wars,` is two pages of "wars".
+- **Should a query follow the heading that it names?** It keeps its wording. If `a. See b` is a query
+  because b is empty, merging b into c leaves it a query, though `M` mends it.
+- **Where should an emptied heading send readers?** Only to its last pages. Promote "salmon" and then
+  "trout" out of "fish", and both "fish" and whatever led to it say "See trout". It could list both.
+- **Should "See" start a cross-reference after a tab or spaces?** It needs punctuation before it and
+  a space after, for the sake of "Holy See". So `autos See cars` and `autos, See cars` are names, which
+  are printed but never repaired. `See also: cars` is a query.
+- **Where should work go if the terminal closes and the save fails?** It's printed where nobody can
+  see it, and so is lost. Keeping it would mean writing a file that the command line doesn't name.
 - **Is the 14 of `“Ode.” 14` a page?** It's read like `“Ode”. 14`, and here both give page 14, so
   that no merge loses it. But with no comma or period, as in `“Help!” 14`, it's part of the name.
 - **What if a number after `“Help,”` isn't a page?** A year with words, as in `“Help,” 1965 film`, is
@@ -12,7 +29,8 @@
   corrected or the comma has a backslash, even in a file saved earlier.
 - **What is a synonym?** The spec doesn't say. Here it's a pair that the editor marks, a heading
   that has pages and still says "See" another, or two headings with the same words in another case,
-  order or number ("dog training" and "Training: of dogs").
+  order or number ("dog training" and "Training: of dogs"). That's a guess, which misses "movies"
+  and "heroes", and pairs "C" with "C++". A flag from a wrong guess can't be dismissed.
 - **What if the rough index has a broken cross-reference?** It's set aside as a query, which is
   flagged and kept in the working file, but not printed. That includes general ones such as
   "See also specific breeds", since the spec wants each to lead to an existing heading.
@@ -35,6 +53,7 @@ Pages
 - Ranges that share a page are combined without asking: 12–14 and 14–16 make 12–16, and swallow 13.
 - An arabic page may be marked n, nn, n3, n.3, f, ff, fig or t. It stays apart from the plain page,
   and is never joined to a neighbor. Numbered notes come last on their page, in order.
+- Marks are kept as they're typed, so 12n3 and 12n.3 are both listed, as are 12f and 12fig.
 - Lower-case roman numerals up to cccxcix are pages. Larger ones are taken for words, such as "mix".
 - Ranges are printed in full, with an en dash.
 - A number after a single space is part of the name, as in "Apollo 13". A thin, em or no-break
@@ -51,7 +70,8 @@ Headings
 - Two headings are one only if their names match exactly, so "Turkey" and "turkey" are two. A move
   or a rename onto an existing heading merges with it.
 - The order is word by word, with numbers first. Case, accents and a subheading's opening
-  prepositions don't count. Ł is filed as L, Ø as O and Æ as AE.
+  prepositions don't count. Ł is filed as L, Ø as O and Æ as AE. A number is filed by its
+  digits up to any comma, so "10,000" comes before "20", and "007" after it.
 - A heading with nothing under it is flagged, but still printed.
 
 Cross-references

@@ -56,15 +56,17 @@ soon as an edit gives it somewhere to lead, it becomes the cross-reference that 
 would make. That's part of the edit, so one undo brings the query back.
 
 ## What's proved
-These hold for every change to the index in memory. They start from what was read, and stop short of
-the text that's saved or printed.
+These hold for each of the edits named below, on the index in memory. They start from what was read,
+and stop short of the text that's saved or printed. That a key makes its edit, and does nothing else
+to the index, is only tested.
 
 Pages
 - Nesting, promoting, merging or renaming takes each page to its heading's new place, and adds none.
   Dividing moves just the chosen pages into the subheading. No other edit changes which pages a
   heading lists, and the build lets only the file's reader add one.
 - A heading's pages are in the book's order, with the front matter first, and none is listed twice.
-  A note or a figure is listed apart from its page.
+  A note or a figure is listed apart from its page, and so are two spellings of one mark. A page's
+  notes are in order of their numbers, though reading those is only tested.
 - Combining pages never makes a range of neighbors, and never breaks one up. Only a join makes one,
   from unmarked pages that the heading already lists. Which joins are offered is only tested.
 
@@ -84,7 +86,10 @@ Queries and synonyms
 - A query that names a heading with pages becomes a cross-reference to just that heading, unless it's
   the query's own, or one above or below it. Which heading a wording names, and where a chain of
   redirects ends, are only tested.
-- A query follows its heading in a move. Every query and synonym belongs to a heading that exists.
+- A query follows its heading in a move, and the move itself makes no other.
+- Synonyms stay paired until they're unmarked, one is removed, or a move makes them one heading or
+  puts one under the other.
+- Every query and synonym belongs to a heading that exists.
 
 The screen
 - The outline, the flags and the finished lines are always those worked out from the current index
@@ -93,11 +98,11 @@ The screen
   index on their lists.
 
 ## What's only tested
-Reading and saving files, the order of headings, the flags, the two styles and their count of lines,
-and that each key makes the right edit. Generated tests, with plain, roman and marked pages, check
-that:
+Reading and saving files, the order of headings, the flags, and the two styles and their count of
+lines. Generated tests, with plain, roman and marked pages, check that:
 
 - a heading gets just the pages and cross-references typed after it, with or without quotation marks
+- no parentheses around a cross-reference, slip between two pages or invisible character hides a page
 - the reader and the mender follow chains of redirects as a plain model does
 - saving and reopening after any edit changes neither the flags nor the finished index
 - both styles print what a plain model does, at any width

@@ -102,7 +102,9 @@ Reading and saving files, the order of headings, the flags, and the two styles a
 lines. Generated tests, with plain, roman and marked pages, check that:
 
 - a heading gets just the pages and cross-references typed after it, with or without quotation marks
-- no parentheses around a cross-reference, slip between two pages or invisible character hides a page
+- pages and cross-references in parentheses may come in any order, and an invisible character
+  changes neither
+- pages that are run together by spaces, dashes or marks other than a period stay out of the name
 - the reader and the mender follow chains of redirects as a plain model does
 - saving and reopening after any edit changes neither the flags nor the finished index
 - both styles print what a plain model does, at any width

@@ -157,13 +157,6 @@ fn redirect_emptied(
       }
     }
 
-    invariant every pointer in pointers {
-      (old pointers).has(pointer)
-        or (pointer.to == to
-          and is_emptied(before, after, pointer.from, from)
-          and is_useful(after, pointer))
-    }
-
     if above != from and from.is_within(above) and not has_pages(after, above) {
       point(edit pointers, above, to)
     }

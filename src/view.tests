@@ -350,3 +350,52 @@ test "a query that still leads nowhere stays" {
   desk.press("{down}r{clear_line}young\r")
   expect desk.flagged() == ["brood query"] and desk.finished() == ["brood, 44", "young, 45"]
 }
+
+const question = "isn't counted as a page"
+
+test "a merge asks before it does away with a page in a name, and only y goes ahead" {
+  var desk = open("dogs 4, 7\nhounds, 9")
+  expect desk.press("mhounds\r").contains("“4” {question}")
+  expect not desk.press(each("n", escape)).contains(question) and desk.app.dialog is none
+  expect desk.press("u").contains("nothing to undo") and not desk.app.has_unsaved_changes
+  expect desk.finished() == ["dogs 4, 7", "hounds, 9"]
+
+  expect desk.press("mhounds\r\r").contains(question)
+  expect desk.press("y").contains("Merged into “hounds”.") and desk.finished() == ["hounds, 7, 9"]
+  desk.press("u")
+  expect desk.finished() == ["dogs 4, 7", "hounds, 9"]
+}
+
+test "M still leaves a See behind after a yes" {
+  var desk = open("dogs 4, 7\nhounds, 9")
+  expect desk.press("Mhounds\r").contains(question)
+  desk.press("y")
+  expect desk.finished() == ["dogs 4. See hounds", "hounds, 7, 9"]
+}
+
+test "m and M quote the last word of a name if that seems to be a page" {
+  (text, keys, word) = each(
+    ("dogs, p. 4, 7", "", "4"),
+    ("dogs, *4*, 7", "", "*4*"),
+    ("dogs xii, 7", "", "xii"),
+    ("beekeeping, 3, 4\n  9, 12", down, "9"),
+  )
+  expect open("{text}\nzoo, 1").press("{keys}{each("m", "M")}\r").contains("“{word}” {question}")
+}
+
+test "m and M don't ask about other names, or about a subheading that keeps its name" {
+  text = each(
+    "10 Downing Street, 7",
+    "Henry VIII, 8",
+    "dogs, xiin, 7",
+    "dogs, XII, 7",
+    "missions\n  Apollo 13, 20",
+  )
+  expect open("{text}\nzoo 2, 1").press("{each("m", "M")}zoo\r").contains("Merged into “zoo 2”.")
+}
+
+test "no other command asks about a name that seems to end in a page" {
+  keys = each("nzoo\r", "Nzoo\r", "p", "r{clear_line}Apollo\r")
+  var desk = open("missions\n  Apollo 13, 20\nzoo, 1")
+  expect desk.press("{down}{keys}").contains("Moved to") and desk.app.dialog is none
+}

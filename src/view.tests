@@ -1,4 +1,5 @@
 // A Session runs the view with no terminal.
+import ./helpers { Mention }
 import ./pages { Pages }
 import ./picking
 import ./rough
@@ -398,4 +399,64 @@ test "no other command asks about a name that seems to end in a page" {
   keys = each("nzoo\r", "Nzoo\r", "p", "r{clear_line}Apollo\r")
   var desk = open("missions\n  Apollo 13, 20\nzoo, 1")
   expect desk.press("{down}{keys}").contains("Moved to") and desk.app.dialog is none
+}
+
+const surroundings: List<(Text, Text)> = [
+  ("", ""),
+  ("*", "*"),
+  ("_", "_"),
+  ("(", ")"),
+  ("[", "]."),
+  ("“", "”"),
+  ("<", ">"),
+]
+
+type Ending = page(Mention) | with_digit(u8) | word(u8)
+
+fn Ending.text(self) -> Text {
+  with_digits: List<Text> = ["p.4", "9-7", "xiin3", "B12", "0", "４"]
+  words: List<Text> = ["XII", "xiin", "mix", "civic", "x-ray", "n", "&"]
+  match self {
+    :page(mention) => mention.locator().label()
+    :with_digit(pick) => with_digits[pick % with_digits.size]
+    :word(pick) => words[pick % words.size]
+  }
+}
+
+test "a merge asks just when the name's last word is any kind of page, or has a digit" (
+  ending: Ending,
+  marks: u8,
+) {
+  (opening, closing) = surroundings[marks % surroundings.size]
+  word = "{opening}{ending.text()}{closing}"
+  var desk = open("a, 1\nzoo, 2")
+  desk.press("r{clear_line}{each("", "dogs ", "4 dogs, p. ")}{word}\r")
+  before = desk.text()
+  screen = desk.press("{each("m", "M")}zoo\r")
+  if ending is :word(_) {
+    expect screen.contains("Merged into")
+  } else {
+    expect screen.contains("“{word}” {question}") and desk.text() == before
+  }
+}
+
+fn Desk.names(self) -> Set<Text> {
+  Set.of(@app.draft.entries.map(entry => Text(entry.heading.name())))
+}
+
+test "a name that seems to end in a page goes only after a yes, a rename or a removal" (
+  choices: List<u8>,
+) {
+  doubtful: List<Text> = ["a 4", "9", "b *5*", "c xii"]
+  keys: List<Text> = ["m", "M", "\r", "\r", "\r", "y", "n", "N", "p", "u", "r", "x", down, escape]
+  var desk = open("a 4, 7\n  9, 12\nb *5*, 1\n  c xii, 2\nd, 3\n  9, 4")
+  var screen = desk.press(each("", "m", "{down}M"))
+  for choice in choices.first_items(40) {
+    key = keys[choice % keys.size]
+    is_allowed = (key == "y" and screen.contains(question))
+      or desk.app.dialog is some(:name(:rename) | :remove)
+    before = desk.names()
+    screen = desk.press(key)
+    expect is_allowed or doubtful.all(name => desk.names().has(name) or not before.has(name))
+  }
 }

@@ -1,9 +1,8 @@
 # Notes
 
 ## Open questions
-- **Should a name that seems to end in a page be flagged?** In `dogs 4, 7`, `dogs: 4, 7`,
-  `dogs, p. 4, 7`, `dogs, *4*, 7` and `dogs, XII, 7`, only 7 is a page. The rest is the name, so a
-  merge loses the first page without a word. A flag would catch these, but also "Apollo 13".
+- **Should a rename onto an existing heading ask, as a merge does?** It doesn't, since only `m` and
+  `M` are to ask. So renaming `dogs 4` to "hounds" merges the two, and the 4 that I typed over is gone.
 - **Are there pages after a "See"?** Not unless it's in parentheses. `Canterbury, see of, 14, 20` and
   `dogs. See also cats, 7` open as queries, which are flagged, but those pages aren't printed and go
   if the query is removed. Refusing such a line would also refuse a broken `See elections, 1984`.
@@ -47,6 +46,7 @@
 8. No merge loses a page that the rough index gave after a quoted heading.
 9. Saving and reopening never changes the finished index or the flags, whatever queries there were
    and whatever I've edited.
+10. No merge by `m` or `M` does away with a name that seems to end in a page, unless I've said yes.
 
 ## Other rules
 Pages
@@ -72,6 +72,8 @@ Headings
 - The order is word by word, with numbers first. Case, accents and a subheading's opening
   prepositions don't count. Ł is filed as L, Ø as O and Æ as AE. A number is filed by its
   digits up to any comma, so "10,000" comes before "20", and "007" after it.
+- A merge asks once its target is picked, and also about a roman range, a digit in any script, and a
+  roman page with symbols round it. So it asks about "vitamin c" and "c++".
 - A heading with nothing under it is flagged, but still printed.
 
 Cross-references

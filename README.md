@@ -28,6 +28,10 @@ the original. The second gets the finished index. Without options, that's indent
 | `v` | View the finished index. There `t` changes the style, `+` and `-` the width, and `w` writes it |
 | `s`, `q`, `?` | Save, quit, list the keys |
 
+In `dogs 4, 7` and `dogs, p. 4, 7`, the 4 is part of the name, as in "Apollo 13". So `m` and `M` ask
+before they merge a heading whose name seems to end in a page: its last word has a digit, or is a
+roman page once the punctuation round it is ignored. `y` merges, and `n` or Escape changes nothing.
+
 ## The rough index
 It's UTF-8 text with a heading on each line, and subheadings indented.
 
@@ -96,6 +100,8 @@ The screen
   and layout. That they're worked out rightly is only tested.
 - Each change puts the index as it was on the undo list. Undo and redo bring back exactly the last
   index on their lists.
+- If a name seems to end in a page, picking where to merge it makes no move, and the question makes
+  one only after `y`. Which names seem to is only tested.
 
 ## What's only tested
 Reading and saving files, the order of headings, the flags, and the two styles and their count of
@@ -109,6 +115,8 @@ lines. Generated tests, with plain, roman and marked pages, check that:
 - saving and reopening after any edit changes neither the flags nor the finished index
 - both styles print what a plain model does, at any width
 - no keys lose or invent a page, or make a range outside the join dialog
+- a merge asks about a name that ends in any kind of page, and only a yes, a rename or a removal does
+  away with such a name
 
 Simulations check that a failing disk or a power cut leaves the old working file or the new one,
 that work isn't shown as saved unless it is, and that of several editors who save at once only one

@@ -40,7 +40,15 @@ pub type PickPurpose =
 pub type NamePurpose = rename | subheading(List<Locator>) | redirect
 
 // A dialog is about the selected heading, which can't change while it's open.
-pub type Dialog = pick(PickPurpose) | name(NamePurpose) | divide | join | remove | quit | help
+pub type Dialog =
+  | pick(PickPurpose)
+  | name(NamePurpose)
+  | confirm_merge(into: Heading, leaves_pointer: Bool, seeming_page: Text)
+  | divide
+  | join
+  | remove
+  | quit
+  | help
 
 // Work on a file, which the view leaves for main to do.
 pub type Request = save | overwrite | save_and_quit | finish

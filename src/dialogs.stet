@@ -4,6 +4,7 @@ import ./app { App, NamePurpose, PickPurpose }
 import ./edits
 import ./heading { Heading }
 import ./help
+import ./locator { seeming_page }
 import ./outline { Entry }
 import ./picking
 import ./words { tidy_name }
@@ -15,6 +16,8 @@ pub fn show(edit app: App) {
   match dialog {
     :pick(purpose) => pick_heading(edit app, subject(app).heading, purpose)
     :name(purpose) => ask_name(edit app, subject(app).heading, purpose)
+    :confirm_merge(into, leaves_pointer, word) =>
+      confirm_merge(edit app, subject(app).heading, into, leaves_pointer, word)
     :divide => tick_pages(edit app, subject(app))
     :join => pick_join(edit app, subject(app))
     :remove => pick_removal(edit app, subject(app))
@@ -35,6 +38,11 @@ fn ask(edit app: App, name: Str, title: Str, content: fn(edit App)) {
 }
 
 fn pick_heading(edit app: App, heading: Heading, purpose: PickPurpose) {
+  // Picking where to merge never does away with a name that seems to end in a page.
+  claim if purpose is :merge(_) and seeming_page(heading.name()) is not none {
+    edits.move never called
+  }
+
   title = match purpose {
     :find => "Find a heading"
     :nest(_) => "Nest “{heading.name()}” under…"
@@ -73,11 +81,34 @@ fn pick_heading(edit app: App, heading: Heading, purpose: PickPurpose) {
         :find => state.select(picked)
         :nest(leaves_pointer) =>
           edits.move(edit state, heading, picked.child(heading.name()), leaves_pointer)
-        :merge(leaves_pointer) => edits.move(edit state, heading, picked, leaves_pointer)
+        :merge(leaves_pointer) => merge_or_ask(edit state, heading, picked, leaves_pointer)
         :refer => edits.refer(edit state, heading, picked)
         :synonym => edits.mark_synonyms(edit state, heading, picked)
       }
     }
+  })
+}
+
+fn merge_or_ask(edit app: App, heading: Heading, into: Heading, leaves_pointer: Bool) {
+  if seeming_page(heading.name()) is some(word) {
+    app.open(:confirm_merge(into, leaves_pointer, word))
+  } else {
+    edits.move(edit app, heading, into, leaves_pointer)
+  }
+}
+
+fn confirm_merge(edit app: App, heading: Heading, into: Heading, leaves_pointer: Bool, word: Str) {
+  claim before edits.move(_, _, _, _) { ui.is_pressed(key: :char('y')) returned true }
+
+  ask(edit app, "merge", "Merge “{heading.name()}” into “{into.label()}”?", (edit state) => {
+    ui.text("“{word}” isn't counted as a page.")
+    ui.text("It's part of the name, so it won't be among the merged pages.")
+    if ui.is_pressed(:char('y'), help: "merge") {
+      state.close()
+      edits.move(edit state, heading, into, leaves_pointer)
+    }
+
+    if ui.is_pressed(:char('n'), help: "don't merge") { state.close() }
   })
 }
 

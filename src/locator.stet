@@ -44,6 +44,15 @@ pub fn Locator.parse(text: Str) -> Locator? {
   Locator { series: Series { mark }, first, last }
 }
 
+// The last word of a name, if it may be a page that was read as part of the name, as in "dogs 4" or
+// "dogs, *xii*". Only the editor can tell those from "Apollo 13".
+pub fn seeming_page(name: Str) -> Str? {
+  word = try name.words().last()
+  bare = unicode.trim_where(word, char => unicode.is_punctuation_or_symbol(char))
+  has_digit = word.char_list().any(char => unicode.is_digit(char))
+  if has_digit or Locator.parse(bare) is not none { word } else { none }
+}
+
 // True of a roman page that goes on as a range, a numbered note or more pages, whether or not it
 // can be read, as in xii-ix, ix-, xiin3 and "xii; 4". "x-rays", "cliff" and "c++" are words.
 pub fn is_run_on_roman(text: Str) -> Bool {

@@ -251,7 +251,7 @@ test "an edit that changes nothing isn't a step to undo" {
 
 test "a heading that's emptied into one above it is flagged, and doesn't redirect" {
   var desk = open("a\n b\n  c, 1\n d, 2\nz. See a: b")
-  desk.press("{down}{down}ma\r")
+  desk.press("{down}{down}ma\ry")  // It asks, since c is a roman page.
   expect desk.text() == "a, 1\n  b\n  d, 2\nz\n  see a\n" and desk.flagged() == ["a: b empty"]
 }
 

@@ -460,3 +460,16 @@ test "a name that seems to end in a page goes only after a yes, a rename or a re
     expect is_allowed or doubtful.all(name => desk.names().has(name) or not before.has(name))
   }
 }
+
+test "a See after a !, after two spaces or with a colon is repaired" {
+  var desk = open("""
+    musicals, 1
+    Oklahoma! See musicals
+    operettas, 4. See also: musicals
+    revues  See musicals
+    """)
+  expect desk.flagged().is_empty()
+  desk.press("r{clear_line}shows\r")
+  expect desk.finished()
+    == ["Oklahoma! See shows", "operettas, 4. See also shows", "revues. See shows", "shows, 1"]
+}

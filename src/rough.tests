@@ -3,6 +3,7 @@ import ./index { Pointer }
 import ./locator { Locator }
 import ./outline { entries_of }
 import ./pages { Pages }
+import ./typeset { Layout, lines_of }
 import ./words { tidy_name }
 
 fn tidied(text: Str) -> Text { write(entries_of(read(text))) }
@@ -475,4 +476,33 @@ test "a query with a Greek question mark, which is stored as a semicolon, reads 
   index = read("a, 1\nx. See a\u{37e}b")
   expect index.queries.size == 1
   expect entries_of(read(write(entries_of(index)))) == entries_of(index)
+}
+
+test "a cross-reference is read whatever ends the name, and however See is written" {
+  (typed, name) = each(
+    ("revues. ", "revues"),
+    ("revues\t", "revues"),
+    ("revues  ", "revues"),
+    ("revues, 4 \t ", "revues"),
+    ("revues,   ", "revues"),
+    ("Oklahoma! ", "Oklahoma!"),
+    ("Oklahoma!", "Oklahoma!"),
+    ("Why, Oh Why?  ", "Why, Oh Why?"),
+    ("What?! ", "What?!"),
+  )
+  opening = "{each("See", "see", "See also", "SEE ALSO")}{each(" ", ": ", ":", ":\t")}"
+  (above, heading) = each(("", Heading.main(name)), ("Poe\n  ", at("Poe").child(name)))
+  index = read("y, 1\nz, 2\n{above}{typed}{opening}y; {opening}z")
+  expect index.pointers == ["y", "z"].map(to => Pointer { from: heading, to: at(to) })
+  expect index.headings.size == heading.depth() + 3 and index.queries.is_empty()
+}
+
+test "a cross-reference that the program has printed is read as one" {
+  name = "{each(plain_names).1.replace(", 1984", "")}{each("", "?", "!", "?!")}"
+  var index = Index.new()
+  index.add(at("z"), locators("1"))
+  index.add(at(name), locators(each("", "4")))
+  index.refer(at(name), at("z"))
+  printed = lines_of(entries_of(index), Layout { style: :indented, width: 70 })
+  expect read(printed.join("\n")).pointers == index.pointers
 }

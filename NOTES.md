@@ -12,9 +12,6 @@
   because b is empty, merging b into c leaves it a query, though `M` mends it.
 - **Where should an emptied heading send readers?** Only to its last pages. Promote "salmon" and then
   "trout" out of "fish", and both "fish" and whatever led to it say "See trout". It could list both.
-- **Should "See" start a cross-reference after a tab or spaces?** It needs punctuation before it and
-  a space after, for the sake of "Holy See". So `autos See cars` and `autos, See cars` are names, which
-  are printed but never repaired. `See also: cars` is a query.
 - **Where should work go if the terminal closes and the save fails?** It's printed where nobody can
   see it, and so is lost. Keeping it would mean writing a file that the command line doesn't name.
 - **Is the 14 of `“Ode.” 14` a page?** It's read like `“Ode”. 14`, and here both give page 14, so
@@ -82,7 +79,8 @@ Cross-references
 - A chain of redirects in the rough index is shortened to where it ends.
 - A target is matched exactly, or else without case and punctuation if only one heading fits.
 - `See “Go.”` means `“Go”` if there's such a heading, and otherwise `“Go.”`.
-- A saved link to `“Ode,” 14` finds the heading whose line starts that way.
+- A saved link to `“Ode,” 14` or `Oklahoma! See musicals` finds the heading whose line starts that way.
+- The colon of "See:" needs something after it, though not a space.
 - One between a heading and its own subheading is refused, and in a rough index is a query.
 - A query that an edit mends doesn't mark a synonym, even if the rough index had a plain "See".
 - A heading whose last pages move out stays, and redirects to where they went. If that's a heading

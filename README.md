@@ -48,6 +48,9 @@ A comma, a tab or two spaces come before the pages. A backslash makes the next c
 name, so above, 1984 isn't a page. If a page can't be read, the program lists the lines at fault and
 doesn't start.
 
+"See" or "See also" starts a cross-reference after a period, a ?, a !, a tab or two spaces, and a
+colon may follow it. The ? or ! stays in the name, as in `Oklahoma! See musicals`.
+
 A comma or period just inside a closing quotation mark (straight or curly, single or double) is read
 as if it stood just after the mark, when pages or a cross-reference come next, or when it's the
 period that ends a cross-reference. So `“Ode to Joy,” 14` and `“Ode to Joy”, 14` are one heading,
@@ -108,6 +111,7 @@ Reading and saving files, the order of headings, the flags, and the two styles a
 lines. Generated tests, with plain, roman and marked pages, check that:
 
 - a heading gets just the pages and cross-references typed after it, with or without quotation marks
+- a main heading's cross-reference is still one if it's read back from the finished index
 - pages and cross-references in parentheses may come in any order, and an invisible character
   changes neither
 - pages that are run together by spaces, dashes or marks other than a period stay out of the name

@@ -150,6 +150,9 @@ const awkward_pieces: List<Text> = [
   "“",
   `"`,
   "’",
+  "See",
+  "?",
+  "!",
 ]
 
 // Text that's likely to be taken for a page, a reference or punctuation.

@@ -38,9 +38,9 @@ pub fn read(text: Str) -> Index {
       continue
     }
 
-    if line.name is some(name) {
-      literal_name = rough_line.literal_name(content, is_main: parent is none) else name
-      literal = under(open.last().map(above => above.literal), literal_name)
+    literal_name = rough_line.literal_name(content, is_main: parent is none) else line.name
+    if literal_name is some(name) {
+      literal = under(open.last().map(above => above.literal), name)
       if literal != heading { aliases[literal] = heading }
       open.push(Open { indent, heading, literal })
     }
@@ -67,7 +67,7 @@ pub fn write(entries: [Entry]) -> Text {
 
     for wording in entry.targets.map(target => spell_target(target)) + entry.queries {
       // "see" and "also rans" would be read back as "see also" and "rans".
-      words = if wording.lower_ascii().starts_with("also ") {
+      words = if ["also ", "also:"].any(start => wording.lower_ascii().starts_with(start)) {
         "see also"
       } else {
         entry.pointer_words()

@@ -72,6 +72,8 @@ test "a name that ends in a quoted comma doesn't take its subheading for a page 
 test "a target that starts with also is saved so that it reads back" {
   expect tidied("also rans, 1\nlosers. See also also rans")
     == "also rans, 1\nlosers\n  see also also rans\n"
+  expect tidied("also\n  rans, 1\nlosers. See also also: rans")
+    == "also\n  rans, 1\nlosers\n  see also also: rans\n"
 }
 
 test "a chain of redirects is shortened" {
@@ -214,6 +216,11 @@ const rough_pieces: List<Text> = [
   "“a”",
   " 4",
   "\u{37e}",
+  "! See",
+  "?",
+  ":",
+  "\t",
+  "also",
 ]
 
 test "any text is refused, or is read and can be saved and reopened" (picks: List<u8>) {
@@ -505,4 +512,37 @@ test "a cross-reference that the program has printed is read as one" {
   index.refer(at(name), at("z"))
   printed = lines_of(entries_of(index), Layout { style: :indented, width: 70 })
   expect read(printed.join("\n")).pointers == index.pointers
+}
+
+test "a file that was saved with a See in its names opens, and keeps its links" {
+  saved = """
+    autos. See: cars
+      same as Oklahoma! See cars
+    cars, 1
+      see also Oklahoma! See cars: songs
+      See: roads
+        same as roads
+    Oklahoma! See cars
+      same as autos. See\\: cars
+      songs, 2
+    roads, 3
+      same as cars: See\\: roads
+    """
+  expect tidied(saved).trim_end() == """
+    autos
+      see cars
+      same as Oklahoma!
+    cars, 1
+      see also Oklahoma!: songs
+      see also roads
+      same as Oklahoma!
+      same as roads
+    Oklahoma!
+      see also cars
+      same as autos
+      same as cars
+      songs, 2
+    roads, 3
+      same as cars
+    """
 }

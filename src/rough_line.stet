@@ -10,9 +10,9 @@ import ./locator { Locator, is_run_on_roman }
 import ./words { tidy_name }
 
 pub table Relation | opening: Str {
-  see_also         | "see also "
-  see              | "see "
-  same_as          | "same as "
+  see_also         | "see also"
+  see              | "see"
+  same_as          | "same as"
 }
 
 // `wording` names the other heading, and still has its backslashes.
@@ -57,12 +57,15 @@ fn size_to_closing(mask: Str) -> Size {
   mask.find_last(')') else mask.size
 }
 
-// The name that the line would have if quotation marks meant nothing, such as `“Ode,” 14`. It's
-// none if the line has no such marks, or couldn't be read that way.
-pub fn literal_name(line: Str, is_main: Bool) -> Text? {
-  if not closing_quotes.any(quote => line.contains(quote)) { return none }
+// An older file may have these in a name with no backslash, where they'd now end it.
+const once_literal: List<Text> = closing_quotes + ["?", "!", ":"]
 
-  literal = parse(escape_bare(line, closing_quotes), is_main) catch _ { return none }
+// The name that the line would have if those marks meant nothing, such as `“Ode,” 14`. It's none
+// if the line has no such marks, or couldn't be read that way.
+pub fn literal_name(line: Str, is_main: Bool) -> Text? {
+  if not once_literal.any(mark => line.contains(mark)) { return none }
+
+  literal = parse(escape_bare(line, once_literal), is_main) catch _ { return none }
   literal.name
 }
 
@@ -78,13 +81,13 @@ pub fn is_continued(line: Str, next: Str) -> Bool {
 
 // Spells a name with as few backslashes as it takes to be read back.
 pub fn spell_name(name: Str) -> Text {
-  for specials in ["", ","] {
+  for specials in ["", ",", "?!"] {
     spelling = escape(name, specials)
     line = parse(spelling, is_main: false) catch _ { continue }
     if line == (Line { name }) and not is_continued(spelling, "1") { return spelling }
   }
 
-  escape(name, ",.:;(sS")
+  escape(name, ",.?!:;(sS")
 }
 
 // Spells a heading as the wording of a reference.
@@ -132,17 +135,19 @@ fn is_meant_as_page(field: Str) -> Bool {
     and not ["st", "nd", "rd", "th"].any(ending => field[digit_count..].starts_with(ending))
 }
 
-// "See" starts a reference only after punctuation, so that "Holy See" and "Rome, See of" are names.
+// "See" starts a reference only after punctuation, a tab or two spaces, so that "Holy See" and
+// "Rome, See of" are names.
 fn find_references(mask: Str, is_main: Bool) -> Size? {
   for at, byte in mask.bytes {
     if byte is not 's' | 'S' { continue }
-    relation = relation_at(mask[at..]) else continue
-    previous = last_mark(mask[..at].trim_end())
-    is_start = match (relation, previous) {
+    (relation, _) = split_opening(mask[at..]) else continue
+    before = mask[..at].trim_end()
+    is_start = match (relation, last_mark(before)) {
       (_, none) => not is_main
       (:same_as, _) => false
       (_, some('(')) => not (is_main and at == 1)
-      (_, some('.' | ';')) => true
+      (_, some('.' | ';' | '?' | '!')) => true
+      _ if with_commas(mask[before.size..at]).contains(",") => true
       (:see, some(mark)) => mark == ',' and byte == 's'
       (:see_also, some(mark)) => mark == ',' or mask[at - 1].is_space()
     }
@@ -153,11 +158,15 @@ fn find_references(mask: Str, is_main: Bool) -> Size? {
   none
 }
 
-fn relation_at(text: Str) -> Relation? {
+// The relation that `text` opens with, and what follows. "See" and "See also" may have a colon.
+fn split_opening(text: Str) -> (Relation, Str)? {
   for relation in Relation.all {
-    if text.first_bytes(relation.opening.size).equals_no_case_ascii(relation.opening) {
-      return relation
-    }
+    opening = text.first_bytes(relation.opening.size)
+    if not opening.equals_no_case_ascii(relation.opening) { continue }
+
+    rest = text[opening.size..]
+    has_colon = relation is not :same_as and rest.starts_with(":") and rest != ":"
+    if has_colon or rest.starts_with(" ") { return (relation, rest[1..]) }
   }
 
   none
@@ -167,9 +176,9 @@ fn parse_references(text: Str) -> List<Reference> {
   var references = List<Reference>(), relation = Relation.see, at = 0
   for masked in mask_of(text).split(';') {
     var wording = text[at..at + masked.size].trim()
-    if relation_at(wording) is some(stated) {
+    if split_opening(wording) is some((stated, rest)) {
       relation = stated
-      wording = wording[stated.opening.size..]
+      wording = rest
     }
 
     if tidy_name(wording) is some(tidied) {

@@ -129,6 +129,12 @@ test "a name may have the word see" {
   expect parse("See No Evil, 4", is_main: true).name == "See No Evil"
 }
 
+test "See after one space, or with nothing after its colon, is part of a name" {
+  name = each("autos See cars", "autos, See cars", "Holy See: history", "same as: cars")
+  expect meaning(name) == "{name} |  | "
+  expect meaning("See:") == "See |  | " and meaning("autos  same as x") == "autos same as x |  | "
+}
+
 test "an initial keeps its period" {
   expect meaning("U.S. See America") == "U.S. |  | see America"
   expect meaning("Lewis, C. See Narnia") == "Lewis, C. |  | see Narnia"
@@ -172,6 +178,8 @@ test "a name gets backslashes only if it needs them" {
   expect spell_name("see of Rome") == `\see of Rome`
   expect spell_name("“Help,” use of") == "“Help,” use of"
   expect spell_name("“Ode,” 14") == `“Ode\,” 14`
+  expect spell_name("Oklahoma!") == "Oklahoma!"
+  expect spell_name("Look! See how") == `Look\! See how`
 }
 
 test "any name reads back, with or without pages" (picks: List<u8>, other: Text, is_main: Bool) {

@@ -473,3 +473,16 @@ test "a See after a !, after two spaces or with a colon is repaired" {
   expect desk.finished()
     == ["Oklahoma! See shows", "operettas, 4. See also shows", "revues. See shows", "shows, 1"]
 }
+
+test "merging a quoted title that ends in a ? keeps its first page" {
+  var desk = open("“Who Goes with Fergus?” 14, 16\n“Who Goes with Fergus?”, 3\nYeats, 20")
+  expect desk.app.draft.entries.size == 2
+  desk.press("myeats\r")
+  expect desk.finished() == ["Yeats, 3, 14, 16, 20"]
+}
+
+test "a ? or ! in quotation marks ends the name only before pages or a cross-reference" {
+  desk = open("“Help!” See nothing\n“Why?” as a refrain, 5\n‘Fire!’ xi, 3")
+  expect desk.flagged() == ["“Help!” query"]
+  expect desk.finished() == ["‘Fire!’, xi, 3", "“Help!”", "“Why?” as a refrain, 5"]
+}

@@ -439,6 +439,52 @@ test "a cross-reference joins two quoted headings, however they're punctuated" (
   expect index.headings.size == heading.depth() + 3 and index.queries.is_empty()
 }
 
+// The heading on the last line of `text`, and all that the reader has given it.
+fn last_entry(text: Str) -> (Text, Pages, List<Heading>, List<Text>)? {
+  index = read("A, 1\nPoe\n{text}") catch Unreadable(_) { return none }
+  heading = index.headings.keys().last() else panic("Poe is there")
+  entry = entries_of(index).first_where(each => each.heading == heading) else panic("it's listed")
+  (heading.label(), entry.pages, entry.targets, entry.queries)
+}
+
+const sequels: List<Text> = [
+  " See A",
+  " see A",
+  " See also: A; nothing",
+  " (see A)",
+  " (see A) 4",
+  " as a refrain",
+  " 1965 film",
+  " 9-7",
+  ", 5",
+  ". See also A",
+]
+
+type Sequel = page(TypedPage) | spaced_page(Mention) | other(u8)
+
+test "a ? or ! ends a quoted title just where a period would, and stays in the name" (
+  marks: u8,
+  following: List<Sequel>,
+  is_main: Bool,
+) {
+  (opening, closing) = quotation_marks[marks % quotation_marks.size]
+  mark = each("?", "!", "?!")
+  rest = following.first_items(3)
+    .map(sequel => match sequel {
+      :page(page) => page.text()
+      :spaced_page(mention) => " {mention.locator().label()}"
+      :other(pick) => Text(one_of(sequels, pick))
+    })
+    .join("")
+
+  start = "{if is_main { "" } else { "  " }}{opening}Ode"
+  expected = last_entry("{start}.{closing}{rest}").map(((name, pages, targets, queries)) => {
+    (name.replace("Ode.", "Ode").replace("Ode", "Ode{mark}"), pages, targets, queries)
+  })
+
+  expect last_entry("{start}{mark}{closing}{rest}") == expected
+}
+
 test "a file that was saved with pages in its quoted names opens, and keeps its links" {
   saved = """
     Ninth, 20

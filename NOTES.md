@@ -15,7 +15,7 @@
 - **Where should work go if the terminal closes and the save fails?** It's printed where nobody can
   see it, and so is lost. Keeping it would mean writing a file that the command line doesn't name.
 - **Is the 14 of `“Ode.” 14` a page?** It's read like `“Ode”. 14`, and here both give page 14, so
-  that no merge loses it. But with no comma or period, as in `“Help!” 14`, it's part of the name.
+  that no merge loses it. So does `“Help!” 14`.
 - **What if a number after `“Help,”` isn't a page?** A year with words, as in `“Help,” 1965 film`, is
   more of the name. Anything else, such as `9-7`, `14 passim` or `45 rpm single`, may hide a page, so
   it's refused, as after any comma, until it's corrected or the comma has a backslash.

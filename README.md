@@ -56,7 +56,8 @@ as if it stood just after the mark, when pages or a cross-reference come next, o
 period that ends a cross-reference. So `“Ode to Joy,” 14` and `“Ode to Joy”, 14` are one heading,
 which is saved and printed in the second way. That goes for subheadings too. A comma with more of
 the name after it stays in the name, as in `“Help,” use of, 5`. An initial keeps its period, and a
-backslash works here as well.
+backslash works here as well. A ? or ! there ends the name as a period does, but stays in it, so
+`“Help!” 14` is page 14 of “Help!”.
 
 A cross-reference that leads nowhere useful opens as a query, which is flagged and isn't printed. As
 soon as an edit gives it somewhere to lead, it becomes the cross-reference that saving and reopening
@@ -111,6 +112,7 @@ Reading and saving files, the order of headings, the flags, and the two styles a
 lines. Generated tests, with plain, roman and marked pages, check that:
 
 - a heading gets just the pages and cross-references typed after it, with or without quotation marks
+- a ? or ! ends a quoted title just where a period would
 - a main heading's cross-reference is still one if it's read back from the finished index
 - pages and cross-references in parentheses may come in any order, and an invisible character
   changes neither

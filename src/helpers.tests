@@ -153,6 +153,7 @@ const awkward_pieces: List<Text> = [
   "See",
   "?",
   "!",
+  "!”",
 ]
 
 // Text that's likely to be taken for a page, a reference or punctuation.

@@ -221,6 +221,7 @@ const rough_pieces: List<Text> = [
   ":",
   "\t",
   "also",
+  "“a?”",
 ]
 
 test "any text is refused, or is read and can be saved and reopened" (picks: List<u8>) {
@@ -514,6 +515,11 @@ test "a file that was saved with pages in its quoted names opens, and keeps its 
       see “Ode”
       same as Schiller
     """
+}
+
+test "so does one whose quoted names end in a ? or !" {
+  saved = "“Help!”, 3\n  same as “Help!” 14\n“Help!” 14, 16\nsongs, 2\n  see also “Help!” 14\n"
+  expect tidied(saved) == "“Help!”, 3, 14, 16\nsongs, 2\n  see also “Help!”\n"
 }
 
 test "synonyms may differ only by a period in their quotation marks" {

@@ -3,7 +3,7 @@
 // A backslash makes the next character part of a name. Punctuation is looked for in a mask of the
 // line, in which those pairs are blanked out, and the text is then cut from the line itself.
 //
-// A stop is the comma or period that ends a quoted title, as in “Ode,” 14 or “Ode.” See Joy.
+// A stop is the comma, period, ? or ! that ends a quoted title, as in “Ode,” 14 or “Help!” See Joy.
 import unicode
 import ./heading { Heading }
 import ./locator { Locator, is_run_on_roman }
@@ -203,7 +203,7 @@ fn find_stop(mask: Str) -> Size? {
   }
 
   end = try find_closing_quotes(mask)
-  if mask[..end].bytes.last() is some(',' | '.') { end - 1 } else { none }
+  if mask[..end].bytes.last() is some(',' | '.' | '?' | '!') { end - 1 } else { none }
 }
 
 // Finds the quotation marks that `mask` ends with. Unless there's a title for them to close, they
@@ -222,10 +222,12 @@ fn find_closing_quotes(mask: Str) -> Size? {
 // The last byte, as it would be if a stop stood after its quotation marks.
 fn last_mark(mask: Str) -> u8? { mask.get(find_stop(mask) else mask.size - 1) }
 
-// If `text` ends with a stop, ends it with a comma after the quotation marks instead.
+// If `text` ends with a stop, ends it with a comma after the quotation marks instead. A ?, a ! or
+// an initial's period is part of the name, so it stays too.
 fn stop_as_comma(text: Str) -> Text? {
   at = try find_stop(mask_of(text))
-  if ends_in_initial(text[..at + 1]) { "{text}," } else { "{text[..at]}{text[at + 1..]}," }
+  stays = text[at] is '?' | '!' or ends_in_initial(text[..at + 1])
+  if stays { "{text}," } else { "{text[..at]}{text[at + 1..]}," }
 }
 
 // Turns “Ode,” 14 into “Ode”, 14. It does so for a mistyped page too, to have that refused, but

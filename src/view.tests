@@ -486,3 +486,11 @@ test "a ? or ! in quotation marks ends the name only before pages or a cross-ref
   expect desk.flagged() == ["“Help!” query"]
   expect desk.finished() == ["‘Fire!’, xi, 3", "“Help!”", "“Why?” as a refrain, 5"]
 }
+
+test "a name that's typed with a number after its ! is still a name when it's reopened" {
+  var desk = open("Holy See, 4\nYork, See of, 7")
+  desk.press("r{clear_line}“Help!” 14\r")
+  reopened = desk.reopened()
+  expect reopened.app.draft.entries[0].pages.label() == "4"
+  expect reopened.finished() == ["“Help!” 14, 4", "York, See of, 7"]
+}

@@ -50,6 +50,19 @@ test "an index that can't be read is refused, with the lines at fault" {
   expect main() == 1 and Log.lines[0] == `bookindex: line 2: can't read "9-7" as a page`
 }
 
+test "so is one with a query that ends in a page" {
+  run_as_written()
+  Fs.files["index.txt"] =
+    copy "Canterbury, see of, 14, 20\ncats, 1\ndogs, 3. See also cats, 7\n".bytes
+  Stdin.after(1s, "q")
+  expect main() == 1 and Stdout.out.is_empty()
+  expect Log.lines == [
+    `bookindex: line 1: the cross-reference to "of, 14, 20" leads nowhere useful, and ends in a page`,
+    `bookindex: line 3: the cross-reference to "cats, 7" leads nowhere useful, and ends in a page`,
+    "bookindex: if a comma is part of a heading, put a backslash before it",
+  ]
+}
+
 const original = "dogs, 5\ncats, 3\n"
 const merge = "m\r"
 const merged = "dogs, 3, 5\n"

@@ -494,3 +494,18 @@ test "a name that's typed with a number after its ! is still a name when it's re
   expect reopened.app.draft.entries[0].pages.label() == "4"
   expect reopened.finished() == ["“Help!” 14, 4", "York, See of, 7"]
 }
+
+test "a backslash keeps a see in the name, with the pages after it" {
+  expect open(`Canterbury\, see of, 14, 20`).finished() == ["Canterbury, see of, 14, 20"]
+}
+
+test "a cross-reference may end in a number if it leads somewhere, or its comma has a backslash" {
+  var desk = open("""
+    elections\\, 1984, 90
+    polls. See elections, 1984
+    votes, 2. See also elections\\, 1988
+    """)
+  if each(false, true) { desk = desk.reopened() }
+  expect desk.flagged() == ["votes query"]
+  expect desk.finished() == ["elections, 1984, 90", "polls. See elections, 1984", "votes, 2"]
+}

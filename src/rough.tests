@@ -598,3 +598,54 @@ test "a file that was saved with a See in its names opens, and keeps its links" 
       same as cars
     """
 }
+
+fn refused_lines(text: Str) -> List<Int> {
+  _ = read(text) catch Unreadable { mistakes } {
+    return mistakes.map(mistake => mistake.line_number)
+  }
+
+  []
+}
+
+// What comes before and after the wording of a cross-reference.
+const frames: List<(Text, Text)> = [
+  ("dogs, see ", ""),
+  ("dogs, 3. See also ", "."),
+  ("dogs! See: ", ","),
+  ("dogs  See also z; ", ""),
+  ("dogs. See ", "; z"),
+  ("dogs (see also ", "), 3"),
+  ("  see ", ""),
+]
+
+// None of these is a heading, even with a page after it.
+const dead_ends: List<Text> = ["of", "“Ode”", `a\\`, "y", "z: q"]
+
+test "no query hides a page at its end, however that's typed" (
+  frame: u8,
+  target: u8,
+  earlier: TypedPage?,
+  last: TypedPage,
+) {
+  (before, after) = frames[frame % frames.size]
+  wording = "{one_of(dead_ends, target)}{earlier?.text() else ""}{last.text()}"
+  expect refused_lines("z, 1\ny, 2\n{before}{wording}{after}") == [3]
+}
+
+test "nor one that follows a quoted title" (to: Quoted, mention: Mention) {
+  wording = each(to.typed(","), to.typed("."), "“Help!”")
+  expect refused_lines("dogs. See {wording} {mention.locator().label()}") == [1]
+}
+
+test "with a backslash before the comma it's a query, and with a heading to lead to it's none" (
+  frame: u8,
+  mention: Mention,
+) {
+  (before, after) = frames[frame % frames.size]
+  page = mention.locator().label()
+  query = read("z, 1\ny, 2\n{before}cats\\, {page}{after}")
+  expect query.queries.size == 1 and entries_of(read(write(entries_of(query)))) == entries_of(query)
+
+  linked = read("cats\\, {page}, 1\nz, 1\ny, 2\n{before}cats, {page}{after}")
+  expect linked.queries.is_empty() and linked.pointers.any(each => each.to == at("cats, {page}"))
+}

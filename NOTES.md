@@ -3,9 +3,11 @@
 ## Open questions
 - **Should a rename onto an existing heading ask, as a merge does?** It doesn't, since only `m` and
   `M` are to ask. So renaming `dogs 4` to "hounds" merges the two, and the 4 that I typed over is gone.
-- **Are there pages after a "See"?** Not unless it's in parentheses. `Canterbury, see of, 14, 20` and
-  `dogs. See also cats, 7` open as queries, which are flagged, but those pages aren't printed and go
-  if the query is removed. Refusing such a line would also refuse a broken `See elections, 1984`.
+- **Should a query be refused for a page with no comma before it?** It is, wherever that would be a
+  page after a name: after a tab, two spaces or a quoted title, as in `See “Help!” 14`. Otherwise the
+  query would hide it. A single space in place of the gap, or a backslash before the !, lets it open.
+- **Should a query be refused for a mistyped page, or one in its middle?** It isn't. `See cats, 9-7`,
+  `See cats, 7 passim` and `See cats, 7. See also wolves` are flagged, and go if they're removed.
 - **Should a number that could be a page be refused?** It's read as one. `1,234` is pages 1 and 234,
   and a subheading `1812, 7` just under `wars,` is two pages of "wars".
 - **Should a query follow the heading that it names?** It keeps its wording. If `a. See b` is a query
@@ -44,6 +46,7 @@
 9. Saving and reopening never changes the finished index or the flags, whatever queries there were
    and whatever I've edited.
 10. No merge by `m` or `M` does away with a name that seems to end in a page, unless I've said yes.
+11. No query hides a page at its end, unless I gave the comma before it a backslash.
 
 ## Other rules
 Pages

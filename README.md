@@ -63,6 +63,10 @@ A cross-reference that leads nowhere useful opens as a query, which is flagged a
 soon as an edit gives it somewhere to lead, it becomes the cross-reference that saving and reopening
 would make. That's part of the edit, so one undo brings the query back.
 
+If a query would end in a comma and a page, as in `dogs, 3. See also cats, 7`, its line is refused
+like one with a page that can't be read. A backslash before that comma lets it open as a query. In
+`Canterbury\, see of, 14`, one before the first comma makes "see of" part of the name.
+
 ## What's proved
 These hold for each of the edits named below, on the index in memory. They start from what was read,
 and stop short of the text that's saved or printed. That a key makes its edit, and does nothing else
@@ -97,6 +101,8 @@ Queries and synonyms
 - A query follows its heading in a move, and the move itself makes no other.
 - Synonyms stay paired until they're unmarked, one is removed, or a move makes them one heading or
   puts one under the other.
+- A file never opens with a query whose wording ends in a page. Telling whether it does is only
+  tested, and so is a page that's typed after a tab or two spaces.
 - Every query and synonym belongs to a heading that exists.
 
 The screen
@@ -117,6 +123,7 @@ lines. Generated tests, with plain, roman and marked pages, check that:
 - pages and cross-references in parentheses may come in any order, and an invisible character
   changes neither
 - pages that are run together by spaces, dashes or marks other than a period stay out of the name
+- a query that ends in any kind of page is refused, unless the comma has a backslash
 - the reader and the mender follow chains of redirects as a plain model does
 - saving and reopening after any edit changes neither the flags nor the finished index
 - both styles print what a plain model does, at any width

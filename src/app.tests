@@ -1,7 +1,7 @@
 import ./helpers { Place, Step, at, index_after, pick, take_step }
 import ./index { Query }
 import ./rough
-import ./rough_line { spell_target }
+import ./rough_line { ends_in_page, spell_target }
 
 const layout = Layout { style: :indented, width: 70 }
 
@@ -36,7 +36,10 @@ fn opened(steps: [Step], references: [(Place, Wording)]) -> App? {
   var index = index_after(steps)
   for (from, _) in references { index.add(from.heading(), []) }
   for (from, wording) in references {
-    index.add_query(Query { from: from.heading(), wording: wording.text(index) })
+    // Without a backslash, a query that ends in a page would keep the file from opening.
+    text = wording.text(index)
+    kept = if ends_in_page(text) { text.replace(",", `\,`) } else { text }
+    index.add_query(Query { from: from.heading(), wording: kept })
   }
 
   read = rough.read("{rough.write(entries_of(index))}{troubled}") catch _ { return none }

@@ -4,7 +4,7 @@ import ./heading { Heading }
 import ./index { Index, Pointer, Query, has_same_pages }
 import ./outline { Entry }
 import ./rough_line {
-  Reference, Relation, closing_quotes, keep_inner_period, spell_name, spell_target,
+  Reference, Relation, closing_quotes, ends_in_page, keep_inner_period, spell_name, spell_target,
 }
 import ./words { is_blank, without_invisibles }
 
@@ -21,6 +21,8 @@ type Aliases = Map<Heading, Heading>
 data Open { indent: Size, heading: Heading, literal: Heading }
 
 pub fn read(text: Str) -> Index {
+  claim if succeeds { hides_no_page(result.queries) }
+
   var index = Index.new(), pending = List<Pending>(), mistakes = List<Mistake>()
 
   // The headings that the next line could go under.
@@ -52,6 +54,7 @@ pub fn read(text: Str) -> Index {
   }
 
   mistakes.extend(link(edit index, pending, aliases))
+  mistakes.sort_by_int(mistake => mistake.line_number)
   if not mistakes.is_empty() { fail Unreadable { mistakes } }
   index
 }
@@ -131,8 +134,15 @@ fn under(parent: Heading?, name: Str) -> Heading {
   if parent is some(above) { above.child(name) } else { Heading.main(name) }
 }
 
+// A query isn't printed and may be removed, so a page at its end would be lost.
+spec fn hides_no_page(queries: [Query]) -> Bool {
+  every query in queries { not ends_in_page(query.wording) }
+}
+
 // Turns each reference into cross-references, a pair of synonyms or a query.
 fn link(edit index: Index, pending: [Pending], aliases: Aliases) -> List<Mistake> {
+  claim if hides_no_page(old index.queries) { hides_no_page(index.queries) }
+
   var directory = Directory.of(index.headings.keys())
   for alias, heading in aliases { directory.add_alias(alias, heading) }
 
@@ -160,7 +170,15 @@ fn link(edit index: Index, pending: [Pending], aliases: Aliases) -> List<Mistake
     }
 
     targets = routes.useful_targets(from, named)
-    if targets.is_empty() { index.add_query(Query { from, wording: reference.wording }) }
+    if targets.is_empty() {
+      wording = reference.wording
+      if reference.is_typed_with_page or ends_in_page(wording) {
+        message = "the cross-reference to \"{wording}\" leads nowhere useful, and ends in a page"
+        mistakes.push(Mistake { line_number, message })
+      } else {
+        index.add_query(Query { from, wording })
+      }
+    }
 
     // A plain "see" says that the two mean the same, so pages under both ought to agree.
     is_synonym = reference.relation is :see and index.has_pages(from)

@@ -629,7 +629,20 @@ test "no query hides a page at its end, however that's typed" (
 ) {
   (before, after) = frames[frame % frames.size]
   wording = "{one_of(dead_ends, target)}{earlier?.text() else ""}{last.text()}"
-  expect refused_lines("z, 1\ny, 2\n{before}{wording}{after}") == [3]
+
+  // The next test has the lines that don't carry on the one above.
+  page = last.mention.locator()
+  is_subheading = earlier is none
+    and last.text().contains("\n")
+    and page.series.numbering is :roman
+    and (after == "; z" or (after == "), 3" and page.first == page.last))
+  expect refused_lines("z, 1\ny, 2\n{before}{wording}{after}")
+    == if is_subheading { [] } else { [3] }
+}
+
+test "a line that only starts like a roman page is a subheading, and no part of the query above" {
+  name = each("i; z", "i-ii; z", "i) causes")
+  expect tidied("dogs. See of,\n  {name}") == "dogs\n  see of,\n  {name}\n"
 }
 
 test "nor one that follows a quoted title" (to: Quoted, mention: Mention) {
@@ -648,4 +661,17 @@ test "with a backslash before the comma it's a query, and with a heading to lead
 
   linked = read("cats\\, {page}, 1\nz, 1\ny, 2\n{before}cats, {page}{after}")
   expect linked.queries.is_empty() and linked.pointers.any(each => each.to == at("cats, {page}"))
+}
+
+test "a query that ends in a page is reported in its place among the other mistakes" {
+  expect refused_lines("a, 9-7\nb. See c, 4\nc\\, 4\nd, 9-7") == [1, 2, 4]
+}
+
+test "a query may have a number that isn't a page at its end" {
+  wording = each("Apollo 13", "1984", "wars, 1812, causes", "Churchill, 1st Duke", "cats, 9-7")
+  expect read("a. See {wording}").queries == [Query { from: at("a"), wording }]
+}
+
+test "a page that only tidying brings out is refused, or the saved file wouldn't open" {
+  expect refused_lines("a. See cats, 7  -9") == [1]
 }

@@ -15,8 +15,9 @@ pub table Relation | opening: Str {
   same_as          | "same as"
 }
 
-// `wording` names the other heading, and still has its backslashes.
-pub data Reference { relation: Relation, wording: Text }
+// `wording` names the other heading, and still has its backslashes. It's been tidied, which hides a
+// page after a tab or two spaces, so `is_typed_with_page` says whether it ended in one before that.
+pub data Reference { relation: Relation, wording: Text, is_typed_with_page: Bool = false }
 
 // A line with no name has only references, which belong to the heading above it.
 pub data Line { name: Text?, locators: List<Locator> = [], references: List<Reference> = [] }
@@ -77,6 +78,18 @@ pub fn is_continued(line: Str, next: Str) -> Bool {
   end = find_references(mask, is_main: false) else mask.size
   lead = mask[..end].trim_end().trim_suffix("(")
   is_meant_as_page(with_commas(lead).cut(',').0.trim())
+}
+
+// True if `wording` ends in what would be a page after a name, as "cats, 7" and “Ode,” 14 do.
+pub fn ends_in_page(wording: Str) -> Bool {
+  mask = with_commas(mask_of(trim_unescaped(wording, ",.:; \t")))
+  for end in 1..mask.size {
+    if not mask.is_boundary(end) { continue }
+    ends_name = mask[end - 1] == ',' or find_stop(mask[..end]) is not none
+    if ends_name and is_page(mask[end..].trim()) { return true }
+  }
+
+  false
 }
 
 // Spells a name with as few backslashes as it takes to be read back.
@@ -185,7 +198,11 @@ fn parse_references(text: Str) -> List<Reference> {
       meant = if relation is :same_as { tidied } else { with_period_outside(tidied) }
 
       // Tidying turns a Greek question mark into a semicolon.
-      references.push(Reference { relation, wording: escape_bare(meant, [";"]) })
+      references.push(Reference {
+        relation,
+        wording: escape_bare(meant, [";"]),
+        is_typed_with_page: ends_in_page(wording),
+      })
     }
 
     at += masked.size + 1

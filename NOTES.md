@@ -8,31 +8,6 @@
   query would hide it. A single space in place of the gap, or a backslash before the !, lets it open.
 - **Should a query be refused for a mistyped page, or one in its middle?** It isn't. `See cats, 9-7`,
   `See cats, 7 passim` and `See cats, 7. See also wolves` are flagged, and go if they're removed.
-- **Should a number that could be a page be refused?** It's read as one. `1,234` is pages 1 and 234,
-  and a subheading `1812, 7` just under `wars,` is two pages of "wars".
-- **Should a query follow the heading that it names?** It keeps its wording. If `a. See b` is a query
-  because b is empty, merging b into c leaves it a query, though `M` mends it.
-- **Where should an emptied heading send readers?** Only to its last pages. Promote "salmon" and then
-  "trout" out of "fish", and both "fish" and whatever led to it say "See trout". It could list both.
-- **Where should work go if the terminal closes and the save fails?** It's printed where nobody can
-  see it, and so is lost. Keeping it would mean writing a file that the command line doesn't name.
-- **Is the 14 of `“Ode.” 14` a page?** It's read like `“Ode”. 14`, and here both give page 14, so
-  that no merge loses it. So does `“Help!” 14`.
-- **What if a number after `“Help,”` isn't a page?** A year with words, as in `“Help,” 1965 film`, is
-  more of the name. Anything else, such as `9-7`, `14 passim` or `45 rpm single`, may hide a page, so
-  it's refused, as after any comma, until it's corrected or the comma has a backslash.
-- **Can a roman page have a mark?** Not here, since `cliff` and `in` would be pages. After a name,
-  `xiin`, `xiiff` and `xii passim` are taken for words, so a merge loses that page. But `xiin3`, and
-  pages that are run together, such as `xii-ix`, `x-15` or `xii; 4`, are refused until they're
-  corrected or the comma has a backslash, even in a file saved earlier.
-- **What is a synonym?** The spec doesn't say. Here it's a pair that the editor marks, a heading
-  that has pages and still says "See" another, or two headings with the same words in another case,
-  order or number ("dog training" and "Training: of dogs"). That's a guess, which misses "movies"
-  and "heroes", and pairs "C" with "C++". A flag from a wrong guess can't be dismissed.
-- **What if the rough index has a broken cross-reference?** It's set aside as a query, which is
-  flagged and kept in the working file, but not printed. That includes general ones such as
-  "See also specific breeds", since the spec wants each to lead to an existing heading.
-- **Where does the count of lines go?** It's on the screen, and in a last line of the finished file.
 
 ## Rules that always hold
 1. Rearranging never loses a page reference: each page goes where its heading goes.
@@ -64,6 +39,15 @@ Pages
   further and starts with a page.
 - A comma after a closing quotation mark leaves what's inside alone, as in `“Dombey and Co.”, 4`.
   So does the end of the line, unless a list of pages carries on below.
+- A number that could be a page is read as one, so a subheading `1812, 7` just under `wars,` is two
+  pages of "wars".
+- The 14 of `“Ode.” 14` and of `“Ode”. 14` is a page.
+- After `“Help,”`, a year with words, as in `“Help,” 1965 film`, is more of the name. Any other number
+  that isn't a page, such as `9-7`, `14 passim` or `45 rpm single`, is refused, as after any comma.
+  After `“Help.”` or `“Help!”`, those are all part of the name.
+- A roman page has no mark, since `cliff` and `in` would be pages. After a name, `xiiff` and
+  `xii passim` are words. `xiin3`, and pages that are run together, such as `xii-ix`, `x-15` or
+  `xii; 4`, are refused unless the comma has a backslash, even in a file saved earlier.
 
 Headings
 - Only spaces and tabs indent a heading. A page break doesn't.
@@ -86,15 +70,24 @@ Cross-references
 - The colon of "See:" needs something after it, though not a space.
 - One between a heading and its own subheading is refused, and in a rough index is a query.
 - A query that an edit mends doesn't mark a synonym, even if the rough index had a plain "See".
-- A heading whose last pages move out stays, and redirects to where they went. If that's a heading
-  above it, it gets no "See".
+- A general one, such as "See also specific breeds", is a query too. Queries are kept in the working
+  file.
+- A query keeps its wording, and doesn't follow the heading that it names. If `a. See b` is a query
+  because b is empty, merging b into c leaves it a query, though `M` mends it.
+- A heading whose last pages move out stays, and redirects only to where those went, as does whatever
+  led to it. If that's a heading above it, it gets no "See".
 
 Flags
 - A long string is more than six locators on one heading. A range counts as one.
+- Synonyms are a pair that I mark, a heading that has pages and still says "See" another, or two
+  headings with the same words in another case, order or number ("dog training" and "Training: of
+  dogs"). That last is a guess, which misses "movies" and "heroes", and pairs "C" with "C++". A flag
+  from a wrong guess can't be dismissed.
 - Synonyms are compared with their subheadings' pages, and "4, 5" agrees with "4–5".
 
 Files
-- The count of lines includes the blank line between letters, and not the note that gives the count.
+- The count of lines is on the screen, and in a note on the last line of the finished file. It
+  includes the blank line between letters, and not that note.
 - Lines break only at spaces, so a word that's wider than the column sticks out.
 - Paragraph style puts the third level and below in parentheses.
 - `s` won't replace a file that something else has changed since it was opened or saved. `S` will.

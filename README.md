@@ -67,6 +67,12 @@ If a query would end in a comma and a page, as in `dogs, 3. See also cats, 7`, i
 like one with a page that can't be read. A backslash before that comma lets it open as a query. In
 `Canterbury\, see of, 14`, one before the first comma makes "see of" part of the name.
 
+## Limits
+- `xiin` and `XII` after a name are words, and a merge doesn't ask about them.
+- `autos See cars` and `autos, See cars` are names, which are printed but never repaired.
+- `1,234` is two pages.
+- Unsaved work is lost if the terminal closes and the save then fails.
+
 ## What's proved
 These hold for each of the edits named below, on the index in memory. They start from what was read,
 and stop short of the text that's saved or printed. That a key makes its edit, and does nothing else

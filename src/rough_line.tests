@@ -19,6 +19,8 @@ test "a name may have commas and numbers" {
   expect meaning(`elections\, 1984, 4`) == "elections, 1984 | 4 | "
 }
 
+test "a comma in a number makes two pages" { expect meaning("dogs, 1,234") == "dogs | 1 234 | " }
+
 test "a mistyped page is refused, and not taken for part of the name" {
   expect parse("dogs, 4, 9-7, 12", true) fails BadPage { text: "9-7" }
   expect parse("dogs, 4 7", true) fails BadPage { text: "4 7" }

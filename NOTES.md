@@ -4,10 +4,12 @@
 - **Should a rename onto an existing heading ask, as a merge does?** It doesn't, since only `m` and
   `M` are to ask. So renaming `dogs 4` to "hounds" merges the two, and the 4 that I typed over is gone.
 - **Should a query be refused for a page with no comma before it?** It is, wherever that would be a
-  page after a name: after a tab, two spaces or a quoted title, as in `See “Help!” 14`. Otherwise the
-  query would hide it. A single space in place of the gap, or a backslash before the !, lets it open.
+  page after a name: after a tab, two spaces or a quoted title, as in `See “Help!” 14`. Otherwise
+  the query would hide it. One space in place of the gap, or a backslash before the !, lets it open.
 - **Should a query be refused for a mistyped page, or one in its middle?** It isn't. `See cats, 9-7`,
   `See cats, 7 passim` and `See cats, 7. See also wolves` are flagged, and go if they're removed.
+- **Should a `See also: cars` that was saved as a query by an older version be mended?** Under a
+  heading with pages it was saved as `see also also: cars`, which is still a query. `c` and `x` mend it.
 
 ## Rules that always hold
 1. Rearranging never loses a page reference: each page goes where its heading goes.
@@ -42,9 +44,9 @@ Pages
 - A number that could be a page is read as one, so a subheading `1812, 7` just under `wars,` is two
   pages of "wars".
 - The 14 of `“Ode.” 14` and of `“Ode”. 14` is a page.
-- After `“Help,”`, a year with words, as in `“Help,” 1965 film`, is more of the name. Any other number
-  that isn't a page, such as `9-7`, `14 passim` or `45 rpm single`, is refused, as after any comma.
-  After `“Help.”` or `“Help!”`, those are all part of the name.
+- After `“Help,”`, a year with words, as in `“Help,” 1965 film`, is more of the name. Any other
+  number that isn't a page, such as `9-7`, `14 passim` or `45 rpm single`, is refused, as after any
+  comma. After `“Help.”` or `“Help!”`, those are all part of the name.
 - A roman page has no mark, since `cliff` and `in` would be pages. After a name, `xiiff` and
   `xii passim` are words. `xiin3`, and pages that are run together, such as `xii-ix`, `x-15` or
   `xii; 4`, are refused unless the comma has a backslash, even in a file saved earlier.
@@ -66,7 +68,8 @@ Cross-references
 - A chain of redirects in the rough index is shortened to where it ends.
 - A target is matched exactly, or else without case and punctuation if only one heading fits.
 - `See “Go.”` means `“Go”` if there's such a heading, and otherwise `“Go.”`.
-- A saved link to `“Ode,” 14` or `Oklahoma! See musicals` finds the heading whose line starts that way.
+- A saved link to `“Ode,” 14` or `Oklahoma! See musicals` finds the heading whose line starts that
+  way.
 - The colon of "See:" needs something after it, though not a space.
 - One between a heading and its own subheading is refused, and in a rough index is a query.
 - A query that an edit mends doesn't mark a synonym, even if the rough index had a plain "See".

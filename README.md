@@ -120,8 +120,9 @@ The screen
   one only after `y`. Which names seem to is only tested.
 
 ## What's only tested
-Reading and saving files, the order of headings, the flags, and the two styles and their count of
-lines. Generated tests, with plain, roman and marked pages, check that:
+Reading and saving files, apart from that one rule about queries, the order of headings, the flags,
+and the two styles and their count of lines. Generated tests, with plain, roman and marked pages,
+check that:
 
 - a heading gets just the pages and cross-references typed after it, with or without quotation marks
 - a ? or ! ends a quoted title just where a period would

@@ -45,6 +45,8 @@ fn main() {
   var screen = tui.Pane.new(80, 24, 0)
   wait_for(terminal, edit screen, "9,000 headings")
   terminal.add("mtopic 2\r".bytes)
+  wait_for(terminal, edit screen, "“1” isn't counted as a page.")
+  terminal.add("y".bytes)
   wait_for(terminal, edit screen, "Merged into “topic 2”. 1 cross-reference repaired.")
   terminal.add("\x1b[Bp".bytes)
   wait_for(terminal, edit screen, "Moved to “causes”.")

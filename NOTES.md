@@ -1,20 +1,16 @@
 # Notes
 
 ## Open questions
-- **Should a rename onto an existing heading ask, as a merge does?** It doesn't, since only `m` and
-  `M` are to ask. So renaming `dogs 4` to "hounds" merges the two, and the 4 that I typed over is gone.
-- **Should a query be refused for a page with no comma before it?** It is, wherever that would be a
-  page after a name: after a tab, two spaces or a quoted title, as in `See “Help!” 14`. Otherwise
-  the query would hide it. One space in place of the gap, or a backslash before the !, lets it open.
-- **Should a query be refused for a mistyped page, or one in its middle?** It isn't. `See cats, 9-7`,
-  `See cats, 7 passim` and `See cats, 7. See also wolves` are flagged, and go if they're removed.
-- **Should a `See also: cars` that was saved as a query by an older version be mended?** Under a
-  heading with pages it was saved as `see also also: cars`, which is still a query. `c` and `x` mend it.
+- **Should `R` count a reference that only trades places with another?** It does. With `bees, 3, 4`,
+  `move 3 before 5` counts two, though "bees" reads the same afterwards. If every heading would read
+  the same, nothing is asked.
+- **Should `R` warn about a query that has a page in it?** It doesn't, since only names are to be
+  listed. So the 7 of `See cats, 7 passim` stays 7, and that query is flagged as before.
 
 ## Rules that always hold
 1. Rearranging never loses a page reference: each page goes where its heading goes.
 2. Rearranging never invents a page reference.
-3. Separate mentions on neighboring pages become a range only when I join them.
+3. Separate mentions on neighboring pages become a range only when I join them, or type the range.
 4. Every cross-reference leads to a heading that exists and has pages, its own or a subheading's.
 5. Following "See" never takes a reader round in a loop.
 6. What I save is what I get back, and the finished index lists every heading with all its pages.
@@ -23,7 +19,13 @@
 9. Saving and reopening never changes the finished index or the flags, whatever queries there were
    and whatever I've edited.
 10. No merge by `m` or `M` does away with a name that seems to end in a page, unless I've said yes.
-11. No query hides a page at its end, unless I gave the comma before it a backslash.
+11. No query hides a page at its end, unless I gave the comma before it a backslash. The end of an
+    emptied heading's name isn't a page, so the program gives that one itself.
+12. After `R`, each heading lists exactly the new numbers of the pages that it listed before, less
+    those that I agreed to cut. Two pages share a range only if they shared one before.
+13. After `e`, that heading lists exactly what I typed, and every other heading's pages are as they
+    were.
+14. No other command adds, drops or renumbers a page.
 
 ## Other rules
 Pages
@@ -51,10 +53,20 @@ Pages
   `xii passim` are words. `xiin3`, and pages that are run together, such as `xii-ix`, `x-15` or
   `xii; 4`, are refused unless the comma has a backslash, even in a file saved earlier.
 
+Correcting pages
+- In `e`, only a comma separates pages, and a stray one is ignored. A period or a semicolon after a
+  page is refused.
+- In `R`, the words are in lower case, and the count of inserted pages is arabic even in the front
+  matter, as in `insert 2 before x`.
+- A range that comes out the same, as 30–120 does if pages move within it, isn't counted as changed.
+- The question lists every name that seems to end in a page, whichever pages the change touches.
+- The largest arabic page is 9223372036854775807.
+
 Headings
 - Only spaces and tabs indent a heading. A page break doesn't.
 - Two headings are one only if their names match exactly, so "Turkey" and "turkey" are two. A move
-  or a rename onto an existing heading merges with it.
+  or a rename onto an existing heading merges with it. A rename doesn't ask first, so renaming
+  `dogs 4` to "hounds" merges the two, and the 4 is gone.
 - The order is word by word, with numbers first. Case, accents and a subheading's opening
   prepositions don't count. Ł is filed as L, Ø as O and Æ as AE. A number is filed by its
   digits up to any comma, so "10,000" comes before "20", and "007" after it.
@@ -75,10 +87,19 @@ Cross-references
 - A query that an edit mends doesn't mark a synonym, even if the rough index had a plain "See".
 - A general one, such as "See also specific breeds", is a query too. Queries are kept in the working
   file.
+- A query is also refused if its last page follows a tab, two spaces or a quoted title, as in
+  `See “Help!” 14`. One space in place of the gap, or a backslash before the !, lets it open.
+- A query with a mistyped page, or one in its middle, opens. `See cats, 9-7`, `See cats, 7 passim`
+  and `See cats, 7. See also wolves` are flagged, and go if they're removed.
+- A `see also also: cars`, which an older version saved for `See also: cars`, is a query. `c` and `x`
+  mend it.
 - A query keeps its wording, and doesn't follow the heading that it names. If `a. See b` is a query
   because b is empty, merging b into c leaves it a query, though `M` mends it.
 - A heading whose last pages move out stays, and redirects only to where those went, as does whatever
   led to it. If that's a heading above it, it gets no "See".
+- A heading that `e` or `R` leaves with no pages, even in a subheading, stays with its synonyms and
+  its own cross-references. Each one that led to it becomes a query that names it, with backslashes
+  if the name ends like a page, as in `See elections\, 1984`. That's mended like any other.
 
 Flags
 - A long string is more than six locators on one heading. A range counts as one.

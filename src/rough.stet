@@ -4,7 +4,8 @@ import ./heading { Heading }
 import ./index { Index, Pointer, Query, has_same_pages }
 import ./outline { Entry }
 import ./rough_line {
-  Reference, Relation, closing_quotes, ends_in_page, keep_inner_period, spell_name, spell_target,
+  Reference, Relation, closing_quotes, ends_in_page, keep_inner_period, spell_name, spell_query,
+  spell_target,
 }
 import ./words { is_blank, without_invisibles }
 
@@ -367,10 +368,15 @@ fn Routes.chain_ends(self, start: Heading) -> List<Heading> {
 type Directory { exact: Map<Text, Heading>, loose: Map<Text, List<Heading>> }
 
 fn Directory.of(headings: [Heading]) -> Directory {
-  Directory {
-    exact: Map.of(headings, heading => (spell_target(heading), heading)),
-    loose: headings.group_by(heading => loose_key(spell_target(heading))),
+  var directory = Directory { exact: Map(), loose: Map() }
+  for heading in headings {
+    spelling = spell_target(heading)
+    directory.exact[spelling] = heading
+    directory.loose.get_or_insert(loose_key(spelling), []).push(heading)
+    if ends_in_page(spelling) { directory.exact[spell_query(heading)] = heading }
   }
+
+  directory
 }
 
 fn Directory.add_alias(edit self, alias: Heading, heading: Heading) {

@@ -675,3 +675,42 @@ test "a query may have a number that isn't a page at its end" {
 test "a page that only tidying brings out is refused, or the saved file wouldn't open" {
   expect refused_lines("a. See cats, 7  -9") == [1]
 }
+
+// Saves and reopens a query that names `target`, beside a heading that differs only in case.
+fn check_query_naming(target: Heading) {
+  twin = target.sibling(target.name().upper_ascii())
+  query = Query { from: Heading.main("not {target.names[0]}"), wording: spell_query(target) }
+  var index = Index.new()
+  for heading in [query.from, target, twin] { index.add(heading, []) }
+  index.add_query(query)
+
+  var reopened = read(write(entries_of(index)))
+  expect reopened.queries == [query]
+
+  reopened.add(twin, locators("1"))
+  reopened.add(target, locators("2"))
+  reread = read(write(entries_of(reopened)))
+  mend_queries(edit reopened)
+  for found in [reread, reopened] {
+    expect found.pointers == [Pointer { from: query.from, to: target }] and found.queries.is_empty()
+  }
+}
+
+test "a query can name a heading that seems to end in a page, and finds just that one" {
+  (label, wording) = each(
+    ("Smith, John", "Smith, John"),
+    ("Apollo 13", "Apollo 13"),
+    ("elections, 1984", `elections\, 1984`),
+    ("U.S.: polls, xii.", `U.S.: polls\, xii.`),
+    ("“Ode,” 14", `“Ode\,” 14`),
+    ("“Ode”. 14", `“Ode”\. 14`),
+    ("“Help!” 14", `“Help\!” 14`),
+  )
+  expect spell_query(at(label)) == wording
+  check_query_naming(at(label))
+}
+
+test "and so for any name" (first: Name, second: Name, ending: Mention?) {
+  name = "{second.text()}{ending.map(page => " {page.locator().label()}") else ""}"
+  check_query_naming(each(Heading.main(name), Heading.main(first.text()).child(name)))
+}

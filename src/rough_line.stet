@@ -104,8 +104,20 @@ pub fn spell_name(name: Str) -> Text {
 }
 
 // Spells a heading as the wording of a reference.
-pub fn spell_target(heading: Heading) -> Text {
-  keep_inner_period(heading.names.map(name => escape(name, ":;")).join(": "))
+pub fn spell_target(heading: Heading) -> Text { spell_escaping(heading, ":;") }
+
+// Spells it as the wording of a query, which can't be read back if it seems to end in a page.
+pub fn spell_query(heading: Heading) -> Text {
+  for specials in [":;", ":;,"] {
+    wording = spell_escaping(heading, specials)
+    if not ends_in_page(wording) { return wording }
+  }
+
+  spell_escaping(heading, ":;,.?!")
+}
+
+fn spell_escaping(heading: Heading, specials: Str) -> Text {
+  keep_inner_period(heading.names.map(name => escape(name, specials)).join(": "))
 }
 
 // Escapes the period of “Dombey and Co.”, which would be taken to end a cross-reference.

@@ -2,6 +2,7 @@
 import ./heading { Heading }
 import ./index { Index, Refusal }
 import ./locator { Locator, Series }
+import ./rough
 
 // Reads a label such as "dogs: training".
 pub fn at(label: Str) -> Heading {
@@ -76,6 +77,8 @@ pub type Step =
   | remove(u8)
   | remove_pointer(u8)
   | remove_query(u8)
+  | set_pages(u8, List<Mention>)
+  | clear_pages(u8)
 
 // Makes any index that an editor could. A step that's refused changes nothing.
 pub fn index_after(steps: [Step]) -> Index {
@@ -83,12 +86,14 @@ pub fn index_after(steps: [Step]) -> Index {
   index.add(at("b: a"), locators("ix, x, 1, 2, 2n"))
   for step in steps {
     take_step(edit index, step) catch Refusal(_) {}
+    rough.mend_queries(edit index)
   }
 
   index
 }
 
 pub fn take_step(edit index: Index, step: Step) {
+  if index.headings.is_empty() and step is not :add(_, _) { return }
   match step {
     :add(place, mentions) => index.add(place.heading(), mentions.map(mention => mention.locator()))
     :move(from, to) => index.move(pick(index, from), to.heading())
@@ -118,6 +123,9 @@ pub fn take_step(edit index: Index, step: Step) {
     :remove_query(choice) => if not index.queries.is_empty() {
       index.remove_query(index.queries[choice % index.queries.size])
     }
+    :set_pages(choice, mentions) =>
+      index.set_pages(pick(index, choice), mentions.map(mention => mention.locator()))
+    :clear_pages(choice) => index.set_pages(pick(index, choice), [])
   }
 }
 

@@ -1,9 +1,10 @@
 // The index, and every change that can be made to it.
-part moving
+part moving, correcting
 
 import ./heading { Heading, lying_in_is_transitive }
 import ./locator { Locator }
 import ./pages { Pages, Spot, any_covers, covers }
+import ./rough_line { spell_query }
 
 pub type Headings = Map<Heading, Pages>
 
@@ -31,14 +32,18 @@ pub type Index {
   // Every query and synonym has its heading, so each is shown and saved.
   claim every query in @queries { @headings.has(query.from) }
   claim every pair in @synonyms { is_sound(@headings, pair) }
-  // Only these four touch a page reference, and each says how.
-  claim every method except [add, move, join, divide] { has_same_pages(old @headings, @headings) }
+  // Only these touch a page reference, and each says how.
+  claim every method except [add, move, join, divide, set_pages] {
+    has_same_pages(old @headings, @headings)
+  }
   // Only these touch a cross-reference, and each says how.
-  claim every method except [refer, add_pointer, remove_pointer, remove, move] {
+  claim every method except [refer, add_pointer, remove_pointer, remove, move, set_pages] {
     @pointers == old @pointers
   }
   // The same goes for queries and synonyms.
-  claim every method except [add_query, remove_query, remove, move] { @queries == old @queries }
+  claim every method except [add_query, remove_query, remove, move, set_pages] {
+    @queries == old @queries
+  }
   claim every method except [mark_synonyms, unmark_synonyms, remove, move] {
     @synonyms == old @synonyms
   }
@@ -129,6 +134,25 @@ fn has_pages(headings: Headings, outer: Heading) -> Bool {
   claim result == holds_pages(headings, outer)
 
   any heading, pages in headings { heading.is_within(outer) and not pages.is_empty() }
+}
+
+// All those that `has_pages` is true of, in one pass.
+pub fn headings_with_pages(headings: Headings) -> Set<Heading> {
+  claim every heading: Heading { result.has(heading) == holds_pages(headings, heading) }
+
+  var found = Set<Heading>()
+  for heading, pages in headings {
+    invariant every outer in found { holds_pages(headings, outer) }
+    invariant every done, its_pages in headings {
+      _rest.has(done) or its_pages.is_empty() or every outer: Heading {
+        if done.lies_in(outer) { found.has(outer) }
+      }
+    }
+
+    if not pages.is_empty() { found.extend(heading.lineage()) }
+  }
+
+  found
 }
 
 // Adds a line of the rough index. Its heading may be there already.

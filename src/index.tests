@@ -121,3 +121,27 @@ test "a heading can be removed only if it has no pages, and its links go with it
   index.remove(at("autos"))
   expect index == index_of([("cars: tax", "2")])
 }
+
+test "setting a heading's pages leaves those above and below it alone" {
+  var index = index_of([("a", "1"), ("a: b", "2-4, 7"), ("a: b: c", "3")])
+  index.set_pages(at("a: b"), locators("9, 2, 3-4, 4-5"))
+  expect index.listing() == "a [1] a: b [2, 3–5, 9] a: b: c [3]"
+}
+
+test "a cross-reference becomes a query when its target's last page goes, even in a subheading" {
+  var index = index_of([("fish", "1"), ("fish: pike", "2"), ("nets", "3")])
+  index.refer(at("fish"), at("nets"))
+  index.refer(at("nets"), at("fish"))
+  index.refer(at("rods"), at("fish: pike"))
+  index.mark_synonyms(at("fish"), at("rods"))
+  index.set_pages(at("fish"), [])
+  expect index.pointers.size == 3 and index.queries.is_empty()
+
+  index.set_pages(at("fish: pike"), [])
+  expect index.listing() == "fish [] fish: pike [] nets [3] rods []"
+  expect index.arrows() == ["fish > nets"] and index.synonyms.size == 1
+  expect index.queries == [
+    Query { from: at("nets"), wording: "fish" },
+    Query { from: at("rods"), wording: "fish: pike" },
+  ]
+}

@@ -1,7 +1,7 @@
 // Reads a rough index, follows its references, and writes work in progress in the same form.
 import unicode
 import ./heading { Heading }
-import ./index { Index, Pointer, Query, has_same_pages }
+import ./index { Index, Pointer, Query, has_same_pages, headings_with_pages }
 import ./outline { Entry }
 import ./rough_line {
   Reference, Relation, closing_quotes, ends_in_page, keep_inner_period, spell_name, spell_query,
@@ -309,23 +309,12 @@ fn replace_query(edit index: Index, query: Query, targets: [Heading]) {
 }
 
 // Where a reader can go. `onward` has the headings that each one's references name.
-type Routes { with_pages: Set<Heading> = Set(), onward: Map<Heading, List<Heading>> = Map() }
+type Routes { with_pages: Set<Heading>, onward: Map<Heading, List<Heading>> = Map() }
 
 fn Routes.of(index: Index) -> Routes {
   claim every heading: Heading { result.with_pages.has(heading) == index.has_pages(heading) }
 
-  var routes = Routes {}
-  for heading, pages in index.headings {
-    invariant every outer in routes.with_pages { index.has_pages(outer) }
-    invariant every done, its_pages in index.headings {
-      _rest.has(done) or its_pages.is_empty() or every outer: Heading {
-        if done.lies_in(outer) { routes.with_pages.has(outer) }
-      }
-    }
-
-    if not pages.is_empty() { routes.with_pages.extend(heading.lineage()) }
-  }
-
+  var routes = Routes { with_pages: headings_with_pages(index.headings) }
   for pointer in index.pointers { routes.add(pointer.from, pointer.to) }
   routes
 }

@@ -154,7 +154,7 @@ test "every line that can't be read is reported" {
 test "whatever the editor has done, it reads back the same" (steps: List<Step>) {
   index = index_after(steps)
   reopened = read(write(entries_of(index)))
-  expect reopened.headings == index.headings and reopened.queries.is_empty()
+  expect reopened.headings == index.headings and Set.of(reopened.queries) == Set.of(index.queries)
   expect Set.of(reopened.pointers) == Set.of(index.pointers)
   expect entries_of(reopened) == entries_of(index)
 }

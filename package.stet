@@ -7,3 +7,6 @@ limits src/main.stet
   only src/rough may use src/index.Index.add
   only src/edits may use src/index.Index.join
   only src/dialogs may use src/edits.join
+  // Pages are corrected only from what the editor types in a dialog.
+  only src/edits may use src/index.Index.set_pages
+  only src/dialogs may use src/edits.set_pages

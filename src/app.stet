@@ -44,6 +44,7 @@ pub type Dialog =
   | pick(PickPurpose)
   | name(NamePurpose)
   | confirm_merge(into: Heading, leaves_pointer: Bool, seeming_page: Text)
+  | pages
   | divide
   | join
   | remove

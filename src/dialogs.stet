@@ -1,10 +1,11 @@
 // The questions that a command asks before it runs.
 import extra/term_ui as ui
-import ./app { App, NamePurpose, PickPurpose }
+import extra/tui { Style }
+import ./app { App, NamePurpose, Notice, PickPurpose }
 import ./edits
 import ./heading { Heading }
 import ./help
-import ./locator { seeming_page }
+import ./locator { parse_locators, seeming_page }
 import ./outline { Entry }
 import ./picking
 import ./words { tidy_name }
@@ -18,6 +19,7 @@ pub fn show(edit app: App) {
     :name(purpose) => ask_name(edit app, subject(app).heading, purpose)
     :confirm_merge(into, leaves_pointer, word) =>
       confirm_merge(edit app, subject(app).heading, into, leaves_pointer, word)
+    :pages => ask_pages(edit app, subject(app).heading)
     :divide => tick_pages(edit app, subject(app))
     :join => pick_join(edit app, subject(app))
     :remove => pick_removal(edit app, subject(app))
@@ -32,8 +34,16 @@ fn subject(app: App) -> Entry { app.entry() else panic("a heading's key opened t
 fn ask(edit app: App, name: Str, title: Str, content: fn(edit App)) {
   ui.dialog(name, title, width: :percent(80), () => {
     content(edit app)
+    if app.notice is some(notice) { show_notice(notice) }
     if ui.is_pressed(:escape, help: "close") { app.close() }
     ui.key_help()
+  })
+}
+
+pub fn show_notice(notice: Notice) {
+  ui.text(notice.text, style: Style {
+    color: if notice.is_warning { :red } else { :green },
+    bold: true,
   })
 }
 
@@ -129,6 +139,22 @@ fn ask_name(edit app: App, heading: Heading, purpose: NamePurpose) {
       }
     }
   })
+}
+
+fn ask_pages(edit app: App, heading: Heading) {
+  ask(edit app, "pages", "Pages of “{heading.name()}”", (edit state) => {
+    if ui.text_input("pages", edit state.typed) { enter_pages(edit state, heading) }
+  })
+}
+
+fn enter_pages(edit app: App, heading: Heading) {
+  locators = parse_locators(app.typed) catch e {
+    quoted = e.fields.map(field => "“{field}”").join(" or ")
+    return app.warn("Can't read {quoted} as a page.")
+  }
+
+  app.close()
+  edits.set_pages(edit app, heading, locators)
 }
 
 fn tick_pages(edit app: App, entry: Entry) {

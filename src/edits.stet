@@ -33,6 +33,13 @@ pub fn join(edit app: App, heading: Heading, run: Locator) {
   })
 }
 
+pub fn set_pages(edit app: App, heading: Heading, locators: [Locator]) {
+  app.change(heading, (edit index) => {
+    index.set_pages(heading, locators)
+    "{if locators.is_empty() { "Removed" } else { "Changed" }} the pages of “{heading.label()}”."
+  })
+}
+
 pub fn refer(edit app: App, from: Heading, to: Heading) {
   app.change(from, (edit index) => {
     index.refer(from, to)

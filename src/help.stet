@@ -9,6 +9,7 @@ const keys: List<(Text, Text)> = [
   ("r", "Rename it"),
   ("d", "Divide its pages among subheadings"),
   ("j", "Join neighboring pages into a range"),
+  ("e", "Edit its pages"),
   ("c", "Add a cross-reference from it"),
   ("a", "Add a heading that redirects to it"),
   ("=", "Mark another heading as its synonym"),

@@ -1,5 +1,6 @@
 // A locator is one page reference, such as 12, 45–48, xiv or 77n3.
 import unicode
+import ./words { tidy_name }
 
 // Larger numerals need a d or an m, and would be mistaken for words such as "di" and "mix".
 const max_roman = 399
@@ -42,6 +43,19 @@ pub fn Locator.parse(text: Str) -> Locator? {
   last = try parse_number("{left_out}{last_digits}")
   if not 1 <= first <= last { return none }
   Locator { series: Series { mark }, first, last }
+}
+
+pub data NotPages { fields: List<Text> }
+
+// Reads what the editor has typed, such as "xi, 4, 7-9".
+pub fn parse_locators(typed: Str) -> List<Locator> {
+  var locators = List<Locator>(), others = List<Text>()
+  for field in typed.split(',').filter_map(field => tidy_name(field)) {
+    if Locator.parse(field) is some(locator) { locators.push(locator) } else { others.push(field) }
+  }
+
+  if not others.is_empty() { fail NotPages { fields: others } }
+  locators
 }
 
 // The last word of a name, if it may be a page that was read as part of the name, as in "dogs 4" or

@@ -87,6 +87,7 @@ fn heading_keys(edit app: App, entry: Entry) {
     }
   }
 
+  if ui.is_pressed(:char('e')) { app.open(:pages, entry.pages.label()) }
   if ui.is_pressed(:char('c')) { app.open(:pick(:refer)) }
   if ui.is_pressed(:char('a')) { app.open(:name(:redirect)) }
   if ui.is_pressed(:char('=')) { app.open(:pick(:synonym)) }
@@ -167,10 +168,11 @@ fn detail(title: Str, content: Str) {
 
 fn labels(headings: [Heading]) -> Text { headings.map(heading => heading.label()).join("; ") }
 
+// An open dialog shows the notice itself, since it might cover this line.
 fn status_line(app: App) {
-  notice = app.notice else return ui.key_help()
-  ui.text(notice.text, style: Style {
-    color: if notice.is_warning { :red } else { :green },
-    bold: true,
-  })
+  if app.dialog is none and app.notice is some(notice) {
+    dialogs.show_notice(notice)
+  } else {
+    ui.key_help()
+  }
 }

@@ -1,4 +1,5 @@
 // A Session runs the view with no terminal.
+import extra/tui { Event }
 import ./helpers { Mention }
 import ./pages { Pages }
 import ./picking
@@ -179,6 +180,7 @@ test "? lists the keys, and they all fit on a small screen" {
   expect desk.press("").contains("q quit")
   screen = desk.press("?")
   expect screen.contains("Nest it under") and screen.contains("Quit")
+  expect screen.contains("e     Edit its pages")
 }
 
 const busy_index = "a, 1, 2, 3\n b, 3-5\n  c, 9\nb, 4, 6. See also a: b\nc. See b\nd\n e. See nothing\nf. See e; d; g\ng. See f"
@@ -194,14 +196,20 @@ fn Desk.listed_pages(self) -> Set<Int> {
   listed
 }
 
-test "no keys lose or invent a page or change what reopens, and undo takes them back" (
+// What can be pressed now, apart from the keys that are for correcting pages.
+fn Desk.rearranging_events(self) -> List<Event> {
+  @session.active_events()
+    .filter(event => @app.dialog is not none or event is not :key(:char('e'), _))
+}
+
+test "no other keys lose or invent a page or change what reopens, and undo takes them back" (
   choices: List<u8>,
 ) {
   var desk = open(busy_index)
   before = desk.text()
   desk.press("")
   for choice in choices.first_items(60) {
-    events = desk.session.active_events()
+    events = desk.rearranging_events()
     desk.session.send_event(events[choice % events.size])
     desk.press("")
     expect desk.listed_pages() == Set.of([1, 2, 3, 4, 5, 6, 9])
@@ -218,7 +226,7 @@ fn Desk.all_pages(self) -> Pages {
 
 fn together(a: Pages, b: Pages) -> Pages { Pages.of(a.locators + b.locators) }
 
-test "no keys break a range, or make one unless it's entered in the join dialog" (
+test "no other keys break a range, or make one unless it's entered in the join dialog" (
   choices: List<u8>,
 ) {
   var desk = open("a, i, ii, 1, 2, 2n\n b, iii-iv, 3n\nb, 3-4, 6f. See also a\nc, v, 5, 7f")
@@ -226,7 +234,7 @@ test "no keys break a range, or make one unless it's entered in the join dialog"
   var allowed = copy first
   desk.press("")
   for choice in choices.first_items(60) {
-    events = desk.session.active_events()
+    events = desk.rearranging_events()
     event = events[choice % events.size]
     is_joining = desk.app.dialog is some(:join) and event is :key(:enter, _)
     desk.session.send_event(event)
@@ -508,4 +516,57 @@ test "a cross-reference may end in a number if it leads somewhere, or its comma 
   if each(false, true) { desk = desk.reopened() }
   expect desk.flagged() == ["votes query"]
   expect desk.finished() == ["elections, 1984, 90", "polls. See elections, 1984", "votes, 2"]
+}
+
+fn Desk.has_nothing_to_undo(edit self) -> Bool {
+  @press("u").contains("nothing to undo") and not @app.has_unsaved_changes
+}
+
+test "e replaces a heading's own pages, once all that's typed is pages" {
+  var desk = open("bees, 3-7, 12\n  wax, 9")
+  expect desk.press("e").contains("Pages of “bees”") and desk.app.typed == "3–7, 12"
+  expect desk.press("{clear_line}3, 9-7\r").contains("Can't read “9-7” as a page.")
+  expect desk.press("{clear_line}12 14\r").contains("Can't read “12 14” as a page.")
+  expect desk.press("{clear_line}p. 3, 4, XII\r").contains("Can't read “p. 3” or “XII” as a page.")
+  desk.press(escape)
+  expect desk.has_nothing_to_undo()
+
+  desk.press("e{clear_line}123-25, xi, 3-4, 5, 6-7, 7-8, 12n3\r")
+  expect desk.finished() == ["bees, xi, 3–4, 5, 6–8, 12n3, 123–125", "  wax, 9"]
+  desk.press("u")
+  expect desk.finished() == ["bees, 3–7, 12", "  wax, 9"]
+}
+
+test "e says so if the pages would be the same, and that isn't a step to undo" {
+  (text, keys) = each(("bees, 3-7, 12", ""), ("bees, 3-7", ", 5,"), ("bees", " "))
+  var desk = open(text)
+  expect desk.press("e{keys}\r").contains("That changes nothing.") and desk.has_nothing_to_undo()
+}
+
+test "cross-references to an emptied heading are queries until it has pages again" {
+  var desk = open("autos. See cars\ncars, 4\nroads, 7. See also cars")
+  desk.press("{down}e{clear_line}\r")
+  expect desk.flagged() == ["autos query", "cars empty", "roads query"]
+  expect desk.finished() == ["autos", "cars", "roads, 7"]
+
+  desk = desk.reopened()
+  desk.press("{down}e9\r")
+  expect desk.flagged().is_empty()
+  expect desk.finished() == ["autos. See cars", "cars, 9", "roads, 7. See also cars"]
+}
+
+test "after e the heading lists what was typed, and the others what they did" (
+  mentions: List<Mention>,
+  row: u8,
+) {
+  var desk = open(busy_index)
+  desk.press(down.repeat(row % desk.app.draft.entries.size))
+  typed = mentions.first_items(8).map(mention => mention.locator())
+  var expected = desk.app.draft.entries.map(entry => (entry.heading, entry.pages))
+  expected[desk.app.selected].1 = Pages.of(typed)
+
+  separator = each(", ", ",", " ,\u{a0}")
+  desk.press("e{clear_line}{typed.map(locator => locator.label()).join(separator)}\r")
+  expect desk.app.draft.entries.map(entry => (entry.heading, entry.pages)) == expected
+  expect desk.reopened().app.draft.entries == desk.app.draft.entries
 }

@@ -2,6 +2,7 @@
 import ./heading { Heading }
 import ./index { Index, Refusal }
 import ./locator { Locator, Series }
+import ./repagination { Repagination, Shift }
 import ./rough
 
 // Reads a label such as "dogs: training".
@@ -56,12 +57,34 @@ const series: List<Series> = [
   Series { mark: "t" },
 ]
 
-// A page or a short range. Some are near 100, where a number grows longer.
+// Some are near 100, where a number grows longer.
+fn page_near(pick: u8) -> Int {
+  Int(pick % 20) + if pick < 160 { 1 } else { 90 }
+}
+
+// A page or a short range.
 pub data Mention { kind: u8, start: u8, length: u8 }
 
 pub fn Mention.locator(self) -> Locator {
-  first = Int(@start % 20) + if @start < 160 { 1 } else { 90 }
+  first = page_near(@start)
   Locator { series: series[@kind % series.size], first, last: first + @length % 3 }
+}
+
+// A change to the proofs, among the pages that are mentioned.
+pub data Proofs { kind: u8, is_roman: Bool, start: u8, length: u8, before: u8 }
+
+// It's none if a block would move before one of its own pages.
+pub fn Proofs.change(self) -> Repagination? {
+  first = page_near(@start)
+  last = first + @length % 12
+  before = page_near(@before)
+  shift: Shift = match @kind % 3 {
+    0 => :insert(last - first + 1, before)
+    1 => :cut(first, last)
+    else => if first <= before <= last { return none } else { :move(first, last, before) }
+  }
+
+  Repagination { numbering: if @is_roman { :roman } else { :arabic }, shift }
 }
 
 // A number picks one of the headings or locators that are there.

@@ -45,6 +45,15 @@ pub fn Locator.parse(text: Str) -> Locator? {
   Locator { series: Series { mark }, first, last }
 }
 
+// It's none if the pages would then be too large to be read back.
+pub fn Locator.shifted(self, step: Int) -> Locator? {
+  require step > -@first
+
+  last = try @last.checked_add(step)
+  if @series.numbering is :roman and last > max_roman { return none }
+  Locator { series: @series, first: @first + step, last }
+}
+
 pub data NotPages { fields: List<Text> }
 
 // Reads what the editor has typed, such as "xi, 4, 7-9".

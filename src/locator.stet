@@ -87,6 +87,14 @@ pub fn is_run_on_roman(text: Str) -> Bool {
     and later.all(part => Locator.parse(part) is not none or is_roman_note(part))
 }
 
+// True of a range such as ix–3, which can't be read.
+pub fn is_mixed_range(text: Str) -> Bool {
+  plain = with_plain_dashes(text)
+  (start, some(end)) = plain.cut('-') else return false
+  first = Locator.parse(start) else return false
+  Locator.parse(end) is some(last) and last.series.numbering != first.series.numbering
+}
+
 // A period doesn't, for the sake of "c. 1400" and n.3, and a backslash makes it all a name.
 fn may_separate_pages(char: Char) -> Bool {
   char is ' ' | '\u{ad}' or (unicode.is_punctuation_or_symbol(char) and char is not '.' | '\\')

@@ -1,6 +1,7 @@
 // A change to the proofs, and what it does to page references.
-import ./locator { Locator, Numbering }
+import ./locator { Locator, Numbering, is_mixed_range }
 import ./pages { Pages }
+import ./words { tidy_name }
 
 // These are the old page numbers.
 pub type Shift =
@@ -17,6 +18,54 @@ fn is_possible(shift: Shift) -> Bool {
     :cut(first, last) => 1 <= first <= last
     :move(first, last, before) => 1 <= first <= last and (1 <= before < first or before > last)
   }
+}
+
+pub table Problem | message: Str {
+  unreadable      | "That can't be read as one of the changes above."
+  inserts_nothing | "That inserts no pages."
+  marked          | "Give the pages without marks. A note or a figure goes with its page."
+  mixed           | "A change can't mix roman pages with arabic ones."
+  inside_itself   | "A block can't move before one of its own pages."
+}
+
+// Reads "insert 2 before 40", "cut 40-43" or "move 40-59 before 100".
+pub fn Repagination.parse(typed: Str) -> Repagination {
+  line = tidy_name(typed) else fail Problem.unreadable
+  (verb, some(rest)) = line.cut(' ') else fail Problem.unreadable
+  match (verb, rest.cut_text(" before ")) {
+    ("insert", (number, some(place))) => {
+      count =
+        Int.of(number.parse_digits(10) else fail Problem.unreadable) else fail Problem.unreadable
+      before = parse_page(place)
+      if count == 0 { fail Problem.inserts_nothing }
+      Repagination { numbering: before.series.numbering, shift: :insert(count, before.first) }
+    }
+    ("cut", (range, none)) => {
+      Locator { series, first, last } = parse_block(range)
+      Repagination { numbering: series.numbering, shift: :cut(first, last) }
+    }
+    ("move", (range, some(place))) => {
+      Locator { series, first, last } = parse_block(range)
+      before = parse_page(place)
+      if before.series != series { fail Problem.mixed }
+      if first <= before.first <= last { fail Problem.inside_itself }
+      Repagination { numbering: series.numbering, shift: :move(first, last, before.first) }
+    }
+    else => fail Problem.unreadable
+  }
+}
+
+fn parse_block(text: Str) -> Locator {
+  if is_mixed_range(text) { fail Problem.mixed }
+  block = Locator.parse(text) else fail Problem.unreadable
+  if not block.series.mark.is_empty() { fail Problem.marked }
+  block
+}
+
+fn parse_page(text: Str) -> Locator {
+  page = parse_block(text)
+  if page.first != page.last { fail Problem.unreadable }
+  page
 }
 
 // A page would be too large to be read back.

@@ -90,3 +90,46 @@ test "references end up where a reader would find their sheets" (
     }
   }
 }
+
+test "a change is read with its ranges as the rough index has them" {
+  (typed, numbering, shift) = each(
+    ("insert 2 before 40", Numbering.arabic, Shift.insert(2, 40)),
+    (" insert  12 before\u{a0}x ", :roman, :insert(12, 10)),
+    ("cut 40", :arabic, :cut(40, 40)),
+    ("cut 123–25", :arabic, :cut(123, 125)),
+    ("cut ix -- xii", :roman, :cut(9, 12)),
+    ("move 40 - 59 before 100", :arabic, :move(40, 59, 100)),
+    ("move 3-9 before 10", :arabic, :move(3, 9, 10)),
+    ("move xl before vii", :roman, :move(40, 40, 7)),
+  )
+  expect Repagination.parse(typed) == Repagination { numbering, shift }
+}
+
+test "anything else is refused, with the reason" {
+  expect Repagination.parse(
+    each(
+      "",
+      "cut",
+      "shift 4",
+      "cut 0",
+      "cut 9-7",
+      "cut 4, 7",
+      "cut 40 43",
+      "cut 4 before 7",
+      "move 4",
+      "move 4 before 7-9",
+      "move 4 before 7 before 9",
+      "insert before 4",
+      "insert -1 before 4",
+      "insert ii before x",
+      "insert 1 before cd",
+      "insert 9223372036854775808 before 4",
+    )
+  ) fails :unreadable
+  expect Repagination.parse("insert 0 before 4") fails :inserts_nothing
+  expect Repagination.parse(
+    each("cut 12n", "insert 1 before 4ff", "move 3-4t before 9", "move 3 before 9n3")
+  ) fails :marked
+  expect Repagination.parse(each("move ix-x before 5", "move 5 before x", "cut ix–12")) fails :mixed
+  expect Repagination.parse("move 3-9 before {each(3, 5, 9)}") fails :inside_itself
+}

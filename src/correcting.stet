@@ -21,6 +21,22 @@ pub fn Index.set_pages(edit self, heading: Heading, locators: [Locator]) {
   query_dead_ends(@headings, edit @pointers, edit @queries)
 }
 
+// Gives every heading's pages their numbers in the new proofs.
+pub fn Index.repaginate(edit self, change: Repagination) {
+  claim if fails { identical(self, old self) }
+  claim every heading: Heading { @has(heading) == (old self).has(heading) }
+  claim are_queried(@headings, old @pointers, @pointers, old @queries, @queries)
+
+  @headings = renumbered(@headings, change) catch TooLarge(_) { fail Refusal.page_too_large }
+  query_dead_ends(@headings, edit @pointers, edit @queries)
+}
+
+fn renumbered(headings: Headings, change: Repagination) -> Headings {
+  var after: Headings = Map()
+  for heading, pages in headings { after[heading] = change.applied_to(pages) }
+  after
+}
+
 fn query_dead_ends(headings: Headings, edit pointers: List<Pointer>, edit queries: List<Query>) {
   claim are_queried(headings, old pointers, pointers, old queries, queries)
 

@@ -102,6 +102,7 @@ pub type Step =
   | remove_query(u8)
   | set_pages(u8, List<Mention>)
   | clear_pages(u8)
+  | repaginate(Proofs)
 
 // Makes any index that an editor could. A step that's refused changes nothing.
 pub fn index_after(steps: [Step]) -> Index {
@@ -149,6 +150,7 @@ pub fn take_step(edit index: Index, step: Step) {
     :set_pages(choice, mentions) =>
       index.set_pages(pick(index, choice), mentions.map(mention => mention.locator()))
     :clear_pages(choice) => index.set_pages(pick(index, choice), [])
+    :repaginate(proofs) => if proofs.change() is some(change) { index.repaginate(change) }
   }
 }
 

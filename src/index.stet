@@ -4,6 +4,7 @@ part moving, correcting
 import ./heading { Heading, lying_in_is_transitive }
 import ./locator { Locator }
 import ./pages { Pages, Spot, any_covers, covers }
+import ./repagination { Repagination, TooLarge }
 import ./rough_line { spell_query }
 
 pub type Headings = Map<Heading, Pages>
@@ -33,15 +34,21 @@ pub type Index {
   claim every query in @queries { @headings.has(query.from) }
   claim every pair in @synonyms { is_sound(@headings, pair) }
   // Only these touch a page reference, and each says how.
-  claim every method except [add, move, join, divide, set_pages] {
+  claim every method except [add, move, join, divide, set_pages, repaginate] {
     has_same_pages(old @headings, @headings)
   }
   // Only these touch a cross-reference, and each says how.
-  claim every method except [refer, add_pointer, remove_pointer, remove, move, set_pages] {
-    @pointers == old @pointers
-  }
+  claim every method except [
+    refer,
+    add_pointer,
+    remove_pointer,
+    remove,
+    move,
+    set_pages,
+    repaginate,
+  ] { @pointers == old @pointers }
   // The same goes for queries and synonyms.
-  claim every method except [add_query, remove_query, remove, move, set_pages] {
+  claim every method except [add_query, remove_query, remove, move, set_pages, repaginate] {
     @queries == old @queries
   }
   claim every method except [mark_synonyms, unmark_synonyms, remove, move] {
@@ -55,6 +62,7 @@ pub table Refusal | message: Str {
   in_line         | "A heading can't be linked to itself, or to one above or below it."
   has_pages       | "Its pages would be lost. Merge it into another heading instead."
   not_neighbors   | "Those aren't neighboring pages of this heading."
+  page_too_large  | "A page would be too large to be read back. Roman ones stop at cccxcix."
 }
 
 spec fn has_parents(headings: Headings) -> Bool {

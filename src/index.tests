@@ -145,3 +145,19 @@ test "a cross-reference becomes a query when its target's last page goes, even i
     Query { from: at("rods"), wording: "fish: pike" },
   ]
 }
+
+test "repaginating renumbers every heading, and queries what led to those that it empties" {
+  var index = index_of([("cars", "xi, 4-9"), ("cars: tax", "5, 6n"), ("vans", "12")])
+  index.refer(at("vans"), at("cars"))
+  index.refer(at("vans"), at("cars: tax"))
+  index.repaginate(Repagination.parse("cut 5-6"))
+  expect index.listing() == "cars [xi, 4–7] cars: tax [] vans [10]"
+  expect index.arrows() == ["vans > cars"]
+  expect index.queries == [Query { from: at("vans"), wording: "cars: tax" }]
+}
+
+test "if one page would be too large, none is renumbered" {
+  var index = index_of([("preface", "ix"), ("thanks", "cccxcix")])
+  expect index.repaginate(Repagination.parse("insert 1 before i")) fails :page_too_large
+  expect index.listing() == "preface [ix] thanks [cccxcix]"
+}

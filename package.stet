@@ -10,3 +10,5 @@ limits src/main.stet
   // Pages are corrected only from what the editor types in a dialog.
   only src/edits may use src/index.Index.set_pages
   only src/dialogs may use src/edits.set_pages
+  only src/edits may use src/index.Index.repaginate
+  only src/dialogs may use src/edits.repaginate

@@ -4,6 +4,7 @@ import ./heading { Heading }
 import ./index { Index, Refusal }
 import ./locator { Locator }
 import ./outline { Entry, entries_of }
+import ./repagination { Repagination }
 import ./rough
 import ./typeset { Layout, lines_of }
 import ./words { words_of }
@@ -45,6 +46,8 @@ pub type Dialog =
   | name(NamePurpose)
   | confirm_merge(into: Heading, leaves_pointer: Bool, seeming_page: Text)
   | pages
+  | repaginate
+  | confirm_repagination(change: Repagination, question: Frozen<List<Text>>)
   | divide
   | join
   | remove
@@ -114,6 +117,8 @@ pub fn App.entry(self) -> read Entry? { @draft.entries.get(@selected) }
 
 pub fn App.tell(edit self, text: Str) { @notice = Notice { text } }
 
+pub fn App.tell_unchanged(edit self) { @tell("That changes nothing.") }
+
 pub fn App.warn(edit self, text: Str) { @notice = Notice { text, is_warning: true } }
 
 pub fn App.open(edit self, take dialog: Dialog, typed: Str = "") {
@@ -138,7 +143,7 @@ pub fn App.change(edit self, focus: Heading, apply: fn(edit Index) -> Text fails
 
   var index = copy @draft.index.value
   report = apply(edit index) catch refusal { return @warn(refusal.message) }
-  if index == @draft.index.value { return @tell("That changes nothing.") }
+  if index == @draft.index.value { return @tell_unchanged() }
 
   rough.mend_queries(edit index)
   @past.push(@version())

@@ -5,9 +5,12 @@ import ./app { App, NamePurpose, Notice, PickPurpose }
 import ./edits
 import ./heading { Heading }
 import ./help
+import ./impact { impact_of }
+import ./index { Refusal }
 import ./locator { parse_locators, seeming_page }
 import ./outline { Entry }
 import ./picking
+import ./repagination { Repagination, TooLarge }
 import ./words { tidy_name }
 
 const list_height: ui.Length = :fixed(10)
@@ -20,6 +23,8 @@ pub fn show(edit app: App) {
     :confirm_merge(into, leaves_pointer, word) =>
       confirm_merge(edit app, subject(app).heading, into, leaves_pointer, word)
     :pages => ask_pages(edit app, subject(app).heading)
+    :repaginate => ask_repagination(edit app)
+    :confirm_repagination(change, question) => confirm_repagination(edit app, change, question)
     :divide => tick_pages(edit app, subject(app))
     :join => pick_join(edit app, subject(app))
     :remove => pick_removal(edit app, subject(app))
@@ -155,6 +160,41 @@ fn enter_pages(edit app: App, heading: Heading) {
 
   app.close()
   edits.set_pages(edit app, heading, locators)
+}
+
+fn ask_repagination(edit app: App) {
+  ask(edit app, "repaginate", "What has changed in the proofs?", (edit state) => {
+    ui.text("Give one change, in the old page numbers:")
+    ui.text("  insert 2 before 40\n  cut 40-43\n  move 40-59 before 100")
+    ui.separator()
+    if ui.text_input("change", edit state.typed) { enter_repagination(edit state) }
+  })
+}
+
+fn enter_repagination(edit app: App) {
+  change = Repagination.parse(app.typed) catch problem { return app.warn(problem.message) }
+  impact = impact_of(change, app.draft.entries) catch TooLarge(_) {
+    return app.warn(Refusal.page_too_large.message)
+  }
+
+  if impact is some(found) {
+    app.open(:confirm_repagination(change, Frozen.of(found.lines())))
+  } else {
+    app.close()
+    app.tell_unchanged()
+  }
+}
+
+fn confirm_repagination(edit app: App, change: Repagination, question: Frozen<List<Text>>) {
+  ask(edit app, "impact", "Repaginate the whole index?", (edit state) => {
+    ui.scroll_list("question", question.value.size, row => ui.text(question.value[row]))
+    if ui.is_pressed(:char('y'), help: "repaginate") {
+      state.close()
+      edits.repaginate(edit state, subject(state).heading, change)
+    }
+
+    if ui.is_pressed(:char('n'), help: "don't") { state.close() }
+  })
 }
 
 fn tick_pages(edit app: App, entry: Entry) {

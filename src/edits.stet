@@ -4,6 +4,7 @@ import ./heading { Heading }
 import ./index { Index, Pointer, Query }
 import ./locator { Locator }
 import ./outline { Entry }
+import ./repagination { Repagination }
 
 pub fn promote(edit app: App, heading: Heading) {
   parent = heading.parent() else return app.warn("It's already a main heading.")
@@ -37,6 +38,13 @@ pub fn set_pages(edit app: App, heading: Heading, locators: [Locator]) {
   app.change(heading, (edit index) => {
     index.set_pages(heading, locators)
     "{if locators.is_empty() { "Removed" } else { "Changed" }} the pages of “{heading.label()}”."
+  })
+}
+
+pub fn repaginate(edit app: App, selected: Heading, change: Repagination) {
+  app.change(selected, (edit index) => {
+    index.repaginate(change)
+    "Repaginated."
   })
 }
 

@@ -14,6 +14,7 @@ const keys: List<(Text, Text)> = [
   ("a", "Add a heading that redirects to it"),
   ("=", "Mark another heading as its synonym"),
   ("x", "Remove a link, a query, or a heading with no pages"),
+  ("R", "Repaginate the whole index"),
   ("/", "Find a heading"),
   ("f", "Go to the next flag"),
   ("u  U", "Undo, redo"),

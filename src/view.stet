@@ -37,6 +37,7 @@ fn outline_screen(edit app: App) {
   details(app)
   if app.entry() is some(entry) { heading_keys(edit app, entry) }
   if ui.is_pressed(:char('f'), help: "flag") { app.go_to_next_flag() }
+  if ui.is_pressed(:char('R')) { app.open(:repaginate) }
   if ui.is_pressed(:char('u')) { app.undo() }
   if ui.is_pressed(:char('U')) { app.redo() }
   if ui.is_pressed(:char('v'), help: "view") { app.is_previewing = true }

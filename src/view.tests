@@ -1,8 +1,11 @@
 // A Session runs the view with no terminal.
 import extra/tui { Event }
-import ./helpers { Mention }
+import ./helpers { Mention, Proofs, Step, index_after }
+import ./locator { Locator, Series }
+import ./outline { entries_of }
 import ./pages { Pages }
 import ./picking
+import ./repagination { Repagination }
 import ./rough
 
 const down = "\x1b[B"
@@ -180,7 +183,7 @@ test "? lists the keys, and they all fit on a small screen" {
   expect desk.press("").contains("q quit")
   screen = desk.press("?")
   expect screen.contains("Nest it under") and screen.contains("Quit")
-  expect screen.contains("e     Edit its pages")
+  expect screen.contains("e     Edit its pages") and screen.contains("R     Repaginate")
 }
 
 const busy_index = "a, 1, 2, 3\n b, 3-5\n  c, 9\nb, 4, 6. See also a: b\nc. See b\nd\n e. See nothing\nf. See e; d; g\ng. See f"
@@ -199,7 +202,7 @@ fn Desk.listed_pages(self) -> Set<Int> {
 // What can be pressed now, apart from the keys that are for correcting pages.
 fn Desk.rearranging_events(self) -> List<Event> {
   @session.active_events()
-    .filter(event => @app.dialog is not none or event is not :key(:char('e'), _))
+    .filter(event => @app.dialog is not none or event is not :key(:char('e' | 'R'), _))
 }
 
 test "no other keys lose or invent a page or change what reopens, and undo takes them back" (
@@ -569,4 +572,196 @@ test "after e the heading lists what was typed, and the others what they did" (
   desk.press("e{clear_line}{typed.map(locator => locator.label()).join(separator)}\r")
   expect desk.app.draft.entries.map(entry => (entry.heading, entry.pages)) == expected
   expect desk.reopened().app.draft.entries == desk.app.draft.entries
+}
+
+test "R inserts pages, after listing the names that it won't renumber" {
+  var desk = open("ants, xlv, 38-45, 50n3\nbees, 12, 39-41n\ndogs 44, 39, 40")
+  screen = desk.press("Rinsert 2 before 40\r")
+  expect screen.contains(" 4 references would change") and screen.contains("No heading loses")
+  expect screen.contains("won't be renumbered") and screen.contains("“dogs 44”")
+  desk.press("y")
+  expect desk.finished()
+    == ["ants, xlv, 38–39, 42–47, 52n3", "bees, 12, 39n, 42–43n", "dogs 44, 39, 42"]
+}
+
+test "R says which pages a cut would lose, and only y goes ahead" {
+  var desk = open("ants, 38-45\nbees, 39, 41, 44\ncats, 35-39, 44-47\ndogs, 42-50, 43n")
+  screen = desk.press("Rcut 40-43\r\r")
+  expect screen.contains(" 6 references would change") and screen.count(" loses ") == 3
+  for loss in ["“ants” loses 40–43  ", "“bees” loses 41  ", "“dogs” loses 42–43, 43n  "] {
+    expect screen.contains(loss)
+  }
+
+  desk.press(each("n", escape))
+  expect desk.has_nothing_to_undo()
+  desk.press("Rcut 40-43\ry")
+  expect desk.finished() == ["ants, 38–41", "bees, 39, 40", "cats, 35–39, 40–43", "dogs, 40–46"]
+}
+
+test "what led to a heading that a cut empties is sent on or queried, in one step to undo" {
+  var desk = open("""
+    apiaries. See hives
+    elections\\, 1984, 42
+    hives, 41. See also skeps
+    polls, 3. See also elections, 1984
+    skeps, 50
+    """)
+  before = desk.text()
+  desk.press("Rcut 40-43\ry")
+  reopened = desk.reopened()
+  expect each(desk.finished(), reopened.finished())
+    == ["apiaries. See skeps", "elections, 1984", "hives. See skeps", "polls, 3", "skeps, 46"]
+  expect desk.flagged() == ["elections, 1984 empty", "polls query"]
+  expect reopened.app.draft.flags == desk.app.draft.flags
+
+  desk.press("u")
+  expect desk.text() == before and desk.has_nothing_to_undo()
+}
+
+test "moving a block back doesn't join the pieces that the move made" {
+  var desk = open("ants, 38-65\nbees, 39, 60\ncats, 30-120\ndogs, 59, 99t, 100")
+  desk.press("Rmove 40-59 before 100\ry")
+  expect desk.finished()
+    == ["ants, 38–45, 80–99", "bees, 39, 40", "cats, 30–120", "dogs, 79t, 99, 100"]
+  desk.press("Rmove 80-99 before 40\ry")
+  expect desk.finished()
+    == ["ants, 38–39, 40–59, 60–65", "bees, 39, 60", "cats, 30–120", "dogs, 59, 99t, 100"]
+}
+
+const front_matter = "preface, ix-xii, 9-12\nthanks, cccxcix"
+
+test "R says why it refuses a change, and the line stays open" {
+  (typed, reason) = each(
+    ("insert 1 before i", "too large to be read back"),
+    ("insert {Int.max_value()} before 12", "too large to be read back"),
+    ("insert 0 before 4", "inserts no pages"),
+    ("cut 9-7", "can't be read"),
+    ("cut 12n", "without marks"),
+    ("move 3-9 before 5", "one of its own pages"),
+    ("move ix-x before 5", "can't mix roman"),
+    ("shift 4", "can't be read"),
+  )
+  var desk = open(front_matter)
+  expect desk.press("R{typed}\r").contains(reason) and desk.app.typed == typed
+  desk.press("{clear_line}cut x\ry")
+  expect desk.finished() == ["preface, ix–xi, 9–12", "thanks, cccxcviii"]
+}
+
+test "R asks nothing about a change that alters nothing, and that isn't a step to undo" {
+  var desk = open(each(front_matter, ""))
+  expect desk.press("R{each("cut 500", "move 3-9 before 10")}\r").contains("That changes nothing.")
+  expect desk.app.dialog is none and desk.has_nothing_to_undo()
+}
+
+fn typed_change(change: Repagination) -> Text {
+  series = Series { numbering: change.numbering }
+  match change.shift {
+    :insert(count, before) => "insert {count} before {span(series, before, before)}"
+    :cut(first, last) => "cut {span(series, first, last)}"
+    :move(first, last, before) =>
+      "move {span(series, first, last)} before {span(series, before, before)}"
+  }
+}
+
+fn span(series: Series, first: Int, last: Int) -> Text { Locator { series, first, last }.label() }
+
+test "R asks just if a heading's pages would change, and then renumbers them all" (
+  steps: List<Step>,
+  proofs: Proofs,
+) {
+  change = proofs.change() else return
+  var desk = open(rough.write(entries_of(index_after(steps.first_items(12)))))
+  before = desk.app.draft.index.value.headings
+  expected = Map.of_pairs(before.map((heading, pages) => (heading, change.applied_to(pages))))
+
+  screen = desk.press("R{typed_change(change)}\r")
+  expect screen.contains("would change or go") == (expected != before)
+  expect desk.app.draft.index.value.headings == before
+  desk.press("y")
+  expect desk.app.draft.index.value.headings == expected
+  expect desk.reopened().app.draft.entries == desk.app.draft.entries
+}
+
+const page_down = "\x1b[6~"
+
+// All that's shown as `key` is pressed, until the screen stays the same.
+fn Desk.scrolled_through(edit self, key: Str) -> Text {
+  var screens: List<Text> = [@press("")]
+  loop {
+    screen = @press(key)
+    if screens.last() == screen { return screens.join("\n") }
+    screens.push(screen)
+  }
+}
+
+test "all of a long question can be read before it's answered" {
+  var desk = open(List.filled_by(200, at => "topic {at}, 5").join("\n"))
+  desk.press("Rcut 5\r")
+  seen = desk.scrolled_through(each(down, page_down))
+  for at in 0..200 {
+    expect seen.contains("“topic {at}” loses 5") and seen.contains("│ “topic {at}”  ")
+  }
+
+  expect desk.press("y").contains("Repaginated.") and desk.listed_pages().is_empty()
+}
+
+test "and so can one heading's line that's taller than the screen" {
+  words = List.filled_by(60, at => "w{at}w")
+  pages = List.filled_by(100, at => "{at + 1}n")
+  var desk = open("{words.join(" ")}, {pages.join(", ")}")
+  desk.session.resize((40, 10))
+  desk.press("Rcut 1-100\r")
+  seen = desk.scrolled_through(each(down, page_down))
+  expect words.all(word => seen.contains(word)) and pages.all(page => seen.contains(" {page}"))
+}
+
+// Each page, whichever heading lists it.
+fn Desk.book(self) -> List<Locator> { @all_pages().as_runs() }
+
+test "pages change only at Enter in e, at y in R's question, or by undo and redo" (
+  choices: List<u8>,
+) {
+  keys: List<Text> = [
+    "e",
+    "R",
+    "Rcut 2-4\r",
+    "Rcut 5\r",
+    "Rmove 1-3 before 7\r",
+    "e{clear_line}",
+    ", 8",
+    "\r",
+    "\r",
+    "y",
+    "y",
+    "n",
+    "m",
+    "M",
+    "p",
+    "x",
+    "c",
+    "u",
+    "U",
+    down,
+    escape,
+    escape,
+  ]
+  var desk = open(busy_index)
+  before = desk.text()
+  for choice in choices.first_items(30) {
+    key = keys[choice % keys.size]
+    is_allowed = match desk.app.dialog {
+      some(:pages) => key.ends_with("\r")
+      some(:confirm_repagination(_, _)) => key == "y"
+      some(_) => false
+      none => key is "u" | "U"
+    }
+
+    book = desk.book()
+    desk.press(key)
+    expect is_allowed or desk.book() == book
+    expect desk.reopened().app.draft.entries == desk.app.draft.entries
+  }
+
+  for _ in choices.first_items(30) { desk.app.undo() }
+  expect desk.text() == before
 }

@@ -163,6 +163,8 @@ fn enter_pages(edit app: App, heading: Heading) {
 }
 
 fn ask_repagination(edit app: App) {
+  claim edits.repaginate never called
+
   ask(edit app, "repaginate", "What has changed in the proofs?", (edit state) => {
     ui.text("Give one change, in the old page numbers:")
     ui.text("  insert 2 before 40\n  cut 40-43\n  move 40-59 before 100")
@@ -186,6 +188,10 @@ fn enter_repagination(edit app: App) {
 }
 
 fn confirm_repagination(edit app: App, change: Repagination, question: Frozen<List<Text>>) {
+  claim before edits.repaginate(_, _, made) {
+    made == change and ui.is_pressed(key: :char('y')) returned true
+  }
+
   ask(edit app, "impact", "Repaginate the whole index?", (edit state) => {
     ui.scroll_list("question", question.value.size, row => ui.text(question.value[row]))
     if ui.is_pressed(:char('y'), help: "repaginate") {

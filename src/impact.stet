@@ -2,7 +2,7 @@
 import ./heading { Heading }
 import ./locator { seeming_page }
 import ./outline { Entry }
-import ./pages { Pages }
+import ./pages { Pages, Spot }
 import ./repagination { Repagination }
 
 // `pages` has the old numbers of those that are cut.
@@ -19,6 +19,8 @@ pub data Impact {
 // `entries` is a whole outline. It's none if that would stay as it is, which it may even though
 // references change, if they only trade places.
 pub fn impact_of(change: Repagination, entries: [Entry]) -> Impact? {
+  claim if succeeds and result is some(impact) { are_listed(impact.losses, change, entries) }
+
   var count: Size = 0, alters_index = false
   for entry in entries {
     if change.applied_to(entry.pages) != entry.pages { alters_index = true }
@@ -35,13 +37,39 @@ pub fn impact_of(change: Repagination, entries: [Entry]) -> Impact? {
 }
 
 fn losses_of(change: Repagination, entries: [Entry]) -> List<Loss> {
+  claim are_listed(result, change, entries)
+
   var losses = List<Loss>()
   for entry in entries {
-    pages = Pages.of(entry.pages.locators.filter_map(locator => change.lost_from(locator)))
+    pages = lost_pages(change, entry.pages)
     if not pages.is_empty() { losses.push(Loss { heading: entry.heading, pages }) }
   }
 
   losses
+}
+
+// The losses are just the pages that are cut.
+spec fn are_listed(losses: [Loss], change: Repagination, entries: [Entry]) -> Bool {
+  every heading: Heading, spot: Spot {
+    spot.runs_on
+      or (any loss in losses { loss.heading == heading and loss.pages.has(spot) })
+        == any entry in entries {
+          entry.heading == heading and entry.pages.has(spot) and change.cuts(spot)
+        }
+  }
+}
+
+fn lost_pages(change: Repagination, pages: Pages) -> Pages {
+  claim every spot: Spot {
+    spot.runs_on or result.has(spot) == (pages.has(spot) and change.cuts(spot))
+  }
+
+  var lost = Pages.new()
+  for locator in pages.locators {
+    if change.lost_from(locator) is some(part) { lost.add(part) }
+  }
+
+  lost
 }
 
 // The text of the question, with a line for each heading.

@@ -45,6 +45,10 @@ pub fn Locator.parse(text: Str) -> Locator? {
   Locator { series: Series { mark }, first, last }
 }
 
+pub spec fn is_readable(numbering: Numbering, page: Int) -> Bool {
+  page <= if numbering is :roman { max_roman } else { Int.max_value() }
+}
+
 // It's none if the pages would then be too large to be read back.
 pub fn Locator.shifted(self, step: Int) -> Locator? {
   require step > -@first

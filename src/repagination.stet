@@ -1,6 +1,6 @@
 // A change to the proofs, and what it does to page references.
-import ./locator { Locator, Numbering, is_mixed_range }
-import ./pages { Pages }
+import ./locator { Locator, Numbering, Series, is_mixed_range, is_readable }
+import ./pages { Pages, Spot, any_covers, covers }
 import ./words { tidy_name }
 
 // These are the old page numbers.
@@ -17,6 +17,90 @@ fn is_possible(shift: Shift) -> Bool {
     :insert(count, before) => count >= 1 and before >= 1
     :cut(first, last) => 1 <= first <= last
     :move(first, last, before) => 1 <= first <= last and (1 <= before < first or before > last)
+  }
+}
+
+// The number that an old page has in the new proofs, or 0 if it's cut.
+spec fn new_number(shift: Shift, page: Int) -> Int {
+  match shift {
+    :insert(count, before) => if page < before { page } else { page + count }
+    :cut(first, last) => if page < first {
+      page
+    } else if page <= last {
+      0
+    } else {
+      page - (last - first + 1)
+    }
+    :move(first, last, before) => {
+      size = last - first + 1
+      start = if before < first { before } else { before - size }
+      if first <= page <= last { return start + (page - first) }
+      if last < page < before {
+        page - size
+      } else if before <= page < first {
+        page + size
+      } else {
+        page
+      }
+    }
+  }
+}
+
+// The number that a new page had in the old proofs, or 0 if it's inserted.
+spec fn old_number(shift: Shift, page: Int) -> Int {
+  match shift {
+    :insert(count, before) => if page < before {
+      page
+    } else if page < before + count {
+      0
+    } else {
+      page - count
+    }
+    :cut(first, last) => if page < first { page } else { page + (last - first + 1) }
+    :move(first, last, before) => {
+      size = last - first + 1
+      start = if before < first { before } else { before - size }
+      if start <= page < start + size { return first + (page - start) }
+      if first <= page < start {
+        page + size
+      } else if start < page <= last {
+        page - size
+      } else {
+        page
+      }
+    }
+  }
+}
+
+// Each undoes the other, so no two pages get one number. Only a cut leaves a page without one.
+pub proof fn numbers_correspond(change: Repagination, page: Int, number: Int) {
+  require page >= 1 and number >= 1
+
+  claim (new_number(change.shift, page) == number) == (old_number(change.shift, number) == page)
+  claim (new_number(change.shift, page) < 1)
+    == (change.shift is :cut(first, last) and first <= page <= last)
+}
+
+// True if `spot` is part of what `locator` becomes. A range runs on to the next page just if that
+// comes from the same reference.
+pub spec fn Repagination.carries(self, locator: Locator, spot: Spot) -> Bool {
+  if locator.series.numbering != @numbering { return covers(locator, spot) }
+  spot.series == locator.series
+    and comes_from(@shift, locator, spot.page)
+    and (not spot.runs_on or comes_from(@shift, locator, spot.page + 1))
+}
+
+spec fn comes_from(shift: Shift, locator: Locator, page: Int) -> Bool {
+  locator.first <= old_number(shift, page) <= locator.last
+}
+
+pub spec fn Repagination.cuts(self, spot: Spot) -> Bool {
+  spot.series.numbering == @numbering and new_number(@shift, spot.page) == 0
+}
+
+pub spec fn Repagination.overflows(self, locator: Locator) -> Bool {
+  locator.series.numbering == @numbering and any page: Int {
+    locator.first <= page <= locator.last and not is_readable(@numbering, new_number(@shift, page))
   }
 }
 
@@ -74,6 +158,13 @@ pub data TooLarge {}
 // What a heading lists afterwards. Each reference is renumbered on its own, so neighbors stay
 // apart.
 pub fn Repagination.applied_to(self, pages: Pages) -> Pages {
+  claim fails == any locator in pages.locators { @overflows(locator) }
+  claim if succeeds {
+    every spot: Spot {
+      result.has(spot) == any locator in pages.locators { @carries(locator, spot) }
+    }
+  }
+
   var renumbered = Pages.new()
   for locator in pages.locators { renumbered.add_all(@pieces_of(locator).locators) }
   renumbered
@@ -81,20 +172,62 @@ pub fn Repagination.applied_to(self, pages: Pages) -> Pages {
 
 // What one reference becomes. Those of its pages that are consecutive afterwards stay one range.
 pub fn Repagination.pieces_of(self, locator: Locator) -> Pages {
+  claim fails == @overflows(locator)
+  claim if succeeds {
+    every spot: Spot { result.has(spot) == @carries(locator, spot) }
+  }
+
   if locator.series.numbering != @numbering { return Pages.of([locator]) }
 
+  with_neighbors_joined(@parts_of(locator))
+}
+
+fn Repagination.parts_of(self, locator: Locator) -> List<Locator> {
+  proved require locator.series.numbering == @numbering
+
+  claim fails == @overflows(locator)
+  claim if succeeds {
+    every series: Series, page: Int {
+      has_page(result, series, page)
+        == (series == locator.series and comes_from(@shift, locator, page))
+    }
+  }
+
+  all = stretches(@shift)
   var parts = List<Locator>()
-  for stretch in stretches(@shift) {
+  for at, stretch in all {
+    invariant every series: Series, page: Int {
+      has_page(parts, series, page)
+        == (series == locator.series and any done in all[..at] {
+          done.after < page - done.step <= done.last
+            and locator.first <= page - done.step <= locator.last
+        })
+    }
+
+    invariant every done in all[..at] {
+      every page: Int {
+        if done.after < page <= done.last and locator.first <= page <= locator.last {
+          is_readable(@numbering, page + done.step)
+        }
+      }
+    }
+
     if part_between(locator, stretch.after, stretch.last) is some(part) {
+      prove new_number(@shift, part.last) == part.last + stretch.step
       parts.push(part.shifted(stretch.step) else fail TooLarge {})
     }
   }
 
-  with_neighbors_joined(parts)
+  parts
 }
 
 // The pages of a reference that are cut, by their old numbers.
 pub fn Repagination.lost_from(self, locator: Locator) -> Locator? {
+  claim every spot: Spot {
+    spot.runs_on
+      or (result is some(lost) and covers(lost, spot)) == (covers(locator, spot) and @cuts(spot))
+  }
+
   :cut(first, last) = @shift else return none
   if locator.series.numbering == @numbering { part_between(locator, first - 1, last) } else { none }
 }
@@ -134,14 +267,43 @@ fn part_between(locator: Locator, after: Int, last: Int) -> Locator? {
   Locator { series: locator.series, first: max(locator.first, after + 1), last: end }
 }
 
-// `parts` all come from one reference.
+spec fn has_page(parts: [Locator], series: Series, page: Int) -> Bool {
+  any part in parts { part.series == series and part.first <= page <= part.last }
+}
+
 fn with_neighbors_joined(parts: [Locator]) -> Pages {
+  claim every spot: Spot {
+    result.has(spot)
+      == (has_page(parts, spot.series, spot.page)
+        and (not spot.runs_on or has_page(parts, spot.series, spot.page + 1)))
+  }
+
   var joined = Pages.of(parts)
-  for earlier in parts {
-    for later in parts {
-      if earlier.last == later.first - 1 { joined.add(Locator { ..earlier, last: later.last }) }
+  for at, earlier in parts {
+    invariant every spot: Spot {
+      joined.has(spot) == (any_covers(parts, spot) or is_seam(parts[..at], parts, spot))
+    }
+
+    for next, later in parts {
+      invariant every spot: Spot {
+        joined.has(spot)
+          == (any_covers(parts, spot)
+            or is_seam(parts[..at], parts, spot)
+            or is_seam([earlier], parts[..next], spot))
+      }
+
+      if earlier.series == later.series and earlier.last == later.first - 1 {
+        joined.add(Locator { ..earlier, last: later.last })
+      }
     }
   }
 
   joined
+}
+
+// The spot runs on from the end of one of `earlier` to the start of one of `later`.
+spec fn is_seam(earlier: [Locator], later: [Locator], spot: Spot) -> Bool {
+  spot.runs_on
+    and (any part in earlier { part.series == spot.series and part.last == spot.page })
+    and any part in later { part.series == spot.series and part.first == spot.page + 1 }
 }

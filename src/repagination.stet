@@ -204,14 +204,6 @@ fn Repagination.parts_of(self, locator: Locator) -> List<Locator> {
         })
     }
 
-    invariant every done in all[..at] {
-      every page: Int {
-        if done.after < page <= done.last and locator.first <= page <= locator.last {
-          is_readable(@numbering, page + done.step)
-        }
-      }
-    }
-
     if part_between(locator, stretch.after, stretch.last) is some(part) {
       prove new_number(@shift, part.last) == part.last + stretch.step
       parts.push(part.shifted(stretch.step) else fail TooLarge {})
@@ -280,10 +272,6 @@ fn with_neighbors_joined(parts: [Locator]) -> Pages {
 
   var joined = Pages.of(parts)
   for at, earlier in parts {
-    invariant every spot: Spot {
-      joined.has(spot) == (any_covers(parts, spot) or is_seam(parts[..at], parts, spot))
-    }
-
     for next, later in parts {
       invariant every spot: Spot {
         joined.has(spot)

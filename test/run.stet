@@ -28,6 +28,26 @@ fn large_index() -> Text {
   text
 }
 
+// "causes" is selected. The cut empties most of the first thousand topics.
+fn correct_pages(terminal: net.Conn, edit screen: tui.Pane) {
+  terminal.add("e, 1999-2001\r".bytes)
+  wait_for(terminal, edit screen, "Changed the pages of “causes”.")
+  terminal.add("Rcut 1-1000\r".bytes)
+  wait_for(terminal, edit screen, "“causes” loses 11, 12")
+  terminal.add("\x1b[F".bytes)
+  wait_for(terminal, edit screen, "“topic {topic_count}”")
+  terminal.add("y".bytes)
+  wait_for(terminal, edit screen, "Repaginated.")
+  terminal.add("s".bytes)
+  wait_for(terminal, edit screen, "Saved.")
+
+  saved = io.read_text("index.txt")
+  if not saved.starts_with("causes, 999–1001\ntopic 2\n  see causes\n")
+      or not saved.contains("\ntopic 3000, 2000–2001\n") {
+    panic("the corrections weren't saved")
+  }
+}
+
 fn main() {
   program = settings.program("PROGRAM") else panic("PROGRAM isn't set")
   options = exec.Start {
@@ -52,13 +72,15 @@ fn main() {
   wait_for(terminal, edit screen, "Moved to “causes”.")
   terminal.add("svtw".bytes)
   wait_for(terminal, edit screen, "Wrote")
+  saved = io.read_text("index.txt")
+  terminal.add("v".bytes)
+  correct_pages(terminal, edit screen)
   terminal.add("q".bytes)
 
   // Read to the end, since it can't end while the terminal's buffer is full.
   while tasks.limit_waits(10s, () => terminal.next()) is not none {}
   if not exec.wait_for_end(child) is :exited(0) { panic("it didn't end cleanly") }
 
-  saved = io.read_text("index.txt")
   if not saved.starts_with(
     "causes, 11, 12\ntopic 2, 1–3\n  see also causes\n  see also topic 3\n  “effects”, 21, 22\n"
   ) {

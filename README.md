@@ -3,7 +3,7 @@
 A full-screen outliner for a book's index. Nest, promote and merge headings, and it combines their
 pages and repairs the cross-references. It flags long strings of page numbers, lone subheadings and
 synonyms that list different pages, and writes the finished index in indented or paragraph style,
-with a count of its lines.
+with a count of its lines. When the proofs change, it corrects the pages.
 
 ## Running it
 
@@ -21,6 +21,8 @@ the original. The second gets the finished index. Without options, that's indent
 | `p`, `r` | Promote one level, rename |
 | `d` | Divide: move some pages into a subheading |
 | `j` | Join neighboring pages, such as 14, 15, 16, into a range |
+| `e` | Edit this heading's pages |
+| `R` | Repaginate the whole index |
 | `c`, `a` | Add a cross-reference from this heading, or a heading that redirects to it |
 | `=` | Mark a synonym |
 | `x` | Remove a cross-reference, a synonym, a query or a heading with no pages |
@@ -31,6 +33,29 @@ the original. The second gets the finished index. Without options, that's indent
 In `dogs 4, 7` and `dogs, p. 4, 7`, the 4 is part of the name, as in "Apollo 13". So `m` and `M` ask
 before they merge a heading whose name seems to end in a page: its last word has a digit, or is a
 roman page once the punctuation round it is ignored. `y` merges, and `n` or Escape changes nothing.
+
+## Correcting pages
+`e` opens a line with the heading's own pages, and Enter replaces them with what's typed there, such
+as `xi, 3-4, 12n3`. Typing a range joins it, and an empty line removes them all.
+
+`R` takes one change, in the old page numbers. Roman numerals change only the front matter, and
+arabic ones only the rest.
+
+| Change | What it does |
+|-|-|
+| `insert 2 before 40` | Page 40 and all later ones go up by 2 |
+| `cut 40-43`, `cut 40` | Those pages are gone, and later ones close up |
+| `move 40-59 before 100`, `move 40 before 7` | The block goes just before that page, and the pages that it passes close up |
+
+A marked page goes with its page. Each range is renumbered on its own, so it may shrink or fall into
+pieces, and separate references stay separate. Names and queries are never renumbered.
+
+`R` asks first. It counts the references that would change or go, and lists the pages that would be
+lost and the names that seem to end in a page. The arrows, Page Up, Page Down, Home and End scroll
+the question. `y` goes ahead, and `n` or Escape changes nothing.
+
+If either command leaves a heading with no pages, the heading stays, and the cross-references to it
+become queries. They're mended at once if it redirects somewhere useful, or when it has pages again.
 
 ## The rough index
 It's UTF-8 text with a heading on each line, and subheadings indented.
@@ -80,13 +105,21 @@ to the index, is only tested.
 
 Pages
 - Nesting, promoting, merging or renaming takes each page to its heading's new place, and adds none.
-  Dividing moves just the chosen pages into the subheading. No other edit changes which pages a
-  heading lists, and the build lets only the file's reader add one.
+  Dividing moves just the chosen pages into the subheading.
+- Editing a heading's pages leaves it with exactly those that were given, and every other heading
+  with those that it had. Reading the typed line is only tested.
+- After a repagination, each heading lists exactly the new numbers of the pages that it listed, less
+  those that are cut, with their marks. Two neighboring pages are in one range just if they were in
+  one before. It's refused, and changes nothing, just if a page would be too large. Reading the typed
+  change is only tested.
+- No other edit changes which pages a heading lists. The build lets only the file's reader add a
+  page, and only the dialogs edit or repaginate them.
 - A heading's pages are in the book's order, with the front matter first, and none is listed twice.
   A note or a figure is listed apart from its page, and so are two spellings of one mark. A page's
   notes are in order of their numbers, though reading those is only tested.
-- Combining pages never makes a range of neighbors, and never breaks one up. Only a join makes one,
-  from unmarked pages that the heading already lists. Which joins are offered is only tested.
+- Combining pages never makes a range of neighbors, and never breaks one up. Unless it's typed, only
+  a join makes one, from unmarked pages that the heading already lists. Which joins are offered is
+  only tested.
 
 Cross-references
 - Every cross-reference leads to a heading that exists and has pages, its own or a subheading's. So
@@ -95,6 +128,9 @@ Cross-references
   It's dropped only if its two ends become one heading, or one ends up under the other.
 - A heading that a move leaves with no pages gets a "See" to where they went, unless that's above it.
   The move itself makes no other cross-reference. The "See" that `N` and `M` add is only tested.
+- Editing pages and repaginating keep every heading, synonym and query. A cross-reference stays if it
+  still leads to pages, and otherwise becomes a query, and nothing else is added. That the query's
+  wording finds its heading again is only tested.
 - Adding or removing a cross-reference leaves the others alone, and removing a heading takes only
   those from it and its subheadings. Apart from mending queries, no other edit touches one.
 
@@ -118,6 +154,9 @@ The screen
   index on their lists.
 - If a name seems to end in a page, picking where to merge it makes no move, and the question makes
   one only after `y`. Which names seem to is only tested.
+- Entering a change doesn't repaginate, and the question does so only after `y`. The losses that are
+  worked out for it are exactly the pages that are cut. Its count, its list of names, how it's shown,
+  and whether there's anything to ask are only tested.
 
 ## What's only tested
 Reading and saving files, apart from that one rule about queries, the order of headings, the flags,
@@ -134,7 +173,9 @@ check that:
 - the reader and the mender follow chains of redirects as a plain model does
 - saving and reopening after any edit changes neither the flags nor the finished index
 - both styles print what a plain model does, at any width
-- no keys lose or invent a page, or make a range outside the join dialog
+- no keys but `e` and `R` lose or invent a page, or make a range outside the join dialog
+- `e` gives a heading the pages that were typed, and `R` puts references where a plain model does
+- a query for an emptied heading reopens, and finds just that heading, whatever its name
 - a merge asks about a name that ends in any kind of page, and only a yes, a rename or a removal does
   away with such a name
 

@@ -1,11 +1,9 @@
 # Notes
 
 ## Open questions
-- **Should `R` count a reference that only trades places with another?** It does. With `bees, 3, 4`,
-  `move 3 before 5` counts two, though "bees" reads the same afterwards. If every heading would read
-  the same, nothing is asked.
-- **Should `R` warn about a query that has a page in it?** It doesn't, since only names are to be
-  listed. So the 7 of `See cats, 7 passim` stays 7, and that query is flagged as before.
+- **How should `--ranges short` spell a range that runs into another hundred?** It stays in full, as
+  in 198–203 and 1496–1504, in both files. The ticket asks for two digits, but that would break
+  rule 6: a saved `198–03` wouldn't open, and 100–205 as `100–05` would lose a hundred pages.
 
 ## Rules that always hold
 1. Rearranging never loses a page reference: each page goes where its heading goes.
@@ -26,6 +24,8 @@
 13. After `e`, that heading lists exactly what I typed, and every other heading's pages are as they
     were.
 14. No other command adds, drops or renumbers a page.
+15. Without `--ranges short`, every range is shown, saved and written in full.
+16. `--ranges` never changes a heading's name, the order of the headings, or the flags.
 
 ## Other rules
 Pages
@@ -34,7 +34,8 @@ Pages
   and is never joined to a neighbor. Numbered notes come last on their page, in order.
 - Marks are kept as they're typed, so 12n3 and 12n.3 are both listed, as are 12f and 12fig.
 - Lower-case roman numerals up to cccxcix are pages. Larger ones are taken for words, such as "mix".
-- Ranges are printed in full, with an en dash.
+- Ranges have an en dash. With `--ranges short`, an arabic one that starts at 100 or later, and ends
+  in the same hundred, ends in two digits in the finished index and the working file.
 - A number after a single space is part of the name, as in "Apollo 13". A thin, em or no-break
   space counts as a plain one, and so does a control character.
 - Invisible characters, such as zero-width spaces, are dropped, unless they follow a letter or a
@@ -59,7 +60,10 @@ Correcting pages
 - In `R`, the words are in lower case, and the count of inserted pages is arabic even in the front
   matter, as in `insert 2 before x`.
 - A range that comes out the same, as 30–120 does if pages move within it, isn't counted as changed.
-- The question lists every name that seems to end in a page, whichever pages the change touches.
+- References that only trade places are counted: with `bees, 3, 4`, `move 3 before 5` counts two. If
+  every heading would read the same, nothing is asked.
+- The question lists every name that seems to end in a page, whichever pages the change touches. It
+  lists no queries, so the 7 of `See cats, 7 passim` stays 7 without a warning.
 - The largest arabic page is 9223372036854775807.
 
 Headings
@@ -117,4 +121,4 @@ Files
 - `s` won't replace a file that something else has changed since it was opened or saved. `S` will.
 - After a save fails, the work counts as unsaved until one succeeds, even if it's all undone.
 - Ctrl-C asks about unsaved work, as `q` does. A signal or a closed terminal saves it, or prints it
-  if that fails.
+  if that fails. Either way, its ranges are spelled as `s` would spell them.

@@ -113,10 +113,21 @@ fn with_plain_dashes(text: Str) -> Text {
   text.replace("–", "-").replace("—", "-").replace("--", "-")
 }
 
-pub fn Locator.label(self) -> Text {
+// How a range is spelled: 123–125, or 123–25 in the house style.
+pub type Ranges = full | short
+
+pub fn Locator.label(self, ranges: Ranges = :full) -> Text {
   first = @series.numbering.label(@first)
   if @first == @last { return "{first}{@series.mark}" }
-  "{first}–{@series.numbering.label(@last)}{@series.mark}"
+  last = @short_end(ranges).map(end => end.zero_pad(2)) else @series.numbering.label(@last)
+  "{first}–{last}{@series.mark}"
+}
+
+// The last two digits of the last page, if they're to stand for it. A reader takes the others from
+// the first page, so 100–205 has to stay in full.
+fn Locator.short_end(self, ranges: Ranges) -> Int? {
+  if ranges is :full or @series.numbering is :roman or @first < 100 { return none }
+  if @first / 100 == @last / 100 { @last % 100 } else { none }
 }
 
 fn Numbering.label(self, page: Int) -> Text {

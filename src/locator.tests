@@ -40,3 +40,57 @@ test "every range reads back the same" (numbering: Numbering, start: u8, length:
 test "so does every kind of page" (mention: Mention) {
   expect Locator.parse(mention.locator().label()) == mention.locator()
 }
+
+fn shortened(text: Str) -> Text? { Locator.parse(text).map(locator => locator.label(:short)) }
+
+test "a short range ends in two digits, and then its mark" {
+  expect shortened("123-125") == "123–25" and shortened("207-9") == "207–09"
+  expect shortened("100-101") == "100–01" and shortened("100-199") == "100–99"
+  expect shortened("1234-1238") == "1234–38"
+  expect shortened("139-141n") == "139–41n" and shortened("101-102n.3") == "101–02n.3"
+  expect shortened("9223372036854775800-9223372036854775807") == "9223372036854775800–07"
+}
+
+test "single pages, roman ranges and ranges that start below 100 aren't shortened" {
+  text = each("140", "150n3", "cxi–cxv", "3–7", "71–72", "96–117", "99–100")
+  expect shortened(text) == text
+}
+
+test "nor is a range that runs into another hundred" {
+  text = each("198–203", "199–200", "100–205", "100–200", "998–1002", "123–1125", "1496–1504n")
+  expect shortened(text) == text
+}
+
+// The house style, worked out from the digits as they're written.
+fn in_house_style(first: Str, last: Str) -> Text {
+  if first == last { return first }
+  if first.size < 3 or first[..first.size - 2] != last[..last.size - 2] { return "{first}–{last}" }
+  "{first}–{last.last_bytes(2)}"
+}
+
+test "every range near a hundred or a thousand is in the house style, and reads back the same" {
+  start = each(1, 890, 9890, Int.max_value() - 320)
+  for first in start..=start + 320 {
+    for last in first..=start + 320 {
+      locator = Locator { first, last }
+      label = locator.label(:short)
+      expect label == in_house_style("{first}", "{last}") and Locator.parse(label) == locator
+    }
+  }
+}
+
+test "any short range reads back the same, with any mark" (
+  mention: Mention,
+  start: u32,
+  length: u16,
+) {
+  series = mention.locator().series
+  first = Int(start) + 1
+  locator = if series.numbering is :roman {
+    mention.locator()
+  } else {
+    Locator { series, first, last: first + length }
+  }
+
+  expect Locator.parse(locator.label(:short)) == locator
+}

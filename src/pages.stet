@@ -1,5 +1,5 @@
 // The page references of one heading.
-import ./locator { Locator, Series }
+import ./locator { Locator, Ranges, Series }
 
 // What a locator tells a reader, in the smallest pieces: that a page is worth turning to, or, with
 // `runs_on`, that one discussion runs from that page to the next. So "12, 13" has two spots and
@@ -152,7 +152,9 @@ pub spec fn Pages.has_each_page(self, run: Locator) -> Bool {
   }
 }
 
-pub fn Pages.label(self) -> Text { @locators.map(locator => locator.label()).join(", ") }
+pub fn Pages.label(self, ranges: Ranges = :full) -> Text {
+  @locators.map(locator => locator.label(ranges)).join(", ")
+}
 
 fn share_a_page(a: Locator, b: Locator) -> Bool {
   a.series == b.series and a.first <= b.last and b.first <= a.last

@@ -8,6 +8,7 @@ import system
 import terminal
 import extra/term_ui as ui
 import ./app { App, Request }
+import ./locator { Ranges }
 import ./rough
 import ./storage { ChangedElsewhere, IndexFile }
 import ./typeset { Layout, Style, Width }
@@ -19,9 +20,12 @@ data Options {
   finished: cli.File,
   style: Style = :indented,  // how subheadings are printed
   width: Width = 40,         // the characters that fit on a printed line
+  ranges: Ranges = :full,    // whether the files have 123–125 or 123–25
 }
 
-Options is cli.Cli { index as "INDEX", finished as "FINISHED", style as "--style" }
+Options is cli.Cli {
+  index as "INDEX", finished as "FINISHED", style as "--style", ranges as "--ranges"
+}
 
 // How long the program has to finish after a signal such as SIGTERM.
 const time_to_stop = 5s
@@ -109,7 +113,11 @@ fn main() -> u8 {
   index = rough.read(file.known.value) catch e { return report_mistakes(e.mistakes) }
 
   var state = State {
-    app: App.new(index, Layout { style: options.style, width: options.width }),
+    app: App.new(index, Layout {
+      style: options.style,
+      width: options.width,
+      ranges: options.ranges,
+    }),
     file,
   }
 

@@ -146,3 +146,79 @@ test "the finished index can't replace the working file" {
   Stdin.after(1s, "q")
   expect main() == 2
 }
+
+// Opens `text` with these options, and types keys that have to end the program.
+fn run_with(options: Str, text: Str, keys: Str) {
+  run_as_written()
+  Env.arguments = "index.txt finished.txt {options}".words().map(word => Text(word))
+  Fs.files["index.txt"] = copy text.bytes
+  Stdin.after(1s, keys)
+  expect main() == 0
+}
+
+// Without the blank lines and the closing note.
+fn finished_lines() -> List<Text> {
+  file_text("finished.txt")
+    .lines()
+    .filter(line => not (line.is_empty() or line.starts_with("[")))
+    .map(line => Text(line))
+}
+
+const short = "--ranges short --width 70"
+
+test "ranges are short only with --ranges short" {
+  (option, expected) = each(
+    ("--ranges short", "bees, 3–7, 71–72, 96–117, 123–25, 140\n  wax, 212–18"),
+    ("--ranges full", "bees, 3–7, 71–72, 96–117, 123–125, 140\n  wax, 212–218"),
+    ("", "bees, 3–7, 71–72, 96–117, 123–125, 140\n  wax, 212–218"),
+  )
+  run_with("{option} --width 70", "bees, 3-7, 71-72, 96-117, 123-125, 140\n  wax, 212-18", "vwq")
+  expect finished_lines().join("\n") == expected
+}
+
+test "opening with short ranges isn't unsaved work, so q doesn't ask" {
+  text = "ants, 100-104, 207-9, 310-399, 1234-1238"
+  run_with(short, text, "vwq")
+  expect finished_lines() == ["ants, 100–04, 207–09, 310–99, 1234–38"]
+  expect file_text("index.txt") == text
+}
+
+const emperors = """
+  emperors. See Hadrian (117–138)
+  Hadrian (117–138), cxi-cxv, 139-141n, 150n3, 160-162t
+  """
+
+test "names, roman ranges and single pages aren't shortened" {
+  run_with(short, emperors, "vwq")
+  expect finished_lines()
+    == ["emperors. See Hadrian (117–138)", "Hadrian (117–138), cxi–cxv, 139–41n, 150n3, 160–62t"]
+}
+
+test "lines are broken and counted with the short ranges in them" {
+  (ranges, lines, count) = each(
+    ("short", "honey, 108–15, 123–25", "1 line"),
+    ("full", "honey, 108–115,\n    123–125", "2 lines"),
+  )
+  Stdin.after(2s, "q")
+  run_with("--ranges {ranges} --width 21", "honey, 108-115, 123-125", "vw")
+  summary = "{count} of 21 characters, indented style"
+  expect file_text("finished.txt") == "{lines}\n\n[{summary}]\n" and Stdout.out.contains(summary)
+}
+
+test "ranges stay short when the style or the width is changed" {
+  hives = "hives, 124-129\n  frames, 130-132\n    wiring of, 131-132\n  skeps, 4"
+  run_with(short, hives, "vt{each("", "+", "-")}wq")
+  expect finished_lines() == ["hives, 124–29: frames, 130–32 (wiring of, 131–32); skeps, 4"]
+}
+
+test "and after a repagination" {
+  run_with(short, "queens, 130-36", "Rinsert 2 before 133\ryvwqn")
+  expect finished_lines() == ["queens, 130–32, 135–38"]
+}
+
+test "any other --ranges is refused" {
+  Env.arguments = ["index.txt", "finished.txt", "--ranges", each("tiny", "", "Short")]
+  Stdin.after(1s, "q")
+  expect main() == 2 and Stdout.out.is_empty()
+  expect Log.lines.any(line => line.contains("full") and line.contains("short"))
+}

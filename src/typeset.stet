@@ -1,5 +1,6 @@
 // Sets the finished index in a column of a given width.
 import unicode
+import ./locator { Ranges }
 import ./outline { Entry, initial }
 
 pub table Style | title: Str {
@@ -10,7 +11,7 @@ pub table Style | title: Str {
 // The characters that fit on a line.
 pub type Width = Int where it >= 1
 
-pub data Layout { style: Style, width: Width }
+pub data Layout { style: Style, width: Width, ranges: Ranges = :full }
 
 // `entries` is a whole outline. A blank line comes between one letter and the next.
 pub fn lines_of(entries: [Entry], layout: Layout) -> List<Text> {
@@ -19,8 +20,8 @@ pub fn lines_of(entries: [Entry], layout: Layout) -> List<Text> {
     if not lines.is_empty() { lines.push("") }
     for family in letter.chunks_by(entry => entry.heading.names[0]) {
       lines.append(match layout.style {
-        :indented => indented(family, layout.width)
-        :paragraph => wrapped(paragraph(family), 0, indent_step, layout.width)
+        :indented => indented(family, layout.width, layout.ranges)
+        :paragraph => wrapped(paragraph(family, layout.ranges), 0, indent_step, layout.width)
       })
     }
   }
@@ -42,15 +43,15 @@ const indent_step = 2
 
 // `family` is a main heading and its subheadings. A line that runs over is indented past all of
 // them, so that it can't be taken for one.
-fn indented(family: [Entry], width: Width) -> List<Text> {
+fn indented(family: [Entry], width: Width, ranges: Ranges) -> List<Text> {
   deepest = family.map(entry => entry.heading.depth()).max() else panic("a family has a heading")
   runover = indent_step * (max(deepest, 1) + 1)
   family.flat_map(entry => {
     depth = entry.heading.depth()
     text = if depth == 0 {
-      with_closing_pointers(name_and_pages(entry), entry)
+      with_closing_pointers(name_and_pages(entry, ranges), entry)
     } else {
-      subentry(entry)
+      subentry(entry, ranges)
     }
 
     wrapped(text, indent_step * depth, runover, width)
@@ -58,8 +59,8 @@ fn indented(family: [Entry], width: Width) -> List<Text> {
 }
 
 // As in "dogs, 1: breeds, 2 (hounds, 3; pugs, 4); food, 5. See also wolves".
-fn paragraph(family: [Entry]) -> Text {
-  var text = name_and_pages(family[0]), depth = 0
+fn paragraph(family: [Entry], ranges: Ranges) -> Text {
+  var text = name_and_pages(family[0], ranges), depth = 0
   for entry in family[1..] {
     next_depth = entry.heading.depth()
     if next_depth > depth {
@@ -68,7 +69,7 @@ fn paragraph(family: [Entry]) -> Text {
       text.add("{")".repeat(depth - next_depth)}; ")
     }
 
-    text.add(subentry(entry))
+    text.add(subentry(entry, ranges))
     depth = next_depth
   }
 
@@ -76,17 +77,17 @@ fn paragraph(family: [Entry]) -> Text {
   with_closing_pointers(text, family[0])
 }
 
-fn name_and_pages(entry: Entry) -> Text {
+fn name_and_pages(entry: Entry, ranges: Ranges) -> Text {
   if entry.pages.is_empty() {
     entry.heading.name()
   } else {
-    "{entry.heading.name()}, {entry.pages.label()}"
+    "{entry.heading.name()}, {entry.pages.label(ranges)}"
   }
 }
 
-fn subentry(entry: Entry) -> Text {
-  if entry.targets.is_empty() { return name_and_pages(entry) }
-  "{name_and_pages(entry)} ({entry.pointer_words()} {targets_label(entry)})"
+fn subentry(entry: Entry, ranges: Ranges) -> Text {
+  if entry.targets.is_empty() { return name_and_pages(entry, ranges) }
+  "{name_and_pages(entry, ranges)} ({entry.pointer_words()} {targets_label(entry)})"
 }
 
 fn with_closing_pointers(text: Str, entry: Entry) -> Text {

@@ -69,6 +69,15 @@ test "an empty index takes no lines" {
     == "\n[0 lines of 40 characters, indented style]\n"
 }
 
+test "short ranges are printed at every level, in both styles" {
+  entries =
+    entries_of(rough.read("a, 101-102\n b, 203-204. See also d\n  c, 305-306, 398-402\nd, 7"))
+  expect lines_of(entries, Layout { style: :indented, width: 70, ranges: :short })
+    == ["a, 101–02", "  b, 203–04 (see also d)", "    c, 305–06, 398–402", "", "d, 7"]
+  expect lines_of(entries, Layout { style: :paragraph, width: 70, ranges: :short })
+    == ["a, 101–02: b, 203–04 (see also d) (c, 305–06, 398–402)", "", "d, 7"]
+}
+
 const punctuation = ascii_set(" ,.:;()")
 
 fn bare_words(text: Str) -> List<Text> {
@@ -80,14 +89,15 @@ fn bare_words(text: Str) -> List<Text> {
 test "every name, page and cross-reference is printed once, within the column" (
   steps: List<Step>,
   style: Style,
+  ranges: Ranges,
   extra: u8,
 ) {
   index = index_after(steps)
-  layout = Layout { style, width: 1 + extra % 60 }
+  layout = Layout { style, width: 1 + extra % 60, ranges }
   lines = lines_of(entries_of(index), layout)
   expect lines.all(line => unicode.display_width(line) <= layout.width or line.words().count() == 1)
 
-  listed = index.headings.map((heading, pages) => "{heading.name()} {pages.label()}")
+  listed = index.headings.map((heading, pages) => "{heading.name()} {pages.label(ranges)}")
   targets = index.pointers.map(pointer => pointer.to.label())
   expected = bare_words((listed + targets).join(" ")).filter(word => word is not "see" | "also")
   printed = bare_words(lines.join(" ")).filter(word => word is not "see" | "also")
@@ -98,14 +108,14 @@ test "every name, page and cross-reference is printed once, within the column" (
 }
 
 // A plain model of the two styles, with no wrapping. It takes only the order from the outline.
-data Model { index: Index, order: List<Heading>, style: Style }
+data Model { index: Index, order: List<Heading>, style: Style, ranges: Ranges }
 
 fn Model.under(self, parent: Heading?) -> List<Heading> {
   @order.filter(heading => heading.parent() == parent)
 }
 
 fn Model.entry(self, heading: Heading) -> Text {
-  pages = @index.headings[heading].locators.map(locator => ", {locator.label()}").join("")
+  pages = @index.headings[heading].locators.map(locator => ", {locator.label(@ranges)}").join("")
   targets = @order.filter(to => @index.pointers.has(Pointer { from: heading, to }))
   labels = targets.map(target => target.names.join(": ")).join("; ")
   also = if @index.has_pages(heading) { " also" } else { "" }
@@ -131,16 +141,17 @@ fn Model.entry(self, heading: Heading) -> Text {
 test "each heading is printed with its own pages and cross-references, at any width" (
   steps: List<Step>,
   style: Style,
+  ranges: Ranges,
   extra: u8,
 ) {
   index = index_after(steps)
   entries = entries_of(index)
-  model = Model { index, order: entries.map(entry => entry.heading), style }
+  model = Model { index, order: entries.map(entry => entry.heading), style, ranges }
   expected = model.under(none).map(heading => model.entry(heading)).join("\n")
 
-  unwrapped = lines_of(entries, Layout { style, width: Int.max_value() })
+  unwrapped = lines_of(entries, Layout { style, width: Int.max_value(), ranges })
   expect unwrapped.filter(line => not line.is_empty()).join("\n") == expected
 
-  narrow = lines_of(entries, Layout { style, width: 1 + extra % 60 }).join("\n")
+  narrow = lines_of(entries, Layout { style, width: 1 + extra % 60, ranges }).join("\n")
   expect narrow.words().list() == expected.words().list()
 }

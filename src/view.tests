@@ -1,7 +1,7 @@
 // A Session runs the view with no terminal.
 import extra/tui { Event }
 import ./helpers { Mention, Proofs, Step, index_after }
-import ./locator { Locator, Series }
+import ./locator { Locator, Ranges, Series }
 import ./outline { entries_of }
 import ./pages { Pages }
 import ./picking
@@ -14,9 +14,9 @@ const clear_line = "\x15"
 
 type Desk { app: App, session: ui.Session }
 
-fn open(text: Str) -> Desk {
+fn open(text: Str, ranges: Ranges = :full) -> Desk {
   Desk {
-    app: App.new(rough.read(text), Layout { style: :indented, width: 40 }),
+    app: App.new(rough.read(text), Layout { style: :indented, width: 40, ranges }),
     session: ui.Session.new((80, 24)),
   }
 }
@@ -764,4 +764,51 @@ test "pages change only at Enter in e, at y in R's question, or by undo and redo
 
   for _ in choices.first_items(30) { desk.app.undo() }
   expect desk.text() == before
+}
+
+test "the view has short ranges, and the outline, its details, dialogs and messages don't" {
+  var desk = open("comb, 128-131, 135, 136", :short)
+  expect desk.press("").contains("Could be joined (j)  135–136")
+  expect desk.press("j").contains("135–136  in place of  135, 136")
+  screen = desk.press("\r")
+  expect screen.contains("Joined as 135–136.") and screen.contains("comb  128–131, 135–136")
+  expect screen.contains("Pages  128–131, 135–136")
+  expect desk.press("e").contains("128–131, 135–136") and desk.app.typed == "128–131, 135–136"
+  desk.press(escape)
+  expect desk.press("v").contains("comb, 128–31, 135–36")
+}
+
+test "whatever keys are pressed, short ranges change nothing but the view and its count of lines" (
+  picks: List<u8>,
+) {
+  text = "comb, 128-131, 135, 136, 198-203\n  wax, 140-142n\nhoney, 101-104. See comb; 117-138"
+  keys: List<Text> = [
+    down,
+    escape,
+    "\r",
+    " ",
+    "y",
+    "n",
+    "m",
+    "p",
+    "d",
+    "j",
+    "e",
+    "x",
+    "f",
+    "=",
+    "u",
+    "U",
+    "Rcut 129-130\r",
+  ]
+
+  // The count of lines is in the first row.
+  var full = open(text, :full), short = open(text, :short)
+  for pick in picks.first_items(20) {
+    key = keys[pick % keys.size]
+    expect short.press(key).cut('\n').1 == full.press(key).cut('\n').1
+    expect short.app.draft.entries == full.app.draft.entries
+    expect short.app.draft.flags == full.app.draft.flags
+    expect short.app.has_unsaved_changes == full.app.has_unsaved_changes
+  }
 }

@@ -86,7 +86,7 @@ fn run_on_screen(edit state: State, finished: Path) -> ui.Ending {
 fn rescue(edit state: State) {
   if not state.app.has_unsaved_changes { return }
   state.file.save(edit state.app) catch _ {
-    Console.print(rough.write(state.app.draft.entries))
+    Console.print(rough.write(state.app.draft.entries, state.app.layout.ranges))
     Log.line("bookindex: the index couldn't be saved, so it's printed above")
   }
 }

@@ -222,3 +222,44 @@ test "any other --ranges is refused" {
   expect main() == 2 and Stdout.out.is_empty()
   expect Log.lines.any(line => line.contains("full") and line.contains("short"))
 }
+
+const comb = "comb, 128-131, 135, 136"
+const join = "j\r"
+
+test "the working file is saved in the ranges that were asked for" {
+  (option, expected) = each(
+    (short, "comb, 128–31, 135–36\n"),
+    ("--ranges full", "comb, 128–131, 135–136\n"),
+    ("", "comb, 128–131, 135–136\n"),
+  )
+  run_with(option, comb, "{join}{each("sq", "Sq", "qy", "ssq")}")
+  expect file_text("index.txt") == expected
+}
+
+test "the choice isn't stored in the file" {
+  run_with(short, comb, "{join}sq")
+  run_with("", file_text("index.txt"), "vwq")
+  expect finished_lines() == ["comb, 128–131, 135–136"]
+}
+
+test "a range that runs into another hundred keeps all its pages in both files" {
+  run_with(short, "ants, 100-205, 298-303, 310-312, 998-1002", "svwq")
+  expect file_text("index.txt") == "ants, 100–205, 298–303, 310–12, 998–1002\n"
+  expect finished_lines() == ["ants, 100–205, 298–303, 310–12, 998–1002"]
+
+  run_with("--width 70", file_text("index.txt"), "vwq")
+  expect finished_lines() == ["ants, 100–205, 298–303, 310–312, 998–1002"]
+}
+
+test "work that's rescued after a signal has short ranges, whether it's saved or printed" {
+  run_as_written()
+  Env.arguments = ["index.txt", "finished.txt", "--ranges", "short"]
+  Fs.files["index.txt"] = copy comb.bytes
+  is_full = each(false, true)
+  if is_full { Fs.free_bytes = 0 }
+  Stdin.after(1s, join)
+  Signals.after(2s, :term)
+  expect main() == 130
+  rescued = if is_full { Stdout.out.utf8_lossy() } else { file_text("index.txt") }
+  expect rescued.contains("comb, 128–31, 135–36\n")
+}

@@ -2,6 +2,7 @@
 import unicode
 import ./heading { Heading }
 import ./index { Index, Pointer, Query, has_same_pages, headings_with_pages }
+import ./locator { Ranges }
 import ./outline { Entry }
 import ./rough_line {
   Reference, Relation, closing_quotes, ends_in_page, keep_inner_period, spell_name, spell_query,
@@ -61,12 +62,12 @@ pub fn read(text: Str) -> Index {
 }
 
 // Unlike the finished index, this keeps synonyms and queries, and wraps no lines.
-pub fn write(entries: [Entry]) -> Text {
+pub fn write(entries: [Entry], ranges: Ranges = :full) -> Text {
   var text = ""
   for entry in entries {
     indent = "  ".repeat(entry.heading.depth())
     text.add("{indent}{spell_name(entry.heading.name())}")
-    if not entry.pages.is_empty() { text.add(", {entry.pages.label()}") }
+    if not entry.pages.is_empty() { text.add(", {entry.pages.label(ranges)}") }
     text.add("\n")
 
     for wording in entry.targets.map(target => spell_target(target)) + entry.queries {

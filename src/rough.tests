@@ -1,6 +1,6 @@
 import ./helpers { Mention, Place, Step, at, awkward_text, index_after, locators }
 import ./index { Pointer }
-import ./locator { Locator }
+import ./locator { Locator, Ranges, Series }
 import ./outline { entries_of }
 import ./pages { Pages }
 import ./typeset { Layout, lines_of }
@@ -151,9 +151,9 @@ test "every line that can't be read is reported" {
   expect false
 }
 
-test "whatever the editor has done, it reads back the same" (steps: List<Step>) {
+test "whatever the editor has done, it reads back the same" (steps: List<Step>, ranges: Ranges) {
   index = index_after(steps)
-  reopened = read(write(entries_of(index)))
+  reopened = read(write(entries_of(index), ranges))
   expect reopened.headings == index.headings and Set.of(reopened.queries) == Set.of(index.queries)
   expect Set.of(reopened.pointers) == Set.of(index.pointers)
   expect entries_of(reopened) == entries_of(index)
@@ -162,10 +162,38 @@ test "whatever the editor has done, it reads back the same" (steps: List<Step>) 
 test "a heading keeps any pages when it's saved and reopened" (
   place: Place,
   mentions: List<Mention>,
+  ranges: Ranges,
 ) {
   var index = Index.new()
   index.add(place.heading(), mentions.map(mention => mention.locator()))
-  expect read(write(entries_of(index))).headings == index.headings
+  expect read(write(entries_of(index), ranges)).headings == index.headings
+}
+
+test "short ranges of any length reopen as they were, after any name" (
+  name: Name,
+  spans: List<(Mention, u16, u8)>,
+) {
+  var index = Index.new()
+  heading = Heading.main(name.text())
+  for (mention, start, length) in spans {
+    series = Series { mark: mention.locator().series.mark }
+    first = Int(start % 2000) + 1
+    index.add(heading, [Locator { series, first, last: first + length }])
+    index.add(heading.child(name.text()), [Locator { series, first, last: first + 1 }])
+  }
+
+  expect entries_of(read(write(entries_of(index), :short))) == entries_of(index)
+}
+
+test "numbers in names, cross-references and queries are saved as they are" {
+  text = """
+    wars (117–138), 117–138
+      see also years 101–109
+      see also cats, 123–125 passim
+    years 101–109, 4
+
+    """
+  expect write(entries_of(read(text)), :short) == text.replace(", 117–138", ", 117–38")
 }
 
 type Name = awkward(List<u8>) | other(Text)

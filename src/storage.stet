@@ -15,7 +15,7 @@ pub fn IndexFile.open(path: Path) -> IndexFile {
 
 // Unless `overwrites`, this won't replace what another program or person has saved meanwhile.
 pub fn IndexFile.save(edit self, edit app: App, overwrites: Bool = false) {
-  text = rough.write(app.draft.entries)
+  text = rough.write(app.draft.entries, app.layout.ranges)
   io.update(@path, wait: 5s, found => {
     is_foreign = found is some(bytes) and bytes != text.bytes and not @is_ours(bytes)
     if is_foreign and not overwrites { fail ChangedElsewhere {} }

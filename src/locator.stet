@@ -117,6 +117,21 @@ fn with_plain_dashes(text: Str) -> Text {
 pub type Ranges = full | short
 
 pub fn Locator.label(self, ranges: Ranges = :full) -> Text {
+  claim if @series.numbering is :arabic {
+    result
+      == if @first == @last {
+        "{@first}{@series.mark}"
+      } else if ranges is :short and @first >= 100 and @last - @first <= 99 - @first % 100 {
+        "{@first}–{(@last % 100).zero_pad(2)}{@series.mark}"
+      } else {
+        "{@first}–{@last}{@series.mark}"
+      }
+  }
+
+  claim if @series.numbering is :roman and @first < @last {
+    result == "{roman(@first)}–{roman(@last)}{@series.mark}"
+  }
+
   first = @series.numbering.label(@first)
   if @first == @last { return "{first}{@series.mark}" }
   last = @short_end(ranges).map(end => end.zero_pad(2)) else @series.numbering.label(@last)
@@ -126,6 +141,9 @@ pub fn Locator.label(self, ranges: Ranges = :full) -> Text {
 // The last two digits of the last page, if they're to stand for it. A reader takes the others from
 // the first page, so 100–205 has to stay in full.
 fn Locator.short_end(self, ranges: Ranges) -> Int? {
+  // Putting them in place of the first page's last two digits gives the last page, and no other.
+  claim if result is some(end) { 0 <= end <= 99 and @first - @first % 100 + end == @last }
+
   if ranges is :full or @series.numbering is :roman or @first < 100 { return none }
   if @first / 100 == @last / 100 { @last % 100 } else { none }
 }

@@ -12,7 +12,8 @@ with a count of its lines. When the proofs change, it corrects the pages.
     tmp/main tmp/bees.txt tmp/finished.txt --style paragraph --width 36
 
 The first file is the rough index. Saving **rewrites it** in tidy form, so keep a copy if you want
-the original. The second gets the finished index. Without options, that's indented and 40 wide.
+the original. The second gets the finished index. Without options, that's indented and 40 wide,
+with its ranges in full.
 
 | Key | What it does |
 |-|-|
@@ -33,6 +34,16 @@ the original. The second gets the finished index. Without options, that's indent
 In `dogs 4, 7` and `dogs, p. 4, 7`, the 4 is part of the name, as in "Apollo 13". So `m` and `M` ask
 before they merge a heading whose name seems to end in a page: its last word has a digit, or is a
 roman page once the punctuation round it is ignored. `y` merges, and `n` or Escape changes nothing.
+
+## Short ranges
+With `--ranges short`, an arabic range that starts at page 100 or later ends in two digits, as in
+123–25, 207–09, 1234–38 and 139–41n. One that runs into another hundred, such as 198–203 or 100–205,
+stays in full, since two digits wouldn't say where it ends. So do roman ranges, and numbers in names
+and queries.
+
+That goes for the finished index, whose lines are broken and counted that way, and for the working
+file when it's saved. The choice isn't stored in the file. The outline, its details, the dialogs and
+the messages always show ranges in full. `--ranges full` is the same as no option.
 
 ## Correcting pages
 `e` opens a line with the heading's own pages, and Enter replaces them with what's typed there, such
@@ -100,8 +111,8 @@ like one with a page that can't be read. A backslash before that comma lets it o
 
 ## What's proved
 These hold for each of the edits named below, on the index in memory. They start from what was read,
-and stop short of the text that's saved or printed. That a key makes its edit, and does nothing else
-to the index, is only tested.
+and stop short of the text that's saved or printed, apart from how one range is spelled. That a key
+makes its edit, and does nothing else to the index, is only tested.
 
 Pages
 - Nesting, promoting, merging or renaming takes each page to its heading's new place, and adds none.
@@ -120,6 +131,10 @@ Pages
 - Combining pages never makes a range of neighbors, and never breaks one up. Unless it's typed, only
   a join makes one, from unmarked pages that the heading already lists. Which joins are offered is
   only tested.
+- A range is shortened just if that's asked for, it's arabic, it starts at 100 or later, and it ends
+  in the same hundred. Its two digits, in place of the first page's last two, give exactly its last
+  page. That it's read back that way, and that just the two files and the view of the finished index
+  ask for it, are only tested.
 
 Cross-references
 - Every cross-reference leads to a heading that exists and has pages, its own or a subheading's. So
@@ -172,7 +187,8 @@ check that:
 - a query that ends in any kind of page is refused, unless the comma has a backslash
 - the reader and the mender follow chains of redirects as a plain model does
 - saving and reopening after any edit changes neither the flags nor the finished index
-- both styles print what a plain model does, at any width
+- both styles print what a plain model does, at any width, with full or short ranges
+- short ranges reopen as they were, and change neither the outline nor the flags
 - no keys but `e` and `R` lose or invent a page, or make a range outside the join dialog
 - `e` gives a heading the pages that were typed, and `R` puts references where a plain model does
 - a query for an emptied heading reopens, and finds just that heading, whatever its name

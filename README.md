@@ -110,68 +110,73 @@ like one with a page that can't be read. A backslash before that comma lets it o
 - Unsaved work is lost if the terminal closes and the save then fails.
 
 ## What's proved
-These hold for each of the edits named below, on the index in memory. They start from what was read,
-and stop short of the text that's saved or printed, apart from how one range is spelled. That a key
-makes its edit, and does nothing else to the index, is only tested.
+The proofs are about what each edit does to the index once it's open. For all the rules below, these
+are only tested:
+
+- reading a file or a typed line, so a page that's taken for part of a name isn't protected
+- which heading the words of a cross-reference or a query mean
+- that a key makes its edit, and does nothing else to the index
+- turning the index into what's shown, saved and printed, apart from how an arabic range is spelled
+
+A move is nesting, promoting, merging or renaming.
 
 Pages
-- Nesting, promoting, merging or renaming takes each page to its heading's new place, and adds none.
-  Dividing moves just the chosen pages into the subheading.
+- A move takes each page to its heading's new place, and adds none. Dividing takes just the chosen
+  pages into the subheading.
 - Editing a heading's pages leaves it with exactly those that were given, and every other heading
-  with those that it had. Reading the typed line is only tested.
+  with those that it had.
 - After a repagination, each heading lists exactly the new numbers of the pages that it listed, less
-  those that are cut, with their marks. Two neighboring pages are in one range just if they were in
-  one before. It's refused, and changes nothing, just if a page would be too large. Reading the typed
-  change is only tested.
-- No other edit changes which pages a heading lists. The build lets only the file's reader add a
-  page, and only the dialogs edit or repaginate them.
+  those that are cut, with their marks. Two neighboring pages are in one range if they were in one
+  before, and not otherwise. It's refused only if a page would be too large, and then changes nothing.
+- No other edit changes which pages a heading lists.
 - A heading's pages are in the book's order, with the front matter first, and none is listed twice.
-  A note or a figure is listed apart from its page, and so are two spellings of one mark. A page's
-  notes are in order of their numbers, though reading those is only tested.
+  A note or a figure is listed apart from its page, and so are two spellings of one mark, such as 12n3
+  and 12n.3. A page's notes are in order of their numbers.
 - Combining pages never makes a range of neighbors, and never breaks one up. Unless it's typed, only
   a join makes one, from unmarked pages that the heading already lists. Which joins are offered is
   only tested.
-- A range is shortened just if that's asked for, it's arabic, it starts at 100 or later, and it ends
-  in the same hundred. Its two digits, in place of the first page's last two, give exactly its last
-  page. That it's read back that way, and that just the two files and the view of the finished index
-  ask for it, are only tested.
+- Where short ranges are asked for, an arabic range that starts at 100 or later and ends in the same
+  hundred is shortened, and no other is. Its two digits are the last two of its last page.
 
 Cross-references
 - Every cross-reference leads to a heading that exists and has pages, its own or a subheading's. So
   those that merely redirect can't form a loop.
-- In a move, each cross-reference follows its headings, or the pages if its target is left with none.
-  It's dropped only if its two ends become one heading, or one ends up under the other.
-- A heading that a move leaves with no pages gets a "See" to where they went, unless that's above it.
-  The move itself makes no other cross-reference. The "See" that `N` and `M` add is only tested.
+- In a move, a cross-reference follows the headings at both its ends. If its target is left with no
+  pages, it leads to where that move took them. It's dropped only if its two ends become one heading,
+  or one ends up under the other.
+- A heading that a move leaves with no pages gets a "See" to where that move took them, unless that's
+  above it. The move itself makes no other cross-reference. The "See" that `N` and `M` add is only
+  tested.
 - Editing pages and repaginating keep every heading, synonym and query. A cross-reference stays if it
-  still leads to pages, and otherwise becomes a query, and nothing else is added. That the query's
-  wording finds its heading again is only tested.
-- Adding or removing a cross-reference leaves the others alone, and removing a heading takes only
-  those from it and its subheadings. Apart from mending queries, no other edit touches one.
+  still leads to pages, and otherwise becomes a query. Nothing else is added.
+- Adding or removing a cross-reference leaves the others alone. Removing a heading takes away only
+  those from it and its subheadings. No other edit touches one, except by mending a query.
 
 Queries and synonyms
-- Mending keeps every page and cross-reference, and what it adds is never refused. A query goes only
-  if a cross-reference from its heading takes its place, and none is added otherwise.
-- A query that names a heading with pages becomes a cross-reference to just that heading, unless it's
-  the query's own, or one above or below it. Which heading a wording names, and where a chain of
-  redirects ends, are only tested.
-- A query follows its heading in a move, and the move itself makes no other.
-- Synonyms stay paired until they're unmarked, one is removed, or a move makes them one heading or
-  puts one under the other.
-- A file never opens with a query whose wording ends in a page. Telling whether it does is only
-  tested, and so is a page that's typed after a tab or two spaces.
+- Mending turns queries into cross-references. It keeps every page and cross-reference, and adds no
+  query. It removes a query only by putting a cross-reference from the same heading in its place, and
+  adds no others.
+- If a query names a heading with pages, mending makes it a cross-reference to just that heading,
+  unless the two are the same or one is under the other. It isn't proved that mending follows every
+  edit, that it finds the right end of a chain of redirects, or that it keeps every synonym and empty
+  heading.
+- A query moves with the heading that it's listed under, and the move itself makes no other. Its
+  words don't follow the heading that they name, so it may later be mended to another with a similar
+  name.
+- Mending aside, synonyms stay paired until they're unmarked, one is removed, or a move makes them one
+  heading or puts one under the other.
+- A file never opens with a query that seems to end in a page. Which ones seem to is only tested.
 - Every query and synonym belongs to a heading that exists.
 
 The screen
-- The outline, the flags and the finished lines are always those worked out from the current index
-  and layout. That they're worked out rightly is only tested.
+- The outline, the flags and the finished lines are never out of date. That they're worked out
+  rightly is only tested.
 - Each change puts the index as it was on the undo list. Undo and redo bring back exactly the last
   index on their lists.
-- If a name seems to end in a page, picking where to merge it makes no move, and the question makes
-  one only after `y`. Which names seem to is only tested.
-- Entering a change doesn't repaginate, and the question does so only after `y`. The losses that are
-  worked out for it are exactly the pages that are cut. Its count, its list of names, how it's shown,
-  and whether there's anything to ask are only tested.
+- `m` and `M` merge a name that seems to end in a page only after `y`. Which names seem to is only
+  tested. A rename can merge too, and never asks.
+- `R` repaginates only after `y`, and the losses that it works out are exactly the pages that are cut.
+  Its count, its list of names, and whether there's anything to ask are only tested.
 
 ## What's only tested
 Reading and saving files, apart from that one rule about queries, the order of headings, the flags,
@@ -191,7 +196,8 @@ check that:
 - short ranges reopen as they were, and change neither the outline nor the flags
 - no keys but `e` and `R` lose or invent a page, or make a range outside the join dialog
 - `e` gives a heading the pages that were typed, and `R` puts references where a plain model does
-- a query for an emptied heading reopens, and finds just that heading, whatever its name
+- a query for an emptied heading reopens, and finds just that heading, whatever its name, as long as
+  that heading isn't renamed, moved or removed
 - a merge asks about a name that ends in any kind of page, and only a yes, a rename or a removal does
   away with such a name
 

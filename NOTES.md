@@ -1,9 +1,7 @@
 # Notes
 
 ## Open questions
-- **How should `--ranges short` spell a range that runs into another hundred?** It stays in full, as
-  in 198–203 and 1496–1504, in both files. The ticket asks for two digits, but that would break
-  rule 6: a saved `198–03` wouldn't open, and 100–205 as `100–05` would lose a hundred pages.
+None.
 
 ## Rules that always hold
 1. Rearranging never loses a page reference: each page goes where its heading goes.
@@ -35,7 +33,8 @@ Pages
 - Marks are kept as they're typed, so 12n3 and 12n.3 are both listed, as are 12f and 12fig.
 - Lower-case roman numerals up to cccxcix are pages. Larger ones are taken for words, such as "mix".
 - Ranges have an en dash. With `--ranges short`, an arabic one that starts at 100 or later, and ends
-  in the same hundred, ends in two digits in the finished index and the working file.
+  in the same hundred, ends in two digits in the finished index and the working file. One that runs
+  into another hundred stays in full.
 - A number after a single space is part of the name, as in "Apollo 13". A thin, em or no-break
   space counts as a plain one, and so does a control character.
 - Invisible characters, such as zero-width spaces, are dropped, unless they follow a letter or a

@@ -812,3 +812,60 @@ test "whatever keys are pressed, short ranges change nothing but the view and it
     expect short.app.has_unsaved_changes == full.app.has_unsaved_changes
   }
 }
+
+// The finished index, which has to be the same once it's saved and reopened, as do the flags.
+fn Desk.lasting_finished(self) -> List<Text> {
+  reopened = @reopened()
+  expect reopened.finished() == @finished() and reopened.flagged() == @flagged()
+  @finished()
+}
+
+test "the period before See is part of the name if other lines have it there" {
+  desk = open("""
+    Acme Corp. See also Cuba
+      mines, 9
+    Acme Corp., 5
+    Cuba, 3
+    Kennedy, John F., 4
+    Kennedy, John F. See also Cuba
+    plays, Henry V. See also Cuba
+    plays, Henry V, 7
+    """)
+  expect desk.lasting_finished() == [
+    "Acme Corp., 5. See also Cuba",
+    "  mines, 9",
+    "Cuba, 3",
+    "Kennedy, John F., 4. See also Cuba",
+    "plays, Henry V, 7. See also Cuba",
+  ]
+}
+
+test "with no other line to go by, a person's name keeps its period" {
+  desk = open("""
+    Cuba, 3
+    “Dallas, and John F.” 4
+    Kennedy, John F. See Cuba
+    King, Martin Luther, Jr. See Cuba
+    Sartre, J.-P. See Cuba
+    vitamin C. See Cuba
+    Zola, É. See Cuba
+    """)
+  expect desk.app.draft.entries.map(entry => entry.heading.label()) == [
+    "Cuba",
+    "“Dallas, and John F.”",
+    "Kennedy, John F.",
+    "King, Martin Luther, Jr.",
+    "Sartre, J.-P.",
+    "vitamin C",
+    "Zola, É.",
+  ]
+  expect desk.lasting_finished() == [
+    "Cuba, 3",
+    "“Dallas, and John F.”, 4",
+    "Kennedy, John F. See Cuba",
+    "King, Martin Luther, Jr. See Cuba",
+    "Sartre, J.-P. See Cuba",
+    "vitamin C. See Cuba",
+    "Zola, É. See Cuba",
+  ]
+}

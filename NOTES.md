@@ -24,6 +24,7 @@ None.
 14. No other command adds, drops or renumbers a page.
 15. Without `--ranges short`, every range is shown, saved and written in full.
 16. `--ranges` never changes a heading's name, the order of the headings, or the flags.
+17. The period before "See" never splits a heading in two.
 
 ## Other rules
 Pages
@@ -45,7 +46,8 @@ Pages
   So does the end of the line, unless a list of pages carries on below.
 - A number that could be a page is read as one, so a subheading `1812, 7` just under `wars,` is two
   pages of "wars".
-- The 14 of `“Ode.” 14` and of `“Ode”. 14` is a page.
+- The 14 of `“Ode.” 14` and of `“Ode”. 14` is a page. Other lines have no say in a period before a
+  page, so `“Acme Corp.” 4` and `“Acme Corp.”, 5` are two headings, which are flagged as synonyms.
 - After `“Help,”`, a year with words, as in `“Help,” 1965 film`, is more of the name. Any other
   number that isn't a page, such as `9-7`, `14 passim` or `45 rpm single`, is refused, as after any
   comma. After `“Help.”` or `“Help!”`, those are all part of the name.
@@ -70,6 +72,8 @@ Headings
 - Two headings are one only if their names match exactly, so "Turkey" and "turkey" are two. A move
   or a rename onto an existing heading merges with it. A rename doesn't ask first, so renaming
   `dogs 4` to "hounds" merges the two, and the 4 is gone.
+- Other lines also decide the period in `Acme Corp. (see Cuba)`, which stays if there are none. The
+  target of a cross-reference doesn't count as such a line.
 - The order is word by word, with numbers first. Case, accents and a subheading's opening
   prepositions don't count. Ł is filed as L, Ø as O and Æ as AE. A number is filed by its
   digits up to any comma, so "10,000" comes before "20", and "007" after it.

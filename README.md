@@ -87,13 +87,25 @@ doesn't start.
 "See" or "See also" starts a cross-reference after a period, a ?, a !, a tab or two spaces, and a
 colon may follow it. The ? or ! stays in the name, as in `Oklahoma! See musicals`.
 
+A period before "See" may be part of the name. If other lines give that heading in just one spelling,
+with the period or without, that's the heading meant. Otherwise the period stays only if the name:
+
+- ends in Jr., Sr., Inc. or Ltd.
+- has a comma and ends in an initial, which is a lone capital after a space or a hyphen, as in
+  `Kennedy, John F.` or `Sartre, J.-P.`
+- ends in a capital from A to Z that follows a period or a comma, as in `U.S.`
+
+That's a guess. With no other line to go by, `Acme Corp. See Cuba` loses its period, and
+`plays, Henry V. See Cuba` keeps one. To get either spelling, type the name as you want it, and then a
+comma and a lower-case "see": `Acme Corp., see Cuba` or `plays, Henry V, see Cuba`.
+
 A comma or period just inside a closing quotation mark (straight or curly, single or double) is read
 as if it stood just after the mark, when pages or a cross-reference come next, or when it's the
 period that ends a cross-reference. So `“Ode to Joy,” 14` and `“Ode to Joy”, 14` are one heading,
 which is saved and printed in the second way. That goes for subheadings too. A comma with more of
-the name after it stays in the name, as in `“Help,” use of, 5`. An initial keeps its period, and a
-backslash works here as well. A ? or ! there ends the name as a period does, but stays in it, so
-`“Help!” 14` is page 14 of “Help!”.
+the name after it stays in the name, as in `“Help,” use of, 5`. The endings listed above keep their
+period, and a backslash works here as well. A ? or ! there ends the name as a period does, but stays
+in it, so `“Help!” 14` is page 14 of “Help!”.
 
 A cross-reference that leads nowhere useful opens as a query, which is flagged and isn't printed. As
 soon as an edit gives it somewhere to lead, it becomes the cross-reference that saving and reopening
@@ -184,6 +196,7 @@ and the two styles and their count of lines. Generated tests, with plain, roman 
 check that:
 
 - a heading gets just the pages and cross-references typed after it, with or without quotation marks
+- a period before "See" goes by the heading's other lines or its ending, and never splits it in two
 - a ? or ! ends a quoted title just where a period would
 - a main heading's cross-reference is still one if it's read back from the finished index
 - pages and cross-references in parentheses may come in any order, and an invisible character

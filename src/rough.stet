@@ -5,9 +5,10 @@ import ./index { Index, Pointer, Query, has_same_pages, headings_with_pages }
 import ./locator { Ranges }
 import ./outline { Entry }
 import ./rough_line {
-  Reference, Relation, closing_quotes, ends_in_page, keep_inner_period, spell_name, spell_query,
-  spell_target,
+  Line, Reference, Relation, closing_quotes, ends_in_page, keep_inner_period, spell_name,
+  spell_query, spell_target,
 }
+import ./spelling { TypedName, headings_meant }
 import ./words { is_blank, without_invisibles }
 
 pub data Mistake { line_number: Int, message: Text }
@@ -20,35 +21,16 @@ data Pending { from: Heading, reference: Reference, line_number: Int }
 // a heading also answers to its literal names.
 type Aliases = Map<Heading, Heading>
 
-data Open { indent: Size, heading: Heading, literal: Heading }
-
 pub fn read(text: Str) -> Index {
   claim if succeeds { hides_no_page(result.queries) }
 
-  var index = Index.new(), pending = List<Pending>(), mistakes = List<Mistake>()
+  var mistakes = List<Mistake>()
+  rows = rows_of(text, edit mistakes)
 
-  // The headings that the next line could go under.
-  var open = List<Open>(), aliases: Aliases = Map()
-  for Source { line_number, indent, content } in logical_lines(text) {
-    open.retain(above => above.indent < indent)
-    parent = open.last().map(above => above.heading)
-    line = rough_line.parse(content, is_main: parent is none) catch bad {
-      mistakes.push(Mistake { line_number, message: `can't read "` + bad.text + `" as a page` })
-      continue
-    }
-
-    heading = heading_of(line, parent) else {
-      mistakes.push(Mistake { line_number, message: "there's no heading" })
-      continue
-    }
-
-    literal_name = rough_line.literal_name(content, is_main: parent is none) else line.name
-    if literal_name is some(name) {
-      literal = under(open.last().map(above => above.literal), name)
-      if literal != heading { aliases[literal] = heading }
-      open.push(Open { indent, heading, literal })
-    }
-
+  var index = Index.new(), pending = List<Pending>(), aliases: Aliases = Map()
+  for at, heading in headings_meant(rows.map(row => row.path)) {
+    Row { line_number, line, literal, .. } = rows[at]
+    if literal is some(alias) and alias != heading { aliases[alias] = heading }
     index.add(heading, line.locators)
     for reference in line.references {
       pending.push(Pending { from: heading, reference, line_number })
@@ -59,6 +41,35 @@ pub fn read(text: Str) -> Index {
   mistakes.sort_by_int(mistake => mistake.line_number)
   if not mistakes.is_empty() { fail Unreadable { mistakes } }
   index
+}
+
+// A line that could be read. `path` has the names down to the heading that it's about.
+data Row { line_number: Int, line: Line, path: List<TypedName>, literal: Heading? }
+
+data Open { indent: Size, path: List<TypedName>, literal: Heading }
+
+fn rows_of(text: Str, edit mistakes: List<Mistake>) -> List<Row> {
+  // The headings that the next line could go under.
+  var open = List<Open>(), rows = List<Row>()
+  for Source { line_number, indent, content } in logical_lines(text) {
+    open.retain(above => above.indent < indent)
+    line = rough_line.parse(content, is_main: open.is_empty()) catch bad {
+      mistakes.push(Mistake { line_number, message: `can't read "` + bad.text + `" as a page` })
+      continue
+    }
+
+    path = path_of(line, open.last().map(above => above.path) else []) else {
+      mistakes.push(Mistake { line_number, message: "there's no heading" })
+      continue
+    }
+
+    literal_name = rough_line.literal_name(content, is_main: open.is_empty()) else line.name
+    literal = literal_name.map(name => under(open.last().map(above => above.literal), name))
+    if literal is some(heading) { open.push(Open { indent, path, literal: heading }) }
+    rows.push(Row { line_number, line, path, literal })
+  }
+
+  rows
 }
 
 // Unlike the finished index, this keeps synonyms and queries, and wraps no lines.
@@ -127,9 +138,12 @@ fn with_plain_spaces(text: Str) -> Text {
   plain
 }
 
-fn heading_of(line: rough_line.Line, parent: Heading?) -> Heading? {
-  name = line.name else return if line.locators.is_empty() { parent } else { none }
-  under(parent, name)
+fn path_of(line: Line, above: List<TypedName>) -> List<TypedName>? {
+  if line.name is some(usual) {
+    return above + [TypedName { usual, spellings: line.spellings }]
+  }
+
+  if line.locators.is_empty() and not above.is_empty() { above } else { none }
 }
 
 fn under(parent: Heading?, name: Str) -> Heading {

@@ -837,7 +837,7 @@ test "the period before See never splits a heading in two" (
   // Some writers add a period to the name's own, or put one after its quotation marks.
   name = stopped.typed(has_period)
   starts: List<Text> = [stopped.typed(true), "{name}."]
-  endings: List<Text> = sees + [" (see also z)", " (See z).", " (see z), 7"]
+  endings: List<Text> = sees + [" (see also z)", " (See z).", " (see z), 7", " (see z). See z"]
   var lines =
     styles.first_items(4).map(style => "{one_of(starts, style)}{one_of(endings, style / 2)}")
   if place is some(row) { lines.insert(row % (lines.size + 1), "{name}, 4") }
@@ -851,4 +851,14 @@ test "the same endings keep their period in quotation marks before a page" (name
   stopped = Stopped { name, marks }
   expect read("{stopped.typed(true)} 4").headings.keys()
     == [Heading.main(stopped.meant(:before_see(0), []))]
+}
+
+test "a name's own ellipsis isn't lost before See" {
+  expect tidied("Wait... See also z\nWait..., 4\nz, 1") == "Wait..., 4\n  see also z\nz, 1\n"
+}
+
+test "a comma before see gives either spelling, whatever other lines have" {
+  (name, other) = each(("Acme Corp.", "Acme Corp"), ("plays, Henry V", "plays, Henry V."))
+  index = read("{name}, see z\n{each("", "{other}, 4")}\nz, 1")
+  expect index.pointers == [Pointer { from: at(name), to: at("z") }]
 }

@@ -20,20 +20,27 @@ pub table Relation | opening: Str {
 pub data Reference { relation: Relation, wording: Text, is_typed_with_page: Bool = false }
 
 // A line with no name has only references, which belong to the heading above it.
-pub data Line { name: Text?, locators: List<Locator> = [], references: List<Reference> = [] }
+// If the name ends at a period before "See", `spellings` has it with that period and then without.
+pub data Line {
+  name: Text?,
+  spellings: List<Text> = [],
+  locators: List<Locator> = [],
+  references: List<Reference> = [],
+}
 
 pub data BadPage { text: Text }
 
 // `line` has no indentation. A main heading always has a name, even if that's "See No Evil".
 pub fn parse(line: Str, is_main: Bool) -> Line {
-  var rest = Text(line), references = List<Reference>()
+  var rest = Text(line), references = List<Reference>(), spellings = List<Text>()
   while find_references(mask_of(rest), is_main) is some(start) {
     mask = mask_of(rest)
     before = rest[..start].trim_end()
+    if spellings.is_empty() { spellings = spellings_of(before.trim_suffix("(").trim_end()) }
     if not mask[..start].trim_end().ends_with("(") {
       references.append(parse_references(rest[start..]))
-      head = if ends_in_initial(before) { before } else { trim_unescaped(before, ".") }
-      return Line { ..parse_heading(stop_as_comma(before) else head), references }
+      rest = stop_as_comma(before) else without_full_stop(before)
+      break
     }
 
     // The line goes on as if the parentheses weren't there.
@@ -44,7 +51,38 @@ pub fn parse(line: Str, is_main: Bool) -> Line {
     rest = "{stop_as_comma(lead.trim_end()) else lead}{if after == "." { "" } else { after }}"
   }
 
-  Line { ..parse_heading(rest), references }
+  // More of the name may have followed the parentheses.
+  parsed = parse_heading(rest)
+  if not (parsed.name is some(name) and spellings.has(name)) { spellings.clear() }
+  Line { ..parsed, spellings, references }
+}
+
+// What the name could be, if it ends at a period in `lead`, the text before a cross-reference.
+fn spellings_of(lead: Str) -> List<Text> {
+  mask = mask_of(lead)
+  at = find_stop(mask) else lead.size - 1
+  if mask.get(at) != '.' { return [] }
+
+  // The last two differ from the second only if the period is doubled, or ends an ellipsis.
+  texts: List<Text> = [
+    lead,
+    "{lead[..at]}{lead[at + 1..]}",
+    without_full_stop(lead),
+    trim_unescaped(lead, "."),
+  ]
+  var spellings = List<Text>()
+  for text in Set.of(texts) {
+    line = parse_heading("{text},") catch _ { return [] }
+    if not line.locators.is_empty() { return [] }
+    if line.name is some(name) { spellings.push_unique(name) }
+  }
+
+  spellings
+}
+
+fn without_full_stop(text: Str) -> Text {
+  bare = trim_unescaped(text, ".")
+  if bare != text and keeps_period("{bare}.") { "{bare}." } else { bare }
 }
 
 // `mask` follows an opening parenthesis. If that's never closed, the last closing one has to do.
@@ -252,10 +290,10 @@ fn find_closing_quotes(mask: Str) -> Size? {
 fn last_mark(mask: Str) -> u8? { mask.get(find_stop(mask) else mask.size - 1) }
 
 // If `text` ends with a stop, ends it with a comma after the quotation marks instead. A ?, a ! or
-// an initial's period is part of the name, so it stays too.
+// a period that it keeps is part of the name, so it stays too.
 fn stop_as_comma(text: Str) -> Text? {
   at = try find_stop(mask_of(text))
-  stays = text[at] is '?' | '!' or ends_in_initial(text[..at + 1])
+  stays = text[at] is '?' | '!' or keeps_period(text[..at + 1])
   if stays { "{text}," } else { "{text[..at]}{text[at + 1..]}," }
 }
 
@@ -287,6 +325,20 @@ fn find_inner_period(wording: Str) -> Size? {
 fn with_period_outside(wording: Str) -> Text {
   at = find_inner_period(wording) else return wording
   "{wording[..at]}{wording[at + 1..]}."
+}
+
+// True if the last period of `text` is taken for part of a name, as in "Kennedy, John F.".
+fn keeps_period(text: Str) -> Bool {
+  if ends_in_initial(text) or ["Jr.", "Sr.", "Inc.", "Ltd."].any(end => text.ends_with(end)) {
+    return true
+  }
+
+  stem = text.strip_suffix(".") else return false
+  (unaccented, _) =
+    unicode.split_suffix_where(stem, char => unicode.category(char) is :nonspacing_mark)
+  stem.contains(",")
+    and unaccented.char_list() is [.., ' ' | '\t' | '-' | '\u{2010}' | '\u{2011}', letter]
+    and unicode.category(letter) is :uppercase_letter
 }
 
 // The last period of "Smith, J." or "U.S." is part of the name, but not that of "vitamin C.".

@@ -121,7 +121,7 @@ test "cross-references in parentheses can stand anywhere among the pages" (
   }
 
   references = wordings.map(wording => Reference { relation: :see_also, wording })
-  expect parse(text, is_main: each(false, true))
+  expect Line { ..parse(text, is_main: each(false, true)), spellings: [] }
     == Line { name: "dogs (animals)", locators, references }
 }
 

@@ -13,6 +13,7 @@ import time
 from pathlib import Path
 
 ROUGH, EDITED = "cats,3", "cats, 3, 55\n"
+ENTER_SCREEN, LEAVE_SCREEN = b"\x1b[?1049h", b"\x1b[?1049l"
 
 
 class Session:
@@ -52,6 +53,10 @@ class Session:
     def freeze(self):
         termios.tcflow(self.its_end, termios.TCOOFF)
 
+    def resume(self):
+        assert os.WIFSTOPPED(os.waitpid(self.pid, os.WUNTRACED)[1]), "it didn't stop"
+        os.kill(self.pid, signal.SIGCONT)
+
     def end_by(self, sent):
         time.sleep(0.5)  # This lets it get stuck first.
         os.kill(self.pid, sent)
@@ -62,6 +67,52 @@ class Session:
 
 def while_idle(session):
     session.edit()
+    session.freeze()
+
+
+def while_drawing(session):
+    while_idle(session)
+    session.press(b"?")
+
+
+def partway_through_drawing(session):
+    """Nobody reads the terminal, as over a stalled connection, so its buffer fills."""
+    session.edit()
+    termios.tcsetwinsize(session.its_end, (200, 300))
+    for _ in range(100):
+        session.press(b"\x0c")
+        time.sleep(0.01)
+
+
+def before_a_resize(session):
+    while_idle(session)
+    termios.tcsetwinsize(session.its_end, (30, 90))
+
+
+def before_a_stop(session):
+    while_idle(session)
+    os.kill(session.pid, signal.SIGSTOP)
+    session.resume()
+
+
+def before_ctrl_z(session):
+    while_idle(session)
+    session.press(b"\x1a")
+
+
+def while_suspended(session):
+    session.edit()
+    session.press(b"\x1a", until=LEAVE_SCREEN)
+    session.freeze()
+    session.resume()
+
+
+def after_resuming(session):
+    session.edit()
+    session.press(b"\x1a", until=LEAVE_SCREEN)
+    session.resume()
+    drawn = session.press(b"", until=b"unsaved")
+    assert ENTER_SCREEN in drawn and LEAVE_SCREEN not in drawn, "it didn't take the screen back"
     session.freeze()
 
 
@@ -85,8 +136,16 @@ def check(prepare, sent, expected):
         assert found == expected, f"the file holds {found!r}"
 
 
+# The terminal freezes at each point where the program writes to it.
 CASES = [
     (while_idle, EDITED),
+    (while_drawing, EDITED),
+    (partway_through_drawing, EDITED),
+    (before_a_resize, EDITED),
+    (before_a_stop, EDITED),
+    (before_ctrl_z, EDITED),
+    (while_suspended, EDITED),
+    (after_resuming, EDITED),
     (with_nothing_edited, ROUGH),
 ]
 

@@ -25,6 +25,7 @@ None.
 15. Without `--ranges short`, every range is shown, saved and written in full.
 16. `--ranges` never changes a heading's name, the order of the headings, or the flags.
 17. The period before "See" never splits a heading in two.
+18. A signal saves my work whenever the file can be saved, whatever the terminal does.
 
 ## Other rules
 Pages
@@ -124,4 +125,5 @@ Files
 - `s` won't replace a file that something else has changed since it was opened or saved. `S` will.
 - After a save fails, the work counts as unsaved until one succeeds, even if it's all undone.
 - Ctrl-C asks about unsaved work, as `q` does. A signal or a closed terminal saves it, or prints it
-  if that fails. Either way, its ranges are spelled as `s` would spell them.
+  if that fails. Either way, its ranges are spelled as `s` would spell them. With a frozen terminal,
+  the work is saved at once, and the program ends about ten seconds later.

@@ -119,7 +119,9 @@ like one with a page that can't be read. A backslash before that comma lets it o
 - `xiin` and `XII` after a name are words, and a merge doesn't ask about them.
 - `autos See cars` and `autos, See cars` are names, which are printed but never repaired.
 - `1,234` is two pages.
-- Unsaved work is lost if the terminal closes and the save then fails.
+- A signal or a closed terminal saves unsaved work, even if the terminal has frozen. If that save
+  fails, the work is printed instead. So it may be lost if the save fails and the terminal has closed,
+  or stays frozen for five more seconds.
 
 ## What's proved
 The proofs are about what each edit does to the index once it's open. For all the rules below, these
@@ -216,7 +218,8 @@ check that:
 
 Simulations check that a failing disk or a power cut leaves the old working file or the new one,
 that work isn't shown as saved unless it is, and that of several editors who save at once only one
-succeeds.
+succeeds. A script freezes the real program's terminal at each point where it's written to, and checks
+that SIGTERM and SIGHUP still save the work.
 
 ## What's checked as it runs
 Positions in lists, arithmetic, and that an edit names a heading that exists. The program isn't proved

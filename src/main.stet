@@ -9,6 +9,7 @@ import terminal
 import extra/term_ui as ui
 import ./app { App, Request }
 import ./locator { Ranges }
+import ./patient_screen { Backlog, Deferring, PatientIo, Unsent }
 import ./rough
 import ./storage { ChangedElsewhere, IndexFile }
 import ./typeset { Layout, Style, Width }
@@ -70,11 +71,19 @@ fn write_finished(edit app: App, path: Path) {
 
 // Takes over the terminal, runs the view until it ends, and then puts the terminal back.
 fn run_on_screen(edit state: State, finished: Path) -> ui.Ending {
-  (ending, received) = terminal.full_screen(time_to_stop, screen => with ScreenIo = screen.io() {
-    ui.run(edit state, (edit draft, edit provider) => with ui.View = edit provider {
-      view.show(edit draft.app)
-      if draft.app.request.take() is some(request) { carry_out(edit draft, request, finished) }
-    })
+  (ending, received) = terminal.full_screen(time_to_stop, screen => with Backlog = Unsent {} {
+    ended = with Stdout = Deferring {}, ScreenIo = screen.io() {
+      with ScreenIo = PatientIo {} { run_view(edit state, finished) }
+    }
+
+    // The editor can't be asked any more, so her work is kept. That comes before any write that a
+    // frozen terminal would block.
+    if ended is :interrupted and state.app.has_unsaved_changes {
+      as_cleanup(() => save(edit state))
+    }
+
+    Stdout.write(Backlog.take_all())
+    ended
   })
 
   // If a signal stopped the program, it exits by that signal once main has returned.
@@ -82,13 +91,17 @@ fn run_on_screen(edit state: State, finished: Path) -> ui.Ending {
   ending
 }
 
-// The editor can't be asked any more, so her work is kept.
-fn rescue(edit state: State) {
-  if not state.app.has_unsaved_changes { return }
-  state.file.save(edit state.app) catch _ {
-    Console.print(rough.write(state.app.draft.entries, state.app.layout.ranges))
-    Log.line("bookindex: the index couldn't be saved, so it's printed above")
-  }
+fn run_view(edit state: State, finished: Path) -> ui.Ending {
+  ui.run(edit state, (edit draft, edit provider) => with ui.View = edit provider {
+    view.show(edit draft.app)
+    if draft.app.request.take() is some(request) { carry_out(edit draft, request, finished) }
+  })
+}
+
+fn print_unsaved(app: App) {
+  if not app.has_unsaved_changes { return }
+  Console.print(rough.write(app.draft.entries, app.layout.ranges))
+  Log.line("bookindex: the index couldn't be saved, so it's printed above")
 }
 
 fn report_mistakes(mistakes: [rough.Mistake]) -> u8 {
@@ -122,11 +135,11 @@ fn main() -> u8 {
   }
 
   ending = run_on_screen(edit state, options.finished.path()) catch e {
-    rescue(edit state)
+    print_unsaved(state.app)
     return io.report(1, "bookindex: can't use the terminal: {e}")
   }
 
   if ending is :quit { return 0 }
-  rescue(edit state)
+  print_unsaved(state.app)
   130  // as a shell reports Ctrl-C
 }

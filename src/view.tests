@@ -869,3 +869,31 @@ test "with no other line to go by, a person's name keeps its period" {
     "Zola, É. See Cuba",
   ]
 }
+
+const turkeys = "Ankara, 3. See also Turkey\nTurkey, 9\nturkey, 50"
+
+test "a query for an emptied heading waits for that name, and not one like it" {
+  var desk = open(turkeys)
+  desk.press("{down}e{clear_line}\rr{clear_line}Türkiye\re9\r")
+  expect desk.flagged() == ["Ankara query"]
+  expect desk.lasting_finished() == ["Ankara, 3", "turkey, 50", "Türkiye, 9"]
+
+  if each(false, true) { desk = desk.reopened() }
+  expect desk.press("/Ankara\r").contains("“See Turkey” leads nowhere")
+  desk.press("/Türkiye\rr{clear_line}Turkey\r")
+  expect desk.lasting_finished() == ["Ankara, 3. See also Turkey", "Turkey, 9", "turkey, 50"]
+}
+
+test "so it does after a cut, once the heading is removed or merged" {
+  var desk = open(turkeys)
+  desk.press("Rcut 9\ry")
+  desk = desk.reopened()
+  desk.press("{down}{each("x\r", "mturkey\r")}")
+  expect desk.flagged() == ["Ankara query"]
+  expect desk.lasting_finished() == ["Ankara, 3", "turkey, 49"]
+}
+
+test "a target that was typed still finds a heading that's like it" {
+  desk = open("Ankara, 3. See also Turkey\nturkey, 50")
+  expect desk.lasting_finished() == ["Ankara, 3. See also turkey", "turkey, 50"]
+}

@@ -3,6 +3,7 @@ import ./index { Pointer }
 import ./locator { Locator, Ranges, Series }
 import ./outline { entries_of }
 import ./pages { Pages }
+import ./repagination { Repagination }
 import ./typeset { Layout, lines_of }
 import ./words { tidy_name }
 
@@ -861,4 +862,62 @@ test "a comma before see gives either spelling, whatever other lines have" {
   (name, other) = each(("Acme Corp.", "Acme Corp"), ("plays, Henry V", "plays, Henry V."))
   index = read("{name}, see z\n{each("", "{other}, 4")}\nz, 1")
   expect index.pointers == [Pointer { from: at(name), to: at("z") }]
+}
+
+// Headings that the words for `heading` might be taken to mean.
+fn look_alikes(heading: Heading) -> List<Heading> {
+  name = heading.name()
+  names: List<Text> = [
+    name.upper_ascii(),
+    name.lower_ascii(),
+    "{name}.",
+    name.trim_suffix("."),
+    name.replace(",", ""),
+  ]
+  others = [heading.label(), heading.names.join(", "), heading.label().trim_prefix("under ")]
+  (
+    names.filter_map(each => tidy_name(each)).map(each => heading.sibling(each))
+      + others.map(each => Heading.main(each))
+  ).filter(other => not other.is_in_line_with(heading))
+}
+
+fn mended(take index: Index, reopens: Bool) -> Index {
+  mend_queries(edit index)
+  if reopens { read(write(entries_of(index))) } else { index }
+}
+
+test "a cross-reference never leaves an emptied heading for one whose name is like it" (
+  main: Name,
+  sub: Name?,
+  twin: u8,
+  is_cut: Bool,
+  fate: u8,
+  reopens: (Bool, Bool),
+) {
+  top = Heading.main(main.text())
+  target = sub.map(name => top.child(name.text())) else top
+  twins = look_alikes(target)
+  other = twins[twin % twins.size]
+  from = Heading.main("not {main.text()}")
+  var index = Index.new()
+  index.add(target, locators("9"))
+  index.add(other, locators("1"))
+  index.refer(from, target)
+
+  if is_cut { index.repaginate(Repagination.parse("cut 9")) } else { index.set_pages(target, []) }
+  index = mended(index, reopens.0)
+  match fate % 4 {
+    0 => index.remove(target)
+    1 => index.move(target, other)
+    2 => index.move(target, Heading.main("new {target.label()}"))
+    else => {}
+  }
+
+  index = mended(index, reopens.1)
+  expect index.pointers.is_empty() and index.queries.map(query => query.from) == [from]
+
+  index.add(target, locators("2"))
+  expect read(write(entries_of(index))).pointers == [Pointer { from, to: target }]
+  index = mended(index, false)
+  expect index.pointers == [Pointer { from, to: target }] and index.queries.is_empty()
 }

@@ -26,6 +26,7 @@ None.
 16. `--ranges` never changes a heading's name, the order of the headings, or the flags.
 17. The period before "See" never splits a heading in two.
 18. A signal saves my work whenever the file can be saved, whatever the terminal does.
+19. A cross-reference never leaves its heading for another just because their names are alike.
 
 ## Other rules
 Pages
@@ -86,7 +87,7 @@ Cross-references
 - One reads "See" if its heading has no pages, even in a subheading, and otherwise "See also".
 - One in parentheses ends where they close, and pages or more cross-references may follow.
 - A chain of redirects in the rough index is shortened to where it ends.
-- A target is matched exactly, or else without case and punctuation if only one heading fits.
+- A typed target is matched exactly, or else without case and punctuation if only one heading fits.
 - `See “Go.”` means `“Go”` if there's such a heading, and otherwise `“Go.”`.
 - A saved link to `“Ode,” 14` or `Oklahoma! See musicals` finds the heading whose line starts that
   way.
@@ -107,7 +108,9 @@ Cross-references
   led to it. If that's a heading above it, it gets no "See".
 - A heading that `e` or `R` leaves with no pages, even in a subheading, stays with its synonyms and
   its own cross-references. Each one that led to it becomes a query that names it, with backslashes
-  if the name ends like a page, as in `See elections\, 1984`. That's mended like any other.
+  if the name ends like a page, as in `See elections\, 1984`. The names above the heading are part
+  of the name that it waits for. One that was saved with no `\= `, by an earlier version, counts as
+  typed.
 
 Flags
 - A long string is more than six locators on one heading. A range counts as one.

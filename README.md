@@ -67,6 +67,8 @@ the question. `y` goes ahead, and `n` or Escape changes nothing.
 
 If either command leaves a heading with no pages, the heading stays, and the cross-references to it
 become queries. They're mended at once if it redirects somewhere useful, or when it has pages again.
+Such a query waits for a heading of exactly that name, so one for "Turkey" never goes to "turkey". The
+working file marks it with `\=` and a space, as in `see also \= Turkey`.
 
 ## The rough index
 It's UTF-8 text with a heading on each line, and subheadings indented.
@@ -128,7 +130,7 @@ The proofs are about what each edit does to the index once it's open. For all th
 are only tested:
 
 - reading a file or a typed line, so a page that's taken for part of a name isn't protected
-- which heading the words of a cross-reference or a query mean
+- which heading the typed words of a cross-reference or a query mean
 - that a key makes its edit, and does nothing else to the index
 - turning the index into what's shown, saved and printed, apart from how an arabic range is spelled
 
@@ -175,8 +177,11 @@ Queries and synonyms
   edit, that it finds the right end of a chain of redirects, or that it keeps every synonym and empty
   heading.
 - A query moves with the heading that it's listed under, and the move itself makes no other. Its
-  words don't follow the heading that they name, so it may later be mended to another with a similar
-  name.
+  words don't follow the heading that they name, so a typed one may later be mended to another with a
+  similar name.
+- A query that `e` or `R` made names just the heading that it led to, and mending leaves it a query
+  while there's no heading of exactly that name. That it's still so after saving and reopening is only
+  tested.
 - Mending aside, synonyms stay paired until they're unmarked, one is removed, or a move makes them one
   heading or puts one under the other.
 - A file never opens with a query that seems to end in a page. Which ones seem to is only tested.
@@ -211,8 +216,8 @@ check that:
 - short ranges reopen as they were, and change neither the outline nor the flags
 - no keys but `e` and `R` lose or invent a page, or make a range outside the join dialog
 - `e` gives a heading the pages that were typed, and `R` puts references where a plain model does
-- a query for an emptied heading reopens, and finds just that heading, whatever its name, as long as
-  that heading isn't renamed, moved or removed
+- a query for an emptied heading reopens, and finds just that heading, whatever its name, and waits
+  for it if it's renamed, merged or removed
 - a merge asks about a name that ends in any kind of page, and only a yes, a rename or a removal does
   away with such a name
 

@@ -39,7 +39,7 @@ fn opened(steps: [Step], references: [(Place, Wording)]) -> App? {
     // Without a backslash, a query that ends in a page would keep the file from opening.
     text = wording.text(index)
     kept = if ends_in_page(text) { text.replace(",", `\,`) } else { text }
-    index.add_query(Query { from: from.heading(), wording: kept })
+    index.add_query(Query { from: from.heading(), target: :typed(kept) })
   }
 
   read = rough.read("{rough.write(entries_of(index))}{troubled}") catch _ { return none }

@@ -72,7 +72,7 @@ fn query_dead_ends(headings: Headings, edit pointers: List<Pointer>, edit querie
     }
 
     if not with_pages.has(pointer.to) {
-      all_queries.add(Query { from: pointer.from, wording: spell_query(pointer.to) })
+      all_queries.add(Query { from: pointer.from, target: :exact(pointer.to) })
     }
   }
 
@@ -84,7 +84,7 @@ spec fn replaces_one(headings: Headings, query: Query, pointers: [Pointer]) -> B
   any pointer in pointers {
     not holds_pages(headings, pointer.to)
       and query.from == pointer.from
-      and query.wording == spell_query(pointer.to)
+      and query.target == :exact(pointer.to)
   }
 }
 

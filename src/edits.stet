@@ -5,6 +5,7 @@ import ./index { Index, Pointer, Query }
 import ./locator { Locator }
 import ./outline { Entry }
 import ./repagination { Repagination }
+import ./target { Target }
 
 pub fn promote(edit app: App, heading: Heading) {
   parent = heading.parent() else return app.warn("It's already a main heading.")
@@ -62,11 +63,11 @@ pub fn mark_synonyms(edit app: App, first: Heading, second: Heading) {
   })
 }
 
-pub type Removal = query(Text) | pointer(Heading) | synonym(Heading) | heading
+pub type Removal = query(Target) | pointer(Heading) | synonym(Heading) | heading
 
 // What can be removed from an entry without losing a page.
 pub fn removals(entry: Entry) -> List<Removal> {
-  var found = entry.queries.map(wording => Removal.query(wording))
+  var found = entry.queries.map(target => Removal.query(target))
   found.extend(entry.targets.map(target => Removal.pointer(target)))
   found.extend(entry.synonyms.map(synonym => Removal.synonym(synonym)))
   if entry.is_bare { found.push(:heading) }
@@ -75,7 +76,7 @@ pub fn removals(entry: Entry) -> List<Removal> {
 
 pub fn Removal.label(self) -> Text {
   match self {
-    :query(wording) => "the query about “{wording}”"
+    :query(target) => "the query about “{target.wording()}”"
     :pointer(target) => "the cross-reference to “{target.label()}”"
     :synonym(synonym) => "the link to the synonym “{synonym.label()}”"
     :heading => "the heading, with all that's under it"
@@ -85,7 +86,7 @@ pub fn Removal.label(self) -> Text {
 pub fn remove(edit app: App, heading: Heading, removal: Removal) {
   app.change(heading, (edit index) => {
     match removal {
-      :query(wording) => index.remove_query(Query { from: heading, wording })
+      :query(target) => index.remove_query(Query { from: heading, target })
       :pointer(to) => index.remove_pointer(Pointer { from: heading, to })
       :synonym(other) => index.unmark_synonyms(heading, other)
       :heading => index.remove(heading)

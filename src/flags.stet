@@ -46,7 +46,7 @@ pub fn flags_of(entries: [Entry]) -> List<List<Flag>> {
   look_alikes = entries.map(entry => entry.heading).group_by(heading => subject_of(heading))
 
   entries.map(entry => {
-    var flags = entry.queries.map(wording => Flag.query(wording))
+    var flags = entry.queries.map(target => Flag.query(target.wording()))
     if entry.pages.locators.size > max_undivided {
       flags.push(:long_string(entry.pages.locators.size))
     }

@@ -5,7 +5,7 @@ import ./heading { Heading, lying_in_is_transitive }
 import ./locator { Locator }
 import ./pages { Pages, Spot, any_covers, covers }
 import ./repagination { Repagination, TooLarge }
-import ./rough_line { spell_query }
+import ./target { Target }
 
 pub type Headings = Map<Heading, Pages>
 
@@ -16,9 +16,8 @@ pub data Pointer { from: Heading, to: Heading }
 // Two headings for one subject, which ought to list the same pages. This is never printed.
 pub data Synonyms { first: Heading, second: Heading }
 
-// A cross-reference from the rough index that leads nowhere useful. It's kept for the editor, and
-// never printed.
-pub data Query { from: Heading, wording: Text }
+// A cross-reference that leads nowhere useful. It's kept for the editor, and never printed.
+pub data Query { from: Heading, target: Target }
 
 pub type Index {
   pub readonly headings: Headings = Map(),

@@ -102,20 +102,20 @@ test "synonyms and queries follow their headings, and a merge settles a pair" {
   var index = index_of([("autos", "1"), ("cars", "2")])
   index.mark_synonyms(at("autos"), at("cars"))
   index.mark_synonyms(at("cars"), at("autos"))
-  index.add_query(Query { from: at("cars"), wording: "lorries" })
+  index.add_query(Query { from: at("cars"), target: :typed("lorries") })
   index.move(at("cars"), at("motors"))
   expect index.synonyms == [Synonyms { first: at("autos"), second: at("motors") }]
 
   index.move(at("motors"), at("autos"))
   expect index.synonyms.is_empty()
-  expect index.queries == [Query { from: at("autos"), wording: "lorries" }]
+  expect index.queries == [Query { from: at("autos"), target: :typed("lorries") }]
 }
 
 test "a heading can be removed only if it has no pages, and its links go with it" {
   var index = index_of([("cars: tax", "2")])
   index.refer(at("autos: old"), at("cars"))
   index.mark_synonyms(at("cars"), at("autos"))
-  index.add_query(Query { from: at("autos"), wording: "lorries" })
+  index.add_query(Query { from: at("autos"), target: :typed("lorries") })
   expect index.remove(at("cars")) fails :has_pages
 
   index.remove(at("autos"))
@@ -141,8 +141,8 @@ test "a cross-reference becomes a query when its target's last page goes, even i
   expect index.listing() == "fish [] fish: pike [] nets [3] rods []"
   expect index.arrows() == ["fish > nets"] and index.synonyms.size == 1
   expect index.queries == [
-    Query { from: at("nets"), wording: "fish" },
-    Query { from: at("rods"), wording: "fish: pike" },
+    Query { from: at("nets"), target: :exact(at("fish")) },
+    Query { from: at("rods"), target: :exact(at("fish: pike")) },
   ]
 }
 
@@ -153,7 +153,7 @@ test "repaginating renumbers every heading, and queries what led to those that i
   index.repaginate(Repagination.parse("cut 5-6"))
   expect index.listing() == "cars [xi, 4–7] cars: tax [] vans [10]"
   expect index.arrows() == ["vans > cars"]
-  expect index.queries == [Query { from: at("vans"), wording: "cars: tax" }]
+  expect index.queries == [Query { from: at("vans"), target: :exact(at("cars: tax")) }]
 }
 
 test "if one page would be too large, none is renumbered" {

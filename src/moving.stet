@@ -34,7 +34,7 @@ pub fn Index.move(edit self, from: Heading, to: Heading) {
   claim if succeeds {
     every query in old @queries {
       any carried in @queries {
-        query.from.lands_at(carried.from, from, to) and carried.wording == query.wording
+        query.from.lands_at(carried.from, from, to) and carried.target == query.target
       }
     }
   }
@@ -42,7 +42,7 @@ pub fn Index.move(edit self, from: Heading, to: Heading) {
   claim if succeeds {
     every carried in @queries {
       any query in old @queries {
-        query.from.lands_at(carried.from, from, to) and carried.wording == query.wording
+        query.from.lands_at(carried.from, from, to) and carried.target == query.target
       }
     }
   }

@@ -2,6 +2,7 @@
 import ./heading { Heading }
 import ./index { Index }
 import ./pages { Pages }
+import ./target { Target }
 import ./words { is_linking_word, words_of }
 
 pub data Entry {
@@ -11,7 +12,7 @@ pub data Entry {
   is_bare: Bool,
   targets: List<Heading> = [],
   synonyms: List<Heading> = [],
-  queries: List<Text> = [],
+  queries: List<Target> = [],
 }
 
 pub fn Entry.pointer_words(self) -> Str {
@@ -31,7 +32,7 @@ pub fn entries_of(index: Index) -> List<Entry> {
   }
 
   for pointer in index.pointers { entries[pointer.from].targets.push(pointer.to) }
-  for query in index.queries { entries[query.from].queries.push(query.wording) }
+  for query in index.queries { entries[query.from].queries.push(query.target) }
   for pair in index.synonyms {
     entries[pair.first].synonyms.push(pair.second)
     entries[pair.second].synonyms.push(pair.first)

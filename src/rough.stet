@@ -9,6 +9,7 @@ import ./rough_line {
   spell_query, spell_target,
 }
 import ./spelling { TypedName, headings_meant }
+import ./target { Target }
 import ./words { is_blank, without_invisibles }
 
 pub data Mistake { line_number: Int, message: Text }
@@ -81,7 +82,8 @@ pub fn write(entries: [Entry], ranges: Ranges = :full) -> Text {
     if not entry.pages.is_empty() { text.add(", {entry.pages.label(ranges)}") }
     text.add("\n")
 
-    for wording in entry.targets.map(target => spell_target(target)) + entry.queries {
+    queries = entry.queries.map(target => target.spelling())
+    for wording in entry.targets.map(target => spell_target(target)) + queries {
       // "see" and "also rans" would be read back as "see also" and "rans".
       words = if ["also ", "also:"].any(start => wording.lower_ascii().starts_with(start)) {
         "see also"
@@ -152,7 +154,7 @@ fn under(parent: Heading?, name: Str) -> Heading {
 
 // A query isn't printed and may be removed, so a page at its end would be lost.
 spec fn hides_no_page(queries: [Query]) -> Bool {
-  every query in queries { not ends_in_page(query.wording) }
+  every query in queries { not ends_in_page(query.target.spelling()) }
 }
 
 // Turns each reference into cross-references, a pair of synonyms or a query.
@@ -164,13 +166,15 @@ fn link(edit index: Index, pending: [Pending], aliases: Aliases) -> List<Mistake
 
   var routes = Routes.of(index), mistakes = List<Mistake>()
   for Pending { from, reference, .. } in pending {
-    if reference.relation is not :same_as and directory.find(reference.wording) is some(to) {
+    if reference.relation is not :same_as
+        and directory.find(Target.read(reference.wording)) is some(to) {
       routes.add(from, to)
     }
   }
 
   for Pending { from, reference, line_number } in pending {
-    named = directory.find(reference.wording)
+    target = Target.read(reference.wording)
+    named = directory.find(target)
     if reference.relation is :same_as {
       if named is some(other) and not from.is_in_line_with(other) {
         index.mark_synonyms(from, other) catch _ { panic("they aren't in line") }
@@ -188,20 +192,20 @@ fn link(edit index: Index, pending: [Pending], aliases: Aliases) -> List<Mistake
     targets = routes.useful_targets(from, named)
     if targets.is_empty() {
       wording = reference.wording
-      if reference.is_typed_with_page or ends_in_page(wording) {
+      if reference.is_typed_with_page or ends_in_page(target.spelling()) {
         message = "the cross-reference to \"{wording}\" leads nowhere useful, and ends in a page"
         mistakes.push(Mistake { line_number, message })
       } else {
-        index.add_query(Query { from, wording })
+        index.add_query(Query { from, target })
       }
     }
 
     // A plain "see" says that the two mean the same, so pages under both ought to agree.
     is_synonym = reference.relation is :see and index.has_pages(from)
-    for target in targets {
-      index.add_pointer(from, target)
+    for to in targets {
+      index.add_pointer(from, to)
       if is_synonym {
-        index.mark_synonyms(from, target) catch _ { panic("they aren't in line") }
+        index.mark_synonyms(from, to) catch _ { panic("they aren't in line") }
       }
     }
   }
@@ -215,20 +219,30 @@ pub fn mend_queries(edit index: Index) {
   claim has_same_pages(old index.headings, index.headings)
   claim is_mended(old index, index, asked_in(old index))
 
+  // What led to an emptied heading waits for that very name, however like it another is.
+  claim every query in old index.queries {
+    if query.target is :exact(heading) and not (old index).has(heading) { index.queries.has(query) }
+  }
+
   if index.queries.is_empty() { return }
   mend(edit index, asked_in(index))
 }
 
-// A query, and the heading that its wording names.
+// A query, and the heading that its target names.
 data Asked { query: Query, named: Heading? }
 
 fn asked_in(index: Index) -> List<Asked> {
   claim result.size == index.queries.size
   claim every at, asked in result { asked.query == index.queries[at] }
   claim is_consistent(result)
+  claim every asked in result {
+    if asked.query.target is :exact(heading) {
+      asked.named == if index.has(heading) { heading } else { none }
+    }
+  }
 
   directory = Directory.of(index.headings.keys())
-  index.queries.map(query => Asked { query, named: directory.find(query.wording) })
+  index.queries.map(query => Asked { query, named: directory.find(query.target) })
 }
 
 spec fn is_consistent(asked: [Asked]) -> Bool {
@@ -369,10 +383,14 @@ fn Routes.chain_ends(self, start: Heading) -> List<Heading> {
 }
 
 // Finds the heading that a reference means.
-type Directory { exact: Map<Text, Heading>, loose: Map<Text, List<Heading>> }
+type Directory {
+  headings: Set<Heading>,
+  exact: Map<Text, Heading>,
+  loose: Map<Text, List<Heading>>,
+}
 
 fn Directory.of(headings: [Heading]) -> Directory {
-  var directory = Directory { exact: Map(), loose: Map() }
+  var directory = Directory { headings: Set.of(headings), exact: Map(), loose: Map() }
   for heading in headings {
     spelling = spell_target(heading)
     directory.exact[spelling] = heading
@@ -387,7 +405,14 @@ fn Directory.add_alias(edit self, alias: Heading, heading: Heading) {
   _ = @exact.get_or_insert(spell_target(alias), heading)
 }
 
-fn Directory.find(self, wording: Str) -> Heading? {
+fn Directory.find(self, target: Target) -> Heading? {
+  match target {
+    :typed(wording) => @find_like(wording)
+    :exact(heading) => if @headings.has(heading) { heading } else { none }
+  }
+}
+
+fn Directory.find_like(self, wording: Str) -> Heading? {
   unstopped = keep_inner_period(wording.trim_suffix("."))
   for spelling in [wording, unstopped[..], wording.trim_prefix("under ")] {
     if @exact.get(spelling) is some(heading) { return heading }

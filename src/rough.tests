@@ -53,7 +53,7 @@ test "a target is found whatever its case or punctuation" {
 test "a target that could be either of two headings is a query" {
   index = read("Turkey, 1\nturkey, 2\nAnkara. See Turkey.\nfowl. See TURKEY")
   expect index.pointers.map(pointer => pointer.to) == [at("Turkey")]
-  expect index.queries == [Query { from: at("fowl"), wording: "TURKEY" }]
+  expect index.queries == [Query { from: at("fowl"), target: :typed("TURKEY") }]
 }
 
 test "a title may end in a period of its own" {
@@ -93,8 +93,8 @@ test "loops and dead ends become queries, which are written back" {
 const stops: List<Text> = ["a", "a: b", "c", "d", "e", "f", "missing"]
 
 type Stop = Int where 0 <= it <= 5
-type Target = Int where 0 <= it <= 6
-data Web { with_pages: List<Stop>, links: List<(Stop, Target)> } where with_pages.size <= 3
+type Named = Int where 0 <= it <= 6
+data Web { with_pages: List<Stop>, links: List<(Stop, Named)> } where with_pages.size <= 3
 
 fn Web.has_pages(self, stop: Int) -> Bool {
   @with_pages.any(listed => listed == stop or (stop == 0 and listed == 1))
@@ -117,7 +117,7 @@ test "reading and mending both send readers just where following the references 
     }
 
     if ends.is_empty() {
-      queries.add(Query { from: at(stops[from]), wording: stops[to] })
+      queries.add(Query { from: at(stops[from]), target: :typed(stops[to]) })
     }
   }
 
@@ -127,7 +127,7 @@ test "reading and mending both send readers just where following the references 
   }
 
   for (from, to) in web.links {
-    index.add_query(Query { from: at(stops[from]), wording: stops[to] })
+    index.add_query(Query { from: at(stops[from]), target: :typed(stops[to]) })
   }
 
   reread = read(write(entries_of(index)))
@@ -470,7 +470,7 @@ test "a cross-reference joins two quoted headings, however they're punctuated" (
 }
 
 // The heading on the last line of `text`, and all that the reader has given it.
-fn last_entry(text: Str) -> (Text, Pages, List<Heading>, List<Text>)? {
+fn last_entry(text: Str) -> (Text, Pages, List<Heading>, List<Target>)? {
   index = read("A, 1\nPoe\n{text}") catch Unreadable(_) { return none }
   heading = index.headings.keys().last() else panic("Poe is there")
   entry = entries_of(index).first_where(each => each.heading == heading) else panic("it's listed")
@@ -698,7 +698,7 @@ test "a query that ends in a page is reported in its place among the other mista
 
 test "a query may have a number that isn't a page at its end" {
   wording = each("Apollo 13", "1984", "wars, 1812, causes", "Churchill, 1st Duke", "cats, 9-7")
-  expect read("a. See {wording}").queries == [Query { from: at("a"), wording }]
+  expect read("a. See {wording}").queries == [Query { from: at("a"), target: :typed(wording) }]
 }
 
 test "a page that only tidying brings out is refused, or the saved file wouldn't open" {
@@ -708,7 +708,10 @@ test "a page that only tidying brings out is refused, or the saved file wouldn't
 // Saves and reopens a query that names `target`, beside a heading that differs only in case.
 fn check_query_naming(target: Heading) {
   twin = target.sibling(target.name().upper_ascii())
-  query = Query { from: Heading.main("not {target.names[0]}"), wording: spell_query(target) }
+
+  // Earlier versions saved the second kind.
+  asked: Target = each(:exact(target), :typed(spell_query(target)))
+  query = Query { from: Heading.main("not {target.names[0]}"), target: asked }
   var index = Index.new()
   for heading in [query.from, target, twin] { index.add(heading, []) }
   index.add_query(query)
@@ -920,4 +923,11 @@ test "a cross-reference never leaves an emptied heading for one whose name is li
   expect read(write(entries_of(index))).pointers == [Pointer { from, to: target }]
   index = mended(index, false)
   expect index.pointers == [Pointer { from, to: target }] and index.queries.is_empty()
+}
+
+test "an exact target is marked in the working file, and follows that heading's own redirects" {
+  saved = "a\n  see \\= Cars: tax\ncars\n  tax, 1\n"
+  expect tidied(saved) == saved
+  expect read("{saved}Cars\n  tax. See duty\nduty, 2").pointers.first()
+    == Pointer { from: at("a"), to: at("duty") }
 }

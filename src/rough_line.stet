@@ -154,6 +154,17 @@ pub fn spell_query(heading: Heading) -> Text {
   spell_escaping(heading, ":;,.?!")
 }
 
+// The heading that one of those spelled, whether or not it exists.
+pub fn spelled_heading(wording: Str) -> Heading? {
+  var names = List<Text>(), at = 0
+  for masked in mask_of(wording).split(':') {
+    names.push(try tidy_name(unescape(wording[at..at + masked.size])))
+    at += masked.size + 1
+  }
+
+  Heading { names }
+}
+
 fn spell_escaping(heading: Heading, specials: Str) -> Text {
   keep_inner_period(heading.names.map(name => escape(name, specials)).join(": "))
 }

@@ -897,3 +897,34 @@ test "a target that was typed still finds a heading that's like it" {
   desk = open("Ankara, 3. See also Turkey\nturkey, 50")
   expect desk.lasting_finished() == ["Ankara, 3. See also turkey", "turkey, 50"]
 }
+
+test "a subheading's opening word counts if it's a capital letter or part of a longer word" {
+  desk = open("""
+    coal
+      prices, 9
+      The Pit, 1
+      mining, 3
+      as a fuel, 5
+      by-products, 7
+      AT&T, 2
+    sonatas
+      in G minor, 4
+      in a cycle, 2
+      in B-flat major, 12
+      in A major, 11
+    """)
+  expect desk.lasting_finished() == [
+    "coal",
+    "  AT&T, 2",
+    "  by-products, 7",
+    "  as a fuel, 5",
+    "  mining, 3",
+    "  The Pit, 1",
+    "  prices, 9",
+    "sonatas",
+    "  in A major, 11",
+    "  in B-flat major, 12",
+    "  in a cycle, 2",
+    "  in G minor, 4",
+  ]
+}

@@ -61,3 +61,56 @@ test "the outline has each heading once, under its parent" (steps: List<Step>) {
     if entry.heading.parent() is some(parent) { expect entries[row - 1].heading.is_within(parent) }
   }
 }
+
+// What's left out of the order at the start of a subheading.
+const small_words: List<Text> = ["in ", "a ", "The ", "of ", "And ", "to ", "“The ", "with "]
+
+// Each of these counts, though most start like a small word.
+const counted: List<Text> = [
+  "A",
+  "A major",
+  "A Dream",
+  "A. Smith",
+  "a. priori",
+  "A, op. 5",
+  "A-frames",
+  "AT&T",
+  "at&t",
+  "and/or clauses",
+  "B. Jones",
+  "by-products",
+  "cycle",
+  "IN memoriam",
+  "in-laws",
+  "mining",
+  "on-line",
+  "THE END",
+  "to—and fro",
+  "Zurich",
+]
+
+// The order of these names, as positions in the list.
+fn order_of(names: [Text], above: Str) -> List<Size> {
+  var index = Index.new()
+  for name in names { index.add(at("{above}{name}"), []) }
+  entries_of(index).filter_map(entry => names.find(entry.heading.name()))
+}
+
+test "a subheading is filed as a main heading would be, from its first word that counts" (
+  picks: List<(List<u8>, u8)>,
+) {
+  // "at&t" would tie with "AT&T", and ties go by the whole name.
+  var leads = Map<Text, (Text, Text)>()
+  for (words, pick) in picks {
+    rest = counted[pick % counted.size]
+    lead = words.first_items(3).map(word => small_words[word % small_words.size]).join("")
+    leads[rest.lower_ascii()] = ("{lead}{rest}", rest)
+  }
+
+  names = leads.values()
+  expect order_of(names.map(name => name.0), "x: ") == order_of(names.map(name => name.1), "")
+}
+
+test "a main heading's small words count, and so do those of a subheading that has no others" {
+  expect_order(["in A major", "mining", "mining: of the", "mining: prices", "The Pit", "Zurich"])
+}

@@ -76,9 +76,11 @@ Headings
   `dogs 4` to "hounds" merges the two, and the 4 is gone.
 - Other lines also decide the period in `Acme Corp. (see Cuba)`, which stays if there are none. The
   target of a cross-reference doesn't count as such a line.
-- The order is word by word, with numbers first. Case, accents and a subheading's opening
-  prepositions don't count. Ł is filed as L, Ø as O and Æ as AE. A number is filed by its
-  digits up to any comma, so "10,000" comes before "20", and "007" after it.
+- The order is word by word, with numbers first. Case and accents don't count. Ł is filed as L, Ø as
+  O and Æ as AE. A number is filed by its digits up to any comma, so "10,000" comes before "20", and
+  "007" after it.
+- A subheading with only small words before its first comma or parenthesis, such as "of the", is
+  filed under the first of them.
 - A merge asks once its target is picked, and also about a roman range, a digit in any script, and a
   roman page with symbols round it. So it asks about "vitamin c" and "c++".
 - A heading with nothing under it is flagged, but still printed.

@@ -35,6 +35,12 @@ In `dogs 4, 7` and `dogs, p. 4, 7`, the 4 is part of the name, as in "Apollo 13"
 before they merge a heading whose name seems to end in a page: its last word has a digit, or is a
 roman page once the punctuation round it is ignored. `y` merges, and `n` or Escape changes nothing.
 
+## The order of subheadings
+A small word at the start of a subheading, such as "in", "of", "and" or "the", is left out of the
+order if a space follows it and it isn't all in capitals. So "The Pit" goes under P and "in a cycle"
+under C, but "by-products" goes under B, and "in A major" and "AT&T" under A. "A Dream" therefore goes
+under A too. Every word of a main heading counts.
+
 ## Short ranges
 With `--ranges short`, an arabic range that starts at page 100 or later ends in two digits, as in
 123–25, 207–09, 1234–38 and 139–41n. One that runs into another hundred, such as 198–203 or 100–205,
@@ -212,6 +218,7 @@ check that:
 - a query that ends in any kind of page is refused, unless the comma has a backslash
 - the reader and the mender follow chains of redirects as a plain model does
 - saving and reopening after any edit changes neither the flags nor the finished index
+- a subheading is filed as a main heading would be, from its first word that counts
 - both styles print what a plain model does, at any width, with full or short ranges
 - short ranges reopen as they were, and change neither the outline nor the flags
 - no keys but `e` and `R` lose or invent a page, or make a range outside the join dialog

@@ -1,4 +1,5 @@
 // The index as a reader meets it: in alphabetical order, with each heading's links beside it.
+import unicode
 import ./heading { Heading }
 import ./index { Index }
 import ./pages { Pages }
@@ -66,13 +67,32 @@ fn alphabetized(headings: [Heading]) -> List<Heading> {
 // The order is word by word, and starts again after a comma or a parenthesis, so "New, Arthur"
 // comes before "New Deal".
 fn name_key(name: Str, depth: Size) -> NameKey {
-  var phrases = name.replace("(", ",").split(',').map(phrase => words_of(phrase))
-  phrases.retain(phrase => not phrase.is_empty())
-  if depth > 0 and edit phrases.first() is some(opening) {
-    opening.remove_range(0, opening.find_where(word => not is_linking_word(word)) else 0)
+  var phrases = List<List<WordKey>>()
+  for phrase in name.replace("(", ",").split(',') {
+    words = if depth > 0 and phrases.is_empty() { filed_words(phrase) } else { words_of(phrase) }
+    if not words.is_empty() { phrases.push(words.map(word => word_key(word))) }
   }
 
-  (phrases.map(phrase => phrase.map(word => word_key(word))), name)
+  (phrases, name)
+}
+
+// A subheading's opening phrase, without the small words at its start unless it has no others.
+fn filed_words(phrase: Str) -> List<Text> {
+  pieces = phrase.words().list()
+  start = pieces.find_where(piece => not is_left_out(piece)) else 0
+  words_of(pieces[start..].join(" "))
+}
+
+// `piece` is all that's between two spaces, so "by-products" counts. So does the A of "in A major".
+fn is_left_out(piece: Str) -> Bool {
+  match words_of(piece) {
+    [] => true
+    [word] => is_linking_word(word)
+      and piece.char_list().last() is some(last)
+      and unicode.is_letter(last)
+      and unicode.upper(piece) != piece
+    else => false
+  }
 }
 
 fn word_key(word: Str) -> WordKey {

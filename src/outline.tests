@@ -1,4 +1,3 @@
-import unicode
 import ./helpers { Step, at, index_after, locators }
 
 fn expect_order(labels: [Str]) {

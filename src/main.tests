@@ -263,3 +263,31 @@ test "work that's rescued after a signal has short ranges, whether it's saved or
   rescued = if is_full { Stdout.out.utf8_lossy() } else { file_text("index.txt") }
   expect rescued.contains("comb, 128–31, 135–36\n")
 }
+
+const working_file = "cars, 4\nmotorcars, 4\n  same as cars\n"
+
+// Opens "bees, 3" while the second file holds `contents`, and types each of `keys` a second apart.
+fn write_over(contents: Text?, keys: [Str]) {
+  if contents is some(text) { Fs.files["finished.txt"] = copy text.bytes }
+  for at, typed in keys { Stdin.after(2s + 1s * at, typed) }
+  Stdin.after(2s + 1s * keys.size, "q")
+  run_with("--width 70", "bees, 3", "v")
+}
+
+const bees = "bees, 3\n\n[1 line of 70 characters, indented style]\n"
+
+test "w leaves a working file alone, and says that W writes over it" {
+  write_over(working_file, ["w"])
+  expect file_text("finished.txt") == working_file and Stdout.out.contains("W writes over")
+}
+
+test "W writes over it, and then w writes at once" {
+  (keys, width) = each(("", 70), ("+w", 71))
+  write_over(working_file, ["w", "W", keys])
+  expect file_text("finished.txt") == bees.replace("70", "{width}")
+}
+
+test "w replaces a finished index, an empty file or none at once" {
+  write_over(each("ants, 1\n\n[1 line of 36 characters, paragraph style]", "", none), ["w"])
+  expect file_text("finished.txt") == bees
+}

@@ -3,6 +3,8 @@ import sockets { FakeSignals }
 import system { FakeDisk, FakeEnv, FakeLog, FakeStdin, FakeStdout }
 import tasks
 import unix { FakeTerminal }
+import ./helpers { Step, index_after }
+import ./outline { entries_of }
 
 fn disk_with_index() -> FakeDisk {
   var disk = FakeDisk.new()
@@ -290,4 +292,48 @@ test "W writes over it, and then w writes at once" {
 test "w replaces a finished index, an empty file or none at once" {
   write_over(each("ants, 1\n\n[1 line of 36 characters, paragraph style]", "", none), ["w"])
   expect file_text("finished.txt") == bees
+}
+
+type Steps = List<Step> where it.size <= 8
+
+// None is a closing note, though each is nearly one.
+const near_notes: List<Text> = [
+  "[sic], 4",
+  "[2 lines]",
+  "[many lines of 40 characters, indented style]",
+  "[2 lines of characters, indented style]",
+  "[2 lines of 40 characters, bold style]",
+  "[2 lines of 40 characters, indented style], 4",
+  "see [2 lines of 40 characters, indented style]",
+  "2 lines of 40 characters, indented style",
+]
+
+// What may be in the second file, one part after another.
+type Part = working(Steps) | finished(Steps, Style, width: u16, copies: u8) | near(u8) | blank(u8)
+
+fn Part.text(self) -> Text {
+  blanks: List<Text> = ["", "\n", " \t\r\n\n", "\u{feff}\n", "\u{a0}\x0c\n"]
+  match self {
+    :working(steps) => rough.write(entries_of(index_after(steps))) + "zoos, 1\n"
+    :finished(steps, style, width, copies) => {
+      layout = Layout { style, width: Int(width) + 1 }
+      lines = typeset.lines_of(entries_of(index_after(steps)), layout)
+      typeset.finished_text(List.filled(Int(copies) * 3, lines).flat_map(each => each), layout)
+    }
+    :near(pick) => "{near_notes[pick % near_notes.size]}\n"
+    :blank(pick) => blanks[pick % blanks.size]
+  }
+}
+
+type Parts = List<Part> where it.size <= 3
+
+test "w replaces a file just if it's blank or ends as a finished index does" (
+  parts: Parts,
+  uses_crlf: Bool,
+) {
+  text =
+    parts.map(part => part.text()).join("").replace("\n", if uses_crlf { "\r\n" } else { "\n" })
+  may_go = parts.last_where(part => part is not :blank(_)) is none | some(:finished(_, _, _, _))
+  write_over(text, ["w"])
+  expect file_text("finished.txt") == if may_go { bees } else { text }
 }

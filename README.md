@@ -15,6 +15,11 @@ The first file is the rough index. Saving **rewrites it** in tidy form, so keep 
 the original. The second gets the finished index. Without options, that's indented and 40 wide,
 with its ranges in full.
 
+In case the two names were swapped, `w` writes only if the second file is missing or blank, or its
+last line of text is a closing note, such as `[412 lines of 40 characters, indented style]`.
+Otherwise it writes nothing, and `W` writes over the file. A finished index that was corrected by hand
+is still replaced by `w` if it keeps its note.
+
 | Key | What it does |
 |-|-|
 | arrows, `/`, `f` | Move, find a heading, go to the next flag |
@@ -29,6 +34,7 @@ with its ranges in full.
 | `x` | Remove a cross-reference, a synonym, a query or a heading with no pages |
 | `u`, `U` | Undo, redo |
 | `v` | View the finished index. There `t` changes the style, `+` and `-` the width, and `w` writes it |
+| `W` | In the view, write the finished index over whatever the second file holds |
 | `s`, `q`, `?` | Save, quit, list the keys |
 
 In `dogs 4, 7` and `dogs, p. 4, 7`, the 4 is part of the name, as in "Apollo 13". So `m` and `M` ask
@@ -220,6 +226,7 @@ check that:
 - saving and reopening after any edit changes neither the flags nor the finished index
 - a subheading is filed as a main heading would be, from its first word that counts
 - both styles print what a plain model does, at any width, with full or short ranges
+- `w` replaces a file just if it's blank or ends in a closing note
 - short ranges reopen as they were, and change neither the outline nor the flags
 - no keys but `e` and `R` lose or invent a page, or make a range outside the join dialog
 - `e` gives a heading the pages that were typed, and `R` puts references where a plain model does

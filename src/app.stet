@@ -55,7 +55,7 @@ pub type Dialog =
   | help
 
 // Work on a file, which the view leaves for main to do.
-pub type Request = save | overwrite | save_and_quit | finish
+pub type Request = save | overwrite | save_and_quit | finish(overwrites: Bool)
 
 // A state to undo or redo to.
 data Version { index: Frozen<Index>, selected: Size }

@@ -19,6 +19,7 @@ const keys: List<(Text, Text)> = [
   ("f", "Go to the next flag"),
   ("u  U", "Undo, redo"),
   ("v", "View the finished index, to set its style and write it"),
+  ("w  W", "Write it, from the view. W writes over any file"),
   ("s", "Save the work in progress"),
   ("q", "Quit"),
 ]

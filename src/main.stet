@@ -11,7 +11,7 @@ import ./app { App, Request }
 import ./locator { Ranges }
 import ./patient_screen { Backlog, Deferring, PatientIo, Unsent }
 import ./rough
-import ./storage { ChangedElsewhere, IndexFile }
+import ./storage { ChangedElsewhere, HoldsOtherWork, IndexFile }
 import ./typeset { Layout, Style, Width }
 import ./view
 
@@ -41,7 +41,7 @@ fn carry_out(edit state: State, request: Request, finished: Path) {
       save(edit state)
       if not state.app.has_unsaved_changes { ui.quit() }
     }
-    :finish => write_finished(edit state.app, finished)
+    :finish(overwrites) => write_finished(edit state.app, finished, overwrites)
   }
 }
 
@@ -56,9 +56,14 @@ fn save(edit state: State, overwrites: Bool = false) {
   state.app.tell("Saved.")
 }
 
-fn write_finished(edit app: App, path: Path) {
-  io.save(path, typeset.finished_text(app.lines.value, app.layout)) catch e {
-    return app.warn("Not written: {e}")
+fn write_finished(edit app: App, path: Path, overwrites: Bool) {
+  text = typeset.finished_text(app.lines.value, app.layout)
+  storage.save_finished(path, text, overwrites) catch e {
+    return app.warn(match e {
+      HoldsOtherWork(_) =>
+        "Not written: the file doesn't end as a finished index. W writes over it."
+      io.Error(reason) => "Not written: {reason}"
+    })
   }
 
   written = "Wrote {typeset.summary(app.lines.value.size, app.layout)}."

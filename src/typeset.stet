@@ -39,6 +39,19 @@ pub fn summary(line_count: Size, layout: Layout) -> Text {
   "{line_count.with_noun("line", "lines")} of {layout.width} characters, {layout.style.title} style"
 }
 
+// True of the last line of any `finished_text`.
+pub fn is_closing_note(line: Str) -> Bool {
+  line.words().list() is [opening, "line" | "lines", "of", width, "characters,", title, "style]"]
+    and opening.strip_prefix("[") is some(count)
+    and is_number(count.replace(",", ""))
+    and is_number(width)
+    and Style.all.any(style => style.title == title)
+}
+
+fn is_number(word: Str) -> Bool {
+  not word.is_empty() and word.bytes.all(byte => byte.is_digit())
+}
+
 const indent_step = 2
 
 // `family` is a main heading and its subheadings. A line that runs over is indented past all of

@@ -58,7 +58,8 @@ fn preview_screen(edit app: App) {
 
   if ui.is_pressed(:char('+'), help: "wider") { widen(edit app, 1) }
   if ui.is_pressed(:char('-'), help: "narrower") { widen(edit app, -1) }
-  if ui.is_pressed(:char('w'), help: "write") { app.request = :finish }
+  if ui.is_pressed(:char('w'), help: "write (W overwrites)") { app.request = :finish(false) }
+  if ui.is_pressed(:char('W')) { app.request = :finish(true) }
   if ui.is_pressed(:char('v'), help: "outline") or ui.is_pressed(:escape) {
     app.is_previewing = false
   }

@@ -184,6 +184,12 @@ test "? lists the keys, and they all fit on a small screen" {
   screen = desk.press("?")
   expect screen.contains("Nest it under") and screen.contains("Quit")
   expect screen.contains("e     Edit its pages") and screen.contains("R     Repaginate")
+  expect screen.contains("W writes over any file")
+}
+
+test "the view lists W, and its keys all fit" {
+  screen = open("cats, 1").press("v")
+  expect screen.contains("W overwrites") and screen.contains("q quit")
 }
 
 const busy_index = "a, 1, 2, 3\n b, 3-5\n  c, 9\nb, 4, 6. See also a: b\nc. See b\nd\n e. See nothing\nf. See e; d; g\ng. See f"

@@ -117,9 +117,9 @@ A comma or period just inside a closing quotation mark (straight or curly, singl
 as if it stood just after the mark, when pages or a cross-reference come next, or when it's the
 period that ends a cross-reference. So `“Ode to Joy,” 14` and `“Ode to Joy”, 14` are one heading,
 which is saved and printed in the second way. That goes for subheadings too. A comma with more of
-the name after it stays in the name, as in `“Help,” use of, 5`. The endings listed above keep their
-period, and a backslash works here as well. A ? or ! there ends the name as a period does, but stays
-in it, so `“Help!” 14` is page 14 of “Help!”.
+the name after it stays in the name, as in `“Help,” use of, 5`. A heading with one of the endings listed
+above keeps its period, other lines decide one before "See", and a backslash works here as well. A ?
+or ! there ends the name as a period does, but stays in it, so `“Help!” 14` is page 14 of “Help!”.
 
 A cross-reference that leads nowhere useful opens as a query, which is flagged and isn't printed. As
 soon as an edit gives it somewhere to lead, it becomes the cross-reference that saving and reopening

@@ -173,6 +173,8 @@ fn link(edit index: Index, pending: [Pending], aliases: Aliases) -> List<Mistake
   }
 
   for Pending { from, reference, line_number } in pending {
+    invariant if hides_no_page(old index.queries) { hides_no_page(index.queries) }
+
     target = Target.read(reference.wording)
     named = directory.find(target)
     if reference.relation is :same_as {

@@ -151,6 +151,7 @@ fn redirect_emptied(
 
   proof pages_are_found(before, after, from, to, from, to)
   for above, _ in after {
+    // Each emptied heading that the loop has passed has its See.
     invariant every left, _ in after {
       if not _rest.has(left) and is_emptied(before, after, left, from) {
         left.lies_in(to) or pointers.has(Pointer { from: left, to })

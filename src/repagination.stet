@@ -196,6 +196,7 @@ fn Repagination.parts_of(self, locator: Locator) -> List<Locator> {
   all = stretches(@shift)
   var parts = List<Locator>()
   for at, stretch in all {
+    // The parts so far hold just the locator's pages from the stretches so far, renumbered.
     invariant every series: Series, page: Int {
       has_page(parts, series, page)
         == (series == locator.series and any done in all[..at] {

@@ -1,32 +1,26 @@
 # Notes
 
-## Open questions
-None.
-
 ## Rules that always hold
-1. Rearranging never loses a page reference: each page goes where its heading goes.
-2. Rearranging never invents a page reference.
-3. Separate mentions on neighboring pages become a range only when I join them, or type the range.
-4. Every cross-reference leads to a heading that exists and has pages, its own or a subheading's.
-5. Following "See" never takes a reader round in a loop.
-6. What I save is what I get back, and the finished index lists every heading with all its pages.
-7. The count of lines is the number of lines that the finished index takes.
-8. No merge loses a page that the rough index gave after a quoted heading.
-9. Saving and reopening never changes the finished index or the flags, whatever queries there were
-   and whatever I've edited.
-10. No merge by `m` or `M` does away with a name that seems to end in a page, unless I've said yes.
-11. No query hides a page at its end, unless I gave the comma before it a backslash. The end of an
-    emptied heading's name isn't a page, so the program gives that one itself.
-12. After `R`, each heading lists exactly the new numbers of the pages that it listed before, less
-    those that I agreed to cut. Two pages share a range only if they shared one before.
-13. After `e`, that heading lists exactly what I typed, and every other heading's pages are as they
-    were.
-14. No other command adds, drops or renumbers a page.
-15. Without `--ranges short`, every range is shown, saved and written in full.
-16. `--ranges` never changes a heading's name, the order of the headings, or the flags.
-17. The period before "See" never splits a heading in two.
-18. A signal saves my work whenever the file can be saved, whatever the terminal does.
-19. A cross-reference never leaves its heading for another just because their names are alike.
+1. No page reference is lost, invented or renumbered, except by `e` and `R`. Each page goes where its
+   heading goes, and that includes a page that the rough index gave after a quoted heading.
+2. After `e`, that heading lists exactly what I typed, and every other heading's pages are as they
+   were.
+3. After `R`, each heading lists exactly the new numbers of the pages that it listed before, less
+   those that I agreed to cut. Two pages share a range only if they shared one before.
+4. Separate mentions on neighboring pages become a range only when I join them, or type the range.
+5. No merge by `m` or `M` does away with a name that seems to end in a page, unless I've said yes.
+6. No query hides a page at its end, unless I gave the comma before it a backslash. The end of an
+   emptied heading's name isn't a page, so the program gives that one itself.
+7. Every cross-reference leads to a heading that exists and has pages, its own or a subheading's, so
+   following "See" never takes a reader round in a loop.
+8. A cross-reference never leaves its heading for another just because their names are alike.
+9. The period before "See" never splits a heading in two.
+10. What I save is what I get back. Saving and reopening never changes the finished index or the
+    flags, whatever queries there were and whatever I've edited.
+11. A signal saves my work whenever the file can be saved, whatever the terminal does.
+12. The finished index lists every heading with all its pages, and the count of lines is the number
+    of lines that it takes.
+13. `--ranges` never changes a heading's name, the order of the headings, or the flags.
 
 ## Other rules
 Pages

@@ -3,6 +3,7 @@ import sockets { FakeSignals }
 import system { FakeDisk, FakeEnv, FakeLog, FakeStdin, FakeStdout }
 import tasks
 import unix { FakeTerminal }
+import extra/tui
 import ./helpers { Step, index_after }
 import ./outline { entries_of }
 
@@ -63,6 +64,25 @@ test "so is one with a query that ends in a page" {
     `bookindex: line 3: the cross-reference to "cats, 7" leads nowhere useful, and ends in a page`,
     "bookindex: if a comma is part of a heading, put a backslash before it",
   ]
+}
+
+test "a width of 0 or an unknown style is refused by name, and no file is written" {
+  (option, value) = each(("--width", "0"), ("--style", "bold"))
+  Env.arguments = ["index.txt", "finished.txt", option, value]
+  Stdin.after(1s, "svwq")
+  before = copy Fs.files
+  expect main() == 2 and Log.lines[0].contains(option) and Fs.files == before
+}
+
+test "a rough index that's missing or isn't UTF-8 is refused, and no file is written" {
+  run_as_written()
+  (name, reason) = each(("missing.txt", "no such file"), ("latin.txt", "UTF-8"))
+  Fs.files["latin.txt"] = ['c', 'a', 'f', 0xe9]
+  Env.arguments = [name, "finished.txt"]
+  Stdin.after(1s, "svwq")
+  before = copy Fs.files
+  expect main() == 1 and Fs.files == before
+  expect Log.lines is [line] and line.contains(name) and line.contains(reason)
 }
 
 const original = "dogs, 5\ncats, 3\n"
@@ -164,6 +184,23 @@ fn finished_lines() -> List<Text> {
     .lines()
     .filter(line => not (line.is_empty() or line.starts_with("[")))
     .map(line => Text(line))
+}
+
+const sample: [u8] = embed "../samples/bees.txt"
+
+// The words that the program left on its screen, whichever rows they're in.
+fn last_screen() -> Text {
+  var screen = tui.Pane.new(80, 24, 0)
+  _ = screen.push(Stdout.out.cut_bytes("\x1b[?1049l").0)
+  screen.frame(0).text().words().list().join(" ")
+}
+
+test "the sample's headings, flags and lines are counted, and so is what w leaves out" {
+  Stdin.after(2s, "q")
+  run_with("--style paragraph --width 36", sample.utf8_lossy(), "vw")
+  summary = "44 lines of 36 characters, paragraph style"
+  expect last_screen().starts_with("34 headings · 9 flags · {summary} ")
+  expect last_screen().ends_with("Wrote {summary}. Left out 3 broken cross-references.")
 }
 
 const short = "--ranges short --width 70"

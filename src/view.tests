@@ -934,3 +934,54 @@ test "a subheading's opening word counts if it's a capital letter or part of a l
     "  in G minor, 4",
   ]
 }
+
+test "other lines have no say in a quoted period before a page, so the two are synonyms" {
+  desk = open("“Acme Corp.” 4\n“Acme Corp.”, 5")
+  expect desk.flagged() == ["“Acme Corp.” synonym", "“Acme Corp” synonym"]
+  expect desk.lasting_finished() == ["“Acme Corp.”, 5", "“Acme Corp”, 4"]
+}
+
+test "with no other line to go by, a period stays before a See in parentheses" {
+  desk = open("Acme Corp. (see Cuba)\nCuba, 3")
+  expect desk.app.draft.entries[0].heading.label() == "Acme Corp."
+}
+
+test "the target of a cross-reference has no say in the period before See" {
+  desk = open("Acme Corp. See also Cuba\n  mines, 9\nCuba, 3\nfirms. See Acme Corp.")
+  expect desk.lasting_finished()
+    == ["Acme Corp. See also Cuba", "  mines, 9", "Cuba, 3", "firms. See Acme Corp"]
+  expect desk.app.draft.entries[0].heading.label() == "Acme Corp"
+}
+
+test "a query doesn't follow the empty heading that it names through m, but M mends it" {
+  text = "autos. See cars\ncars\nvans, 1"
+  var desk = open(text)
+  desk.press("{down}mvans\r")
+  expect desk.flagged() == ["autos query"] and desk.finished() == ["autos", "vans, 1"]
+
+  desk = open(text)
+  desk.press("{down}Mvans\r")
+  expect desk.finished() == ["autos. See vans", "cars. See vans", "vans, 1"]
+}
+
+test "R counts references that only trade places, if another heading's pages change" {
+  var desk = open("ants, 3\nbees, 3, 4")
+  screen = desk.press("Rmove 3 before 5\r")
+  expect screen.contains(" 3 references would change or go.")
+  expect screen.contains("No heading loses a page.")
+  desk.press("y")
+  expect desk.finished() == ["ants, 4", "bees, 3, 4"]
+}
+
+test "a number is filed by how many digits it has before any comma" {
+  desk = open("ants, 4\n007, 1\n20 questions, 2\n10\\,000 Maniacs, 3")
+  expect desk.finished() == ["10,000 Maniacs, 3", "20 questions, 2", "007, 1", "ants, 4"]
+}
+
+test "a rename onto another heading merges without asking, and one undo brings both back" {
+  var desk = open("dogs 4, 7\nhounds, 9")
+  expect not desk.press("r{clear_line}hounds\r").contains(question) and desk.app.dialog is none
+  expect desk.finished() == ["hounds, 7, 9"]
+  desk.press("u")
+  expect desk.finished() == ["dogs 4, 7", "hounds, 9"]
+}

@@ -1,7 +1,7 @@
 import ./helpers { Place, Step, at, index_after, pick, take_step }
 import ./index { Query }
-import ./rough
-import ./rough_line { ends_in_page, spell_target }
+import ./rough_line { ends_in_page }
+import ./spelling { spell_target }
 
 const layout = Layout { style: :indented, width: 70 }
 

@@ -4,11 +4,9 @@ import ./heading { Heading }
 import ./index { Index, Pointer, Query, has_same_pages, headings_with_pages }
 import ./locator { Ranges }
 import ./outline { Entry }
-import ./rough_line {
-  Line, Reference, Relation, closing_quotes, ends_in_page, keep_inner_period, spell_name,
-  spell_query, spell_target,
-}
-import ./spelling { TypedName, headings_meant }
+import ./periods { TypedName, headings_meant }
+import ./rough_line { Line, Reference, closing_quotes, ends_in_page, keep_inner_period }
+import ./spelling { spell_name, spell_query, spell_target }
 import ./target { Target }
 import ./words { is_blank, without_invisibles }
 
@@ -394,10 +392,10 @@ type Directory {
 fn Directory.of(headings: [Heading]) -> Directory {
   var directory = Directory { headings: Set.of(headings), exact: Map(), loose: Map() }
   for heading in headings {
-    spelling = spell_target(heading)
-    directory.exact[spelling] = heading
-    directory.loose.get_or_insert(loose_key(spelling), []).push(heading)
-    if ends_in_page(spelling) { directory.exact[spell_query(heading)] = heading }
+    wording = spell_target(heading)
+    directory.exact[wording] = heading
+    directory.loose.get_or_insert(loose_key(wording), []).push(heading)
+    if ends_in_page(wording) { directory.exact[spell_query(heading)] = heading }
   }
 
   directory
@@ -416,9 +414,9 @@ fn Directory.find(self, target: Target) -> Heading? {
 
 fn Directory.find_like(self, wording: Str) -> Heading? {
   unstopped = keep_inner_period(wording.trim_suffix("."))
-  for spelling in [wording, unstopped[..], wording.trim_prefix("under ")] {
-    if @exact.get(spelling) is some(heading) { return heading }
-    if @loose.get(loose_key(spelling)) is some([only]) { return only }
+  for variant in [wording, unstopped[..], wording.trim_prefix("under ")] {
+    if @exact.get(variant) is some(heading) { return heading }
+    if @loose.get(loose_key(variant)) is some([only]) { return only }
   }
 
   none

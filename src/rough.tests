@@ -1,6 +1,5 @@
 import ./helpers { Mention, Place, Step, at, awkward_text, index_after, locators }
-import ./index { Pointer }
-import ./locator { Locator, Ranges, Series }
+import ./locator { Locator, Series }
 import ./outline { entries_of }
 import ./pages { Pages }
 import ./repagination { Repagination }

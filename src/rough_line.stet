@@ -1,11 +1,8 @@
 // One line of a rough index, such as "dogs, 4, 7-9. See also wolves; pets: care".
 //
-// A backslash makes the next character part of a name. Punctuation is looked for in a mask of the
-// line, in which those pairs are blanked out, and the text is then cut from the line itself.
-//
 // A stop is the comma, period, ? or ! that ends a quoted title, as in “Ode,” 14 or “Help!” See Joy.
 import unicode
-import ./heading { Heading }
+import ./escapes { escape_bare, mask_of, trim_unescaped, unescape }
 import ./locator { Locator, is_run_on_roman }
 import ./words { tidy_name }
 
@@ -128,45 +125,6 @@ pub fn ends_in_page(wording: Str) -> Bool {
   }
 
   false
-}
-
-// Spells a name with as few backslashes as it takes to be read back.
-pub fn spell_name(name: Str) -> Text {
-  for specials in ["", ",", "?!"] {
-    spelling = escape(name, specials)
-    line = parse(spelling, is_main: false) catch _ { continue }
-    if line == (Line { name }) and not is_continued(spelling, "1") { return spelling }
-  }
-
-  escape(name, ",.?!:;(sS")
-}
-
-// Spells a heading as the wording of a reference.
-pub fn spell_target(heading: Heading) -> Text { spell_escaping(heading, ":;") }
-
-// Spells it as the wording of a query, which can't be read back if it seems to end in a page.
-pub fn spell_query(heading: Heading) -> Text {
-  for specials in [":;", ":;,"] {
-    wording = spell_escaping(heading, specials)
-    if not ends_in_page(wording) { return wording }
-  }
-
-  spell_escaping(heading, ":;,.?!")
-}
-
-// The heading that one of those spelled, whether or not it exists.
-pub fn spelled_heading(wording: Str) -> Heading? {
-  var names = List<Text>(), at = 0
-  for masked in mask_of(wording).split(':') {
-    names.push(try tidy_name(unescape(wording[at..at + masked.size])))
-    at += masked.size + 1
-  }
-
-  Heading { names }
-}
-
-fn spell_escaping(heading: Heading, specials: Str) -> Text {
-  keep_inner_period(heading.names.map(name => escape(name, specials)).join(": "))
 }
 
 // Escapes the period of “Dombey and Co.”, which would be taken to end a cross-reference.
@@ -356,56 +314,4 @@ fn keeps_period(text: Str) -> Bool {
 fn ends_in_initial(text: Str) -> Bool {
   text.last_bytes(2).bytes is ['A'..='Z', '.']
     and text[..text.size - 2].trim_end().bytes.last() is some(',' | '.')
-}
-
-fn trim_unescaped(text: Str, marks: Str) -> Str {
-  kept = mask_of(text).bytes.find_last_where(byte => not marks.bytes.has(byte)) else return ""
-  text[..kept + 1]
-}
-
-fn mask_of(text: Str) -> Text {
-  var mask = "", is_escaped = false
-  for char in text.chars {
-    if is_escaped or char == '\\' {
-      mask.add("_".repeat(char.utf8_size()))
-    } else {
-      mask.push_char(char)
-    }
-
-    is_escaped = char == '\\' and not is_escaped
-  }
-
-  mask
-}
-
-fn escape(text: Str, specials: Str) -> Text {
-  var escaped = ""
-  for char in text.chars {
-    if char == '\\' or specials.char_list().has(char) { escaped.push('\\') }
-    escaped.push_char(char)
-  }
-
-  escaped
-}
-
-// Escapes those of `marks` that aren't yet, in text that may have backslashes already.
-fn escape_bare(text: Str, marks: [Text]) -> Text {
-  mask = mask_of(text)
-  var escaped = ""
-  for (at, char) in unicode.char_indices(text) {
-    if marks.any(mark => mask[at..].starts_with(mark)) { escaped.push('\\') }
-    escaped.push_char(char)
-  }
-
-  escaped
-}
-
-fn unescape(text: Str) -> Text {
-  var plain = "", is_escaped = false
-  for char in text.chars {
-    is_escaped = char == '\\' and not is_escaped
-    if not is_escaped { plain.push_char(char) }
-  }
-
-  plain
 }

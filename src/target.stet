@@ -1,6 +1,6 @@
 // What a cross-reference asks for.
 import ./heading { Heading }
-import ./rough_line { spell_query, spelled_heading }
+import ./spelling { spell_query, spelled_heading }
 
 pub type Target =
   | typed(wording: Text)  // This may mean a heading whose name is only like it.

@@ -4,9 +4,10 @@ import ./heading { Heading }
 import ./index { Index, Pointer, Query, has_same_pages, headings_with_pages }
 import ./locator { Ranges }
 import ./outline { Entry }
-import ./periods { TypedName, headings_meant }
-import ./rough_line { Line, Reference, closing_quotes, ends_in_page, keep_inner_period }
+import ./periods { TypedName, headings_meant, keep_inner_period }
+import ./rough_line { Line, Reference, ends_in_page }
 import ./spelling { spell_name, spell_query, spell_target }
+import ./stops { closing_quotes }
 import ./target { Target }
 import ./words { is_blank, without_invisibles }
 
@@ -139,8 +140,8 @@ fn with_plain_spaces(text: Str) -> Text {
 }
 
 fn path_of(line: Line, above: List<TypedName>) -> List<TypedName>? {
-  if line.name is some(usual) {
-    return above + [TypedName { usual, spellings: line.spellings }]
+  if line.name is some(guess) {
+    return above + [TypedName { guess, readings: line.readings }]
   }
 
   if line.locators.is_empty() and not above.is_empty() { above } else { none }

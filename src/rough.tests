@@ -89,7 +89,7 @@ test "loops and dead ends become queries, which are written back" {
 }
 
 // The last is never a heading, so a reference to it is a dead end.
-const stops: List<Text> = ["a", "a: b", "c", "d", "e", "f", "missing"]
+const stop_labels: List<Text> = ["a", "a: b", "c", "d", "e", "f", "missing"]
 
 type Stop = Int where 0 <= it <= 5
 type Named = Int where 0 <= it <= 6
@@ -112,21 +112,21 @@ test "reading and mending both send readers just where following the references 
       end => end != from and max(end, from) > 1 and web.leads(to, end, turns: 5)
     )
     for end in ends {
-      pointers.add(Pointer { from: at(stops[from]), to: at(stops[end]) })
+      pointers.add(Pointer { from: at(stop_labels[from]), to: at(stop_labels[end]) })
     }
 
     if ends.is_empty() {
-      queries.add(Query { from: at(stops[from]), target: :typed(stops[to]) })
+      queries.add(Query { from: at(stop_labels[from]), target: :typed(stop_labels[to]) })
     }
   }
 
   var index = Index.new()
   for stop in 0..6 {
-    index.add(at(stops[stop]), locators(if web.with_pages.has(stop) { "1" } else { "" }))
+    index.add(at(stop_labels[stop]), locators(if web.with_pages.has(stop) { "1" } else { "" }))
   }
 
   for (from, to) in web.links {
-    index.add_query(Query { from: at(stops[from]), target: :typed(stops[to]) })
+    index.add_query(Query { from: at(stop_labels[from]), target: :typed(stop_labels[to]) })
   }
 
   reread = read(write(entries_of(index)))

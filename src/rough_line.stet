@@ -1,9 +1,8 @@
 // One line of a rough index, such as "dogs, 4, 7-9. See also wolves; pets: care".
-//
-// A stop is the comma, period, ? or ! that ends a quoted title, as in “Ode,” 14 or “Help!” See Joy.
-import unicode
 import ./escapes { escape_bare, mask_of, trim_unescaped, unescape }
 import ./locator { Locator, is_run_on_roman }
+import ./periods { stop_as_comma, with_and_without_period, with_period_outside, without_full_stop }
+import ./stops { closing_quotes, find_stop, last_mark }
 import ./words { tidy_name }
 
 pub table Relation | opening: Str {
@@ -16,11 +15,12 @@ pub table Relation | opening: Str {
 // page after a tab or two spaces, so `is_typed_with_page` says whether it ended in one before that.
 pub data Reference { relation: Relation, wording: Text, is_typed_with_page: Bool = false }
 
-// A line with no name has only references, which belong to the heading above it.
-// If the name ends at a period before "See", `spellings` has it with that period and then without.
 pub data Line {
+  // A line with no name has only references, which belong to the heading above it.
   name: Text?,
-  spellings: List<Text> = [],
+  // If the name ends at a period before "See", `name` is a guess, and these are all that it could
+  // be, starting with the one that was typed. Otherwise there are none.
+  readings: List<Text> = [],
   locators: List<Locator> = [],
   references: List<Reference> = [],
 }
@@ -29,11 +29,11 @@ pub data BadPage { text: Text }
 
 // `line` has no indentation. A main heading always has a name, even if that's "See No Evil".
 pub fn parse(line: Str, is_main: Bool) -> Line {
-  var rest = Text(line), references = List<Reference>(), spellings = List<Text>()
+  var rest = Text(line), references = List<Reference>(), readings = List<Text>()
   while find_references(mask_of(rest), is_main) is some(start) {
     mask = mask_of(rest)
     before = rest[..start].trim_end()
-    if spellings.is_empty() { spellings = spellings_of(before.trim_suffix("(").trim_end()) }
+    if readings.is_empty() { readings = readings_of(before.trim_suffix("(").trim_end()) }
     if not mask[..start].trim_end().ends_with("(") {
       references.append(parse_references(rest[start..]))
       rest = stop_as_comma(before) else without_full_stop(before)
@@ -50,36 +50,20 @@ pub fn parse(line: Str, is_main: Bool) -> Line {
 
   // More of the name may have followed the parentheses.
   parsed = parse_heading(rest)
-  if not (parsed.name is some(name) and spellings.has(name)) { spellings.clear() }
-  Line { ..parsed, spellings, references }
+  if not (parsed.name is some(name) and readings.has(name)) { readings.clear() }
+  Line { ..parsed, readings, references }
 }
 
-// What the name could be, if it ends at a period in `lead`, the text before a cross-reference.
-fn spellings_of(lead: Str) -> List<Text> {
-  mask = mask_of(lead)
-  at = find_stop(mask) else lead.size - 1
-  if mask.get(at) != '.' { return [] }
-
-  // The last two differ from the second only if the period is doubled, or ends an ellipsis.
-  texts: List<Text> = [
-    lead,
-    "{lead[..at]}{lead[at + 1..]}",
-    without_full_stop(lead),
-    trim_unescaped(lead, "."),
-  ]
-  var spellings = List<Text>()
-  for text in Set.of(texts) {
+// The names that `lead`, the text before a cross-reference, could give if it ends at a period.
+fn readings_of(lead: Str) -> List<Text> {
+  var readings = List<Text>()
+  for text in with_and_without_period(lead) {
     line = parse_heading("{text},") catch _ { return [] }
     if not line.locators.is_empty() { return [] }
-    if line.name is some(name) { spellings.push_unique(name) }
+    if line.name is some(name) { readings.push_unique(name) }
   }
 
-  spellings
-}
-
-fn without_full_stop(text: Str) -> Text {
-  bare = trim_unescaped(text, ".")
-  if bare != text and keeps_period("{bare}.") { "{bare}." } else { bare }
+  readings
 }
 
 // `mask` follows an opening parenthesis. If that's never closed, the last closing one has to do.
@@ -125,12 +109,6 @@ pub fn ends_in_page(wording: Str) -> Bool {
   }
 
   false
-}
-
-// Escapes the period of “Dombey and Co.”, which would be taken to end a cross-reference.
-pub fn keep_inner_period(wording: Str) -> Text {
-  at = find_inner_period(wording) else return wording
-  "{wording[..at]}\\{wording[at..]}"
 }
 
 fn parse_heading(typed: Str) -> Line {
@@ -230,42 +208,6 @@ fn parse_references(text: Str) -> List<Reference> {
   references
 }
 
-pub const closing_quotes: List<Text> = ["”", "’", `"`, "'"]
-
-// Finds the stop that `mask` ends with. It's inside the closing marks, or is a period after them.
-fn find_stop(mask: Str) -> Size? {
-  if mask.strip_suffix(".") is some(quoted) {
-    return if find_closing_quotes(quoted) is none { none } else { quoted.size }
-  }
-
-  end = try find_closing_quotes(mask)
-  if mask[..end].bytes.last() is some(',' | '.' | '?' | '!') { end - 1 } else { none }
-}
-
-// Finds the quotation marks that `mask` ends with. Unless there's a title for them to close, they
-// may open one or be an apostrophe, as in `novels,"1984"` and "Warner Bros.'".
-fn find_closing_quotes(mask: Str) -> Size? {
-  var end = mask.size
-  while closing_quotes.first_where(quote => mask[..end].ends_with(quote)) is some(quote) {
-    end -= quote.size
-  }
-
-  if end == mask.size { return none }
-  is_opened = ["“", "‘", "’", `"`, "'"].any(quote => mask[..end].contains(quote))
-  if is_opened or mask[end..].contains("”") { end } else { none }
-}
-
-// The last byte, as it would be if a stop stood after its quotation marks.
-fn last_mark(mask: Str) -> u8? { mask.get(find_stop(mask) else mask.size - 1) }
-
-// If `text` ends with a stop, ends it with a comma after the quotation marks instead. A ?, a ! or
-// a period that it keeps is part of the name, so it stays too.
-fn stop_as_comma(text: Str) -> Text? {
-  at = try find_stop(mask_of(text))
-  stays = text[at] is '?' | '!' or keeps_period(text[..at + 1])
-  if stays { "{text}," } else { "{text[..at]}{text[at + 1..]}," }
-}
-
 // Turns “Ode,” 14 into “Ode”, 14. It does so for a mistyped page too, to have that refused, but
 // only after a comma, and not for a year with more of the name, as in “Help,” 1965 film.
 fn with_comma_before_pages(text: Str) -> Text {
@@ -282,36 +224,4 @@ fn with_comma_before_pages(text: Str) -> Text {
   }
 
   text
-}
-
-// Finds a period that's just inside the marks at the end of `wording`, and isn't an initial's.
-fn find_inner_period(wording: Str) -> Size? {
-  at = try find_stop(mask_of(wording))
-  is_inner = wording[at] == '.' and at + 1 < wording.size
-  if is_inner and not ends_in_initial(wording[..at + 1]) { at } else { none }
-}
-
-fn with_period_outside(wording: Str) -> Text {
-  at = find_inner_period(wording) else return wording
-  "{wording[..at]}{wording[at + 1..]}."
-}
-
-// True if the last period of `text` is taken for part of a name, as in "Kennedy, John F.".
-fn keeps_period(text: Str) -> Bool {
-  if ends_in_initial(text) or ["Jr.", "Sr.", "Inc.", "Ltd."].any(end => text.ends_with(end)) {
-    return true
-  }
-
-  stem = text.strip_suffix(".") else return false
-  (unaccented, _) =
-    unicode.split_suffix_where(stem, char => unicode.category(char) is :nonspacing_mark)
-  stem.contains(",")
-    and unaccented.char_list() is [.., ' ' | '\t' | '-' | '\u{2010}' | '\u{2011}', letter]
-    and unicode.category(letter) is :uppercase_letter
-}
-
-// The last period of "Smith, J." or "U.S." is part of the name, but not that of "vitamin C.".
-fn ends_in_initial(text: Str) -> Bool {
-  text.last_bytes(2).bytes is ['A'..='Z', '.']
-    and text[..text.size - 2].trim_end().bytes.last() is some(',' | '.')
 }

@@ -121,7 +121,7 @@ test "cross-references in parentheses can stand anywhere among the pages" (
   }
 
   references = wordings.map(wording => Reference { relation: :see_also, wording })
-  expect Line { ..parse(text, is_main: each(false, true)), spellings: [] }
+  expect Line { ..parse(text, is_main: each(false, true)), readings: [] }
     == Line { name: "dogs (animals)", locators, references }
 }
 

@@ -1,7 +1,8 @@
 // How names are written in the working file, with the backslashes that they need to be read back.
 import ./escapes { escape, mask_of, unescape }
 import ./heading { Heading }
-import ./rough_line { Line, ends_in_page, is_continued, keep_inner_period }
+import ./periods { keep_inner_period }
+import ./rough_line { Line, ends_in_page, is_continued }
 import ./words { tidy_name }
 
 // All that the reader could take for the end of a name: the punctuation before a page or a

@@ -2,6 +2,7 @@ import ./helpers { Place, Step, at, index_after, pick, take_step }
 import ./index { Query }
 import ./rough_line { ends_in_page }
 import ./spelling { spell_target }
+import ./working_file
 
 const layout = Layout { style: :indented, width: 70 }
 
@@ -42,11 +43,13 @@ fn opened(steps: [Step], references: [(Place, Wording)]) -> App? {
     index.add_query(Query { from: from.heading(), target: :typed(kept) })
   }
 
-  read = rough.read("{rough.write(entries_of(index))}{troubled}") catch _ { return none }
+  read = rough.read("{working_file.write(entries_of(index))}{troubled}") catch _ { return none }
   App.new(read, layout)
 }
 
-fn reopened(index: Index) -> App { App.new(rough.read(rough.write(entries_of(index))), layout) }
+fn reopened(index: Index) -> App {
+  App.new(rough.read(working_file.write(entries_of(index))), layout)
+}
 
 fn App.shown(self) -> (List<Entry>, List<List<Flag>>, List<Text>) {
   (@draft.entries, @draft.flags, @lines.value)

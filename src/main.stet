@@ -14,6 +14,7 @@ import ./rough
 import ./storage { ChangedElsewhere, HoldsOtherWork, IndexFile }
 import ./typeset { Layout, Style, Width }
 import ./view
+import ./working_file
 
 // Rearranges the book index in INDEX, and writes it to FINISHED when it's ready to print.
 data Options {
@@ -105,7 +106,7 @@ fn run_view(edit state: State, finished: Path) -> ui.Ending {
 
 fn print_unsaved(app: App) {
   if not app.has_unsaved_changes { return }
-  Console.print(rough.write(app.draft.entries, app.layout.ranges))
+  Console.print(working_file.write(app.draft.entries, app.layout.ranges))
   Log.line("bookindex: the index couldn't be saved, so it's printed above")
 }
 

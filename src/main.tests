@@ -303,7 +303,7 @@ test "work that's rescued after a signal has short ranges, whether it's saved or
   expect rescued.contains("comb, 128–31, 135–36\n")
 }
 
-const working_file = "cars, 4\nmotorcars, 4\n  same as cars\n"
+const other_work = "cars, 4\nmotorcars, 4\n  same as cars\n"
 
 // Opens "bees, 3" while the second file holds `contents`, and types each of `keys` a second apart.
 fn write_over(contents: Text?, keys: [Str]) {
@@ -316,13 +316,13 @@ fn write_over(contents: Text?, keys: [Str]) {
 const bees = "bees, 3\n\n[1 line of 70 characters, indented style]\n"
 
 test "w leaves a working file alone, and says that W writes over it" {
-  write_over(working_file, ["w"])
-  expect file_text("finished.txt") == working_file and Stdout.out.contains("W writes over")
+  write_over(other_work, ["w"])
+  expect file_text("finished.txt") == other_work and Stdout.out.contains("W writes over")
 }
 
 test "W writes over it, and then w writes at once" {
   (keys, width) = each(("", 70), ("+w", 71))
-  write_over(working_file, ["w", "W", keys])
+  write_over(other_work, ["w", "W", keys])
   expect file_text("finished.txt") == bees.replace("70", "{width}")
 }
 
@@ -351,7 +351,7 @@ type Part = working(Steps) | finished(Steps, Style, width: u16, copies: u8) | ne
 fn Part.text(self) -> Text {
   blanks: List<Text> = ["", "\n", " \t\r\n\n", "\u{feff}\n", "\u{a0}\x0c\n"]
   match self {
-    :working(steps) => rough.write(entries_of(index_after(steps))) + "zoos, 1\n"
+    :working(steps) => working_file.write(entries_of(index_after(steps))) + "zoos, 1\n"
     :finished(steps, style, width, copies) => {
       layout = Layout { style, width: Int(width) + 1 }
       lines = typeset.lines_of(entries_of(index_after(steps)), layout)

@@ -1,12 +1,10 @@
-// Reads a rough index, follows its references, and writes work in progress in the same form.
+// Reads a rough index, and follows its references.
 import unicode
 import ./heading { Heading }
 import ./index { Index, Pointer, Query, has_same_pages, headings_with_pages }
-import ./locator { Ranges }
-import ./outline { Entry }
 import ./periods { TypedName, headings_meant, keep_inner_period }
 import ./rough_line { Line, Reference, ends_in_page }
-import ./spelling { spell_name, spell_query, spell_target }
+import ./spelling { spell_query, spell_target }
 import ./stops { closing_quotes }
 import ./target { Target }
 import ./words { is_blank, without_invisibles }
@@ -70,33 +68,6 @@ fn rows_of(text: Str, edit mistakes: List<Mistake>) -> List<Row> {
   }
 
   rows
-}
-
-// Unlike the finished index, this keeps synonyms and queries, and wraps no lines.
-pub fn write(entries: [Entry], ranges: Ranges = :full) -> Text {
-  var text = ""
-  for entry in entries {
-    indent = "  ".repeat(entry.heading.depth())
-    text.add("{indent}{spell_name(entry.heading.name())}")
-    if not entry.pages.is_empty() { text.add(", {entry.pages.label(ranges)}") }
-    text.add("\n")
-
-    queries = entry.queries.map(target => target.spelling())
-    for wording in entry.targets.map(target => spell_target(target)) + queries {
-      // "see" and "also rans" would be read back as "see also" and "rans".
-      words = if ["also ", "also:"].any(start => wording.lower_ascii().starts_with(start)) {
-        "see also"
-      } else {
-        entry.pointer_words()
-      }
-
-      text.add("{indent}  {words} {wording}\n")
-    }
-
-    for synonym in entry.synonyms { text.add("{indent}  same as {spell_target(synonym)}\n") }
-  }
-
-  text
 }
 
 data Source { line_number: Int, indent: Size, content: Text }

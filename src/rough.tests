@@ -1,10 +1,11 @@
 import ./helpers { Mention, Place, Step, at, awkward_text, index_after, locators }
-import ./locator { Locator, Series }
-import ./outline { entries_of }
+import ./locator { Locator, Ranges, Series }
+import ./outline { Entry, entries_of }
 import ./pages { Pages }
 import ./repagination { Repagination }
 import ./typeset { Layout, lines_of }
 import ./words { tidy_name }
+import ./working_file { write }
 
 fn tidied(text: Str) -> Text { write(entries_of(read(text))) }
 

@@ -2,9 +2,9 @@
 import io
 import unicode
 import ./app { App }
-import ./rough
 import ./typeset { is_closing_note }
 import ./words { is_blank, without_invisibles }
+import ./working_file
 
 // `known` is what the file held when it was last read or saved here. `tried` has the saves that
 // have failed since, any of which may have replaced it all the same.
@@ -18,7 +18,7 @@ pub fn IndexFile.open(path: Path) -> IndexFile {
 
 // Unless `overwrites`, this won't replace what another program or person has saved meanwhile.
 pub fn IndexFile.save(edit self, edit app: App, overwrites: Bool = false) {
-  text = rough.write(app.draft.entries, app.layout.ranges)
+  text = working_file.write(app.draft.entries, app.layout.ranges)
   io.update(@path, wait: 5s, found => {
     is_foreign = found is some(bytes) and bytes != text.bytes and not @is_ours(bytes)
     if is_foreign and not overwrites { fail ChangedElsewhere {} }

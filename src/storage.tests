@@ -2,6 +2,7 @@ import sim
 import system { FakeDisk, FakeLog }
 import tasks
 import ./helpers { at }
+import ./rough
 import ./typeset { Layout }
 
 const original = "cats, 3\ndogs, 5\n"
@@ -36,7 +37,7 @@ test "whatever fails, the file is whole, and holds the work unless that's shown 
   if each(false, true) { desk.app.undo() }
 
   expect file_text() == original or file_text() == "bats, 3\ndogs, 5\n"
-  expect desk.app.has_unsaved_changes or file_text() == rough.write(desk.app.draft.entries)
+  expect desk.app.has_unsaved_changes or file_text() == working_file.write(desk.app.draft.entries)
 }
 
 test "a save that wrote the file and still failed isn't taken for finished, or for someone else's" {

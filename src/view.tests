@@ -7,6 +7,7 @@ import ./pages { Pages }
 import ./picking
 import ./repagination { Repagination }
 import ./rough
+import ./working_file
 
 const down = "\x1b[B"
 const escape = "\x1b"
@@ -29,7 +30,7 @@ fn Desk.press(edit self, keys: Str) -> ignorable Text {
 
 fn Desk.selection(self) -> Text? { @app.entry().map(entry => entry.heading.label()) }
 
-fn Desk.text(self) -> Text { rough.write(@app.draft.entries) }
+fn Desk.text(self) -> Text { working_file.write(@app.draft.entries) }
 
 test "the outline shows pages, cross-references and flags" {
   screen = open("dogs, 5\n food, 7-9\ncats, 3. See also dogs").press(down)
@@ -676,7 +677,7 @@ test "R asks just if a heading's pages would change, and then renumbers them all
   proofs: Proofs,
 ) {
   change = proofs.change() else return
-  var desk = open(rough.write(entries_of(index_after(steps.first_items(12)))))
+  var desk = open(working_file.write(entries_of(index_after(steps.first_items(12)))))
   before = desk.app.draft.index.value.headings
   expected = Map.of_pairs(before.map((heading, pages) => (heading, change.applied_to(pages))))
 

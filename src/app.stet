@@ -3,9 +3,9 @@ import ./flags { Flag, flags_of }
 import ./heading { Heading }
 import ./index { Index, Refusal }
 import ./locator { Locator }
+import ./mending { mend_queries }
 import ./outline { Entry, entries_of }
 import ./repagination { Repagination }
-import ./rough
 import ./typeset { Layout, lines_of }
 import ./words { words_of }
 
@@ -145,7 +145,7 @@ pub fn App.change(edit self, focus: Heading, apply: fn(edit Index) -> Text fails
   report = apply(edit index) catch refusal { return @warn(refusal.message) }
   if index == @draft.index.value { return @tell_unchanged() }
 
-  rough.mend_queries(edit index)
+  mend_queries(edit index)
   @past.push(@version())
   @undone.clear()
   @restore(Version { index: Frozen.of(index), selected: @selected })

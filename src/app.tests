@@ -1,5 +1,6 @@
 import ./helpers { Place, Step, at, index_after, pick, take_step }
 import ./index { Query }
+import ./rough
 import ./rough_line { ends_in_page }
 import ./spelling { spell_target }
 import ./working_file

@@ -2,8 +2,8 @@
 import ./heading { Heading }
 import ./index { Index, Refusal }
 import ./locator { Locator, Series }
+import ./mending { mend_queries }
 import ./repagination { Repagination, Shift }
-import ./rough
 
 // Reads a label such as "dogs: training".
 pub fn at(label: Str) -> Heading {
@@ -110,7 +110,7 @@ pub fn index_after(steps: [Step]) -> Index {
   index.add(at("b: a"), locators("ix, x, 1, 2, 2n"))
   for step in steps {
     take_step(edit index, step) catch Refusal(_) {}
-    rough.mend_queries(edit index)
+    mend_queries(edit index)
   }
 
   index

@@ -1,11 +1,11 @@
 // Reads a rough index, and follows its references.
 import unicode
+import ./directory { Directory }
 import ./heading { Heading }
-import ./index { Index, Pointer, Query, has_same_pages, headings_with_pages }
-import ./periods { TypedName, headings_meant, keep_inner_period }
+import ./index { Index, Query }
+import ./periods { TypedName, headings_meant }
 import ./rough_line { Line, Reference, ends_in_page }
-import ./spelling { spell_query, spell_target }
-import ./stops { closing_quotes }
+import ./routes { Routes }
 import ./target { Target }
 import ./words { is_blank, without_invisibles }
 
@@ -184,225 +184,3 @@ fn link(edit index: Index, pending: [Pending], aliases: Aliases) -> List<Mistake
 
   mistakes
 }
-
-// Turns each query that now leads somewhere useful into what reading it afresh would make. Once is
-// enough, since a mended query leads nowhere that its wording didn't.
-pub fn mend_queries(edit index: Index) {
-  claim has_same_pages(old index.headings, index.headings)
-  claim is_mended(old index, index, asked_in(old index))
-
-  // What led to an emptied heading waits for that very name, however like it another is.
-  claim every query in old index.queries {
-    if query.target is :exact(heading) and not (old index).has(heading) { index.queries.has(query) }
-  }
-
-  if index.queries.is_empty() { return }
-  mend(edit index, asked_in(index))
-}
-
-// A query, and the heading that its target names.
-data Asked { query: Query, named: Heading? }
-
-fn asked_in(index: Index) -> List<Asked> {
-  claim result.size == index.queries.size
-  claim every at, asked in result { asked.query == index.queries[at] }
-  claim is_consistent(result)
-  claim every asked in result {
-    if asked.query.target is :exact(heading) {
-      asked.named == if index.has(heading) { heading } else { none }
-    }
-  }
-
-  directory = Directory.of(index.headings.keys())
-  index.queries.map(query => Asked { query, named: directory.find(query.target) })
-}
-
-spec fn is_consistent(asked: [Asked]) -> Bool {
-  every a in asked {
-    every b in asked { a.query != b.query or a.named == b.named }
-  }
-}
-
-spec fn is_mended(before: Index, after: Index, asked: [Asked]) -> Bool {
-  loses_nothing = (every pointer in before.pointers { after.pointers.has(pointer) })
-    and every each in asked { is_settled(before, after, each) }
-  invents_nothing = (every query in after.queries { before.queries.has(query) })
-    and every pointer in after.pointers {
-      before.pointers.has(pointer) or is_asked_for(before, after, asked, pointer)
-    }
-
-  loses_nothing and invents_nothing
-}
-
-// A query is gone only if a cross-reference has taken its place, and one that names a heading that
-// it could lead to is gone.
-spec fn is_settled(before: Index, after: Index, asked: Asked) -> Bool {
-  if after.queries.has(asked.query) {
-    not (asked.named is some(to)
-      and before.has_pages(to)
-      and not asked.query.from.is_in_line_with(to))
-  } else {
-    any pointer in after.pointers { answers(before, pointer, asked) }
-  }
-}
-
-spec fn is_asked_for(before: Index, after: Index, asked: [Asked], pointer: Pointer) -> Bool {
-  any each in asked {
-    answers(before, pointer, each) and not after.queries.has(each.query)
-  }
-}
-
-// It leads to the heading that was named, unless that has no pages.
-spec fn answers(index: Index, pointer: Pointer, asked: Asked) -> Bool {
-  pointer.from == asked.query.from
-    and asked.named is some(to)
-    and (pointer.to == to or not index.has_pages(to))
-}
-
-fn mend(edit index: Index, asked: [Asked]) {
-  proved require is_consistent(asked) and every each in asked { index.queries.has(each.query) }
-
-  claim has_same_pages(old index.headings, index.headings)
-  claim is_mended(old index, index, asked)
-
-  var routes = Routes.of(index)
-  for Asked { query, named } in asked {
-    if named is some(to) { routes.add(query.from, to) }
-  }
-
-  for at, Asked { query, named } in asked {
-    invariant every heading: Heading { index.has_pages(heading) == (old index).has_pages(heading) }
-    invariant every left in index.queries { (old index.queries).has(left) }
-    invariant every each in asked {
-      index.queries.has(each.query) or is_settled(old index, index, each)
-    }
-
-    invariant every each in asked[..at] { is_settled(old index, index, each) }
-    invariant every pointer in index.pointers {
-      (old index.pointers).has(pointer) or is_asked_for(old index, index, asked, pointer)
-    }
-
-    targets = routes.useful_targets(query.from, named)
-    if not targets.is_empty() {
-      replace_query(edit index, query, targets)
-      prove answers(old index, Pointer { from: query.from, to: targets[0] }, asked[at])
-    }
-  }
-}
-
-fn replace_query(edit index: Index, query: Query, targets: [Heading]) {
-  proved require every to in targets { index.has_pages(to) and not query.from.is_in_line_with(to) }
-
-  claim has_same_pages(old index.headings, index.headings)
-  claim every heading: Heading { index.has_pages(heading) == (old index).has_pages(heading) }
-  claim every other: Query {
-    index.queries.has(other) == ((old index.queries).has(other) and other != query)
-  }
-
-  claim every pointer: Pointer {
-    index.pointers.has(pointer)
-      == ((old index.pointers).has(pointer)
-        or (pointer.from == query.from and targets.has(pointer.to)))
-  }
-
-  index.remove_query(query)
-  for target in targets { index.add_pointer(query.from, target) }
-}
-
-// Where a reader can go. `onward` has the headings that each one's references name.
-type Routes { with_pages: Set<Heading>, onward: Map<Heading, List<Heading>> = Map() }
-
-fn Routes.of(index: Index) -> Routes {
-  claim every heading: Heading { result.with_pages.has(heading) == index.has_pages(heading) }
-
-  var routes = Routes { with_pages: headings_with_pages(index.headings) }
-  for pointer in index.pointers { routes.add(pointer.from, pointer.to) }
-  routes
-}
-
-fn Routes.add(edit self, from: Heading, to: Heading) { @onward.get_or_insert(from, []).push(to) }
-
-// Where a reference to `named` should send the readers of `from`. If that's nowhere, it's a query.
-fn Routes.useful_targets(self, from: Heading, named: Heading?) -> List<Heading> {
-  claim every end in result { @with_pages.has(end) and not from.is_in_line_with(end) }
-  claim if named is none { result.is_empty() }
-  claim if named is some(to) and @with_pages.has(to) {
-    result == if from.is_in_line_with(to) { [] } else { [to] }
-  }
-
-  start = named else return []
-  @chain_ends(start).filter(end => not from.is_in_line_with(end))
-}
-
-// The headings with pages that a reader reaches from `start`, through any that merely redirect.
-fn Routes.chain_ends(self, start: Heading) -> List<Heading> {
-  claim every end in result { @with_pages.has(end) }
-  claim if @with_pages.has(start) { result == [start] }
-
-  var reached = Set.of([start]), ends = List<Heading>(), next = 0
-  while next < reached.size {
-    heading = reached.key_at(next)
-    if @with_pages.has(heading) {
-      ends.push(heading)
-    } else if @onward.get(heading) is some(targets) {
-      reached.extend(targets)
-    }
-
-    next += 1
-  }
-
-  ends
-}
-
-// Finds the heading that a reference means.
-type Directory {
-  headings: Set<Heading>,
-  exact: Map<Text, Heading>,
-  loose: Map<Text, List<Heading>>,
-}
-
-fn Directory.of(headings: [Heading]) -> Directory {
-  var directory = Directory { headings: Set.of(headings), exact: Map(), loose: Map() }
-  for heading in headings {
-    wording = spell_target(heading)
-    directory.exact[wording] = heading
-    directory.loose.get_or_insert(loose_key(wording), []).push(heading)
-    if ends_in_page(wording) { directory.exact[spell_query(heading)] = heading }
-  }
-
-  directory
-}
-
-fn Directory.add_alias(edit self, alias: Heading, heading: Heading) {
-  _ = @exact.get_or_insert(spell_target(alias), heading)
-}
-
-fn Directory.find(self, target: Target) -> Heading? {
-  match target {
-    :typed(wording) => @find_like(wording)
-    :exact(heading) => if @headings.has(heading) { heading } else { none }
-  }
-}
-
-fn Directory.find_like(self, wording: Str) -> Heading? {
-  unstopped = keep_inner_period(wording.trim_suffix("."))
-  for variant in [wording, unstopped[..], wording.trim_prefix("under ")] {
-    if @exact.get(variant) is some(heading) { return heading }
-    if @loose.get(loose_key(variant)) is some([only]) { return only }
-  }
-
-  none
-}
-
-// Case doesn't count, and nor does the punctuation between a heading and its subheading, or on
-// either side of a closing quotation mark.
-fn loose_key(wording: Str) -> Text {
-  var words = wording.split_in(separators).filter(word => not word.is_empty()).join(" ")
-  for quote in closing_quotes {
-    if words.contains(quote) { words = words.replace(" {quote}", quote) }
-  }
-
-  unicode.name_key(words)
-}
-
-const separators = ascii_set(` ,.:;\`)

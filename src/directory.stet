@@ -12,6 +12,7 @@ pub type Directory {
   pub readonly headings: Set<Heading>,
   by_spelling: Map<Text, Heading> = Map(),
   by_loose_key: Map<Text, List<Heading>> = Map(),
+  with_former_names: Set<Heading> = Set(),
 }
 
 pub fn Directory.of(headings: [Heading]) -> Directory {
@@ -28,9 +29,13 @@ pub fn Directory.of(headings: [Heading]) -> Directory {
   directory
 }
 
-pub fn Directory.add_alias(edit self, alias: Heading, heading: Heading) {
-  _ = @by_spelling.get_or_insert(spell_target(alias), heading)
+// A heading that has that name today comes first.
+pub fn Directory.add_former_name(edit self, former: Heading, heading: Heading) {
+  _ = @by_spelling.get_or_insert(spell_target(former), heading)
+  @with_former_names.add(heading)
 }
+
+pub fn Directory.has_former_name(self, heading: Heading) -> Bool { @with_former_names.has(heading) }
 
 pub fn Directory.find(self, target: Target) -> Heading? {
   match target {

@@ -11,6 +11,7 @@ import ./app { App, Request }
 import ./locator { Ranges }
 import ./patient_screen { Backlog, Deferring, PatientIo, Unsent }
 import ./rough
+import ./rough_rows { Mistake }
 import ./storage { ChangedElsewhere, HoldsOtherWork, IndexFile }
 import ./typeset { Layout, Style, Width }
 import ./view
@@ -110,7 +111,7 @@ fn print_unsaved(app: App) {
   Log.line("bookindex: the index couldn't be saved, so it's printed above")
 }
 
-fn report_mistakes(mistakes: [rough.Mistake]) -> u8 {
+fn report_mistakes(mistakes: [Mistake]) -> u8 {
   for mistake in mistakes {
     Log.line("bookindex: line {mistake.line_number}: {system.unquoted_line(mistake.message)}")
   }

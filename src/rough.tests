@@ -1,3 +1,4 @@
+import unicode
 import ./helpers { Mention, Place, Step, at, awkward_text, index_after, locators }
 import ./index { Pointer }
 import ./locator { Locator, Ranges, Series }

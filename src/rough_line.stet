@@ -2,7 +2,7 @@
 import ./escapes { escape_bare, mask_of, trim_unescaped, unescape }
 import ./locator { Locator, is_run_on_roman }
 import ./periods { stop_as_comma, with_and_without_period, with_period_outside, without_full_stop }
-import ./stops { closing_quotes, find_stop, last_mark }
+import ./stops { find_stop, last_mark }
 import ./words { tidy_name }
 
 pub table Relation | opening: Str {
@@ -75,18 +75,6 @@ fn size_to_closing(mask: Str) -> Size {
   }
 
   mask.find_last(')') else mask.size
-}
-
-// An older file may have these in a name with no backslash, where they'd now end it.
-const once_literal: List<Text> = closing_quotes + ["?", "!", ":"]
-
-// The name that the line would have if those marks meant nothing, such as `“Ode,” 14`. It's none
-// if the line has no such marks, or couldn't be read that way.
-pub fn literal_name(line: Str, is_main: Bool) -> Text? {
-  if not once_literal.any(mark => line.contains(mark)) { return none }
-
-  literal = parse(escape_bare(line, once_literal), is_main) catch _ { return none }
-  literal.name
 }
 
 // True if the line breaks off in a list of pages, and `next` carries on with it.

@@ -1,12 +1,14 @@
 import unicode
+import ./heading { Heading }
 import ./helpers { Mention, Place, Step, at, awkward_text, index_after, locators }
-import ./index { Pointer }
+import ./index { Pointer, Query }
 import ./locator { Locator, Ranges, Series }
 import ./mending { mend_queries }
 import ./outline { Entry, entries_of }
 import ./pages { Pages }
 import ./repagination { Repagination }
 import ./spelling { spell_query }
+import ./target { Target }
 import ./typeset { Layout, lines_of }
 import ./words { tidy_name }
 import ./working_file { write }

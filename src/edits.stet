@@ -68,7 +68,7 @@ pub type Removal = query(Target) | pointer(Heading) | synonym(Heading) | heading
 // What can be removed from an entry without losing a page.
 pub fn removals(entry: Entry) -> List<Removal> {
   var found = entry.queries.map(target => Removal.query(target))
-  found.extend(entry.targets.map(target => Removal.pointer(target)))
+  found.extend(entry.destinations.map(to => Removal.pointer(to)))
   found.extend(entry.synonyms.map(synonym => Removal.synonym(synonym)))
   if entry.is_bare { found.push(:heading) }
   found
@@ -77,7 +77,7 @@ pub fn removals(entry: Entry) -> List<Removal> {
 pub fn Removal.label(self) -> Text {
   match self {
     :query(target) => "the query about “{target.wording()}”"
-    :pointer(target) => "the cross-reference to “{target.label()}”"
+    :pointer(to) => "the cross-reference to “{to.label()}”"
     :synonym(synonym) => "the link to the synonym “{synonym.label()}”"
     :heading => "the heading, with all that's under it"
   }

@@ -69,7 +69,7 @@ pub fn flags_of(entries: [Entry]) -> List<List<Flag>> {
 }
 
 fn is_empty(entry: Entry) -> Bool {
-  entry.pages.is_empty() and entry.targets.is_empty() and entry.queries.is_empty()
+  entry.pages.is_empty() and entry.destinations.is_empty() and entry.queries.is_empty()
 }
 
 // A synonym with no pages only redirects, which is fine. "4, 5" and "4–5" list the same pages.

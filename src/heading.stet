@@ -12,6 +12,8 @@ pub fn Heading.depth(self) -> Size { @names.size - 1 }
 
 pub fn Heading.label(self) -> Text { @names.join(": ") }
 
+pub fn labels(headings: [Heading]) -> Text { headings.map(heading => heading.label()).join("; ") }
+
 pub fn Heading.child(self, name: Str) -> Heading { Heading { names: @names + [Text(name)] } }
 
 pub fn Heading.ancestor(self, depth: Size) -> Heading {

@@ -69,12 +69,12 @@ fn add_cross_reference(
   claim every heading: Heading { index.has_pages(heading) == (old index).has_pages(heading) }
   claim if hides_no_page(old index.queries) { hides_no_page(index.queries) }
 
-  targets = routes.useful_targets(link.from, link.named)
-  if targets.is_empty() { return add_query(edit index, link, edit mistakes) }
+  destinations = routes.destinations(link.from, link.named)
+  if destinations.is_empty() { return add_query(edit index, link, edit mistakes) }
 
   // A plain "see" says that the two mean the same, so pages under both ought to agree.
   is_synonym = link.reference.relation is :see and index.has_pages(link.from)
-  for to in targets {
+  for to in destinations {
     index.add_pointer(link.from, to)
     if is_synonym { pair(edit index, link.from, to) }
   }

@@ -101,16 +101,18 @@ fn mend(edit index: Index, asked: [Asked]) {
       (old index.pointers).has(pointer) or is_asked_for(old index, index, asked, pointer)
     }
 
-    targets = routes.useful_targets(query.from, named)
-    if not targets.is_empty() {
-      replace_query(edit index, query, targets)
-      prove answers(old index, Pointer { from: query.from, to: targets[0] }, asked[at])
+    destinations = routes.destinations(query.from, named)
+    if not destinations.is_empty() {
+      replace_query(edit index, query, destinations)
+      prove answers(old index, Pointer { from: query.from, to: destinations[0] }, asked[at])
     }
   }
 }
 
-fn replace_query(edit index: Index, query: Query, targets: [Heading]) {
-  proved require every to in targets { index.has_pages(to) and not query.from.is_in_line_with(to) }
+fn replace_query(edit index: Index, query: Query, destinations: [Heading]) {
+  proved require every to in destinations {
+    index.has_pages(to) and not query.from.is_in_line_with(to)
+  }
 
   claim has_same_pages(old index.headings, index.headings)
   claim every heading: Heading { index.has_pages(heading) == (old index).has_pages(heading) }
@@ -121,9 +123,9 @@ fn replace_query(edit index: Index, query: Query, targets: [Heading]) {
   claim every pointer: Pointer {
     index.pointers.has(pointer)
       == ((old index.pointers).has(pointer)
-        or (pointer.from == query.from and targets.has(pointer.to)))
+        or (pointer.from == query.from and destinations.has(pointer.to)))
   }
 
   index.remove_query(query)
-  for target in targets { index.add_pointer(query.from, target) }
+  for to in destinations { index.add_pointer(query.from, to) }
 }

@@ -3,6 +3,7 @@ import unicode
 import ./heading { Heading }
 import ./index { Index }
 import ./pages { Pages }
+import ./relation { Relation }
 import ./target { Target }
 import ./words { is_linking_word, words_of }
 
@@ -11,13 +12,15 @@ pub data Entry {
   pages: Pages,
   // Neither it nor a subheading has pages, so all that it can do is redirect.
   is_bare: Bool,
-  targets: List<Heading> = [],
+  // The headings that its cross-references lead to.
+  destinations: List<Heading> = [],
   synonyms: List<Heading> = [],
   queries: List<Target> = [],
 }
 
-pub fn Entry.pointer_words(self) -> Str {
-  if @is_bare { "see" } else { "see also" }
+// How its cross-references read.
+pub fn Entry.relation(self) -> Relation {
+  if @is_bare { :see } else { :see_also }
 }
 
 // Each heading is followed by its subheadings.
@@ -32,7 +35,7 @@ pub fn entries_of(index: Index) -> List<Entry> {
     for depth in 0..=heading.depth() { entries[heading.ancestor(depth)].is_bare = false }
   }
 
-  for pointer in index.pointers { entries[pointer.from].targets.push(pointer.to) }
+  for pointer in index.pointers { entries[pointer.from].destinations.push(pointer.to) }
   for query in index.queries { entries[query.from].queries.push(query.target) }
   for pair in index.synonyms {
     entries[pair.first].synonyms.push(pair.second)
@@ -41,7 +44,11 @@ pub fn entries_of(index: Index) -> List<Entry> {
 
   alphabetized(entries.keys()).map(heading => {
     entry = entries[heading]
-    Entry { ..entry, targets: alphabetized(entry.targets), synonyms: alphabetized(entry.synonyms) }
+    Entry {
+      ..entry,
+      destinations: alphabetized(entry.destinations),
+      synonyms: alphabetized(entry.synonyms),
+    }
   })
 }
 

@@ -36,8 +36,9 @@ test "an entry says see, or see also if it or a subheading has pages" {
   index.refer(at("autos"), at("buses"))
   index.refer(at("cars"), at("buses"))
   entries = entries_of(index)
-  expect entries[0].pointer_words() == "see" and entries[0].targets == [at("buses"), at("cars")]
-  expect entries[2].pointer_words() == "see also"
+  expect entries[0].relation().words == "see"
+    and entries[0].destinations == [at("buses"), at("cars")]
+  expect entries[2].relation().words == "see also"
 }
 
 test "a heading is filed under its first letter" {

@@ -480,7 +480,7 @@ fn last_entry(text: Str) -> (Text, Pages, List<Heading>, List<Target>)? {
   index = read("A, 1\nPoe\n{text}") catch Unreadable(_) { return none }
   heading = index.headings.keys().last() else panic("Poe is there")
   entry = entries_of(index).first_where(each => each.heading == heading) else panic("it's listed")
-  (heading.label(), entry.pages, entry.targets, entry.queries)
+  (heading.label(), entry.pages, entry.destinations, entry.queries)
 }
 
 const sequels: List<Text> = [

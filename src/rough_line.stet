@@ -2,14 +2,9 @@
 import ./escapes { escape_bare, mask_of, trim_unescaped, unescape }
 import ./locator { Locator, is_run_on_roman }
 import ./periods { stop_as_comma, with_and_without_period, with_period_outside, without_full_stop }
+import ./relation { Relation }
 import ./stops { find_stop, last_mark }
 import ./words { tidy_name }
-
-pub table Relation | opening: Str {
-  see_also         | "see also"
-  see              | "see"
-  same_as          | "same as"
-}
 
 // `wording` names the other heading, and still has its backslashes. It's been tidied, which hides a
 // page after a tab or two spaces, so `is_typed_with_page` says whether it ended in one before that.
@@ -159,8 +154,8 @@ fn find_references(mask: Str, is_main: Bool) -> Size? {
 // The relation that `text` opens with, and what follows. "See" and "See also" may have a colon.
 fn split_opening(text: Str) -> (Relation, Str)? {
   for relation in Relation.all {
-    opening = text.first_bytes(relation.opening.size)
-    if not opening.equals_no_case_ascii(relation.opening) { continue }
+    opening = text.first_bytes(relation.words.size)
+    if not opening.equals_no_case_ascii(relation.words) { continue }
 
     rest = text[opening.size..]
     has_colon = relation is not :same_as and rest.starts_with(":") and rest != ":"

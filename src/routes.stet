@@ -21,7 +21,7 @@ pub fn Routes.add(edit self, from: Heading, to: Heading) {
 }
 
 // Where a reference to `named` should send the readers of `from`. If that's nowhere, it's a query.
-pub fn Routes.useful_targets(self, from: Heading, named: Heading?) -> List<Heading> {
+pub fn Routes.destinations(self, from: Heading, named: Heading?) -> List<Heading> {
   claim every end in result { @with_pages.has(end) and not from.is_in_line_with(end) }
   claim if named is none { result.is_empty() }
   claim if named is some(to) and @with_pages.has(to) {

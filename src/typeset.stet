@@ -1,5 +1,6 @@
 // Sets the finished index in a column of a given width.
 import unicode
+import ./heading { labels }
 import ./locator { Ranges }
 import ./outline { Entry, initial }
 
@@ -99,17 +100,15 @@ fn name_and_pages(entry: Entry, ranges: Ranges) -> Text {
 }
 
 fn subentry(entry: Entry, ranges: Ranges) -> Text {
-  if entry.targets.is_empty() { return name_and_pages(entry, ranges) }
-  "{name_and_pages(entry, ranges)} ({entry.pointer_words()} {targets_label(entry)})"
+  if entry.destinations.is_empty() { return name_and_pages(entry, ranges) }
+  "{name_and_pages(entry, ranges)} ({entry.relation().words} {labels(entry.destinations)})"
 }
 
 fn with_closing_pointers(text: Str, entry: Entry) -> Text {
-  if entry.targets.is_empty() { return text }
+  if entry.destinations.is_empty() { return text }
   period = if [".", "?", "!"].any(mark => text.ends_with(mark)) { "" } else { "." }
-  "{text}{period} {if entry.is_bare { "See" } else { "See also" }} {targets_label(entry)}"
+  "{text}{period} {entry.relation().title} {labels(entry.destinations)}"
 }
-
-fn targets_label(entry: Entry) -> Text { entry.targets.map(target => target.label()).join("; ") }
 
 // Breaks only at spaces, so a word or a range that's wider than the column sticks out of it.
 fn wrapped(text: Str, indent: Size, runover: Size, width: Width) -> List<Text> {

@@ -1,5 +1,5 @@
-import ./helpers { Step, index_after }
 import ./heading { Heading }
+import ./helpers { Step, index_after }
 import ./index { Index, Pointer }
 import ./outline { entries_of }
 import ./rough

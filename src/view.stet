@@ -5,9 +5,10 @@ import ./app { App }
 import ./dialogs
 import ./edits
 import ./flags { Flag }
-import ./heading { Heading }
+import ./heading { labels }
 import ./index { Refusal }
 import ./outline { Entry }
+import ./relation { Relation }
 import ./typeset { Layout, Width }
 
 const muted = Style { dim: true }
@@ -130,9 +131,9 @@ fn outline_row(entry: Entry, flags: [Flag]) {
     runs.push(Run { text: "  {entry.pages.label()}", style: page_style })
   }
 
-  if not entry.targets.is_empty() {
+  if not entry.destinations.is_empty() {
     runs.push(Run {
-      text: "  {entry.pointer_words()} {labels(entry.targets)}",
+      text: "  {entry.relation().words} {labels(entry.destinations)}",
       style: Style { italic: true, color: :green },
     })
   }
@@ -157,9 +158,9 @@ fn details(app: App) {
     incoming = app.draft.index.pointers.filter(pointer => pointer.to == entry.heading)
     detail("Pages", entry.pages.label())
     detail("Could be joined (j)", entry.pages.possible_joins().map(run => run.label()).join(", "))
-    detail(if entry.is_bare { "See" } else { "See also" }, labels(entry.targets))
+    detail(entry.relation().title, labels(entry.destinations))
     detail("Reached from", labels(incoming.map(pointer => pointer.from)))
-    detail("Same as", labels(entry.synonyms))
+    detail(Relation.same_as.title, labels(entry.synonyms))
   })
 }
 
@@ -167,8 +168,6 @@ fn detail(title: Str, content: Str) {
   if content.is_empty() { return }
   ui.styled_text([Run { text: "{title}  ", style: muted }, Run { text: content }])
 }
-
-fn labels(headings: [Heading]) -> Text { headings.map(heading => heading.label()).join("; ") }
 
 // An open dialog shows the notice itself, since it might cover this line.
 fn status_line(app: App) {

@@ -1,5 +1,6 @@
 // A Session runs the view with no terminal.
 import extra/tui { Event }
+import ./heading { Heading }
 import ./helpers { Mention, Proofs, Step, index_after }
 import ./locator { Locator, Ranges, Series }
 import ./outline { entries_of }

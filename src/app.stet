@@ -54,8 +54,9 @@ pub type Dialog =
   | quit
   | help
 
-// Work on a file, which the view leaves for main to do.
-pub type Request = save | overwrite | save_and_quit | finish(overwrites: Bool)
+// Work on a file, which the view leaves for main to do. With `overwrites`, it replaces whatever
+// the file holds.
+pub type Request = save(overwrites: Bool) | save_and_quit | finish(overwrites: Bool)
 
 // A state to undo or redo to.
 data Version { index: Frozen<Index>, selected: Size }

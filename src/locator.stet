@@ -1,6 +1,6 @@
 // A locator is one page reference, such as 12, 45–48, xiv or 77n3.
 import unicode
-import ./words { tidy_name }
+import ./words { digits, tidy_name }
 
 // Larger numerals need a d or an m, and would be mistaken for words such as "di" and "mix".
 const max_roman = 399
@@ -154,8 +154,6 @@ fn Numbering.label(self, page: Int) -> Text {
     :arabic => "{page}"
   }
 }
-
-const digits = ascii_set("0123456789")
 
 fn parse_number(text: Str) -> Int? { Int.of(try text.parse_digits(10)) }
 

@@ -37,8 +37,7 @@ type State { app: App, file: IndexFile }
 
 fn carry_out(edit state: State, request: Request, finished: Path) {
   match request {
-    :save => save(edit state)
-    :overwrite => save(edit state, overwrites: true)
+    :save(overwrites) => save(edit state, overwrites)
     :save_and_quit => {
       save(edit state)
       if not state.app.has_unsaved_changes { ui.quit() }

@@ -1,11 +1,11 @@
 // The index as a reader meets it: in alphabetical order, with each heading's links beside it.
 import unicode
 import ./heading { Heading }
-import ./index { Index }
+import ./index { Index, headings_with_pages }
 import ./pages { Pages }
 import ./relation { Relation }
 import ./target { Target }
-import ./words { is_linking_word, words_of }
+import ./words { digits, is_linking_word, words_of }
 
 pub data Entry {
   heading: Heading,
@@ -25,14 +25,10 @@ pub fn Entry.relation(self) -> Relation {
 
 // Each heading is followed by its subheadings.
 pub fn entries_of(index: Index) -> List<Entry> {
+  with_pages = headings_with_pages(index.headings)
   var entries = Map<Heading, Entry>()
   for heading, pages in index.headings {
-    entries[heading] = Entry { heading, pages, is_bare: true }
-  }
-
-  for heading, pages in index.headings {
-    if pages.is_empty() { continue }
-    for depth in 0..=heading.depth() { entries[heading.ancestor(depth)].is_bare = false }
+    entries[heading] = Entry { heading, pages, is_bare: not with_pages.has(heading) }
   }
 
   for pointer in index.pointers { entries[pointer.from].destinations.push(pointer.to) }
@@ -106,5 +102,3 @@ fn word_key(word: Str) -> WordKey {
   digit_count = word.skip(0, digits)
   (digit_count == 0, digit_count, word)
 }
-
-const digits = ascii_set("0123456789")

@@ -4,7 +4,7 @@ import ./locator { Locator, is_run_on_roman }
 import ./periods { stop_as_comma, with_and_without_period, with_period_outside, without_full_stop }
 import ./relation { Relation }
 import ./stops { find_stop, last_mark }
-import ./words { tidy_name }
+import ./words { digits, tidy_name }
 
 // `wording` names the other heading, and still has its backslashes. It's been tidied, which hides a
 // page after a tab or two spaces, so `is_typed_with_page` says whether it ended in one before that.
@@ -116,7 +116,6 @@ fn parse_heading(typed: Str) -> Line {
 fn with_commas(mask: Str) -> Text { mask.replace("\t", ",").replace("  ", ", ") }
 
 const closing_marks = ascii_set(".:;")
-const digits = ascii_set("0123456789")
 
 fn is_page(field: Str) -> Bool { Locator.parse(field.trim_chars(closing_marks)) is not none }
 

@@ -59,8 +59,11 @@ fn preview_screen(edit app: App) {
 
   if ui.is_pressed(:char('+'), help: "wider") { widen(edit app, 1) }
   if ui.is_pressed(:char('-'), help: "narrower") { widen(edit app, -1) }
-  if ui.is_pressed(:char('w'), help: "write (W overwrites)") { app.request = :finish(false) }
-  if ui.is_pressed(:char('W')) { app.request = :finish(true) }
+  if ui.is_pressed(:char('w'), help: "write (W overwrites)") {
+    app.request = :finish(overwrites: false)
+  }
+
+  if ui.is_pressed(:char('W')) { app.request = :finish(overwrites: true) }
   if ui.is_pressed(:char('v'), help: "outline") or ui.is_pressed(:escape) {
     app.is_previewing = false
   }
@@ -107,8 +110,8 @@ fn heading_keys(edit app: App, entry: Entry) {
 }
 
 fn file_keys(edit app: App) {
-  if ui.is_pressed(:char('s'), help: "save") { app.request = :save }
-  if ui.is_pressed(:char('S')) { app.request = :overwrite }
+  if ui.is_pressed(:char('s'), help: "save") { app.request = :save(overwrites: false) }
+  if ui.is_pressed(:char('S')) { app.request = :save(overwrites: true) }
   if ui.is_pressed(:char('q'), help: "quit") {
     if app.has_unsaved_changes { app.open(:quit) } else { ui.quit() }
   }

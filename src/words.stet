@@ -55,6 +55,8 @@ pub fn tidy_name(typed: Str) -> Text? {
   if name.is_empty() { none } else { name }
 }
 
+pub const digits = ascii_set("0123456789")
+
 pub fn is_blank(char: Char) -> Bool { char.is_space() or unicode.category(char) is :control }
 
 // Drops zero-width spaces, direction marks and the like. They stay after a letter or a symbol

@@ -9,7 +9,7 @@ import terminal
 import extra/term_ui as ui
 import ./app { App, Request }
 import ./locator { Ranges }
-import ./patient_screen { Backlog, Deferring, PatientIo, Unsent }
+import ./patient_screen { Backlog, BacklogText, PatientScreen, PatientStdout }
 import ./rough
 import ./rough_rows { Mistake }
 import ./storage { ChangedElsewhere, HoldsOtherWork, IndexFile }
@@ -30,7 +30,9 @@ Options is cli.Cli {
   index as "INDEX", finished as "FINISHED", style as "--style", ranges as "--ranges"
 }
 
-// How long the program has to finish after a signal such as SIGTERM.
+// How long the program has to finish after a signal such as SIGTERM. If the terminal has frozen,
+// that runs out, and the runtime then waits up to five seconds of its own to say so on the same
+// terminal. So the program ends after about ten.
 const time_to_stop = 5s
 
 type State { app: App, file: IndexFile }
@@ -77,13 +79,11 @@ fn write_finished(edit app: App, path: Path, overwrites: Bool) {
 
 // Takes over the terminal, runs the view until it ends, and then puts the terminal back.
 fn run_on_screen(edit state: State, finished: Path) -> ui.Ending {
-  (ending, received) = terminal.full_screen(time_to_stop, screen => with Backlog = Unsent {} {
-    ended = with Stdout = Deferring {}, ScreenIo = screen.io() {
-      with ScreenIo = PatientIo {} { run_view(edit state, finished) }
-    }
+  (ending, received) = terminal.full_screen(time_to_stop, screen => with Backlog = BacklogText {} {
+    ended = run_patiently(edit state, finished, screen)
 
     // The editor can't be asked any more, so her work is kept. That comes before any write that a
-    // frozen terminal would block.
+    // frozen terminal would block, such as the rest of the backlog.
     if ended is :interrupted and state.app.has_unsaved_changes {
       as_cleanup(() => save(edit state))
     }
@@ -97,10 +97,21 @@ fn run_on_screen(edit state: State, finished: Path) -> ui.Ending {
   ending
 }
 
+// Runs the view so that a signal can always interrupt it. Each provider here writes through those
+// that are listed before it, as src/patient_screen.stet explains.
+fn run_patiently(edit state: State, finished: Path, screen: terminal.Screen) -> ui.Ending {
+  with Stdout = PatientStdout {}, ScreenIo = screen.io(), ScreenIo = PatientScreen {} {
+    run_view(edit state, finished)
+  }
+}
+
+// Each event is handled on a copy of the state, which takes its place unless the view panics.
 fn run_view(edit state: State, finished: Path) -> ui.Ending {
-  ui.run(edit state, (edit draft, edit provider) => with ui.View = edit provider {
-    view.show(edit draft.app)
-    if draft.app.request.take() is some(request) { carry_out(edit draft, request, finished) }
+  ui.run(edit state, (edit next_state, edit provider) => with ui.View = edit provider {
+    view.show(edit next_state.app)
+    if next_state.app.request.take() is some(request) {
+      carry_out(edit next_state, request, finished)
+    }
   })
 }
 

@@ -2,19 +2,26 @@
 //
 // The libraries draw frames by a write that a signal cancels, but change the terminal's modes by
 // one that blocks the whole program. Here, those writes wait in a backlog for the next frame.
+//
+// The widgets draw on a `PatientScreen`. That wraps the terminal library's own screen, which in
+// turn writes to a `PatientStdout`. The one empties the backlog that the other fills.
 import screen_io { ScreenIo }
 
-pub shared port Backlog = Unsent { add, take_all }
+// The output that has been held back. It's a port so that both providers can reach it, and main can
+// write what's left once the work is saved.
+pub shared port Backlog = BacklogText { add, take_all }
 
-pub data Unsent { text: Text = "" }
+// Provides the backlog, in memory.
+pub data BacklogText { text: Text = "" }
 
-pub fn Unsent.add(edit self, text: Str) { @text.add(text) }
+pub fn BacklogText.add(edit self, text: Str) { @text.add(text) }
 
-pub fn Unsent.take_all(edit self) -> Text { replace(edit @text, "") }
+pub fn BacklogText.take_all(edit self) -> Text { replace(edit @text, "") }
 
-pub data Deferring {}
+// Puts the writes that would block in the backlog, and passes on those that a signal can cancel.
+pub data PatientStdout {}
 
-pub Deferring is Stdout {
+pub PatientStdout is Stdout {
   fn write(self, data: [u8]) { Backlog.add(data.utf8_lossy()) }
 
   fn flush(self) -> Stdout.flush { :done }
@@ -30,9 +37,10 @@ const enter_screen = "\x1b[?1049h"
 // Plain text, lines that wrap, a visible cursor, and then the shell's screen.
 const leave_screen = "\x1b[0m\x1b[?7h\x1b[?25h\x1b[?1049l"
 
-pub data PatientIo {}
+// Sends the backlog ahead of each frame, by the same write, so that a signal cancels both.
+pub data PatientScreen {}
 
-pub PatientIo is ScreenIo {
+pub PatientScreen is ScreenIo {
   forward size, palette, is_full_screen, hold, release, write, read, wait_for_resize
 
   fn draw(self, text: Str) -> ScreenIo.draw { draw_after_backlog(text) }
@@ -51,6 +59,7 @@ pub PatientIo is ScreenIo {
   }
 }
 
+// If the draw is canceled, none of it was written, so the backlog is kept.
 fn draw_after_backlog(text: Str) -> ScreenIo.draw {
   backlog = Backlog.take_all()
   outcome = ScreenIo.draw(backlog + text)

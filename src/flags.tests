@@ -43,7 +43,7 @@ test "headings with the same words are taken for synonyms" {
   expect flagged("{first}, 1\n{second}, 1").is_empty()
 }
 
-test "headings that only look a little alike aren't" {
+test "headings that only look a little alike aren't taken for synonyms" {
   expect flagged("vitamin, 1\nvitamin A, 2\nplan, 3\nplane, 4\n?, 5\n!, 6").is_empty()
 }
 

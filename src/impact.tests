@@ -41,6 +41,6 @@ test "there's no question if every heading would list what it does now" {
   expect question("", typed) is none
 }
 
-test "nor if a page would be too large" {
+test "a change that makes a page too large fails before there's any question" {
   expect question("thanks, cccxcix", "insert 1 before i") fails TooLarge {}
 }

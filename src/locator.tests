@@ -22,7 +22,7 @@ test "a range that's backward, unfinished or in two numberings isn't a locator" 
   expect tidied(each("12n-14", "12-n", "é1-2")) is none
 }
 
-test "nor is a word, page 0, or a number too large to hold" {
+test "a word, page 0 or a number too large to hold isn't a locator" {
   expect tidied(each("", "ill", "mix", "VIII", "3rd", "n", "12 15", "0", "+5")) is none
   expect tidied("9223372036854775808") is none
 }
@@ -37,7 +37,7 @@ test "every range reads back the same" (numbering: Numbering, start: u8, length:
   expect Locator.parse(locator.label()) == locator
 }
 
-test "so does every kind of page" (mention: Mention) {
+test "every kind of page reads back the same" (mention: Mention) {
   expect Locator.parse(mention.locator().label()) == mention.locator()
 }
 
@@ -56,7 +56,7 @@ test "single pages, roman ranges and ranges that start below 100 aren't shortene
   expect shortened(text) == text
 }
 
-test "nor is a range that runs into another hundred" {
+test "a range that runs into another hundred isn't shortened" {
   text = each("198–203", "199–200", "100–205", "100–200", "998–1002", "123–1125", "1496–1504n")
   expect shortened(text) == text
 }

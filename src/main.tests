@@ -53,7 +53,7 @@ test "an index that can't be read is refused, with the lines at fault" {
   expect main() == 1 and Log.lines[0] == `bookindex: line 2: can't read "9-7" as a page`
 }
 
-test "so is one with a query that ends in a page" {
+test "an index with a query that ends in a page is refused, with the lines at fault" {
   run_as_written()
   Fs.files["index.txt"] =
     copy "Canterbury, see of, 14, 20\ncats, 1\ndogs, 3. See also cats, 7\n".bytes
@@ -250,12 +250,12 @@ test "ranges stay short when the style or the width is changed" {
   expect finished_lines() == ["hives, 124–29: frames, 130–32 (wiring of, 131–32); skeps, 4"]
 }
 
-test "and after a repagination" {
+test "ranges stay short after a repagination" {
   run_with(short, "queens, 130-36", "Rinsert 2 before 133\ryvwqn")
   expect finished_lines() == ["queens, 130–32, 135–38"]
 }
 
-test "any other --ranges is refused" {
+test "--ranges is refused unless it's full or short" {
   Env.arguments = ["index.txt", "finished.txt", "--ranges", each("tiny", "", "Short")]
   Stdin.after(1s, "q")
   expect main() == 2 and Stdout.out.is_empty()
@@ -275,7 +275,7 @@ test "the working file is saved in the ranges that were asked for" {
   expect file_text("index.txt") == expected
 }
 
-test "the choice isn't stored in the file" {
+test "the choice of short ranges isn't stored in the working file" {
   run_with(short, comb, "{join}sq")
   run_with("", file_text("index.txt"), "vwq")
   expect finished_lines() == ["comb, 128–131, 135–136"]
@@ -320,7 +320,7 @@ test "w leaves a working file alone, and says that W writes over it" {
   expect file_text("finished.txt") == other_work and Stdout.out.contains("W writes over")
 }
 
-test "W writes over it, and then w writes at once" {
+test "W writes over a working file, and then w writes at once" {
   (keys, width) = each(("", 70), ("+w", 71))
   write_over(other_work, ["w", "W", keys])
   expect file_text("finished.txt") == bees.replace("70", "{width}")

@@ -105,7 +105,7 @@ test "a change is read with its ranges as the rough index has them" {
   expect Repagination.parse(typed) == Repagination { numbering, shift }
 }
 
-test "anything else is refused, with the reason" {
+test "a change that's mistyped or impossible is refused, with the reason" {
   expect Repagination.parse(
     each(
       "",

@@ -552,7 +552,7 @@ test "a file that was saved with pages in its quoted names opens, and keeps its 
     """
 }
 
-test "so does one whose quoted names end in a ? or !" {
+test "a file that was saved with pages after a quoted ? or ! opens, and keeps its links" {
   saved = "“Help!”, 3\n  same as “Help!” 14\n“Help!” 14, 16\nsongs, 2\n  see also “Help!” 14\n"
   expect tidied(saved) == "“Help!”, 3, 14, 16\nsongs, 2\n  see also “Help!”\n"
 }
@@ -680,12 +680,12 @@ test "a line that only starts like a roman page is a subheading, and no part of 
   expect tidied("dogs. See of,\n  {name}") == "dogs\n  see of,\n  {name}\n"
 }
 
-test "nor one that follows a quoted title" (to: Quoted, mention: Mention) {
+test "no query hides a page that follows a quoted title" (to: Quoted, mention: Mention) {
   wording = each(to.typed(","), to.typed("."), "“Help!”")
   expect refused_lines("dogs. See {wording} {mention.locator().label()}") == [1]
 }
 
-test "with a backslash before the comma it's a query, and with a heading to lead to it's none" (
+test "a target may end in any page if its comma has a backslash, or a heading has that name" (
   frame: u8,
   mention: Mention,
 ) {
@@ -748,7 +748,11 @@ test "a query can name a heading that seems to end in a page, and finds just tha
   check_query_naming(at(label))
 }
 
-test "and so for any name" (first: Name, second: Name, ending: Mention?) {
+test "a query can name any heading, and finds just that one" (
+  first: Name,
+  second: Name,
+  ending: Mention?,
+) {
   name = "{second.text()}{ending.map(page => " {page.locator().label()}") else ""}"
   check_query_naming(each(Heading.main(name), Heading.main(first.text()).child(name)))
 }
@@ -857,7 +861,10 @@ test "the period before See never splits a heading in two" (
   expect place is none or index.has(Heading.main(unicode.nfc(name)))
 }
 
-test "the same endings keep their period in quotation marks before a page" (name: u8, marks: u8) {
+test "the endings that keep a period before See keep it in quotation marks before a page" (
+  name: u8,
+  marks: u8,
+) {
   stopped = Stopped { name, marks }
   expect read("{stopped.typed(true)} 4").headings.keys()
     == [Heading.main(stopped.meant(:before_see(0), []))]

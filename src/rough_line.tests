@@ -28,7 +28,7 @@ test "a mistyped page is refused, and not taken for part of the name" {
   expect parse("dogs, 4, passim", true) fails BadPage { text: "passim" }
 }
 
-test "so is a roman range or note that can't be read, though a word that starts like one isn't" {
+test "a mistyped roman range or note is refused, though a word that starts like one isn't" {
   page = each("xii-ix", "ix–3", "ix-", "xiin3", "xiin.3", "ix - xiin3")
   expect parse(each("dogs, {page}, 4", "“Ode,” {page}"), true) fails BadPage { text: page }
   expect meaning("dogs\\, {page}") == "dogs, {page} |  | "
@@ -158,7 +158,7 @@ test "a comma or period in quotation marks stays in the name if more of that fol
   expect meaning("{name}, 5") == "{name} | 5 | " and meaning(name) == "{name} |  | "
 }
 
-test "a mistyped page is refused after a quoted title too" {
+test "a mistyped page is refused after a quoted title" {
   page = each("9-7", "14 passim", "1009-1007")
   expect parse("“Ode,” {page}, 12", true) fails BadPage { text: page }
   expect meaning("“Ode,” 1014n, 12") == "“Ode” | 1014n 12 | "

@@ -213,7 +213,7 @@ fn Desk.rearranging_events(self) -> List<Event> {
     .filter(event => @app.dialog is not none or event is not :key(:char('e' | 'R'), _))
 }
 
-test "no other keys lose or invent a page or change what reopens, and undo takes them back" (
+test "no keys but e and R lose or invent a page or change what reopens, and undo reverses them" (
   choices: List<u8>,
 ) {
   var desk = open(busy_index)
@@ -237,7 +237,7 @@ fn Desk.all_pages(self) -> Pages {
 
 fn together(a: Pages, b: Pages) -> Pages { Pages.of(a.locators + b.locators) }
 
-test "no other keys break a range, or make one unless it's entered in the join dialog" (
+test "no keys but e and R break a range, or make one unless it's entered in the join dialog" (
   choices: List<u8>,
 ) {
   var desk = open("a, i, ii, 1, 2, 2n\n b, iii-iv, 3n\nb, 3-4, 6f. See also a\nc, v, 5, 7f")
@@ -403,7 +403,7 @@ test "m and M quote the last word of a name if that seems to be a page" {
   expect open("{text}\nzoo, 1").press("{keys}{each("m", "M")}\r").contains("“{word}” {question}")
 }
 
-test "m and M don't ask about other names, or about a subheading that keeps its name" {
+test "m and M don't ask if no page ends the name, or about a subheading that keeps its name" {
   text = each(
     "10 Downing Street, 7",
     "Henry VIII, 8",
@@ -414,7 +414,7 @@ test "m and M don't ask about other names, or about a subheading that keeps its 
   expect open("{text}\nzoo 2, 1").press("{each("m", "M")}zoo\r").contains("Merged into “zoo 2”.")
 }
 
-test "no other command asks about a name that seems to end in a page" {
+test "nesting, promoting and renaming don't ask about a name that seems to end in a page" {
   keys = each("nzoo\r", "Nzoo\r", "p", "r{clear_line}Apollo\r")
   var desk = open("missions\n  Apollo 13, 20\nzoo, 1")
   expect desk.press("{down}{keys}").contains("Moved to") and desk.app.dialog is none
@@ -702,7 +702,7 @@ fn Desk.scrolled_through(edit self, key: Str) -> Text {
   }
 }
 
-test "all of a long question can be read before it's answered" {
+test "all of R's question can be read before it's answered, however long it is" {
   var desk = open(List.filled_by(200, at => "topic {at}, 5").join("\n"))
   desk.press("Rcut 5\r")
   seen = desk.scrolled_through(each(down, page_down))
@@ -713,7 +713,7 @@ test "all of a long question can be read before it's answered" {
   expect desk.press("y").contains("Repaginated.") and desk.listed_pages().is_empty()
 }
 
-test "and so can one heading's line that's taller than the screen" {
+test "a line of R's question can be read even if it's taller than the screen" {
   words = List.filled_by(60, at => "w{at}w")
   pages = List.filled_by(100, at => "{at + 1}n")
   var desk = open("{words.join(" ")}, {pages.join(", ")}")
@@ -892,7 +892,7 @@ test "a query for an emptied heading waits for that name, and not one like it" {
   expect desk.lasting_finished() == ["Ankara, 3. See also Turkey", "Turkey, 9", "turkey, 50"]
 }
 
-test "so it does after a cut, once the heading is removed or merged" {
+test "a query that a cut made waits for its heading's name, even once that's removed or merged" {
   var desk = open(turkeys)
   desk.press("Rcut 9\ry")
   desk = desk.reopened()

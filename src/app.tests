@@ -1,11 +1,7 @@
-import ./helpers { Place, Step, at, index_after, pick, take_step }
+import ./helpers { Place, Step, at, index_after, opened, pick, reopened_app, saved, take_step }
 import ./index { Query }
-import ./rough
 import ./rough_line { ends_in_page }
 import ./spelling { spell_target }
-import ./working_file
-
-const layout = Layout { style: :indented, width: 70 }
 
 // What a cross-reference in the rough index asks for. Most are a near miss, so that edits mend
 // them.
@@ -34,7 +30,7 @@ const troubled = """
   """
 
 // Opens a rough index that has those and these cross-references, wherever they lead.
-fn opened(steps: [Step], references: [(Place, Wording)]) -> App? {
+fn opened_with(steps: [Step], references: [(Place, Wording)]) -> App? {
   var index = index_after(steps)
   for (from, _) in references { index.add(from.heading(), []) }
   for (from, wording) in references {
@@ -44,12 +40,7 @@ fn opened(steps: [Step], references: [(Place, Wording)]) -> App? {
     index.add_query(Query { from: from.heading(), target: :typed(kept) })
   }
 
-  read = rough.read("{working_file.write(entries_of(index))}{troubled}") catch _ { return none }
-  App.new(read, layout)
-}
-
-fn reopened(index: Index) -> App {
-  App.new(rough.read(working_file.write(entries_of(index))), layout)
+  opened("{saved(index)}{troubled}") catch _ { none }
 }
 
 fn App.shown(self) -> (List<Entry>, List<List<Flag>>, List<Text>) {
@@ -65,8 +56,8 @@ test "each edit shows what saving and reopening would, and is one step to undo" 
   references: References,
   edits: Steps,
 ) {
-  var app = opened(steps, references) else return
-  expect app.shown() == reopened(app.draft.index.value).shown()
+  var app = opened_with(steps, references) else return
+  expect app.shown() == reopened_app(app.draft.index.value).shown()
   for step in edits {
     before = app.shown()
     var edited = copy app.draft.index.value
@@ -79,8 +70,8 @@ test "each edit shows what saving and reopening would, and is one step to undo" 
     })
 
     // The first says which queries are mended, and the second that none is left to mend.
-    expect app.shown() == reopened(edited).shown()
-    expect app.shown() == reopened(app.draft.index.value).shown()
+    expect app.shown() == reopened_app(edited).shown()
+    expect app.shown() == reopened_app(app.draft.index.value).shown()
 
     app.undo()
     expect app.shown() == before

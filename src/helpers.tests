@@ -1,9 +1,14 @@
-// Short ways to write headings and pages in tests, and a way to generate whole indexes.
+// Short ways to write headings and pages in tests, to look at an index, and to generate whole ones.
+import ./app { App }
 import ./heading { Heading }
 import ./index { Index, Refusal }
-import ./locator { Locator, Series }
+import ./locator { Locator, Ranges, Series }
 import ./mending { mend_queries }
+import ./outline { entries_of }
 import ./repagination { Repagination, Shift }
+import ./rough
+import ./typeset { Layout, lines_of }
+import ./working_file
 
 // Reads a label such as "dogs: training".
 pub fn at(label: Str) -> Heading {
@@ -14,6 +19,50 @@ pub fn at(label: Str) -> Heading {
 pub fn locators(text: Str) -> List<Locator> {
   if text.is_empty() { return [] }
   text.split(',').map(field => Locator.parse(field) else panic("{field} isn't a locator"))
+}
+
+// The working file that `s` would write.
+pub fn saved(index: Index, ranges: Ranges = :full) -> Text {
+  working_file.write(entries_of(index), ranges)
+}
+
+pub fn reopened(index: Index, ranges: Ranges = :full) -> Index { rough.read(saved(index, ranges)) }
+
+pub fn expect_same_when_reopened(index: Index, ranges: Ranges = :full) {
+  expect entries_of(reopened(index, ranges)) == entries_of(index)
+}
+
+// What a rough index becomes if it's opened and saved.
+pub fn resaved(text: Str) -> Text { saved(rough.read(text)) }
+
+const wide = Layout { style: :indented, width: 70 }
+
+pub fn opened(text: Str) -> App { App.new(rough.read(text), wide) }
+
+pub fn reopened_app(index: Index) -> App { App.new(reopened(index), wide) }
+
+// Each flag, as its heading and its tag.
+pub fn flagged(app: App) -> List<Text> {
+  var found = List<Text>()
+  for row, flags in app.draft.flags {
+    for flag in flags {
+      found.push("{app.draft.entries[row].heading.label()} {flag.tag()}")
+    }
+  }
+
+  found
+}
+
+// The finished index, indented and 70 wide, without its blank lines.
+pub fn finished(app: App) -> List<Text> {
+  lines_of(app.draft.entries, wide).filter(line => not line.is_empty())
+}
+
+// The same, which mustn't change when it's saved and reopened. Nor may the flags.
+pub fn lasting_finished(app: App) -> List<Text> {
+  again = reopened_app(app.draft.index.value)
+  expect finished(again) == finished(app) and flagged(again) == flagged(app)
+  finished(app)
 }
 
 // There are few names, so that headings often collide, and most are awkward to write down.

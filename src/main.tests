@@ -4,7 +4,7 @@ import system { FakeDisk, FakeEnv, FakeLog, FakeStdin, FakeStdout }
 import tasks
 import unix { FakeTerminal }
 import extra/tui
-import ./helpers { Step, index_after }
+import ./helpers { Step, finished, index_after, saved }
 import ./outline { entries_of }
 
 fn disk_with_index() -> FakeDisk {
@@ -351,7 +351,7 @@ type Part = working(Steps) | finished(Steps, Style, width: u16, copies: u8) | ne
 fn Part.text(self) -> Text {
   blanks: List<Text> = ["", "\n", " \t\r\n\n", "\u{feff}\n", "\u{a0}\x0c\n"]
   match self {
-    :working(steps) => working_file.write(entries_of(index_after(steps))) + "zoos, 1\n"
+    :working(steps) => saved(index_after(steps)) + "zoos, 1\n"
     :finished(steps, style, width, copies) => {
       layout = Layout { style, width: Int(width) + 1 }
       lines = typeset.lines_of(entries_of(index_after(steps)), layout)

@@ -1,6 +1,9 @@
 import unicode
 import ./heading { Heading }
-import ./helpers { Mention, Place, Step, at, awkward_text, index_after, locators }
+import ./helpers {
+  Mention, Place, Step, at, awkward_text, expect_same_when_reopened, index_after, locators,
+  reopened, resaved, saved,
+}
 import ./index { Pointer, Query }
 import ./locator { Locator, Ranges, Series }
 import ./mending { mend_queries }
@@ -11,19 +14,16 @@ import ./spelling { spell_query }
 import ./target { Target }
 import ./typeset { Layout, lines_of }
 import ./words { tidy_name }
-import ./working_file { write }
-
-fn tidied(text: Str) -> Text { write(entries_of(read(text))) }
 
 test "indentation makes subheadings, and repeated headings are combined" {
   rough =
     "\u{feff}dogs, 9\r\n\tfood, 4\r\n\t\tdry, 5\r\n\r\n\tbreeds, 2\rcats, 1\ndogs, 3-9\n food, 6"
-  expect tidied(rough) == "cats, 1\ndogs, 3–9\n  breeds, 2\n  food, 4, 6\n    dry, 5\n"
-  expect tidied("") == ""
+  expect resaved(rough) == "cats, 1\ndogs, 3–9\n  breeds, 2\n  food, 4, 6\n    dry, 5\n"
+  expect resaved("") == ""
 }
 
 test "a page break before a heading doesn't indent it" {
-  expect tidied("cats, 1\n\x0cdogs, 4\n\x0c  food, 5") == "cats, 1\ndogs, 4\n  food, 5\n"
+  expect resaved("cats, 1\n\x0cdogs, 4\n\x0c  food, 5") == "cats, 1\ndogs, 4\n  food, 5\n"
 }
 
 test "a heading is indented only by what takes up room" {
@@ -31,28 +31,28 @@ test "a heading is indented only by what takes up room" {
   is_wide = char == '\t' or unicode.category(char) is :space_separator
   if not (is_wide or char.is_space() or unicode.category(char) is :control) { return }
 
-  expect tidied("cats, 1\n{char}dogs, 4") == "cats, 1\n{if is_wide { "  " } else { "" }}dogs, 4\n"
-  expect tidied("cats, 1\n{char}  dogs, 4") == "cats, 1\n  dogs, 4\n"
+  expect resaved("cats, 1\n{char}dogs, 4") == "cats, 1\n{if is_wide { "  " } else { "" }}dogs, 4\n"
+  expect resaved("cats, 1\n{char}  dogs, 4") == "cats, 1\n  dogs, 4\n"
 }
 
 test "a list of pages may run over several lines" {
-  expect tidied("wars, 1,\n    2, 3,\n    4\n  1812, 7") == "wars, 1, 2, 3, 4\n  1812, 7\n"
+  expect resaved("wars, 1,\n    2, 3,\n    4\n  1812, 7") == "wars, 1, 2, 3, 4\n  1812, 7\n"
 }
 
 test "a roman page carries a list on, whatever follows it" {
-  expect tidied("wars, ii,\n    xi\t6") == "wars, ii, xi, 6\n"
+  expect resaved("wars, ii,\n    xi\t6") == "wars, ii, xi, 6\n"
   reference = each(". See also z", " (see also z)", " see also z", "; see also z")
-  expect tidied("wars, ii,\n    xi{reference}\nz, 1") == "wars, ii, xi\n  see also z\nz, 1\n"
+  expect resaved("wars, ii,\n    xi{reference}\nz, 1") == "wars, ii, xi\n  see also z\nz, 1\n"
 }
 
 test "a typesetter's space before a page is a space" {
   space = each("\u{a0}", "\u{2003}", "\u{2009}", "\u{202f}", "\u{3000}")
-  expect tidied("dogs,{space}4,{space}6\ncats{space}{space}xi") == "cats, xi\ndogs, 4, 6\n"
+  expect resaved("dogs,{space}4,{space}6\ncats{space}{space}xi") == "cats, xi\ndogs, 4, 6\n"
 }
 
 test "a target is found whatever its case or punctuation" {
   wording = each("dogs: food", "Dogs, food.", "under dogs: food")
-  expect tidied("bones. See {wording}\ndogs\n food, 4")
+  expect resaved("bones. See {wording}\ndogs\n food, 4")
     == "bones\n  see dogs: food\ndogs\n  food, 4\n"
 }
 
@@ -63,7 +63,7 @@ test "a target that could be either of two headings is a query" {
 }
 
 test "a title may end in a period of its own" {
-  expect tidied("“Dombey and Co.,” 1\nfirms. See “dombey and co.”")
+  expect resaved("“Dombey and Co.,” 1\nfirms. See “dombey and co.”")
     == "“Dombey and Co.”, 1\nfirms\n  see “Dombey and Co\\.”\n"
 
   (wording, meant) = each(("“Go.”", "“Go”"), (`“Go\.”`, "“Go.”"), ("“Go.”.", "“Go.”"))
@@ -73,18 +73,18 @@ test "a title may end in a period of its own" {
 
 test "a name that ends in a quoted comma doesn't take its subheading for a page when it's saved" {
   rough = "“Wars\\,”\n  1812, 7\n"
-  expect tidied(rough) == rough
+  expect resaved(rough) == rough
 }
 
 test "a target that starts with also is saved so that it reads back" {
-  expect tidied("also rans, 1\nlosers. See also also rans")
+  expect resaved("also rans, 1\nlosers. See also also rans")
     == "also rans, 1\nlosers\n  see also also rans\n"
-  expect tidied("also\n  rans, 1\nlosers. See also also: rans")
+  expect resaved("also\n  rans, 1\nlosers. See also also: rans")
     == "also\n  rans, 1\nlosers\n  see also also: rans\n"
 }
 
 test "a chain of redirects is shortened" {
-  expect tidied("a. See b\nb. See c; d\nc, 1\nd, 2")
+  expect resaved("a. See b\nb. See c; d\nc, 1\nd, 2")
     == "a\n  see c\n  see d\nb\n  see c\n  see d\nc, 1\nd, 2\n"
 }
 
@@ -92,7 +92,7 @@ test "loops and dead ends become queries, which are written back" {
   rough = "a\n  see b\nb\n  see a\nc\n  see nothing\nd, 1\n  see also e\ne\n  see d\n"
   index = read(rough)
   expect index.pointers.map(pointer => pointer.from) == [at("e")] and index.queries.size == 4
-  expect tidied(rough) == rough
+  expect resaved(rough) == rough
 }
 
 // The last is never a heading, so a reference to it is a dead end.
@@ -136,7 +136,7 @@ test "reading and mending both send readers just where following the references 
     index.add_query(Query { from: at(stop_labels[from]), target: :typed(stop_labels[to]) })
   }
 
-  reread = read(write(entries_of(index)))
+  reread = reopened(index)
   mend_queries(edit index)
   for found in [reread, index] {
     expect Set.of(found.pointers) == pointers and Set.of(found.queries) == queries
@@ -144,7 +144,7 @@ test "reading and mending both send readers just where following the references 
 }
 
 test "a heading that has pages and says see is a synonym" {
-  expect tidied("autos, 3. See cars\ncars, 4")
+  expect resaved("autos, 3. See cars\ncars, 4")
     == "autos, 3\n  see also cars\n  same as cars\ncars, 4\n  same as autos\n"
 }
 
@@ -160,10 +160,10 @@ test "every line that can't be read is reported" {
 
 test "whatever the editor has done, it reads back the same" (steps: List<Step>, ranges: Ranges) {
   index = index_after(steps)
-  reopened = read(write(entries_of(index), ranges))
-  expect reopened.headings == index.headings and Set.of(reopened.queries) == Set.of(index.queries)
-  expect Set.of(reopened.pointers) == Set.of(index.pointers)
-  expect entries_of(reopened) == entries_of(index)
+  again = reopened(index, ranges)
+  expect again.headings == index.headings and Set.of(again.queries) == Set.of(index.queries)
+  expect Set.of(again.pointers) == Set.of(index.pointers)
+  expect entries_of(again) == entries_of(index)
 }
 
 test "a heading keeps any pages when it's saved and reopened" (
@@ -173,7 +173,7 @@ test "a heading keeps any pages when it's saved and reopened" (
 ) {
   var index = Index.new()
   index.add(place.heading(), mentions.map(mention => mention.locator()))
-  expect read(write(entries_of(index), ranges)).headings == index.headings
+  expect reopened(index, ranges).headings == index.headings
 }
 
 test "short ranges of any length reopen as they were, after any name" (
@@ -189,7 +189,7 @@ test "short ranges of any length reopen as they were, after any name" (
     index.add(heading.child(name.text()), [Locator { series, first, last: first + 1 }])
   }
 
-  expect entries_of(read(write(entries_of(index), :short))) == entries_of(index)
+  expect_same_when_reopened(index, :short)
 }
 
 test "numbers in names, cross-references and queries are saved as they are" {
@@ -200,7 +200,7 @@ test "numbers in names, cross-references and queries are saved as they are" {
     years 101–109, 4
 
     """
-  expect write(entries_of(read(text)), :short) == text.replace(", 117–138", ", 117–38")
+  expect saved(read(text), :short) == text.replace(", 117–138", ", 117–38")
 }
 
 type Name = awkward(List<u8>) | other(Text)
@@ -228,7 +228,7 @@ test "links read back the same, whatever names the editor has typed" (
   index.refer(sub, main) catch _ {}
   index.refer(Heading.main(third.text()), sub.ancestor(0)) catch _ {}
   index.mark_synonyms(main, sub) catch _ {}
-  expect entries_of(read(write(entries_of(index)))) == entries_of(index)
+  expect_same_when_reopened(index)
 }
 
 const rough_pieces: List<Text> = [
@@ -262,7 +262,7 @@ const rough_pieces: List<Text> = [
 test "any text is refused, or is read and can be saved and reopened" (picks: List<u8>) {
   text = picks.map(pick => rough_pieces[pick % rough_pieces.size]).join("")
   index = read(text) catch Unreadable(_) { return }
-  expect entries_of(read(write(entries_of(index)))) == entries_of(index)
+  expect_same_when_reopened(index)
 }
 
 fn outcome(pieces: [Text], at: u8, inserted: Str) -> List<Entry>? {
@@ -522,7 +522,7 @@ test "a ? or ! ends a quoted title just where a period would, and stays in the n
 }
 
 test "a file that was saved with pages in its quoted names opens, and keeps its links" {
-  saved = """
+  file = """
     Ninth, 20
       same as “Ode,” 14
     “Ode”, 3
@@ -537,7 +537,7 @@ test "a file that was saved with pages in its quoted names opens, and keeps its 
     “Song.” See “Ode.”
       same as Schiller
     """
-  expect tidied(saved).trim_end() == """
+  expect resaved(file).trim_end() == """
     Ninth, 20
       same as “Ode”
     “Ode”, 3, 14, 16
@@ -553,13 +553,13 @@ test "a file that was saved with pages in its quoted names opens, and keeps its 
 }
 
 test "a file that was saved with pages after a quoted ? or ! opens, and keeps its links" {
-  saved = "“Help!”, 3\n  same as “Help!” 14\n“Help!” 14, 16\nsongs, 2\n  see also “Help!” 14\n"
-  expect tidied(saved) == "“Help!”, 3, 14, 16\nsongs, 2\n  see also “Help!”\n"
+  file = "“Help!”, 3\n  same as “Help!” 14\n“Help!” 14, 16\nsongs, 2\n  see also “Help!” 14\n"
+  expect resaved(file) == "“Help!”, 3, 14, 16\nsongs, 2\n  see also “Help!”\n"
 }
 
 test "synonyms may differ only by a period in their quotation marks" {
-  saved = "“Go”, 1\n  same as “Go.”\n“Go.”, 2\n  same as “Go”\n"
-  expect read(saved).synonyms.size == 1
+  file = "“Go”, 1\n  same as “Go.”\n“Go.”, 2\n  same as “Go”\n"
+  expect read(file).synonyms.size == 1
 }
 
 test "a heading can't be the same as itself" {
@@ -569,7 +569,7 @@ test "a heading can't be the same as itself" {
 test "a query with a Greek question mark, which is stored as a semicolon, reads back as one" {
   index = read("a, 1\nx. See a\u{37e}b")
   expect index.queries.size == 1
-  expect entries_of(read(write(entries_of(index)))) == entries_of(index)
+  expect_same_when_reopened(index)
 }
 
 test "a cross-reference is read whatever ends the name, and however See is written" {
@@ -602,7 +602,7 @@ test "a cross-reference that the program has printed is read as one" {
 }
 
 test "a file that was saved with a See in its names opens, and keeps its links" {
-  saved = """
+  file = """
     autos. See: cars
       same as Oklahoma! See cars
     cars, 1
@@ -615,7 +615,7 @@ test "a file that was saved with a See in its names opens, and keeps its links" 
     roads, 3
       same as cars: See\\: roads
     """
-  expect tidied(saved).trim_end() == """
+  expect resaved(file).trim_end() == """
     autos
       see cars
       same as Oklahoma!
@@ -677,7 +677,7 @@ test "no query hides a page at its end, however that's typed" (
 
 test "a line that only starts like a roman page is a subheading, and no part of the query above" {
   name = each("i; z", "i-ii; z", "i) causes")
-  expect tidied("dogs. See of,\n  {name}") == "dogs\n  see of,\n  {name}\n"
+  expect resaved("dogs. See of,\n  {name}") == "dogs\n  see of,\n  {name}\n"
 }
 
 test "no query hides a page that follows a quoted title" (to: Quoted, mention: Mention) {
@@ -692,7 +692,8 @@ test "a target may end in any page if its comma has a backslash, or a heading ha
   (before, after) = frames[frame % frames.size]
   page = mention.locator().label()
   query = read("z, 1\ny, 2\n{before}cats\\, {page}{after}")
-  expect query.queries.size == 1 and entries_of(read(write(entries_of(query)))) == entries_of(query)
+  expect query.queries.size == 1
+  expect_same_when_reopened(query)
 
   linked = read("cats\\, {page}, 1\nz, 1\ny, 2\n{before}cats, {page}{after}")
   expect linked.queries.is_empty() and linked.pointers.any(each => each.to == at("cats, {page}"))
@@ -722,14 +723,14 @@ fn check_query_naming(target: Heading) {
   for heading in [query.from, target, twin] { index.add(heading, []) }
   index.add_query(query)
 
-  var reopened = read(write(entries_of(index)))
-  expect reopened.queries == [query]
+  var again = reopened(index)
+  expect again.queries == [query]
 
-  reopened.add(twin, locators("1"))
-  reopened.add(target, locators("2"))
-  reread = read(write(entries_of(reopened)))
-  mend_queries(edit reopened)
-  for found in [reread, reopened] {
+  again.add(twin, locators("1"))
+  again.add(target, locators("2"))
+  reread = reopened(again)
+  mend_queries(edit again)
+  for found in [reread, again] {
     expect found.pointers == [Pointer { from: query.from, to: target }] and found.queries.is_empty()
   }
 }
@@ -871,7 +872,7 @@ test "the endings that keep a period before See keep it in quotation marks befor
 }
 
 test "a name's own ellipsis isn't lost before See" {
-  expect tidied("Wait... See also z\nWait..., 4\nz, 1") == "Wait..., 4\n  see also z\nz, 1\n"
+  expect resaved("Wait... See also z\nWait..., 4\nz, 1") == "Wait..., 4\n  see also z\nz, 1\n"
 }
 
 test "a comma before see gives either spelling, whatever other lines have" {
@@ -899,7 +900,7 @@ fn look_alikes(heading: Heading) -> List<Heading> {
 
 fn mended(take index: Index, reopens: Bool) -> Index {
   mend_queries(edit index)
-  if reopens { read(write(entries_of(index))) } else { index }
+  if reopens { reopened(index) } else { index }
 }
 
 test "a cross-reference never leaves an emptied heading for one whose name is like it" (
@@ -933,14 +934,14 @@ test "a cross-reference never leaves an emptied heading for one whose name is li
   expect index.pointers.is_empty() and index.queries.map(query => query.from) == [from]
 
   index.add(target, locators("2"))
-  expect read(write(entries_of(index))).pointers == [Pointer { from, to: target }]
+  expect reopened(index).pointers == [Pointer { from, to: target }]
   index = mended(index, false)
   expect index.pointers == [Pointer { from, to: target }] and index.queries.is_empty()
 }
 
 test "an exact target is marked in the working file, and follows that heading's own redirects" {
-  saved = "a\n  see \\= Cars: tax\ncars\n  tax, 1\n"
-  expect tidied(saved) == saved
-  expect read("{saved}Cars\n  tax. See duty\nduty, 2").pointers.first()
+  file = "a\n  see \\= Cars: tax\ncars\n  tax, 1\n"
+  expect resaved(file) == file
+  expect read("{file}Cars\n  tax. See duty\nduty, 2").pointers.first()
     == Pointer { from: at("a"), to: at("duty") }
 }

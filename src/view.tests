@@ -1,14 +1,16 @@
 // A Session runs the view with no terminal.
 import extra/tui { Event }
 import ./heading { Heading }
-import ./helpers { Mention, Proofs, Step, index_after }
+import ./helpers {
+  Mention, Proofs, Step, expect_same_when_reopened, finished, flagged, index_after,
+  lasting_finished, opened, reopened, saved,
+}
+import ./index { Index }
 import ./locator { Locator, Ranges, Series }
-import ./outline { entries_of }
 import ./pages { Pages }
 import ./picking
 import ./repagination { Repagination }
 import ./rough
-import ./working_file
 
 const down = "\x1b[B"
 const escape = "\x1b"
@@ -16,12 +18,14 @@ const clear_line = "\x15"
 
 type Desk { app: App, session: ui.Session }
 
-fn open(text: Str, ranges: Ranges = :full) -> Desk {
+fn desk_with(index: Index, ranges: Ranges = :full) -> Desk {
   Desk {
-    app: App.new(rough.read(text), Layout { style: :indented, width: 40, ranges }),
+    app: App.new(index, Layout { style: :indented, width: 40, ranges }),
     session: ui.Session.new((80, 24)),
   }
 }
+
+fn open(text: Str, ranges: Ranges = :full) -> Desk { desk_with(rough.read(text), ranges) }
 
 // Returns the text on the screen afterward.
 fn Desk.press(edit self, keys: Str) -> ignorable Text {
@@ -31,7 +35,11 @@ fn Desk.press(edit self, keys: Str) -> ignorable Text {
 
 fn Desk.selection(self) -> Text? { @app.entry().map(entry => entry.heading.label()) }
 
-fn Desk.text(self) -> Text { working_file.write(@app.draft.entries) }
+fn Desk.index(self) -> read Index { @app.draft.index.value }
+
+fn Desk.text(self) -> Text { saved(@index()) }
+
+fn Desk.reopened(self) -> Desk { desk_with(reopened(@index())) }
 
 test "the outline shows pages, cross-references and flags" {
   screen = open("dogs, 5\n food, 7-9\ncats, 3. See also dogs").press(down)
@@ -224,7 +232,7 @@ test "no keys but e and R lose or invent a page or change what reopens, and undo
     desk.session.send_event(events[choice % events.size])
     desk.press("")
     expect desk.listed_pages() == Set.of([1, 2, 3, 4, 5, 6, 9])
-    expect desk.reopened().app.draft.entries == desk.app.draft.entries
+    expect_same_when_reopened(desk.index())
   }
 
   for _ in choices.first_items(60) { desk.app.undo() }
@@ -271,7 +279,7 @@ test "an edit that changes nothing isn't a step to undo" {
 test "a heading that's emptied into one above it is flagged, and doesn't redirect" {
   var desk = open("a\n b\n  c, 1\n d, 2\nz. See a: b")
   desk.press("{down}{down}ma\ry")  // It asks, since c is a roman page.
-  expect desk.text() == "a, 1\n  b\n  d, 2\nz\n  see a\n" and desk.flagged() == ["a: b empty"]
+  expect desk.text() == "a, 1\n  b\n  d, 2\nz\n  see a\n" and flagged(desk.app) == ["a: b empty"]
 }
 
 test "m first offers the merge that would clear a flag" {
@@ -280,40 +288,22 @@ test "m first offers the merge that would clear a flag" {
   expect desk.text() == "ants, 1\nhives, 2, 3, 4\n"
 }
 
-// Indented and 70 wide, without the blank lines.
-fn Desk.finished(self) -> List<Text> {
-  typeset.lines_of(@app.draft.entries, Layout { style: :indented, width: 70 })
-    .filter(line => not line.is_empty())
-}
-
-// Each flag, as its heading and its tag.
-fn Desk.flagged(self) -> List<Text> {
-  var found = List<Text>()
-  for row, flags in @app.draft.flags {
-    for flag in flags {
-      found.push("{@app.draft.entries[row].heading.label()} {flag.tag()}")
-    }
-  }
-
-  found
-}
-
 test "merging a quoted title keeps its first page" {
   var desk = open("“Ode to Joy,” 14, 16\nNinth Symphony, 20")
   desk.press("/ode\rmninth\r")
-  expect desk.finished() == ["Ninth Symphony, 14, 16, 20"]
+  expect finished(desk.app) == ["Ninth Symphony, 14, 16, 20"]
 }
 
 test "a merge keeps a page that has something invisible before it" {
   var desk = open("cats, 1\ndogs, {each("\u{200b}", "\u{200e}", "\u{feff}", "\x01")}4, 7")
   desk.press("{down}m\r")
-  expect desk.finished() == ["cats, 1, 4, 7"]
+  expect finished(desk.app) == ["cats, 1, 4, 7"]
 }
 
 test "merging a quoted subheading keeps its first range" {
   var desk = open("Poe, 5\n  on \"unity of effect,\" 7-9, 12")
   desk.press("{down}m\r")
-  expect desk.finished() == ["Poe, 5, 7–9, 12"]
+  expect finished(desk.app) == ["Poe, 5, 7–9, 12"]
 }
 
 test "a quoted title is one heading wherever its comma is, and cross-references find it" {
@@ -323,8 +313,8 @@ test "a quoted title is one heading wherever its comma is, and cross-references 
     “Ode to Joy”, 3
     Schiller, 2. See also “Ode to Joy”
     """)
-  expect desk.app.draft.entries.size == 3 and desk.flagged().is_empty()
-  expect desk.finished() == [
+  expect desk.app.draft.entries.size == 3 and flagged(desk.app).is_empty()
+  expect finished(desk.app) == [
     "“An die Freude”. See “Ode to Joy”",
     "“Ode to Joy”, 3, 14, 16",
     "Schiller, 2. See also “Ode to Joy”",
@@ -334,41 +324,38 @@ test "a quoted title is one heading wherever its comma is, and cross-references 
 
 test "a quoted title's broken See is a query, and a comma within a name stays" {
   desk = open("“Help,” use of, 5\n“Lost Song.” See nothing\n‘Raven, The,’ xi, 3")
-  expect desk.flagged() == ["“Lost Song” query"]
-  expect desk.finished() == ["“Help,” use of, 5", "“Lost Song”", "‘Raven, The’, xi, 3"]
+  expect flagged(desk.app) == ["“Lost Song” query"]
+  expect finished(desk.app) == ["“Help,” use of, 5", "“Lost Song”", "‘Raven, The’, xi, 3"]
 }
-
-fn Desk.reopened(self) -> Desk { open(@text()) }
 
 test "promoting the heading that a query asks for mends it, and one undo brings the query back" {
   var desk = open("bees, 1\n  larvae, 45\nbrood, 44. See also larvae")
   before = desk.text()
   expect desk.press("{down}p").contains("0 flags · unsaved · 4 lines")
-  expect desk.finished() == ["bees, 1", "brood, 44. See also larvae", "larvae, 45"]
+  expect finished(desk.app) == ["bees, 1", "brood, 44. See also larvae", "larvae, 45"]
 
   desk.press("u")
-  expect desk.text() == before and desk.flagged().has("brood query")
-  expect desk.finished() == ["bees, 1", "  larvae, 45", "brood, 44"]
+  expect desk.text() == before and flagged(desk.app).has("brood query")
+  expect finished(desk.app) == ["bees, 1", "  larvae, 45", "brood, 44"]
 }
 
 test "a mended query follows its target in later moves" {
   var desk = open("beagles. See hounds\ndogs, 3")
   desk.press("{down}r{clear_line}hounds\rr{clear_line}canines\r")
-  expect desk.finished() == ["beagles. See canines", "canines, 3"]
+  expect finished(desk.app) == ["beagles. See canines", "canines, 3"]
 }
 
 test "a way out of a loop mends all its queries" {
   var desk = open("a. See b\nb. See a\nc, 1")
   desk.press("{down}c\r")
-  shown = each(desk.finished(), desk.reopened().finished())
-  expect shown == ["a. See c", "b. See c", "c, 1"]
-  expect desk.flagged().is_empty() and desk.reopened().flagged().is_empty()
+  expect lasting_finished(desk.app) == ["a. See c", "b. See c", "c, 1"]
+  expect flagged(desk.app).is_empty()
 }
 
 test "a query that still leads nowhere stays" {
   var desk = open("brood, 44. See also grubs\nlarvae, 45")
   desk.press("{down}r{clear_line}young\r")
-  expect desk.flagged() == ["brood query"] and desk.finished() == ["brood, 44", "young, 45"]
+  expect flagged(desk.app) == ["brood query"] and finished(desk.app) == ["brood, 44", "young, 45"]
 }
 
 const question = "isn't counted as a page"
@@ -378,19 +365,20 @@ test "a merge asks before it does away with a page in a name, and only y goes ah
   expect desk.press("mhounds\r").contains("“4” {question}")
   expect not desk.press(each("n", escape)).contains(question) and desk.app.dialog is none
   expect desk.press("u").contains("nothing to undo") and not desk.app.has_unsaved_changes
-  expect desk.finished() == ["dogs 4, 7", "hounds, 9"]
+  expect finished(desk.app) == ["dogs 4, 7", "hounds, 9"]
 
   expect desk.press("mhounds\r\r").contains(question)
-  expect desk.press("y").contains("Merged into “hounds”.") and desk.finished() == ["hounds, 7, 9"]
+  expect desk.press("y").contains("Merged into “hounds”.")
+    and finished(desk.app) == ["hounds, 7, 9"]
   desk.press("u")
-  expect desk.finished() == ["dogs 4, 7", "hounds, 9"]
+  expect finished(desk.app) == ["dogs 4, 7", "hounds, 9"]
 }
 
 test "M still leaves a See behind after a yes" {
   var desk = open("dogs 4, 7\nhounds, 9")
   expect desk.press("Mhounds\r").contains(question)
   desk.press("y")
-  expect desk.finished() == ["dogs 4. See hounds", "hounds, 7, 9"]
+  expect finished(desk.app) == ["dogs 4. See hounds", "hounds, 7, 9"]
 }
 
 test "m and M quote the last word of a name if that seems to be a page" {
@@ -487,9 +475,9 @@ test "a See after a !, after two spaces or with a colon is repaired" {
     operettas, 4. See also: musicals
     revues  See musicals
     """)
-  expect desk.flagged().is_empty()
+  expect flagged(desk.app).is_empty()
   desk.press("r{clear_line}shows\r")
-  expect desk.finished()
+  expect finished(desk.app)
     == ["Oklahoma! See shows", "operettas, 4. See also shows", "revues. See shows", "shows, 1"]
 }
 
@@ -497,25 +485,25 @@ test "merging a quoted title that ends in a ? keeps its first page" {
   var desk = open("“Who Goes with Fergus?” 14, 16\n“Who Goes with Fergus?”, 3\nYeats, 20")
   expect desk.app.draft.entries.size == 2
   desk.press("myeats\r")
-  expect desk.finished() == ["Yeats, 3, 14, 16, 20"]
+  expect finished(desk.app) == ["Yeats, 3, 14, 16, 20"]
 }
 
 test "a ? or ! in quotation marks ends the name only before pages or a cross-reference" {
   desk = open("“Help!” See nothing\n“Why?” as a refrain, 5\n‘Fire!’ xi, 3")
-  expect desk.flagged() == ["“Help!” query"]
-  expect desk.finished() == ["‘Fire!’, xi, 3", "“Help!”", "“Why?” as a refrain, 5"]
+  expect flagged(desk.app) == ["“Help!” query"]
+  expect finished(desk.app) == ["‘Fire!’, xi, 3", "“Help!”", "“Why?” as a refrain, 5"]
 }
 
 test "a name that's typed with a number after its ! is still a name when it's reopened" {
   var desk = open("Holy See, 4\nYork, See of, 7")
   desk.press("r{clear_line}“Help!” 14\r")
-  reopened = desk.reopened()
-  expect reopened.app.draft.entries[0].pages.label() == "4"
-  expect reopened.finished() == ["“Help!” 14, 4", "York, See of, 7"]
+  desk = desk.reopened()
+  expect desk.app.draft.entries[0].pages.label() == "4"
+  expect finished(desk.app) == ["“Help!” 14, 4", "York, See of, 7"]
 }
 
 test "a backslash keeps a see in the name, with the pages after it" {
-  expect open(`Canterbury\, see of, 14, 20`).finished() == ["Canterbury, see of, 14, 20"]
+  expect finished(opened(`Canterbury\, see of, 14, 20`)) == ["Canterbury, see of, 14, 20"]
 }
 
 test "a cross-reference may end in a number if it leads somewhere, or its comma has a backslash" {
@@ -525,8 +513,8 @@ test "a cross-reference may end in a number if it leads somewhere, or its comma 
     votes, 2. See also elections\\, 1988
     """)
   if each(false, true) { desk = desk.reopened() }
-  expect desk.flagged() == ["votes query"]
-  expect desk.finished() == ["elections, 1984, 90", "polls. See elections, 1984", "votes, 2"]
+  expect flagged(desk.app) == ["votes query"]
+  expect finished(desk.app) == ["elections, 1984, 90", "polls. See elections, 1984", "votes, 2"]
 }
 
 fn Desk.has_nothing_to_undo(edit self) -> Bool {
@@ -543,9 +531,9 @@ test "e replaces a heading's own pages, once all that's typed is pages" {
   expect desk.has_nothing_to_undo()
 
   desk.press("e{clear_line}123-25, xi, 3-4, 5, 6-7, 7-8, 12n3\r")
-  expect desk.finished() == ["bees, xi, 3–4, 5, 6–8, 12n3, 123–125", "  wax, 9"]
+  expect finished(desk.app) == ["bees, xi, 3–4, 5, 6–8, 12n3, 123–125", "  wax, 9"]
   desk.press("u")
-  expect desk.finished() == ["bees, 3–7, 12", "  wax, 9"]
+  expect finished(desk.app) == ["bees, 3–7, 12", "  wax, 9"]
 }
 
 test "e says so if the pages would be the same, and that isn't a step to undo" {
@@ -557,13 +545,13 @@ test "e says so if the pages would be the same, and that isn't a step to undo" {
 test "cross-references to an emptied heading are queries until it has pages again" {
   var desk = open("autos. See cars\ncars, 4\nroads, 7. See also cars")
   desk.press("{down}e{clear_line}\r")
-  expect desk.flagged() == ["autos query", "cars empty", "roads query"]
-  expect desk.finished() == ["autos", "cars", "roads, 7"]
+  expect flagged(desk.app) == ["autos query", "cars empty", "roads query"]
+  expect finished(desk.app) == ["autos", "cars", "roads, 7"]
 
   desk = desk.reopened()
   desk.press("{down}e9\r")
-  expect desk.flagged().is_empty()
-  expect desk.finished() == ["autos. See cars", "cars, 9", "roads, 7. See also cars"]
+  expect flagged(desk.app).is_empty()
+  expect finished(desk.app) == ["autos. See cars", "cars, 9", "roads, 7. See also cars"]
 }
 
 test "after e the heading lists what was typed, and the others what they did" (
@@ -579,7 +567,7 @@ test "after e the heading lists what was typed, and the others what they did" (
   separator = each(", ", ",", " ,\u{a0}")
   desk.press("e{clear_line}{typed.map(locator => locator.label()).join(separator)}\r")
   expect desk.app.draft.entries.map(entry => (entry.heading, entry.pages)) == expected
-  expect desk.reopened().app.draft.entries == desk.app.draft.entries
+  expect_same_when_reopened(desk.index())
 }
 
 test "R inserts pages, after listing the names that it won't renumber" {
@@ -588,7 +576,7 @@ test "R inserts pages, after listing the names that it won't renumber" {
   expect screen.contains(" 4 references would change") and screen.contains("No heading loses")
   expect screen.contains("won't be renumbered") and screen.contains("“dogs 44”")
   desk.press("y")
-  expect desk.finished()
+  expect finished(desk.app)
     == ["ants, xlv, 38–39, 42–47, 52n3", "bees, 12, 39n, 42–43n", "dogs 44, 39, 42"]
 }
 
@@ -603,7 +591,7 @@ test "R says which pages a cut would lose, and only y goes ahead" {
   desk.press(each("n", escape))
   expect desk.has_nothing_to_undo()
   desk.press("Rcut 40-43\ry")
-  expect desk.finished() == ["ants, 38–41", "bees, 39, 40", "cats, 35–39, 40–43", "dogs, 40–46"]
+  expect finished(desk.app) == ["ants, 38–41", "bees, 39, 40", "cats, 35–39, 40–43", "dogs, 40–46"]
 }
 
 test "what led to a heading that a cut empties is sent on or queried, in one step to undo" {
@@ -616,11 +604,10 @@ test "what led to a heading that a cut empties is sent on or queried, in one ste
     """)
   before = desk.text()
   desk.press("Rcut 40-43\ry")
-  reopened = desk.reopened()
-  expect each(desk.finished(), reopened.finished())
+  expect lasting_finished(desk.app)
     == ["apiaries. See skeps", "elections, 1984", "hives. See skeps", "polls, 3", "skeps, 46"]
-  expect desk.flagged() == ["elections, 1984 empty", "polls query"]
-  expect reopened.app.draft.flags == desk.app.draft.flags
+  expect flagged(desk.app) == ["elections, 1984 empty", "polls query"]
+  expect desk.reopened().app.draft.flags == desk.app.draft.flags
 
   desk.press("u")
   expect desk.text() == before and desk.has_nothing_to_undo()
@@ -629,10 +616,10 @@ test "what led to a heading that a cut empties is sent on or queried, in one ste
 test "moving a block back doesn't join the pieces that the move made" {
   var desk = open("ants, 38-65\nbees, 39, 60\ncats, 30-120\ndogs, 59, 99t, 100")
   desk.press("Rmove 40-59 before 100\ry")
-  expect desk.finished()
+  expect finished(desk.app)
     == ["ants, 38–45, 80–99", "bees, 39, 40", "cats, 30–120", "dogs, 79t, 99, 100"]
   desk.press("Rmove 80-99 before 40\ry")
-  expect desk.finished()
+  expect finished(desk.app)
     == ["ants, 38–39, 40–59, 60–65", "bees, 39, 60", "cats, 30–120", "dogs, 59, 99t, 100"]
 }
 
@@ -652,7 +639,7 @@ test "R says why it refuses a change, and the line stays open" {
   var desk = open(front_matter)
   expect desk.press("R{typed}\r").contains(reason) and desk.app.typed == typed
   desk.press("{clear_line}cut x\ry")
-  expect desk.finished() == ["preface, ix–xi, 9–12", "thanks, cccxcviii"]
+  expect finished(desk.app) == ["preface, ix–xi, 9–12", "thanks, cccxcviii"]
 }
 
 test "R asks nothing about a change that alters nothing, and that isn't a step to undo" {
@@ -678,16 +665,16 @@ test "R asks just if a heading's pages would change, and then renumbers them all
   proofs: Proofs,
 ) {
   change = proofs.change() else return
-  var desk = open(working_file.write(entries_of(index_after(steps.first_items(12)))))
-  before = desk.app.draft.index.value.headings
+  var desk = desk_with(reopened(index_after(steps.first_items(12))))
+  before = desk.index().headings
   expected = Map.of_pairs(before.map((heading, pages) => (heading, change.applied_to(pages))))
 
   screen = desk.press("R{typed_change(change)}\r")
   expect screen.contains("would change or go") == (expected != before)
-  expect desk.app.draft.index.value.headings == before
+  expect desk.index().headings == before
   desk.press("y")
-  expect desk.app.draft.index.value.headings == expected
-  expect desk.reopened().app.draft.entries == desk.app.draft.entries
+  expect desk.index().headings == expected
+  expect_same_when_reopened(desk.index())
 }
 
 const page_down = "\x1b[6~"
@@ -767,7 +754,7 @@ test "pages change only at Enter in e, at y in R's question, or by undo and redo
     book = desk.book()
     desk.press(key)
     expect is_allowed or desk.book() == book
-    expect desk.reopened().app.draft.entries == desk.app.draft.entries
+    expect_same_when_reopened(desk.index())
   }
 
   for _ in choices.first_items(30) { desk.app.undo() }
@@ -821,13 +808,6 @@ test "whatever keys are pressed, short ranges change nothing but the view and it
   }
 }
 
-// The finished index, which has to be the same once it's saved and reopened, as do the flags.
-fn Desk.lasting_finished(self) -> List<Text> {
-  reopened = @reopened()
-  expect reopened.finished() == @finished() and reopened.flagged() == @flagged()
-  @finished()
-}
-
 test "the period before See is part of the name if other lines have it there" {
   desk = open("""
     Acme Corp. See also Cuba
@@ -839,7 +819,7 @@ test "the period before See is part of the name if other lines have it there" {
     plays, Henry V. See also Cuba
     plays, Henry V, 7
     """)
-  expect desk.lasting_finished() == [
+  expect lasting_finished(desk.app) == [
     "Acme Corp., 5. See also Cuba",
     "  mines, 9",
     "Cuba, 3",
@@ -867,7 +847,7 @@ test "with no other line to go by, a person's name keeps its period" {
     "vitamin C",
     "Zola, É.",
   ]
-  expect desk.lasting_finished() == [
+  expect lasting_finished(desk.app) == [
     "Cuba, 3",
     "“Dallas, and John F.”, 4",
     "Kennedy, John F. See Cuba",
@@ -883,13 +863,13 @@ const turkeys = "Ankara, 3. See also Turkey\nTurkey, 9\nturkey, 50"
 test "a query for an emptied heading waits for that name, and not one like it" {
   var desk = open(turkeys)
   desk.press("{down}e{clear_line}\rr{clear_line}Türkiye\re9\r")
-  expect desk.flagged() == ["Ankara query"]
-  expect desk.lasting_finished() == ["Ankara, 3", "turkey, 50", "Türkiye, 9"]
+  expect flagged(desk.app) == ["Ankara query"]
+  expect lasting_finished(desk.app) == ["Ankara, 3", "turkey, 50", "Türkiye, 9"]
 
   if each(false, true) { desk = desk.reopened() }
   expect desk.press("/Ankara\r").contains("“See Turkey” leads nowhere")
   desk.press("/Türkiye\rr{clear_line}Turkey\r")
-  expect desk.lasting_finished() == ["Ankara, 3. See also Turkey", "Turkey, 9", "turkey, 50"]
+  expect lasting_finished(desk.app) == ["Ankara, 3. See also Turkey", "Turkey, 9", "turkey, 50"]
 }
 
 test "a query that a cut made waits for its heading's name, even once that's removed or merged" {
@@ -897,13 +877,13 @@ test "a query that a cut made waits for its heading's name, even once that's rem
   desk.press("Rcut 9\ry")
   desk = desk.reopened()
   desk.press("{down}{each("x\r", "mturkey\r")}")
-  expect desk.flagged() == ["Ankara query"]
-  expect desk.lasting_finished() == ["Ankara, 3", "turkey, 49"]
+  expect flagged(desk.app) == ["Ankara query"]
+  expect lasting_finished(desk.app) == ["Ankara, 3", "turkey, 49"]
 }
 
 test "a target that was typed still finds a heading that's like it" {
   desk = open("Ankara, 3. See also Turkey\nturkey, 50")
-  expect desk.lasting_finished() == ["Ankara, 3. See also turkey", "turkey, 50"]
+  expect lasting_finished(desk.app) == ["Ankara, 3. See also turkey", "turkey, 50"]
 }
 
 test "a subheading's opening word counts if it's a capital letter or part of a longer word" {
@@ -921,7 +901,7 @@ test "a subheading's opening word counts if it's a capital letter or part of a l
       in B-flat major, 12
       in A major, 11
     """)
-  expect desk.lasting_finished() == [
+  expect lasting_finished(desk.app) == [
     "coal",
     "  AT&T, 2",
     "  by-products, 7",
@@ -939,8 +919,8 @@ test "a subheading's opening word counts if it's a capital letter or part of a l
 
 test "other lines have no say in a quoted period before a page, so the two are synonyms" {
   desk = open("“Acme Corp.” 4\n“Acme Corp.”, 5")
-  expect desk.flagged() == ["“Acme Corp.” synonym", "“Acme Corp” synonym"]
-  expect desk.lasting_finished() == ["“Acme Corp.”, 5", "“Acme Corp”, 4"]
+  expect flagged(desk.app) == ["“Acme Corp.” synonym", "“Acme Corp” synonym"]
+  expect lasting_finished(desk.app) == ["“Acme Corp.”, 5", "“Acme Corp”, 4"]
 }
 
 test "with no other line to go by, a period stays before a See in parentheses" {
@@ -950,7 +930,7 @@ test "with no other line to go by, a period stays before a See in parentheses" {
 
 test "the target of a cross-reference has no say in the period before See" {
   desk = open("Acme Corp. See also Cuba\n  mines, 9\nCuba, 3\nfirms. See Acme Corp.")
-  expect desk.lasting_finished()
+  expect lasting_finished(desk.app)
     == ["Acme Corp. See also Cuba", "  mines, 9", "Cuba, 3", "firms. See Acme Corp"]
   expect desk.app.draft.entries[0].heading.label() == "Acme Corp"
 }
@@ -959,11 +939,11 @@ test "a query doesn't follow the empty heading that it names through m, but M me
   text = "autos. See cars\ncars\nvans, 1"
   var desk = open(text)
   desk.press("{down}mvans\r")
-  expect desk.flagged() == ["autos query"] and desk.finished() == ["autos", "vans, 1"]
+  expect flagged(desk.app) == ["autos query"] and finished(desk.app) == ["autos", "vans, 1"]
 
   desk = open(text)
   desk.press("{down}Mvans\r")
-  expect desk.finished() == ["autos. See vans", "cars. See vans", "vans, 1"]
+  expect finished(desk.app) == ["autos. See vans", "cars. See vans", "vans, 1"]
 }
 
 test "R counts references that only trade places, if another heading's pages change" {
@@ -972,18 +952,18 @@ test "R counts references that only trade places, if another heading's pages cha
   expect screen.contains(" 3 references would change or go.")
   expect screen.contains("No heading loses a page.")
   desk.press("y")
-  expect desk.finished() == ["ants, 4", "bees, 3, 4"]
+  expect finished(desk.app) == ["ants, 4", "bees, 3, 4"]
 }
 
 test "a number is filed by how many digits it has before any comma" {
   desk = open("ants, 4\n007, 1\n20 questions, 2\n10\\,000 Maniacs, 3")
-  expect desk.finished() == ["10,000 Maniacs, 3", "20 questions, 2", "007, 1", "ants, 4"]
+  expect finished(desk.app) == ["10,000 Maniacs, 3", "20 questions, 2", "007, 1", "ants, 4"]
 }
 
 test "a rename onto another heading merges without asking, and one undo brings both back" {
   var desk = open("dogs 4, 7\nhounds, 9")
   expect not desk.press("r{clear_line}hounds\r").contains(question) and desk.app.dialog is none
-  expect desk.finished() == ["hounds, 7, 9"]
+  expect finished(desk.app) == ["hounds, 7, 9"]
   desk.press("u")
-  expect desk.finished() == ["dogs 4, 7", "hounds, 9"]
+  expect finished(desk.app) == ["dogs 4, 7", "hounds, 9"]
 }

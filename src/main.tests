@@ -1,20 +1,19 @@
 // These tests run the real main on a fake terminal. Time is simulated, so waiting takes no time.
 import sockets { FakeSignals }
-import system { FakeDisk, FakeEnv, FakeLog, FakeStdin, FakeStdout }
+import system { FakeEnv, FakeLog, FakeStdin, FakeStdout }
 import tasks
 import unix { FakeTerminal }
 import extra/tui
+import ./fake_disk { disk_with_index, file_text }
 import ./helpers { Step, finished, index_after, saved }
 import ./outline { entries_of }
 
-fn disk_with_index() -> FakeDisk {
-  var disk = FakeDisk.new()
-  disk.files["index.txt"] = copy "dogs, 5\ncats, 3\n".bytes
-  disk
-}
+const original = "dogs, 5\ncats, 3\n"
+const merge = "m\r"
+const merged = "dogs, 3, 5\n"
 
 with Env = FakeEnv { vars: Map(), arguments: ["index.txt", "finished.txt"] },
-  Fs, Disk, FileInfo, FileControl = disk_with_index(),
+  Fs, Disk, FileInfo, FileControl = disk_with_index(original),
   Log = FakeLog.new(),
   Signals = FakeSignals.new(),
   Stdin = FakeStdin { input: [], stays_open: true },
@@ -84,12 +83,6 @@ test "a rough index that's missing or isn't UTF-8 is refused, and no file is wri
   expect main() == 1 and Fs.files == before
   expect Log.lines is [line] and line.contains(name) and line.contains(reason)
 }
-
-const original = "dogs, 5\ncats, 3\n"
-const merge = "m\r"
-const merged = "dogs, 3, 5\n"
-
-fn file_text(name: Str) -> Text { Fs.files[name].utf8_lossy() }
 
 test "s saves, and then q doesn't ask" {
   run_as_written()

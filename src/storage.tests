@@ -1,21 +1,14 @@
 import sim
-import system { FakeDisk, FakeLog }
+import system { FakeLog }
 import tasks
+import ./fake_disk { disk_with_index, file_text }
 import ./helpers { at }
 import ./rough
 import ./typeset { Layout }
 
 const original = "cats, 3\ndogs, 5\n"
 
-fn disk_with_index() -> FakeDisk {
-  var disk = FakeDisk.new()
-  disk.files["index.txt"] = copy original.bytes
-  disk
-}
-
-with Fs, Disk, FileInfo, FileControl = disk_with_index(), Log = FakeLog.new()
-
-fn file_text() -> Text { Fs.files["index.txt"].utf8_lossy() }
+with Fs, Disk, FileInfo, FileControl = disk_with_index(original), Log = FakeLog.new()
 
 type Desk { app: App, file: IndexFile }
 
@@ -36,8 +29,9 @@ test "whatever fails, the file is whole, and holds the work unless that's shown 
   simulate(() => desk.file.save(edit desk.app) catch _ {})
   if each(false, true) { desk.app.undo() }
 
-  expect file_text() == original or file_text() == "bats, 3\ndogs, 5\n"
-  expect desk.app.has_unsaved_changes or file_text() == working_file.write(desk.app.draft.entries)
+  expect file_text("index.txt") == original or file_text("index.txt") == "bats, 3\ndogs, 5\n"
+  expect desk.app.has_unsaved_changes
+    or file_text("index.txt") == working_file.write(desk.app.draft.entries)
 }
 
 test "a save that wrote the file and still failed isn't taken for finished, or for someone else's" {
@@ -47,18 +41,18 @@ test "a save that wrote the file and still failed isn't taken for finished, or f
     () => desk.file.save(edit desk.app) catch _ {},
   )
   desk.app.undo()
-  expect file_text() != original and desk.app.has_unsaved_changes
+  expect file_text("index.txt") != original and desk.app.has_unsaved_changes
 
   desk.file.save(edit desk.app)
-  expect file_text() == original and not desk.app.has_unsaved_changes
+  expect file_text("index.txt") == original and not desk.app.has_unsaved_changes
 }
 
 test "a save outlasts a power cut" {
   var desk = desk_renaming("bats")
   simulate(() => desk.file.save(edit desk.app) catch _ {})
   Disk.restart(Sim.below(9))
-  expect file_text() == "bats, 3\ndogs, 5\n"
-    or (file_text() == original and desk.app.has_unsaved_changes)
+  expect file_text("index.txt") == "bats, 3\ndogs, 5\n"
+    or (file_text("index.txt") == original and desk.app.has_unsaved_changes)
 }
 
 test "of three editors who save at once, one succeeds and the others are told" {
@@ -71,5 +65,5 @@ test "of three editors who save at once, one succeeds and the others are told" {
   }))
 
   expect saved.count(is_saved => is_saved) == 1
-  expect file_text() == "{names[saved.find(true) else panic("one saved")]}, 3\ndogs, 5\n"
+  expect file_text("index.txt") == "{names[saved.find(true) else panic("one saved")]}, 3\ndogs, 5\n"
 }

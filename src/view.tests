@@ -3,11 +3,11 @@ import extra/tui { Event }
 import ./heading { Heading }
 import ./helpers {
   Mention, Proofs, Step, expect_same_when_reopened, finished, flagged, index_after,
-  lasting_finished, opened, reopened, saved,
+  lasting_finished, locators, opened, reopened, saved,
 }
 import ./index { Index }
 import ./locator { Locator, Ranges, Series }
-import ./pages { Pages }
+import ./pages { Pages, Spot }
 import ./picking
 import ./repagination { Repagination }
 import ./rough
@@ -204,15 +204,25 @@ test "the view lists W, and its keys all fit" {
 
 const busy_index = "a, 1, 2, 3\n b, 3-5\n  c, 9\nb, 4, 6. See also a: b\nc. See b\nd\n e. See nothing\nf. See e; d; g\ng. See f"
 
-fn Desk.listed_pages(self) -> Set<Int> {
-  var listed = Set<Int>()
-  for entry in @app.draft.entries {
-    for locator in entry.pages.locators {
-      for page in locator.first..=locator.last { listed.add(page) }
-    }
+// A plain model of what these tell a reader: each page, and each step within a range.
+fn spots_of(listed: [Locator]) -> Set<Spot> {
+  var spots = Set<Spot>()
+  for Locator { series, first, last } in listed {
+    for page in first..=last { spots.add(Spot { series, page, runs_on: false }) }
+    for page in first..last { spots.add(Spot { series, page, runs_on: true }) }
   }
 
-  listed
+  spots
+}
+
+// The whole index's, whichever heading lists them.
+fn Desk.spots(self) -> Set<Spot> {
+  spots_of(@app.draft.entries.flat_map(entry => entry.pages.locators))
+}
+
+// Leaves out what a join may add. Marked pages are never joined.
+fn without_joins(spots: Set<Spot>) -> Set<Spot> {
+  Set.of(spots.keys().filter(spot => not (spot.runs_on and spot.series.mark.is_empty())))
 }
 
 // What can be pressed now, apart from the keys that are for correcting pages.
@@ -231,7 +241,7 @@ test "no keys but e and R lose or invent a page or change what reopens, and undo
     events = desk.rearranging_events()
     desk.session.send_event(events[choice % events.size])
     desk.press("")
-    expect desk.listed_pages() == Set.of([1, 2, 3, 4, 5, 6, 9])
+    expect without_joins(desk.spots()) == spots_of(locators("1, 2, 3, 4, 5, 6, 9"))
     expect_same_when_reopened(desk.index())
   }
 
@@ -239,17 +249,11 @@ test "no keys but e and R lose or invent a page or change what reopens, and undo
   expect desk.text() == before
 }
 
-fn Desk.all_pages(self) -> Pages {
-  Pages.of(@app.draft.entries.flat_map(entry => entry.pages.locators))
-}
-
-fn together(a: Pages, b: Pages) -> Pages { Pages.of(a.locators + b.locators) }
-
 test "no keys but e and R break a range, or make one unless it's entered in the join dialog" (
   choices: List<u8>,
 ) {
   var desk = open("a, i, ii, 1, 2, 2n\n b, iii-iv, 3n\nb, 3-4, 6f. See also a\nc, v, 5, 7f")
-  first = desk.all_pages()
+  first = desk.spots()
   var allowed = copy first
   desk.press("")
   for choice in choices.first_items(60) {
@@ -259,10 +263,10 @@ test "no keys but e and R break a range, or make one unless it's entered in the 
     desk.session.send_event(event)
     desk.press("")
 
-    now = desk.all_pages()
-    if is_joining { allowed = together(allowed, now) }
-    expect together(allowed, now) == allowed and together(first, now) == now
-    expect now.as_runs() == first.as_runs()
+    now = desk.spots()
+    if is_joining { allowed.add_all(now) }
+    expect allowed.has_all(now) and now.has_all(first)
+    expect without_joins(now) == without_joins(first)
   }
 }
 
@@ -697,7 +701,7 @@ test "all of R's question can be read before it's answered, however long it is" 
     expect seen.contains("“topic {at}” loses 5") and seen.contains("│ “topic {at}”  ")
   }
 
-  expect desk.press("y").contains("Repaginated.") and desk.listed_pages().is_empty()
+  expect desk.press("y").contains("Repaginated.") and desk.spots().is_empty()
 }
 
 test "a line of R's question can be read even if it's taller than the screen" {
@@ -709,9 +713,6 @@ test "a line of R's question can be read even if it's taller than the screen" {
   seen = desk.scrolled_through(each(down, page_down))
   expect words.all(word => seen.contains(word)) and pages.all(page => seen.contains(" {page}"))
 }
-
-// Each page, whichever heading lists it.
-fn Desk.book(self) -> List<Locator> { @all_pages().as_runs() }
 
 test "pages change only at Enter in e, at y in R's question, or by undo and redo" (
   choices: List<u8>,
@@ -751,9 +752,9 @@ test "pages change only at Enter in e, at y in R's question, or by undo and redo
       none => key is "u" | "U"
     }
 
-    book = desk.book()
+    pages = without_joins(desk.spots())
     desk.press(key)
-    expect is_allowed or desk.book() == book
+    expect is_allowed or without_joins(desk.spots()) == pages
     expect_same_when_reopened(desk.index())
   }
 

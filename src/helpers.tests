@@ -242,3 +242,5 @@ const awkward_pieces: List<Text> = [
 pub fn awkward_text(picks: [u8]) -> Text {
   picks.first_items(8).map(pick => awkward_pieces[pick % awkward_pieces.size]).join("")
 }
+
+pub fn one_of(choices: [Text], choice: u8) -> Str { choices[choice % choices.size] }

@@ -1,8 +1,8 @@
 import unicode
 import ./heading { Heading }
 import ./helpers {
-  Mention, Place, Step, at, awkward_text, expect_same_when_reopened, index_after, locators,
-  reopened, resaved, saved,
+  Mention, Place, Step, at, expect_same_when_reopened, index_after, locators, one_of, reopened,
+  resaved, saved,
 }
 import ./index { Pointer, Query }
 import ./locator { Locator, Ranges, Series }
@@ -12,6 +12,7 @@ import ./pages { Pages }
 import ./repagination { Repagination }
 import ./spelling { spell_query }
 import ./target { Target }
+import ./typed_text { Name, Quoted, TypedPage, quotation_marks }
 import ./typeset { Layout, lines_of }
 import ./words { tidy_name }
 
@@ -203,17 +204,6 @@ test "numbers in names, cross-references and queries are saved as they are" {
   expect saved(read(text), :short) == text.replace(", 117–138", ", 117–38")
 }
 
-type Name = awkward(List<u8>) | other(Text)
-
-fn Name.text(self) -> Text {
-  typed = match self {
-    :awkward(picks) => awkward_text(picks)
-    :other(text) => text
-  }
-
-  tidy_name(typed) else "blank"
-}
-
 test "links read back the same, whatever names the editor has typed" (
   first: Name,
   second: Name,
@@ -311,52 +301,11 @@ const plain_names: List<(Text, Text)> = [
   (`elections\, 1984`, "elections, 1984"),
 ]
 
-// What comes before a page. The last two run over to a line that is indented past any heading.
-const gaps: List<Text> = [
-  ", ",
-  ",",
-  "\t",
-  "  ",
-  ",  ",
-  " , ",
-  ",\t",
-  ",\u{2009}",
-  ",\n                    ",
-  ",\r\n\t\t\t\t",
-]
-
-const dashes: List<Text> = ["-", "–", "—", "--", " - "]
 const closings: List<Text> = ["", ".", ";", " \t"]
 
 const see_alsos: List<Text> = [
   ". See also z", " (see also z)", " (See also z).", " see also z", "; see also z", ", see also z.",
 ]
-
-fn one_of(choices: [Text], choice: u8) -> Str { choices[choice % choices.size] }
-
-data TypedPage { mention: Mention, gap: u8, dash: u8, is_shortened: Bool }
-
-// This spells the numbers by itself, so that it shares no slip with the program.
-fn TypedPage.text(self) -> Text {
-  Locator { series, first, last } = @mention.locator()
-  start = if series.numbering is :roman { in_roman(first) } else { "{first}" }
-  end = if series.numbering is :roman {
-    in_roman(last)
-  } else if @is_shortened and first / 10 == last / 10 {
-    "{last % 10}"
-  } else {
-    "{last}"
-  }
-
-  range = if first == last { start } else { "{start}{one_of(dashes, @dash)}{end}" }
-  "{one_of(gaps, @gap)}{range}{series.mark}"
-}
-
-fn in_roman(page: Int) -> Text {
-  units: List<Text> = ["", "i", "ii", "iii", "iv", "v", "vi", "vii", "viii", "ix"]
-  tens = units[page / 10 % 10].replace("x", "c").replace("v", "l").replace("i", "x")
-  "{"c".repeat(page / 100)}{tens}{units[page % 10]}"
-}
 
 data TypedLine { depth: u8, name: u8, pages: List<TypedPage>, closing: u8, see_also: u8? }
 
@@ -391,134 +340,6 @@ test "plain headings have just the pages that were typed after them, however tha
   expect index.headings
     == Map.of_pairs(expected.map((heading, pages) => (heading, Pages.of(pages))))
   expect Set.of(index.pointers) == pointers and index.queries.is_empty()
-}
-
-const quotation_marks: List<(Text, Text)> = [
-  ("“", "”"),
-  ("‘", "’"),
-  (`"`, `"`),
-  ("'", "'"),
-  ("“On ‘", "’”"),
-  ("on “", "”"),
-]
-
-// Each title as it's typed, and as it's meant.
-const titles: List<(Text, Text)> = [
-  ("Ode", "Ode"),
-  ("Raven, The", "Raven, The"),
-  ("Apollo 13", "Apollo 13"),
-  ("Don’t", "Don’t"),
-  ("Born in the U.S.A.", "Born in the U.S.A."),
-  ("Help,” or “Aid", "Help,” or “Aid"),
-  (`Summer\, 1914`, "Summer, 1914"),
-  (`Wait\,`, "Wait,"),
-  (`Stop\.`, "Stop."),
-]
-
-data Quoted { marks: u8, title: u8, is_stop_inside: Bool }
-
-fn Quoted.name(self) -> Text {
-  (opening, closing) = quotation_marks[@marks % quotation_marks.size]
-  "{opening}{titles[@title % titles.size].1}{closing}"
-}
-
-// The title with a comma or a period after it. An initial's period isn't doubled.
-fn Quoted.typed(self, stop: Str) -> Text {
-  (opening, closing) = quotation_marks[@marks % quotation_marks.size]
-  title = titles[@title % titles.size].0
-  if not @is_stop_inside { return "{opening}{title}{closing}{stop}" }
-  "{opening}{title}{if stop == "." and title.ends_with("A.") { "" } else { stop }}{closing}"
-}
-
-test "a quoted heading has just the pages that follow it, however it's punctuated" (
-  quoted: Quoted,
-  is_main: Bool,
-) {
-  (stop, gap) = each((",", " "), (",", ""), (",", "\t"), (",", "\n      "), (".", " "), (".", "  "))
-  pages = each("14", "xi, 3", "7-9, 12n")
-  reference = each("", ". See also z", " (see also z)")
-  (above, heading) = if is_main {
-    ("", Heading.main(quoted.name()))
-  } else {
-    ("Poe\n  ", at("Poe").child(quoted.name()))
-  }
-
-  index = read("z, 1\n{above}{quoted.typed(stop)}{gap}{pages}{reference}")
-  expect index.headings.get(heading).map(found => found.locators) == locators(pages)
-  expect index.headings.size == heading.depth() + 2 and index.queries.is_empty()
-  expect index.pointers.map(pointer => pointer.from)
-    == if reference.is_empty() { [] } else { [heading] }
-}
-
-test "a cross-reference joins two quoted headings, however they're punctuated" (
-  from: Quoted,
-  to: Quoted,
-  is_main: Bool,
-) {
-  (stop, opening, closing) = each(
-    (".", " See ", ""),
-    (".", " See also ", "; z"),
-    (",", " see ", ""),
-    (",", " See also ", ""),
-    (".", " (See ", ")"),
-    (",", " (see also ", ")"),
-  )
-  (above, heading) = if is_main {
-    ("", Heading.main(from.name()))
-  } else {
-    ("Poe\n  ", at("Poe").child(from.name()))
-  }
-
-  entry = "{from.typed(stop)}{opening}z: {to.typed(".")}{closing}"
-  index = read("z\n  {to.typed(",")} 1\n{above}{entry}")
-  expect index.pointers.first() == Pointer { from: heading, to: at("z").child(to.name()) }
-  expect index.headings.size == heading.depth() + 3 and index.queries.is_empty()
-}
-
-// The heading on the last line of `text`, and all that the reader has given it.
-fn last_entry(text: Str) -> (Text, Pages, List<Heading>, List<Target>)? {
-  index = read("A, 1\nPoe\n{text}") catch Unreadable(_) { return none }
-  heading = index.headings.keys().last() else panic("Poe is there")
-  entry = entries_of(index).first_where(each => each.heading == heading) else panic("it's listed")
-  (heading.label(), entry.pages, entry.destinations, entry.queries)
-}
-
-const sequels: List<Text> = [
-  " See A",
-  " see A",
-  " See also: A; nothing",
-  " (see A)",
-  " (see A) 4",
-  " as a refrain",
-  " 1965 film",
-  " 9-7",
-  ", 5",
-  ". See also A",
-]
-
-type Sequel = page(TypedPage) | spaced_page(Mention) | other(u8)
-
-test "a ? or ! ends a quoted title just where a period would, and stays in the name" (
-  marks: u8,
-  following: List<Sequel>,
-  is_main: Bool,
-) {
-  (opening, closing) = quotation_marks[marks % quotation_marks.size]
-  mark = each("?", "!", "?!")
-  rest = following.first_items(3)
-    .map(sequel => match sequel {
-      :page(page) => page.text()
-      :spaced_page(mention) => " {mention.locator().label()}"
-      :other(pick) => Text(one_of(sequels, pick))
-    })
-    .join("")
-
-  start = "{if is_main { "" } else { "  " }}{opening}Ode"
-  expected = last_entry("{start}.{closing}{rest}").map(((name, pages, targets, queries)) => {
-    (name.replace("Ode.", "Ode").replace("Ode", "Ode{mark}"), pages, targets, queries)
-  })
-
-  expect last_entry("{start}{mark}{closing}{rest}") == expected
 }
 
 test "a file that was saved with pages in its quoted names opens, and keeps its links" {

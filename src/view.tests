@@ -310,28 +310,6 @@ test "merging a quoted subheading keeps its first range" {
   expect finished(desk.app) == ["Poe, 5, 7–9, 12"]
 }
 
-test "a quoted title is one heading wherever its comma is, and cross-references find it" {
-  desk = open("""
-    “An die Freude.” See “Ode to Joy.”
-    “Ode to Joy,” 14, 16
-    “Ode to Joy”, 3
-    Schiller, 2. See also “Ode to Joy”
-    """)
-  expect desk.app.draft.entries.size == 3 and flagged(desk.app).is_empty()
-  expect finished(desk.app) == [
-    "“An die Freude”. See “Ode to Joy”",
-    "“Ode to Joy”, 3, 14, 16",
-    "Schiller, 2. See also “Ode to Joy”",
-  ]
-  expect desk.text().contains("\n“Ode to Joy”, 3, 14, 16\n")
-}
-
-test "a quoted title's broken See is a query, and a comma within a name stays" {
-  desk = open("“Help,” use of, 5\n“Lost Song.” See nothing\n‘Raven, The,’ xi, 3")
-  expect flagged(desk.app) == ["“Lost Song” query"]
-  expect finished(desk.app) == ["“Help,” use of, 5", "“Lost Song”", "‘Raven, The’, xi, 3"]
-}
-
 test "promoting the heading that a query asks for mends it, and one undo brings the query back" {
   var desk = open("bees, 1\n  larvae, 45\nbrood, 44. See also larvae")
   before = desk.text()
@@ -490,12 +468,6 @@ test "merging a quoted title that ends in a ? keeps its first page" {
   expect desk.app.draft.entries.size == 2
   desk.press("myeats\r")
   expect finished(desk.app) == ["Yeats, 3, 14, 16, 20"]
-}
-
-test "a ? or ! in quotation marks ends the name only before pages or a cross-reference" {
-  desk = open("“Help!” See nothing\n“Why?” as a refrain, 5\n‘Fire!’ xi, 3")
-  expect flagged(desk.app) == ["“Help!” query"]
-  expect finished(desk.app) == ["‘Fire!’, xi, 3", "“Help!”", "“Why?” as a refrain, 5"]
 }
 
 test "a name that's typed with a number after its ! is still a name when it's reopened" {

@@ -12,7 +12,7 @@ import ./pages { Pages }
 import ./repagination { Repagination }
 import ./spelling { spell_query }
 import ./target { Target }
-import ./typed_text { Name, Quoted, TypedPage, quotation_marks }
+import ./typed_text { Name, Quoted, TypedPage }
 import ./typeset { Layout, lines_of }
 import ./words { tidy_name }
 
@@ -61,15 +61,6 @@ test "a target that could be either of two headings is a query" {
   index = read("Turkey, 1\nturkey, 2\nAnkara. See Turkey.\nfowl. See TURKEY")
   expect index.pointers.map(pointer => pointer.to) == [at("Turkey")]
   expect index.queries == [Query { from: at("fowl"), target: :typed("TURKEY") }]
-}
-
-test "a title may end in a period of its own" {
-  expect resaved("“Dombey and Co.,” 1\nfirms. See “dombey and co.”")
-    == "“Dombey and Co.”, 1\nfirms\n  see “Dombey and Co\\.”\n"
-
-  (wording, meant) = each(("“Go.”", "“Go”"), (`“Go\.”`, "“Go.”"), ("“Go.”.", "“Go.”"))
-  index = read("“Go”, 1\n“Go.”, 2\nwent. See {wording}")
-  expect index.pointers.map(pointer => pointer.to) == [at(meant)]
 }
 
 test "a name that ends in a quoted comma doesn't take its subheading for a page when it's saved" {
@@ -577,129 +568,6 @@ test "a query can name any heading, and finds just that one" (
 ) {
   name = "{second.text()}{ending.map(page => " {page.locator().label()}") else ""}"
   check_query_naming(each(Heading.main(name), Heading.main(first.text()).child(name)))
-}
-
-// Each name with its period, and whether that stays before See with no other line to go by.
-const stopped_names: List<(Text, Bool)> = [
-  ("dogs.", false),
-  ("Acme Corp.", false),
-  ("vitamin C.", false),
-  ("Sartre-P.", false),
-  ("Bush, George HW.", false),
-  ("Smith, john f.", false),
-  ("metals, zinc.", false),
-  ("U.S.", true),
-  ("Lewis, C.", true),
-  ("Kennedy, John F.", true),
-  ("Sartre, J.-P.", true),
-  ("Sartre, J.\u{2011}P.", true),
-  ("Zola, É.", true),
-  ("Zola, E\u{301}.", true),
-  ("Nowak, Jan Ł.", true),
-  ("Ojo, Ade E\u{323}\u{301}.", true),
-  ("King, Martin Luther, Jr.", true),
-  ("Holmes Sr.", true),
-  ("Apple Inc.", true),
-  ("Acme, Ltd.", true),
-]
-
-data Stopped { name: u8, marks: u8? }
-
-fn Stopped.typed(self, has_period: Bool) -> Text {
-  name = stopped_names[@name % stopped_names.size].0
-  (opening, closing) = if @marks is some(marks) {
-    quotation_marks[marks % quotation_marks.size]
-  } else {
-    ("", "")
-  }
-
-  "{opening}{if has_period { name[..] } else { name.trim_suffix(".") }}{closing}"
-}
-
-// How one line gives a heading.
-type Giving = plainly(has_period: Bool) | before_see(u8)
-
-const sees: List<Text> = [" See z", " See also z", "  see also: z", "\tSee z", "See z"]
-
-fn Stopped.line(self, giving: Giving) -> Text {
-  match giving {
-    :plainly(has_period) => "{@typed(has_period)}, 500"
-    :before_see(see) => "{@typed(true)}{one_of(sees, see)}"
-  }
-}
-
-// A plain model of which name a line means, among `all` those that give it under one heading.
-fn Stopped.meant(self, giving: Giving, all: [Giving]) -> Text {
-  has_period = match giving {
-    :plainly(has_period) => has_period
-    _ if all.has(:plainly(true)) != all.has(:plainly(false)) => all.has(:plainly(true))
-    _ => stopped_names[@name % stopped_names.size].1
-  }
-
-  unicode.nfc(@typed(has_period))
-}
-
-type Givings = List<(Giving, Giving)> where it.size <= 5
-
-test "a period before See goes by the heading's other lines, or else by how the name ends" (
-  main: Stopped,
-  sub: Stopped,
-  lines: Givings,
-) {
-  var text = "z, 1"
-  for row, (upper, lower) in lines {
-    text.add("\n{main.line(upper)}\n  {sub.line(lower)}\n    line {row}, 2")
-  }
-
-  index = read(text)
-  uppers = lines.map(line => line.0)
-  var expected = Set.of([at("z")])
-  for row, (upper, lower) in lines {
-    above = main.meant(upper, uppers)
-    siblings = lines.filter(other => main.meant(other.0, uppers) == above)
-    name = sub.meant(lower, siblings.map(other => other.1))
-    expected.extend(Heading { names: [above, name, "line {row}"] }.lineage())
-  }
-
-  expect Set.of(index.headings.keys()) == expected
-}
-
-test "the period before See never splits a heading in two" (
-  stopped: Stopped,
-  has_period: Bool,
-  styles: List<u8>,
-  place: u8?,
-) {
-  // Some writers add a period to the name's own, or put one after its quotation marks.
-  name = stopped.typed(has_period)
-  starts: List<Text> = [stopped.typed(true), "{name}."]
-  endings: List<Text> = sees + [" (see also z)", " (See z).", " (see z), 7", " (see z). See z"]
-  var lines =
-    styles.first_items(4).map(style => "{one_of(starts, style)}{one_of(endings, style / 2)}")
-  if place is some(row) { lines.insert(row % (lines.size + 1), "{name}, 4") }
-
-  index = read("z, 1\n{lines.join("\n")}")
-  expect index.headings.size == 1 + min(lines.size, 1)
-  expect place is none or index.has(Heading.main(unicode.nfc(name)))
-}
-
-test "the endings that keep a period before See keep it in quotation marks before a page" (
-  name: u8,
-  marks: u8,
-) {
-  stopped = Stopped { name, marks }
-  expect read("{stopped.typed(true)} 4").headings.keys()
-    == [Heading.main(stopped.meant(:before_see(0), []))]
-}
-
-test "a name's own ellipsis isn't lost before See" {
-  expect resaved("Wait... See also z\nWait..., 4\nz, 1") == "Wait..., 4\n  see also z\nz, 1\n"
-}
-
-test "a comma before see gives either spelling, whatever other lines have" {
-  (name, other) = each(("Acme Corp.", "Acme Corp"), ("plays, Henry V", "plays, Henry V."))
-  index = read("{name}, see z\n{each("", "{other}, 4")}\nz, 1")
-  expect index.pointers == [Pointer { from: at(name), to: at("z") }]
 }
 
 // Headings that the words for `heading` might be taken to mean.

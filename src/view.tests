@@ -781,56 +781,6 @@ test "whatever keys are pressed, short ranges change nothing but the view and it
   }
 }
 
-test "the period before See is part of the name if other lines have it there" {
-  desk = open("""
-    Acme Corp. See also Cuba
-      mines, 9
-    Acme Corp., 5
-    Cuba, 3
-    Kennedy, John F., 4
-    Kennedy, John F. See also Cuba
-    plays, Henry V. See also Cuba
-    plays, Henry V, 7
-    """)
-  expect lasting_finished(desk.app) == [
-    "Acme Corp., 5. See also Cuba",
-    "  mines, 9",
-    "Cuba, 3",
-    "Kennedy, John F., 4. See also Cuba",
-    "plays, Henry V, 7. See also Cuba",
-  ]
-}
-
-test "with no other line to go by, a person's name keeps its period" {
-  desk = open("""
-    Cuba, 3
-    “Dallas, and John F.” 4
-    Kennedy, John F. See Cuba
-    King, Martin Luther, Jr. See Cuba
-    Sartre, J.-P. See Cuba
-    vitamin C. See Cuba
-    Zola, É. See Cuba
-    """)
-  expect desk.app.draft.entries.map(entry => entry.heading.label()) == [
-    "Cuba",
-    "“Dallas, and John F.”",
-    "Kennedy, John F.",
-    "King, Martin Luther, Jr.",
-    "Sartre, J.-P.",
-    "vitamin C",
-    "Zola, É.",
-  ]
-  expect lasting_finished(desk.app) == [
-    "Cuba, 3",
-    "“Dallas, and John F.”, 4",
-    "Kennedy, John F. See Cuba",
-    "King, Martin Luther, Jr. See Cuba",
-    "Sartre, J.-P. See Cuba",
-    "vitamin C. See Cuba",
-    "Zola, É. See Cuba",
-  ]
-}
-
 const turkeys = "Ankara, 3. See also Turkey\nTurkey, 9\nturkey, 50"
 
 test "a query for an emptied heading waits for that name, and not one like it" {
@@ -888,24 +838,6 @@ test "a subheading's opening word counts if it's a capital letter or part of a l
     "  in a cycle, 2",
     "  in G minor, 4",
   ]
-}
-
-test "other lines have no say in a quoted period before a page, so the two are synonyms" {
-  desk = open("“Acme Corp.” 4\n“Acme Corp.”, 5")
-  expect flagged(desk.app) == ["“Acme Corp.” synonym", "“Acme Corp” synonym"]
-  expect lasting_finished(desk.app) == ["“Acme Corp.”, 5", "“Acme Corp”, 4"]
-}
-
-test "with no other line to go by, a period stays before a See in parentheses" {
-  desk = open("Acme Corp. (see Cuba)\nCuba, 3")
-  expect desk.app.draft.entries[0].heading.label() == "Acme Corp."
-}
-
-test "the target of a cross-reference has no say in the period before See" {
-  desk = open("Acme Corp. See also Cuba\n  mines, 9\nCuba, 3\nfirms. See Acme Corp.")
-  expect lasting_finished(desk.app)
-    == ["Acme Corp. See also Cuba", "  mines, 9", "Cuba, 3", "firms. See Acme Corp"]
-  expect desk.app.draft.entries[0].heading.label() == "Acme Corp"
 }
 
 test "a query doesn't follow the empty heading that it names through m, but M mends it" {

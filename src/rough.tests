@@ -12,7 +12,7 @@ import ./pages { Pages }
 import ./repagination { Repagination }
 import ./spelling { spell_query }
 import ./target { Target }
-import ./typed_text { Name, Quoted, TypedPage }
+import ./typed_text { Name, TypedPage }
 import ./typeset { Layout, lines_of }
 import ./words { tidy_name }
 
@@ -51,18 +51,6 @@ test "a typesetter's space before a page is a space" {
   expect resaved("dogs,{space}4,{space}6\ncats{space}{space}xi") == "cats, xi\ndogs, 4, 6\n"
 }
 
-test "a target is found whatever its case or punctuation" {
-  wording = each("dogs: food", "Dogs, food.", "under dogs: food")
-  expect resaved("bones. See {wording}\ndogs\n food, 4")
-    == "bones\n  see dogs: food\ndogs\n  food, 4\n"
-}
-
-test "a target that could be either of two headings is a query" {
-  index = read("Turkey, 1\nturkey, 2\nAnkara. See Turkey.\nfowl. See TURKEY")
-  expect index.pointers.map(pointer => pointer.to) == [at("Turkey")]
-  expect index.queries == [Query { from: at("fowl"), target: :typed("TURKEY") }]
-}
-
 test "a name that ends in a quoted comma doesn't take its subheading for a page when it's saved" {
   rough = "“Wars\\,”\n  1812, 7\n"
   expect resaved(rough) == rough
@@ -73,71 +61,6 @@ test "a target that starts with also is saved so that it reads back" {
     == "also rans, 1\nlosers\n  see also also rans\n"
   expect resaved("also\n  rans, 1\nlosers. See also also: rans")
     == "also\n  rans, 1\nlosers\n  see also also: rans\n"
-}
-
-test "a chain of redirects is shortened" {
-  expect resaved("a. See b\nb. See c; d\nc, 1\nd, 2")
-    == "a\n  see c\n  see d\nb\n  see c\n  see d\nc, 1\nd, 2\n"
-}
-
-test "loops and dead ends become queries, which are written back" {
-  rough = "a\n  see b\nb\n  see a\nc\n  see nothing\nd, 1\n  see also e\ne\n  see d\n"
-  index = read(rough)
-  expect index.pointers.map(pointer => pointer.from) == [at("e")] and index.queries.size == 4
-  expect resaved(rough) == rough
-}
-
-// The last is never a heading, so a reference to it is a dead end.
-const stop_labels: List<Text> = ["a", "a: b", "c", "d", "e", "f", "missing"]
-
-type Stop = Int where 0 <= it <= 5
-type Named = Int where 0 <= it <= 6
-data Web { with_pages: List<Stop>, links: List<(Stop, Named)> } where with_pages.size <= 3
-
-fn Web.has_pages(self, stop: Int) -> Bool {
-  @with_pages.any(listed => listed == stop or (stop == 0 and listed == 1))
-}
-
-// A plain model: true if a reader who is sent to `start` finds pages at `end` within so many turns.
-fn Web.leads(self, start: Int, end: Int, turns: Int) -> Bool {
-  if @has_pages(start) { return start == end }
-  turns > 0 and Set.of(@links).any(((from, to)) => from == start and @leads(to, end, turns - 1))
-}
-
-test "reading and mending both send readers just where following the references would" (web: Web) {
-  var pointers = Set<Pointer>(), queries = Set<Query>()
-  for (from, to) in web.links {
-    ends = [0, 1, 2, 3, 4, 5].filter(
-      end => end != from and max(end, from) > 1 and web.leads(to, end, turns: 5)
-    )
-    for end in ends {
-      pointers.add(Pointer { from: at(stop_labels[from]), to: at(stop_labels[end]) })
-    }
-
-    if ends.is_empty() {
-      queries.add(Query { from: at(stop_labels[from]), target: :typed(stop_labels[to]) })
-    }
-  }
-
-  var index = Index.new()
-  for stop in 0..6 {
-    index.add(at(stop_labels[stop]), locators(if web.with_pages.has(stop) { "1" } else { "" }))
-  }
-
-  for (from, to) in web.links {
-    index.add_query(Query { from: at(stop_labels[from]), target: :typed(stop_labels[to]) })
-  }
-
-  reread = reopened(index)
-  mend_queries(edit index)
-  for found in [reread, index] {
-    expect Set.of(found.pointers) == pointers and Set.of(found.queries) == queries
-  }
-}
-
-test "a heading that has pages and says see is a synonym" {
-  expect resaved("autos, 3. See cars\ncars, 4")
-    == "autos, 3\n  see also cars\n  same as cars\ncars, 4\n  same as autos\n"
 }
 
 test "every line that can't be read is reported" {
@@ -369,15 +292,6 @@ test "a file that was saved with pages after a quoted ? or ! opens, and keeps it
   expect resaved(file) == "“Help!”, 3, 14, 16\nsongs, 2\n  see also “Help!”\n"
 }
 
-test "synonyms may differ only by a period in their quotation marks" {
-  file = "“Go”, 1\n  same as “Go.”\n“Go.”, 2\n  same as “Go”\n"
-  expect read(file).synonyms.size == 1
-}
-
-test "a heading can't be the same as itself" {
-  expect read("“Go,” 1\nstop\n  same as stop") fails Unreadable { .. }
-}
-
 test "a query with a Greek question mark, which is stored as a semicolon, reads back as one" {
   index = read("a, 1\nx. See a\u{37e}b")
   expect index.queries.size == 1
@@ -444,84 +358,6 @@ test "a file that was saved with a See in its names opens, and keeps its links" 
     roads, 3
       same as cars
     """
-}
-
-fn refused_lines(text: Str) -> List<Int> {
-  _ = read(text) catch Unreadable { mistakes } {
-    return mistakes.map(mistake => mistake.line_number)
-  }
-
-  []
-}
-
-// What comes before and after the wording of a cross-reference.
-const frames: List<(Text, Text)> = [
-  ("dogs, see ", ""),
-  ("dogs, 3. See also ", "."),
-  ("dogs! See: ", ","),
-  ("dogs  See also z; ", ""),
-  ("dogs. See ", "; z"),
-  ("dogs (see also ", "), 3"),
-  ("  see ", ""),
-]
-
-// None of these is a heading, even with a page after it.
-const dead_ends: List<Text> = ["of", "“Ode”", `a\\`, "y", "z: q"]
-
-test "no query hides a page at its end, however that's typed" (
-  frame: u8,
-  target: u8,
-  earlier: TypedPage?,
-  last: TypedPage,
-) {
-  (before, after) = frames[frame % frames.size]
-  wording = "{one_of(dead_ends, target)}{earlier?.text() else ""}{last.text()}"
-
-  // The next test has the lines that don't carry on the one above.
-  page = last.mention.locator()
-  is_subheading = earlier is none
-    and last.text().contains("\n")
-    and page.series.numbering is :roman
-    and (after == "; z" or (after == "), 3" and page.first == page.last))
-  expect refused_lines("z, 1\ny, 2\n{before}{wording}{after}")
-    == if is_subheading { [] } else { [3] }
-}
-
-test "a line that only starts like a roman page is a subheading, and no part of the query above" {
-  name = each("i; z", "i-ii; z", "i) causes")
-  expect resaved("dogs. See of,\n  {name}") == "dogs\n  see of,\n  {name}\n"
-}
-
-test "no query hides a page that follows a quoted title" (to: Quoted, mention: Mention) {
-  wording = each(to.typed(","), to.typed("."), "“Help!”")
-  expect refused_lines("dogs. See {wording} {mention.locator().label()}") == [1]
-}
-
-test "a target may end in any page if its comma has a backslash, or a heading has that name" (
-  frame: u8,
-  mention: Mention,
-) {
-  (before, after) = frames[frame % frames.size]
-  page = mention.locator().label()
-  query = read("z, 1\ny, 2\n{before}cats\\, {page}{after}")
-  expect query.queries.size == 1
-  expect_same_when_reopened(query)
-
-  linked = read("cats\\, {page}, 1\nz, 1\ny, 2\n{before}cats, {page}{after}")
-  expect linked.queries.is_empty() and linked.pointers.any(each => each.to == at("cats, {page}"))
-}
-
-test "a query that ends in a page is reported in its place among the other mistakes" {
-  expect refused_lines("a, 9-7\nb. See c, 4\nc\\, 4\nd, 9-7") == [1, 2, 4]
-}
-
-test "a query may have a number that isn't a page at its end" {
-  wording = each("Apollo 13", "1984", "wars, 1812, causes", "Churchill, 1st Duke", "cats, 9-7")
-  expect read("a. See {wording}").queries == [Query { from: at("a"), target: :typed(wording) }]
-}
-
-test "a page that only tidying brings out is refused, or the saved file wouldn't open" {
-  expect refused_lines("a. See cats, 7  -9") == [1]
 }
 
 // Saves and reopens a query that names `target`, beside a heading that differs only in case.

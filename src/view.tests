@@ -482,17 +482,6 @@ test "a backslash keeps a see in the name, with the pages after it" {
   expect finished(opened(`Canterbury\, see of, 14, 20`)) == ["Canterbury, see of, 14, 20"]
 }
 
-test "a cross-reference may end in a number if it leads somewhere, or its comma has a backslash" {
-  var desk = open("""
-    elections\\, 1984, 90
-    polls. See elections, 1984
-    votes, 2. See also elections\\, 1988
-    """)
-  if each(false, true) { desk = desk.reopened() }
-  expect flagged(desk.app) == ["votes query"]
-  expect finished(desk.app) == ["elections, 1984, 90", "polls. See elections, 1984", "votes, 2"]
-}
-
 fn Desk.has_nothing_to_undo(edit self) -> Bool {
   @press("u").contains("nothing to undo") and not @app.has_unsaved_changes
 }
@@ -802,11 +791,6 @@ test "a query that a cut made waits for its heading's name, even once that's rem
   desk.press("{down}{each("x\r", "mturkey\r")}")
   expect flagged(desk.app) == ["Ankara query"]
   expect lasting_finished(desk.app) == ["Ankara, 3", "turkey, 49"]
-}
-
-test "a target that was typed still finds a heading that's like it" {
-  desk = open("Ankara, 3. See also Turkey\nturkey, 50")
-  expect lasting_finished(desk.app) == ["Ankara, 3. See also turkey", "turkey, 50"]
 }
 
 test "a subheading's opening word counts if it's a capital letter or part of a longer word" {

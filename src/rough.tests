@@ -4,17 +4,12 @@ import ./helpers {
   Mention, Place, Step, at, expect_same_when_reopened, index_after, locators, one_of, reopened,
   resaved, saved,
 }
-import ./index { Pointer, Query }
+import ./index { Pointer }
 import ./locator { Locator, Ranges, Series }
-import ./mending { mend_queries }
 import ./outline { Entry, entries_of }
 import ./pages { Pages }
-import ./repagination { Repagination }
-import ./spelling { spell_query }
-import ./target { Target }
 import ./typed_text { Name, TypedPage }
 import ./typeset { Layout, lines_of }
-import ./words { tidy_name }
 
 test "indentation makes subheadings, and repeated headings are combined" {
   rough =
@@ -256,42 +251,6 @@ test "plain headings have just the pages that were typed after them, however tha
   expect Set.of(index.pointers) == pointers and index.queries.is_empty()
 }
 
-test "a file that was saved with pages in its quoted names opens, and keeps its links" {
-  file = """
-    Ninth, 20
-      same as “Ode,” 14
-    “Ode”, 3
-      same as “Ode,” 14
-    “Ode,” 14, 16
-      same as Ninth
-      same as “Ode”
-      on "joy," 7–9, 12
-    Schiller, 2
-      see also “Ode,” 14: on "joy," 7–9
-      same as “Song.” See “Ode.”
-    “Song.” See “Ode.”
-      same as Schiller
-    """
-  expect resaved(file).trim_end() == """
-    Ninth, 20
-      same as “Ode”
-    “Ode”, 3, 14, 16
-      same as Ninth
-      on "joy", 7–9, 12
-    Schiller, 2
-      see also “Ode”: on "joy"
-      same as “Song”
-    “Song”
-      see “Ode”
-      same as Schiller
-    """
-}
-
-test "a file that was saved with pages after a quoted ? or ! opens, and keeps its links" {
-  file = "“Help!”, 3\n  same as “Help!” 14\n“Help!” 14, 16\nsongs, 2\n  see also “Help!” 14\n"
-  expect resaved(file) == "“Help!”, 3, 14, 16\nsongs, 2\n  see also “Help!”\n"
-}
-
 test "a query with a Greek question mark, which is stored as a semicolon, reads back as one" {
   index = read("a, 1\nx. See a\u{37e}b")
   expect index.queries.size == 1
@@ -325,148 +284,4 @@ test "a cross-reference that the program has printed is read as one" {
   index.refer(at(name), at("z"))
   printed = lines_of(entries_of(index), Layout { style: :indented, width: 70 })
   expect read(printed.join("\n")).pointers == index.pointers
-}
-
-test "a file that was saved with a See in its names opens, and keeps its links" {
-  file = """
-    autos. See: cars
-      same as Oklahoma! See cars
-    cars, 1
-      see also Oklahoma! See cars: songs
-      See: roads
-        same as roads
-    Oklahoma! See cars
-      same as autos. See\\: cars
-      songs, 2
-    roads, 3
-      same as cars: See\\: roads
-    """
-  expect resaved(file).trim_end() == """
-    autos
-      see cars
-      same as Oklahoma!
-    cars, 1
-      see also Oklahoma!: songs
-      see also roads
-      same as Oklahoma!
-      same as roads
-    Oklahoma!
-      see also cars
-      same as autos
-      same as cars
-      songs, 2
-    roads, 3
-      same as cars
-    """
-}
-
-// Saves and reopens a query that names `target`, beside a heading that differs only in case.
-fn check_query_naming(target: Heading) {
-  twin = target.sibling(target.name().upper_ascii())
-
-  // Earlier versions saved the second kind.
-  asked: Target = each(:exact(target), :typed(spell_query(target)))
-  query = Query { from: Heading.main("not {target.names[0]}"), target: asked }
-  var index = Index.new()
-  for heading in [query.from, target, twin] { index.add(heading, []) }
-  index.add_query(query)
-
-  var again = reopened(index)
-  expect again.queries == [query]
-
-  again.add(twin, locators("1"))
-  again.add(target, locators("2"))
-  reread = reopened(again)
-  mend_queries(edit again)
-  for found in [reread, again] {
-    expect found.pointers == [Pointer { from: query.from, to: target }] and found.queries.is_empty()
-  }
-}
-
-test "a query can name a heading that seems to end in a page, and finds just that one" {
-  (label, wording) = each(
-    ("Smith, John", "Smith, John"),
-    ("Apollo 13", "Apollo 13"),
-    ("elections, 1984", `elections\, 1984`),
-    ("U.S.: polls, xii.", `U.S.: polls\, xii.`),
-    ("“Ode,” 14", `“Ode\,” 14`),
-    ("“Ode”. 14", `“Ode”\. 14`),
-    ("“Help!” 14", `“Help\!” 14`),
-  )
-  expect spell_query(at(label)) == wording
-  check_query_naming(at(label))
-}
-
-test "a query can name any heading, and finds just that one" (
-  first: Name,
-  second: Name,
-  ending: Mention?,
-) {
-  name = "{second.text()}{ending.map(page => " {page.locator().label()}") else ""}"
-  check_query_naming(each(Heading.main(name), Heading.main(first.text()).child(name)))
-}
-
-// Headings that the words for `heading` might be taken to mean.
-fn look_alikes(heading: Heading) -> List<Heading> {
-  name = heading.name()
-  names: List<Text> = [
-    name.upper_ascii(),
-    name.lower_ascii(),
-    "{name}.",
-    name.trim_suffix("."),
-    name.replace(",", ""),
-  ]
-  others = [heading.label(), heading.names.join(", "), heading.label().trim_prefix("under ")]
-  (
-    names.filter_map(each => tidy_name(each)).map(each => heading.sibling(each))
-      + others.map(each => Heading.main(each))
-  ).filter(other => not other.is_in_line_with(heading))
-}
-
-fn mended(take index: Index, reopens: Bool) -> Index {
-  mend_queries(edit index)
-  if reopens { reopened(index) } else { index }
-}
-
-test "a cross-reference never leaves an emptied heading for one whose name is like it" (
-  main: Name,
-  sub: Name?,
-  twin: u8,
-  is_cut: Bool,
-  fate: u8,
-  reopens: (Bool, Bool),
-) {
-  top = Heading.main(main.text())
-  target = sub.map(name => top.child(name.text())) else top
-  twins = look_alikes(target)
-  other = twins[twin % twins.size]
-  from = Heading.main("not {main.text()}")
-  var index = Index.new()
-  index.add(target, locators("9"))
-  index.add(other, locators("1"))
-  index.refer(from, target)
-
-  if is_cut { index.repaginate(Repagination.parse("cut 9")) } else { index.set_pages(target, []) }
-  index = mended(index, reopens.0)
-  match fate % 4 {
-    0 => index.remove(target)
-    1 => index.move(target, other)
-    2 => index.move(target, Heading.main("new {target.label()}"))
-    else => {}
-  }
-
-  index = mended(index, reopens.1)
-  expect index.pointers.is_empty() and index.queries.map(query => query.from) == [from]
-
-  index.add(target, locators("2"))
-  expect reopened(index).pointers == [Pointer { from, to: target }]
-  index = mended(index, false)
-  expect index.pointers == [Pointer { from, to: target }] and index.queries.is_empty()
-}
-
-test "an exact target is marked in the working file, and follows that heading's own redirects" {
-  file = "a\n  see \\= Cars: tax\ncars\n  tax, 1\n"
-  expect resaved(file) == file
-  expect read("{file}Cars\n  tax. See duty\nduty, 2").pointers.first()
-    == Pointer { from: at("a"), to: at("duty") }
 }

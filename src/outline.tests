@@ -1,4 +1,4 @@
-import ./helpers { Step, at, index_after, locators }
+import ./helpers { Step, at, finished, index_after, lasting_finished, locators, opened }
 
 fn expect_order(labels: [Str]) {
   var index = Index.new()
@@ -18,10 +18,46 @@ test "numbers come first, in order of size" {
   expect_order(["3M", "20 questions", "1984", "Apollo 8", "Apollo 13"])
 }
 
+test "a number is filed by how many digits it has before any comma" {
+  app = opened("ants, 4\n007, 1\n20 questions, 2\n10\\,000 Maniacs, 3")
+  expect finished(app) == ["10,000 Maniacs, 3", "20 questions, 2", "007, 1", "ants, 4"]
+}
+
 test "a subheading's opening prepositions don't count" {
   expect_order([
     "dogs", "dogs: in the army", "dogs: breeds", "dogs: of", "dogs: and wolves", "dogs at sea",
   ])
+}
+
+test "a subheading's opening word counts if it's a capital letter or part of a longer word" {
+  app = opened("""
+    coal
+      prices, 9
+      The Pit, 1
+      mining, 3
+      as a fuel, 5
+      by-products, 7
+      AT&T, 2
+    sonatas
+      in G minor, 4
+      in a cycle, 2
+      in B-flat major, 12
+      in A major, 11
+    """)
+  expect lasting_finished(app) == [
+    "coal",
+    "  AT&T, 2",
+    "  by-products, 7",
+    "  as a fuel, 5",
+    "  mining, 3",
+    "  The Pit, 1",
+    "  prices, 9",
+    "sonatas",
+    "  in A major, 11",
+    "  in B-flat major, 12",
+    "  in a cycle, 2",
+    "  in G minor, 4",
+  ]
 }
 
 test "headings that differ only in case keep their own subheadings" {

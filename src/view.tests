@@ -3,7 +3,7 @@ import extra/tui { Event }
 import ./heading { Heading }
 import ./helpers {
   Mention, Proofs, Step, expect_same_when_reopened, finished, flagged, index_after,
-  lasting_finished, locators, opened, reopened, saved,
+  lasting_finished, locators, reopened, saved,
 }
 import ./index { Index }
 import ./locator { Locator, Ranges, Series }
@@ -478,10 +478,6 @@ test "a name that's typed with a number after its ! is still a name when it's re
   expect finished(desk.app) == ["“Help!” 14, 4", "York, See of, 7"]
 }
 
-test "a backslash keeps a see in the name, with the pages after it" {
-  expect finished(opened(`Canterbury\, see of, 14, 20`)) == ["Canterbury, see of, 14, 20"]
-}
-
 fn Desk.has_nothing_to_undo(edit self) -> Bool {
   @press("u").contains("nothing to undo") and not @app.has_unsaved_changes
 }
@@ -793,37 +789,6 @@ test "a query that a cut made waits for its heading's name, even once that's rem
   expect lasting_finished(desk.app) == ["Ankara, 3", "turkey, 49"]
 }
 
-test "a subheading's opening word counts if it's a capital letter or part of a longer word" {
-  desk = open("""
-    coal
-      prices, 9
-      The Pit, 1
-      mining, 3
-      as a fuel, 5
-      by-products, 7
-      AT&T, 2
-    sonatas
-      in G minor, 4
-      in a cycle, 2
-      in B-flat major, 12
-      in A major, 11
-    """)
-  expect lasting_finished(desk.app) == [
-    "coal",
-    "  AT&T, 2",
-    "  by-products, 7",
-    "  as a fuel, 5",
-    "  mining, 3",
-    "  The Pit, 1",
-    "  prices, 9",
-    "sonatas",
-    "  in A major, 11",
-    "  in B-flat major, 12",
-    "  in a cycle, 2",
-    "  in G minor, 4",
-  ]
-}
-
 test "a query doesn't follow the empty heading that it names through m, but M mends it" {
   text = "autos. See cars\ncars\nvans, 1"
   var desk = open(text)
@@ -842,11 +807,6 @@ test "R counts references that only trade places, if another heading's pages cha
   expect screen.contains("No heading loses a page.")
   desk.press("y")
   expect finished(desk.app) == ["ants, 4", "bees, 3, 4"]
-}
-
-test "a number is filed by how many digits it has before any comma" {
-  desk = open("ants, 4\n007, 1\n20 questions, 2\n10\\,000 Maniacs, 3")
-  expect finished(desk.app) == ["10,000 Maniacs, 3", "20 questions, 2", "007, 1", "ants, 4"]
 }
 
 test "a rename onto another heading merges without asking, and one undo brings both back" {

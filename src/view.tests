@@ -1,45 +1,16 @@
-// A Session runs the view with no terminal.
+// What the screen shows, and the keys that edit nothing. Those that do are tested in the other
+// view_ files.
 import extra/tui { Event }
+import ./desk { Desk, busy_index, clear_line, desk_with, down, escape, open, spots_of }
 import ./heading { Heading }
 import ./helpers {
   Mention, Proofs, Step, expect_same_when_reopened, finished, flagged, index_after,
-  lasting_finished, locators, reopened, saved,
+  lasting_finished, locators, reopened,
 }
-import ./index { Index }
-import ./locator { Locator, Ranges, Series }
+import ./locator { Locator, Series }
 import ./pages { Pages, Spot }
 import ./picking
 import ./repagination { Repagination }
-import ./rough
-
-const down = "\x1b[B"
-const escape = "\x1b"
-const clear_line = "\x15"
-
-type Desk { app: App, session: ui.Session }
-
-fn desk_with(index: Index, ranges: Ranges = :full) -> Desk {
-  Desk {
-    app: App.new(index, Layout { style: :indented, width: 40, ranges }),
-    session: ui.Session.new((80, 24)),
-  }
-}
-
-fn open(text: Str, ranges: Ranges = :full) -> Desk { desk_with(rough.read(text), ranges) }
-
-// Returns the text on the screen afterward.
-fn Desk.press(edit self, keys: Str) -> ignorable Text {
-  @session.send_keys(keys, uses_alt: false)
-  @session.render((edit provider) => with ui.View = edit provider { show(edit @app) }).text()
-}
-
-fn Desk.selection(self) -> Text? { @app.entry().map(entry => entry.heading.label()) }
-
-fn Desk.index(self) -> read Index { @app.draft.index.value }
-
-fn Desk.text(self) -> Text { saved(@index()) }
-
-fn Desk.reopened(self) -> Desk { desk_with(reopened(@index())) }
 
 test "the outline shows pages, cross-references and flags" {
   screen = open("dogs, 5\n food, 7-9\ncats, 3. See also dogs").press(down)
@@ -62,20 +33,6 @@ test "a notice lasts until the next key" {
   expect not desk.press(down).contains("Nothing is flagged.")
 }
 
-test "p promotes a subheading one level, and says what was repaired" {
-  var desk = open("fish\n river\n  pike, 4\nnets. See fish: river")
-  expect desk.press("{down}{down}p").contains("Moved to “fish: pike”. 2 cross-references repaired.")
-  expect desk.text() == "fish\n  pike, 4\n  river\n    see fish: pike\nnets\n  see fish: pike\n"
-  expect desk.selection() == "fish: pike"
-}
-
-test "a promoted heading merges with one of its name" {
-  var desk = open("fish, 1\n pike, 4-6\npike, 5-8, 9")
-  expect desk.press("{down}p").contains("Merged into “pike”.")
-  expect desk.text() == "fish, 1\npike, 4–8, 9\n"
-  expect desk.press("p").contains("already a main heading")
-}
-
 test "changes are undone and redone, until there's a new one" {
   var desk = open("a, 1\n b, 2\n  c, 3")
   before = desk.text()
@@ -87,31 +44,6 @@ test "changes are undone and redone, until there's a new one" {
   expect desk.press("upU").contains("nothing to redo")
 }
 
-test "n nests a heading under the one that's picked, and N leaves a See behind" {
-  var desk = open("cats, 1\ndogs, 2\npets, 3")
-  desk.press("npet\r/dog\rNpet\r")
-  expect desk.text() == "dogs\n  see pets: dogs\npets, 3\n  cats, 1\n  dogs, 2\n"
-}
-
-test "a heading can be nested under a new one" {
-  var desk = open("cats, 1\npetshops, 2")
-  expect desk.press("npets").contains("pets (a new heading)")
-  desk.press("{down}\r")
-  expect desk.text() == "pets\n  cats, 1\npetshops, 2\n"
-}
-
-test "m merges without joining neighbors, and M leaves a See behind" {
-  var desk = open("autos, 1-3, 7\ncars, 2-5, 6\nmotors, 9\nroads, 20. See also autos")
-  desk.press("mcars\r/motors\rMcars\r")
-  expect desk.text() == "cars, 1–5, 6, 7, 9\nmotors\n  see cars\nroads, 20\n  see also cars\n"
-}
-
-test "a merge whose See is refused isn't made at all" {
-  var desk = open("cars, 1\n tax, 2")
-  expect desk.press("{down}M\r").contains("can't be linked")
-  expect desk.text() == "cars, 1\n  tax, 2\n"
-}
-
 test "the closest match is offered first, and never the heading itself" {
   var desk = open("art, 1\n Cart, 2\nboxcarts, 3\nCart, 4\ncart, 5")
   desk.press("/cart\r")
@@ -120,32 +52,6 @@ test "the closest match is offered first, and never the heading itself" {
   expect offered.map(heading => heading.label()) == ["boxcarts", "Cart", "cart"]
   desk.press("mzebras\r")
   expect desk.selection() == "cart" and desk.app.dialog is not none
-}
-
-test "r renames, and a blank name or Escape changes nothing" {
-  var desk = open("cats, 1\n food, 2")
-  desk.press("r{clear_line} \r{escape}")
-  expect desk.selection() == "cats" and desk.app.dialog is none
-  desk.press("r{clear_line} big  cats \r")
-  expect desk.text() == "big cats, 1\n  food, 2\n"
-}
-
-test "d moves the ticked pages into a subheading" {
-  var desk = open("wars, 1, 3, 5-6, 8, 10, 12, 14")
-  expect desk.press("d\r {down}  {down} ").contains("[x] 5–6")
-  expect not desk.press("\rcauses\r").contains("! long")
-  expect desk.text() == "wars, 3, 8, 10, 12, 14\n  causes, 1, 5–6\n"
-  expect open("wars").press("d").contains("no pages of its own")
-}
-
-test "j joins only the run that the editor allows" {
-  var desk = open("wars, 1, 2, 5, 6-7")
-  expect desk.press("j").contains("5–7  in place of  5, 6–7")
-  desk.press(escape)
-  expect desk.text() == "wars, 1, 2, 5, 6–7\n"
-  desk.press("j{down}\r")
-  expect desk.text() == "wars, 1, 2, 5–7\n"
-  expect desk.press("j\rj").contains("None of its pages are neighbors")
 }
 
 test "c offers only headings that have pages, and x clears the query" {
@@ -200,24 +106,6 @@ test "? lists the keys, and they all fit on a small screen" {
 test "the view lists W, and its keys all fit" {
   screen = open("cats, 1").press("v")
   expect screen.contains("W overwrites") and screen.contains("q quit")
-}
-
-const busy_index = "a, 1, 2, 3\n b, 3-5\n  c, 9\nb, 4, 6. See also a: b\nc. See b\nd\n e. See nothing\nf. See e; d; g\ng. See f"
-
-// A plain model of what these tell a reader: each page, and each step within a range.
-fn spots_of(listed: [Locator]) -> Set<Spot> {
-  var spots = Set<Spot>()
-  for Locator { series, first, last } in listed {
-    for page in first..=last { spots.add(Spot { series, page, runs_on: false }) }
-    for page in first..last { spots.add(Spot { series, page, runs_on: true }) }
-  }
-
-  spots
-}
-
-// The whole index's, whichever heading lists them.
-fn Desk.spots(self) -> Set<Spot> {
-  spots_of(@app.draft.entries.flat_map(entry => entry.pages.locators))
 }
 
 // Leaves out what a join may add. Marked pages are never joined.
@@ -278,36 +166,6 @@ test "an edit that changes nothing isn't a step to undo" {
   var desk = open("autos. See cars\ncars, 1")
   expect desk.press("c\r").contains("That changes nothing.")
   expect desk.press("u").contains("nothing to undo") and not desk.app.has_unsaved_changes
-}
-
-test "a heading that's emptied into one above it is flagged, and doesn't redirect" {
-  var desk = open("a\n b\n  c, 1\n d, 2\nz. See a: b")
-  desk.press("{down}{down}ma\ry")  // It asks, since c is a roman page.
-  expect desk.text() == "a, 1\n  b\n  d, 2\nz\n  see a\n" and flagged(desk.app) == ["a: b empty"]
-}
-
-test "m first offers the merge that would clear a flag" {
-  var desk = open("ants, 1\nhive, 2\nhives, 3\n skeps, 4")
-  desk.press("fm\rfm\r")
-  expect desk.text() == "ants, 1\nhives, 2, 3, 4\n"
-}
-
-test "merging a quoted title keeps its first page" {
-  var desk = open("“Ode to Joy,” 14, 16\nNinth Symphony, 20")
-  desk.press("/ode\rmninth\r")
-  expect finished(desk.app) == ["Ninth Symphony, 14, 16, 20"]
-}
-
-test "a merge keeps a page that has something invisible before it" {
-  var desk = open("cats, 1\ndogs, {each("\u{200b}", "\u{200e}", "\u{feff}", "\x01")}4, 7")
-  desk.press("{down}m\r")
-  expect finished(desk.app) == ["cats, 1, 4, 7"]
-}
-
-test "merging a quoted subheading keeps its first range" {
-  var desk = open("Poe, 5\n  on \"unity of effect,\" 7-9, 12")
-  desk.press("{down}m\r")
-  expect finished(desk.app) == ["Poe, 5, 7–9, 12"]
 }
 
 test "promoting the heading that a query asks for mends it, and one undo brings the query back" {
@@ -461,25 +319,6 @@ test "a See after a !, after two spaces or with a colon is repaired" {
   desk.press("r{clear_line}shows\r")
   expect finished(desk.app)
     == ["Oklahoma! See shows", "operettas, 4. See also shows", "revues. See shows", "shows, 1"]
-}
-
-test "merging a quoted title that ends in a ? keeps its first page" {
-  var desk = open("“Who Goes with Fergus?” 14, 16\n“Who Goes with Fergus?”, 3\nYeats, 20")
-  expect desk.app.draft.entries.size == 2
-  desk.press("myeats\r")
-  expect finished(desk.app) == ["Yeats, 3, 14, 16, 20"]
-}
-
-test "a name that's typed with a number after its ! is still a name when it's reopened" {
-  var desk = open("Holy See, 4\nYork, See of, 7")
-  desk.press("r{clear_line}“Help!” 14\r")
-  desk = desk.reopened()
-  expect desk.app.draft.entries[0].pages.label() == "4"
-  expect finished(desk.app) == ["“Help!” 14, 4", "York, See of, 7"]
-}
-
-fn Desk.has_nothing_to_undo(edit self) -> Bool {
-  @press("u").contains("nothing to undo") and not @app.has_unsaved_changes
 }
 
 test "e replaces a heading's own pages, once all that's typed is pages" {

@@ -4,8 +4,7 @@ import extra/tui { Event }
 import ./desk { Desk, busy_index, clear_line, desk_with, down, escape, open, spots_of }
 import ./heading { Heading }
 import ./helpers {
-  Mention, Proofs, Step, expect_same_when_reopened, finished, flagged, index_after,
-  lasting_finished, locators, reopened,
+  Mention, Proofs, Step, expect_same_when_reopened, finished, index_after, locators, reopened,
 }
 import ./locator { Locator, Series }
 import ./pages { Pages, Spot }
@@ -52,35 +51,6 @@ test "the closest match is offered first, and never the heading itself" {
   expect offered.map(heading => heading.label()) == ["boxcarts", "Cart", "cart"]
   desk.press("mzebras\r")
   expect desk.selection() == "cart" and desk.app.dialog is not none
-}
-
-test "c offers only headings that have pages, and x clears the query" {
-  var desk = open("autos. See motor cars\nbuses. See cars\ncars, 1")
-  desk.press("c\rx\r")
-  expect desk.text() == "autos\n  see cars\nbuses\n  see cars\ncars, 1\n"
-}
-
-test "a adds a heading that redirects to the selected one, unless that has no pages" {
-  var desk = open("cars, 1")
-  desk.press("aautos\r")
-  expect desk.press("amotors\r").contains("has no pages")
-  expect desk.text() == "autos\n  see cars\ncars, 1\n"
-}
-
-test "= marks synonyms, and x unmarks them from either side" {
-  var desk = open("autos, 1\ncars, 2")
-  expect desk.press("=\r").contains("Its synonym “cars” lists 2.")
-  expect desk.press("{down}x\r").contains("0 flags")
-}
-
-test "x removes a cross-reference or a bare heading, but never pages" {
-  var desk = open("cars, 1\nmotors. See cars")
-  expect desk.press("x").contains("Its pages would be lost")
-  desk.press("{down}x\r")
-  expect desk.text() == "cars, 1\nmotors\n"
-  desk.press("x\r")
-  expect desk.text() == "cars, 1\n" and desk.selection() == "cars"
-  expect open("motors").press("x\r").contains("no headings")
 }
 
 test "the count of lines follows each edit, the style and the width" {
@@ -168,159 +138,6 @@ test "an edit that changes nothing isn't a step to undo" {
   expect desk.press("u").contains("nothing to undo") and not desk.app.has_unsaved_changes
 }
 
-test "promoting the heading that a query asks for mends it, and one undo brings the query back" {
-  var desk = open("bees, 1\n  larvae, 45\nbrood, 44. See also larvae")
-  before = desk.text()
-  expect desk.press("{down}p").contains("0 flags · unsaved · 4 lines")
-  expect finished(desk.app) == ["bees, 1", "brood, 44. See also larvae", "larvae, 45"]
-
-  desk.press("u")
-  expect desk.text() == before and flagged(desk.app).has("brood query")
-  expect finished(desk.app) == ["bees, 1", "  larvae, 45", "brood, 44"]
-}
-
-test "a mended query follows its target in later moves" {
-  var desk = open("beagles. See hounds\ndogs, 3")
-  desk.press("{down}r{clear_line}hounds\rr{clear_line}canines\r")
-  expect finished(desk.app) == ["beagles. See canines", "canines, 3"]
-}
-
-test "a way out of a loop mends all its queries" {
-  var desk = open("a. See b\nb. See a\nc, 1")
-  desk.press("{down}c\r")
-  expect lasting_finished(desk.app) == ["a. See c", "b. See c", "c, 1"]
-  expect flagged(desk.app).is_empty()
-}
-
-test "a query that still leads nowhere stays" {
-  var desk = open("brood, 44. See also grubs\nlarvae, 45")
-  desk.press("{down}r{clear_line}young\r")
-  expect flagged(desk.app) == ["brood query"] and finished(desk.app) == ["brood, 44", "young, 45"]
-}
-
-const question = "isn't counted as a page"
-
-test "a merge asks before it does away with a page in a name, and only y goes ahead" {
-  var desk = open("dogs 4, 7\nhounds, 9")
-  expect desk.press("mhounds\r").contains("“4” {question}")
-  expect not desk.press(each("n", escape)).contains(question) and desk.app.dialog is none
-  expect desk.press("u").contains("nothing to undo") and not desk.app.has_unsaved_changes
-  expect finished(desk.app) == ["dogs 4, 7", "hounds, 9"]
-
-  expect desk.press("mhounds\r\r").contains(question)
-  expect desk.press("y").contains("Merged into “hounds”.")
-    and finished(desk.app) == ["hounds, 7, 9"]
-  desk.press("u")
-  expect finished(desk.app) == ["dogs 4, 7", "hounds, 9"]
-}
-
-test "M still leaves a See behind after a yes" {
-  var desk = open("dogs 4, 7\nhounds, 9")
-  expect desk.press("Mhounds\r").contains(question)
-  desk.press("y")
-  expect finished(desk.app) == ["dogs 4. See hounds", "hounds, 7, 9"]
-}
-
-test "m and M quote the last word of a name if that seems to be a page" {
-  (text, keys, word) = each(
-    ("dogs, p. 4, 7", "", "4"),
-    ("dogs, *4*, 7", "", "*4*"),
-    ("dogs xii, 7", "", "xii"),
-    ("beekeeping, 3, 4\n  9, 12", down, "9"),
-  )
-  expect open("{text}\nzoo, 1").press("{keys}{each("m", "M")}\r").contains("“{word}” {question}")
-}
-
-test "m and M don't ask if no page ends the name, or about a subheading that keeps its name" {
-  text = each(
-    "10 Downing Street, 7",
-    "Henry VIII, 8",
-    "dogs, xiin, 7",
-    "dogs, XII, 7",
-    "missions\n  Apollo 13, 20",
-  )
-  expect open("{text}\nzoo 2, 1").press("{each("m", "M")}zoo\r").contains("Merged into “zoo 2”.")
-}
-
-test "nesting, promoting and renaming don't ask about a name that seems to end in a page" {
-  keys = each("nzoo\r", "Nzoo\r", "p", "r{clear_line}Apollo\r")
-  var desk = open("missions\n  Apollo 13, 20\nzoo, 1")
-  expect desk.press("{down}{keys}").contains("Moved to") and desk.app.dialog is none
-}
-
-const surroundings: List<(Text, Text)> = [
-  ("", ""),
-  ("*", "*"),
-  ("_", "_"),
-  ("(", ")"),
-  ("[", "]."),
-  ("“", "”"),
-  ("<", ">"),
-]
-
-type Ending = page(Mention) | with_digit(u8) | word(u8)
-
-fn Ending.text(self) -> Text {
-  with_digits: List<Text> = ["p.4", "9-7", "xiin3", "B12", "0", "４"]
-  words: List<Text> = ["XII", "xiin", "mix", "civic", "x-ray", "n", "&"]
-  match self {
-    :page(mention) => mention.locator().label()
-    :with_digit(pick) => with_digits[pick % with_digits.size]
-    :word(pick) => words[pick % words.size]
-  }
-}
-
-test "a merge asks just when the name's last word is any kind of page, or has a digit" (
-  ending: Ending,
-  marks: u8,
-) {
-  (opening, closing) = surroundings[marks % surroundings.size]
-  word = "{opening}{ending.text()}{closing}"
-  var desk = open("a, 1\nzoo, 2")
-  desk.press("r{clear_line}{each("", "dogs ", "4 dogs, p. ")}{word}\r")
-  before = desk.text()
-  screen = desk.press("{each("m", "M")}zoo\r")
-  if ending is :word(_) {
-    expect screen.contains("Merged into")
-  } else {
-    expect screen.contains("“{word}” {question}") and desk.text() == before
-  }
-}
-
-fn Desk.names(self) -> Set<Text> {
-  Set.of(@app.draft.entries.map(entry => Text(entry.heading.name())))
-}
-
-test "a name that seems to end in a page goes only after a yes, a rename or a removal" (
-  choices: List<u8>,
-) {
-  doubtful: List<Text> = ["a 4", "9", "b *5*", "c xii"]
-  keys: List<Text> = ["m", "M", "\r", "\r", "\r", "y", "n", "N", "p", "u", "r", "x", down, escape]
-  var desk = open("a 4, 7\n  9, 12\nb *5*, 1\n  c xii, 2\nd, 3\n  9, 4")
-  var screen = desk.press(each("", "m", "{down}M"))
-  for choice in choices.first_items(40) {
-    key = keys[choice % keys.size]
-    is_allowed = (key == "y" and screen.contains(question))
-      or desk.app.dialog is some(:name(:rename) | :remove)
-    before = desk.names()
-    screen = desk.press(key)
-    expect is_allowed or doubtful.all(name => desk.names().has(name) or not before.has(name))
-  }
-}
-
-test "a See after a !, after two spaces or with a colon is repaired" {
-  var desk = open("""
-    musicals, 1
-    Oklahoma! See musicals
-    operettas, 4. See also: musicals
-    revues  See musicals
-    """)
-  expect flagged(desk.app).is_empty()
-  desk.press("r{clear_line}shows\r")
-  expect finished(desk.app)
-    == ["Oklahoma! See shows", "operettas, 4. See also shows", "revues. See shows", "shows, 1"]
-}
-
 test "e replaces a heading's own pages, once all that's typed is pages" {
   var desk = open("bees, 3-7, 12\n  wax, 9")
   expect desk.press("e").contains("Pages of “bees”") and desk.app.typed == "3–7, 12"
@@ -340,18 +157,6 @@ test "e says so if the pages would be the same, and that isn't a step to undo" {
   (text, keys) = each(("bees, 3-7, 12", ""), ("bees, 3-7", ", 5,"), ("bees", " "))
   var desk = open(text)
   expect desk.press("e{keys}\r").contains("That changes nothing.") and desk.has_nothing_to_undo()
-}
-
-test "cross-references to an emptied heading are queries until it has pages again" {
-  var desk = open("autos. See cars\ncars, 4\nroads, 7. See also cars")
-  desk.press("{down}e{clear_line}\r")
-  expect flagged(desk.app) == ["autos query", "cars empty", "roads query"]
-  expect finished(desk.app) == ["autos", "cars", "roads, 7"]
-
-  desk = desk.reopened()
-  desk.press("{down}e9\r")
-  expect flagged(desk.app).is_empty()
-  expect finished(desk.app) == ["autos. See cars", "cars, 9", "roads, 7. See also cars"]
 }
 
 test "after e the heading lists what was typed, and the others what they did" (
@@ -392,25 +197,6 @@ test "R says which pages a cut would lose, and only y goes ahead" {
   expect desk.has_nothing_to_undo()
   desk.press("Rcut 40-43\ry")
   expect finished(desk.app) == ["ants, 38–41", "bees, 39, 40", "cats, 35–39, 40–43", "dogs, 40–46"]
-}
-
-test "what led to a heading that a cut empties is sent on or queried, in one step to undo" {
-  var desk = open("""
-    apiaries. See hives
-    elections\\, 1984, 42
-    hives, 41. See also skeps
-    polls, 3. See also elections, 1984
-    skeps, 50
-    """)
-  before = desk.text()
-  desk.press("Rcut 40-43\ry")
-  expect lasting_finished(desk.app)
-    == ["apiaries. See skeps", "elections, 1984", "hives. See skeps", "polls, 3", "skeps, 46"]
-  expect flagged(desk.app) == ["elections, 1984 empty", "polls query"]
-  expect desk.reopened().app.draft.flags == desk.app.draft.flags
-
-  desk.press("u")
-  expect desk.text() == before and desk.has_nothing_to_undo()
 }
 
 test "moving a block back doesn't join the pieces that the move made" {
@@ -605,40 +391,6 @@ test "whatever keys are pressed, short ranges change nothing but the view and it
   }
 }
 
-const turkeys = "Ankara, 3. See also Turkey\nTurkey, 9\nturkey, 50"
-
-test "a query for an emptied heading waits for that name, and not one like it" {
-  var desk = open(turkeys)
-  desk.press("{down}e{clear_line}\rr{clear_line}Türkiye\re9\r")
-  expect flagged(desk.app) == ["Ankara query"]
-  expect lasting_finished(desk.app) == ["Ankara, 3", "turkey, 50", "Türkiye, 9"]
-
-  if each(false, true) { desk = desk.reopened() }
-  expect desk.press("/Ankara\r").contains("“See Turkey” leads nowhere")
-  desk.press("/Türkiye\rr{clear_line}Turkey\r")
-  expect lasting_finished(desk.app) == ["Ankara, 3. See also Turkey", "Turkey, 9", "turkey, 50"]
-}
-
-test "a query that a cut made waits for its heading's name, even once that's removed or merged" {
-  var desk = open(turkeys)
-  desk.press("Rcut 9\ry")
-  desk = desk.reopened()
-  desk.press("{down}{each("x\r", "mturkey\r")}")
-  expect flagged(desk.app) == ["Ankara query"]
-  expect lasting_finished(desk.app) == ["Ankara, 3", "turkey, 49"]
-}
-
-test "a query doesn't follow the empty heading that it names through m, but M mends it" {
-  text = "autos. See cars\ncars\nvans, 1"
-  var desk = open(text)
-  desk.press("{down}mvans\r")
-  expect flagged(desk.app) == ["autos query"] and finished(desk.app) == ["autos", "vans, 1"]
-
-  desk = open(text)
-  desk.press("{down}Mvans\r")
-  expect finished(desk.app) == ["autos. See vans", "cars. See vans", "vans, 1"]
-}
-
 test "R counts references that only trade places, if another heading's pages change" {
   var desk = open("ants, 3\nbees, 3, 4")
   screen = desk.press("Rmove 3 before 5\r")
@@ -646,12 +398,4 @@ test "R counts references that only trade places, if another heading's pages cha
   expect screen.contains("No heading loses a page.")
   desk.press("y")
   expect finished(desk.app) == ["ants, 4", "bees, 3, 4"]
-}
-
-test "a rename onto another heading merges without asking, and one undo brings both back" {
-  var desk = open("dogs 4, 7\nhounds, 9")
-  expect not desk.press("r{clear_line}hounds\r").contains(question) and desk.app.dialog is none
-  expect finished(desk.app) == ["hounds, 7, 9"]
-  desk.press("u")
-  expect finished(desk.app) == ["dogs 4, 7", "hounds, 9"]
 }

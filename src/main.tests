@@ -5,7 +5,7 @@ import tasks
 import unix { FakeTerminal }
 import extra/tui
 import ./fake_disk { disk_with_index, file_text }
-import ./helpers { Step, finished, index_after, saved }
+import ./helpers { Step, index_after, saved }
 import ./outline { entries_of }
 
 const original = "dogs, 5\ncats, 3\n"

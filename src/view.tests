@@ -1,5 +1,4 @@
-// What the screen shows, and the keys that edit nothing. Those that do are tested in the other
-// view_ files.
+// What the screen shows, and undoing. The keys for each kind of edit are in the view_ files.
 import ./desk { down, escape, open }
 import ./heading { Heading }
 import ./picking

@@ -27,8 +27,10 @@ pub fn Entry.relation(self) -> Relation {
 pub fn entries_of(index: Index) -> List<Entry> {
   with_pages = headings_with_pages(index.headings)
   var entries = Map<Heading, Entry>()
-  for heading, pages in index.headings {
-    entries[heading] = Entry { heading, pages, is_bare: not with_pages.has(heading) }
+  for heading in alphabetized(index.headings.keys()) {
+    pages = index.headings[heading]
+    is_bare = pages.is_empty() and not with_pages.has(heading)
+    entries[heading] = Entry { heading, pages, is_bare }
   }
 
   for pointer in index.pointers { entries[pointer.from].destinations.push(pointer.to) }
@@ -38,14 +40,14 @@ pub fn entries_of(index: Index) -> List<Entry> {
     entries[pair.second].synonyms.push(pair.first)
   }
 
-  alphabetized(entries.keys()).map(heading => {
-    entry = entries[heading]
-    Entry {
-      ..entry,
-      destinations: alphabetized(entry.destinations),
-      synonyms: alphabetized(entry.synonyms),
-    }
-  })
+  var listed = List<Entry>()
+  for _, entry in take entries { listed.push(entry) }
+  for edit entry in listed {
+    entry.destinations = alphabetized(entry.destinations)
+    entry.synonyms = alphabetized(entry.synonyms)
+  }
+
+  listed
 }
 
 // The letter that a heading is filed under. Numbers and symbols share one group.
@@ -61,6 +63,8 @@ type WordKey = (Bool, Size, Text)
 type NameKey = (List<List<WordKey>>, Text)
 
 fn alphabetized(headings: [Heading]) -> List<Heading> {
+  if headings.size < 2 { return headings }  // Most lists are this short, and keys are slow to make.
+
   keys = headings.map(
     heading => List.filled_by(heading.names.size, depth => name_key(heading.names[depth], depth))
   )

@@ -14,9 +14,10 @@ pub fn read(text: Str) -> Index {
   var mistakes = List<Mistake>()
   rows = rows_of(text, edit mistakes)
   headings = headings_meant(rows.map(row => row.path))
+  renamed = former_names(rows, headings)
 
   var index = Index.new(), pending = List<Pending>()
-  for at, row in rows {
+  for at, row in take rows {
     index.add(headings[at], row.line.locators)
     for reference in row.line.references {
       pending.push(Pending { from: headings[at], reference, line_number: row.line_number })
@@ -24,7 +25,7 @@ pub fn read(text: Str) -> Index {
   }
 
   var directory = Directory.of(index.headings.keys())
-  for former, heading in former_names(rows, headings) { directory.add_former_name(former, heading) }
+  for former, heading in renamed { directory.add_former_name(former, heading) }
 
   add_links(edit index, pending, directory, edit mistakes)
   mistakes.sort_by_int(mistake => mistake.line_number)

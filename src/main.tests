@@ -179,6 +179,23 @@ fn finished_lines() -> List<Text> {
     .map(line => Text(line))
 }
 
+test "the example in README.md runs as shown" {
+  text = "autos, 12, 40-44\ncars, 15, 16, 42-47\nroads, 7. See also autos\n  paving, 9\ntolls, 50\n"
+  run_with("", text, "Mcars\rj\r/tolls\rnroads\rvwsq")
+  expect file_text("finished.txt") == """
+    autos. See cars
+
+    cars, 12, 15–16, 40–47
+
+    roads, 7. See also cars
+      paving, 9
+      tolls, 50
+
+    [7 lines of 40 characters, indented style]
+
+    """
+}
+
 const sample: [u8] = embed "../samples/bees.txt"
 
 // The words that the program left on its screen, whichever rows they're in.

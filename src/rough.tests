@@ -117,6 +117,11 @@ test "plain headings have just the pages that were typed after them, however tha
   expect Set.of(index.pointers) == pointers and index.queries.is_empty()
 }
 
+test "dates after a comma are read as pages, unless the comma has a backslash" {
+  expect finished(opened("World War II, 1939-45, 12")) == ["World War II, 12, 1939–1945"]
+  expect finished(opened(`World War II\, 1939-45, 12`)) == ["World War II, 1939-45, 12"]
+}
+
 test "a backslash keeps a see in the name, with the pages after it" {
   expect finished(opened(`Canterbury\, see of, 14, 20`)) == ["Canterbury, see of, 14, 20"]
 }

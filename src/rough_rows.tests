@@ -7,6 +7,11 @@ test "indentation makes subheadings, and repeated headings are combined" {
   expect resaved("") == ""
 }
 
+test "a dash doesn't make a subheading" {
+  expect resaved("dogs, 4\n— training, 5\ncats, 3\n— training, 9")
+    == "cats, 3\ndogs, 4\n— training, 5, 9\n"
+}
+
 test "a page break before a heading doesn't indent it" {
   expect resaved("cats, 1\n\x0cdogs, 4\n\x0c  food, 5") == "cats, 1\ndogs, 4\n  food, 5\n"
 }

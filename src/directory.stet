@@ -22,7 +22,7 @@ pub fn Directory.of(headings: [Heading]) -> Directory {
     directory.by_spelling[wording] = heading
     directory.by_loose_key.get_or_insert(loose_key(wording), []).push(heading)
 
-    // A query is shown with more backslashes then, and may be typed that way.
+    // A name that ends like a page has more backslashes in a query, as in `elections\, 1984`.
     if ends_in_page(wording) { directory.by_spelling[spell_query(heading)] = heading }
   }
 

@@ -91,6 +91,8 @@ test "a cross-reference never leaves an emptied heading for one whose name is li
   fate: u8,
   reopens: (Bool, Bool),
 ) {
+  set_time_limit(120s)  // A name of many thousands of characters may be drawn.
+
   top = Heading.main(main.text())
   target = sub.map(name => top.child(name.text())) else top
   twins = look_alikes(target)
